@@ -1,0 +1,29 @@
+# Notes
+
+## Open questions
+- **Who may see the loops?** A trade shows that its recipient ticked that game, so the diagram gives away one tick of each traded game. For now everyone who is signed in sees it. No other tick is ever shown.
+- **May an organizer see want lists?** Organizers trade too, so for now they can't. They don't get a count of ticks or a preview of the result either, since both would tell them about the lists.
+- **Should a round favor more collectors over more games?** The spec says games, so one collector may trade several games while another trades none. Someone who ticks two copies of a game, on different lists, may get both.
+
+## Rules that must always hold
+Who may see and do what:
+- A **visitor** can only join, sign in or reset a password.
+- A **collector** sees every round, its games and, once it has closed, its loops. They list their own games, and tick what they'd accept for each.
+- An **organizer** is a collector who can also start, edit and close any round, take a game out of an open one, and invite or disable collectors.
+- An **admin** is an organizer who also gives out roles.
+
+Trading:
+- I give up a game only if I receive one from that game's want list.
+- Every traded game has one sender and one recipient, and they're different people.
+- Closing a round moves as many games as the want lists allow.
+- I never receive a game whose description has changed since I ticked it.
+- Once a round has closed, its games, its want lists and its trades never change, and it never reopens.
+- Nobody else can list a game in my name, edit my game or change my want lists.
+- Only a game's sender can say that it was sent, and only its recipient that it arrived.
+
+Privacy:
+- Nobody else can see my want lists, not even an admin, and not even after the round has closed.
+- My address is only shown to someone who has to send me a game, and only until I say that it has arrived.
+
+## Other rules
+- A round's closing day is a plan. The round stays open until an organizer closes it, which they may do early.
