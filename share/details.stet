@@ -1,0 +1,10 @@
+// What people type in. A form shows the message that follows each `where`.
+import time
+
+pub type Title = Text
+  where not it.is_blank() and it.char_count() <= 100, "Enter a title of up to 100 characters."
+
+pub type Notes = Text where it.char_count() <= 1_000, "Keep this to 1,000 characters."
+
+// `closes_on` tells collectors what's planned. Only an organizer's press closes a round.
+pub data RoundDetails { title: Title, closes_on: time.Date? = none, notes: Notes = "" }

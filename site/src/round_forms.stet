@@ -1,0 +1,41 @@
+// An organizer's forms for a round.
+import editing { Draft }
+import widgets/dialog
+import ../../share/details { RoundDetails }
+import ../../src/rounds
+import ./layout { Field }
+
+pub view NewRoundDialog(on.close) {
+  var draft = Draft<RoundDetails>.blank()
+
+  <dialog.Dialog aria-label="New round" on.close={on.close()}>
+    <form
+      edits={edit @draft}
+      key={1}
+      on.submit={
+        _ = await Server.rounds.start(form)
+        form.reset()
+        on.close()
+      }
+    >
+      <h2>"New round"</h2>
+      <RoundFields round={edit @draft}/>
+      <footer>
+        <button type="button" on.click={on.close()}>"Cancel"</button>
+        <button class="primary">"Start the round"</button>
+      </footer>
+    </form>
+  </dialog.Dialog>
+}
+
+view RoundFields(edit round: Draft<RoundDetails>) {
+  <Field label="Title" value={edit @round.title} placeholder="Spring swap" required autofocus/>
+  <Field label="Planned closing day" type="date" value={edit @round.closes_on}/>
+  <label>
+    "Notes for collectors"
+    <textarea
+      value={edit @round.notes}
+      placeholder="Where to hand games over, or who pays postage"
+    ></textarea>
+  </label>
+}

@@ -1,0 +1,42 @@
+// The first screen, which lists the rounds.
+import icons { Icon }
+import locale
+import ../../src/account
+import ../../src/rounds { Round }
+import ./layout { Empty, Shell }
+import ./round_forms { NewRoundDialog }
+
+view RoundsScreen() at "/" in Shell {
+  live all_rounds = await Server.rounds.list()
+  live is_organizer = await Server.account.is_organizer()
+  var is_starting = false
+
+  <header>
+    <hgroup>
+      <h1>"Trading rounds"</h1>
+      <p>"Swap the games you're done with for ones you'll play."</p>
+    </hgroup>
+    if @is_organizer {
+      <button class="primary" on.click={@is_starting = true}>
+        <Icon name={icons.plus}/>"Start a round"
+      </button>
+    }
+  </header>
+  if @all_rounds.is_empty() {
+    <Empty title="No rounds yet">
+      <p>"Once an organizer starts one, you can list games in it."</p>
+    </Empty>
+  } else {
+    <ul class="cards roomy">
+      for round in @all_rounds { <RoundCard round={round}/> }
+    </ul>
+  }
+  if @is_starting { <NewRoundDialog on.close={@is_starting = false}/> }
+}
+
+view RoundCard(round: Round) {
+  <li class="card stack round-card">
+    <h3>{round.details.title}</h3>
+    if round.details.closes_on is some(day) { <p class="muted">"Closes {locale.date(day)}"</p> }
+  </li>
+}

@@ -1,0 +1,33 @@
+// Rounds of trading, which organizers start and everyone can see.
+import calls
+import time
+import server/backend { Staff, Tx, User }
+import ../share/details { RoundDetails }
+import ./access
+import ./state { State }
+
+pub data Round { key id: Text, details: RoundDetails, closed_at: Moment? }
+
+pub fn shown(db: State, id: Str) -> Round {
+  saved = access.round(db, id)
+  Round { id, details: saved.details, closed_at: saved.closed_at }
+}
+
+// Gives the newest round first.
+export query list(_: User, db: State) -> List<Round> {
+  db.rounds.all().reversed().keys().map(id => shown(db, id))
+}
+
+export mutation start(_: Staff, edit db: State, edit tx: Tx, details: RoundDetails) -> Text {
+  check_not_past(details.closes_on, tx.now)
+  id = tx.new_id()
+  db.rounds.insert(id, state.Round { details })
+  id
+}
+
+// The organizer's time zone isn't known, so a day has passed once it's over everywhere.
+fn check_not_past(closes_on: time.Date?, now: Moment) {
+  if closes_on is some(day) and day < time.date(now - 12h) {
+    fail calls.invalid("That day has already passed.", field: "closes_on")
+  }
+}

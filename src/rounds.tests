@@ -1,0 +1,43 @@
+import test_tabs { css, open_tab }
+import server/scenarios { anonymous }
+import ./account { join_by_form, joined, signed_in }
+import ./main { play }
+
+with scenarios
+
+test "an organizer starts rounds, and a newcomer sees the newest first" with test_tabs {
+  play(() => {
+    office = signed_in("admin").open_tab("/")
+    expect office.is_visible("No rounds yet")
+    for title in ["Spring swap", "Summer swap"] {
+      office.visit("/")
+      office.click("Start a round")
+      office.type("Title", title)
+      office.click("Start the round")
+    }
+
+    tab = open_tab("/", browser: "phone")
+    join_by_form(tab, "ann")
+    expect tab.texts(css(".round-card h3")) == ["Summer swap", "Spring swap"]
+    expect not tab.is_visible("Start a round")
+  })
+}
+
+test "a round can't be planned to close on a day that has passed" with test_tabs {
+  play(() => {
+    tab = signed_in("admin").open_tab("/")
+    tab.click("Start a round")
+    tab.type("Title", "Spring swap")
+    tab.type("Planned closing day", "2027-02-27")
+    tab.click("Start the round")
+    expect tab.is_visible("That day has already passed.") and tab.value("Title") == "Spring swap"
+  })
+}
+
+test "only an organizer can start a round, and a visitor sees none" {
+  play(() => {
+    starting = Server.rounds.start(RoundDetails { title: "Spring swap" })
+    expect joined("ann").send(starting) fails e and e.kind is :forbidden
+    expect anonymous().send(Server.rounds.list()) fails e and e.kind is :signed_out
+  })
+}
