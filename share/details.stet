@@ -1,4 +1,5 @@
 // What people type in. A form shows the message that follows each `where`.
+import fields
 import time
 
 pub type Title = Text
@@ -8,3 +9,29 @@ pub type Notes = Text where it.char_count() <= 1_000, "Keep this to 1,000 charac
 
 // `closes_on` tells collectors what's planned. Only an organizer's press closes a round.
 pub data RoundDetails { title: Title, closes_on: time.Date? = none, notes: Notes = "" }
+
+pub table Genre | label: Str {
+  strategy      | "Strategy"
+  family        | "Family"
+  party         | "Party"
+  cooperative   | "Cooperative"
+  two_player    | "Two-player"
+  adventure     | "Adventure"
+}
+
+pub table Condition | label: Str {
+  sealed            | "Sealed"
+  like_new          | "Like new"
+  good              | "Good"
+  worn              | "Worn"
+  incomplete        | "Missing pieces"
+}
+
+pub data GameDetails {
+  title: Title,
+  genre: Genre = :strategy,
+  condition: Condition = :good,
+  notes: Notes = "",
+}
+
+pub GameDetails is fields.Fields

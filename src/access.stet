@@ -1,9 +1,48 @@
 // Who may see and do what. Queries and mutations get their rows from these functions, and don't
 // test the user themselves.
 import calls
-import ./state { Round, State }
+import server/backend { User }
+import ./roles { Role }
+import ./state { Game, Round, State }
+
+const has_closed = "This round has closed, so its games and want lists can't change."
 
 // Everyone who is signed in may see every round.
 pub fn round(db: State, id: Str) -> Round {
   db.rounds.get(id) else fail calls.not_found("There's no such round.")
+}
+
+pub fn open_round(db: State, id: Str) -> Round {
+  saved = round(db, id)
+  if saved.closed_at is not none { fail calls.forbidden(has_closed) }
+  saved
+}
+
+pub type GameAction = read | change | remove
+
+// Returns the game if `user` may do `action` to it.
+pub fn game(db: State, user: User, id: Str, action: GameAction) -> Game {
+  saved = db.games.get(id) else fail calls.not_found("That game has been taken out of the round.")
+  if game_refusal(db, user, saved, action) is some(reason) { fail calls.forbidden(reason) }
+  saved
+}
+
+// Returns why `user` may not do `action` to this game, or none if they may. Lists ask this too, so
+// the page offers only what the server would allow.
+pub fn game_refusal(db: State, user: User, saved: Game, action: GameAction) -> Str? {
+  game_rules(
+    action,
+    is_open: db.is_open(saved.round_id),
+    is_owner: saved.owner_id == user.id,
+    is_organizer: user.role >= Role.organizer.rank(),
+  )
+}
+
+// The first row that matches wins.
+table game_rules(action: GameAction, is_open: Bool, is_owner: Bool, is_organizer: Bool) -> Str? {
+  :read   | _     | _    | _    => none
+  _       | false | _    | _    => has_closed
+  _       | _     | true | _    => none
+  :remove | _     | _    | true => none
+  _       | _     | _    | _    => "That isn't your game."
 }

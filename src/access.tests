@@ -1,9 +1,11 @@
 import server/access_test { Customer }
-import server/scenarios { anonymous }
+import server/scenarios { TestClient, anonymous }
 import server/two_worlds
 import ./account { joined, signed_in }
+import ./games { listed, retitle, take_out }
 import ./main { play }
 import ./people { invited }
+import ./rounds { started_round }
 
 // This fails if a collector can see or change what's another's, or use what's only for organizers.
 // It finds each export by itself, and what the app is meant to share is listed here.
@@ -13,6 +15,8 @@ test "each route keeps users apart" with scenarios {
     :shared("/_calls/account/join"),
     :shared("/_calls/reset/*"),
     :shared("/_calls/rounds/list"),
+    :shared("/_calls/games/list"),
+    :shared_input("/_calls/games/add", "round_id"),
   ])
 }
 
@@ -45,6 +49,8 @@ fn set_up_users(name: Str) -> Customer {
   expect signed_out.post("/_calls/sign_out", "").status() == 204
   ((clerk, _), (leaver, leaver_id)) =
     (invited("clerk-{name}", :organizer), invited("left-{name}", :organizer))
+  round = started_round("Swap for {name}")
+  list_games(user, round, name)
   Customer {
     people: [user],
     staff: [copy admin, copy clerk],  // They may see every user's data.
@@ -52,4 +58,9 @@ fn set_up_users(name: Str) -> Customer {
     refused: [(signed_out, "/_calls/account/my_name"), (clerk, only_for_admins)],
     leavers: [(leaver, admin.new_call(Server.people.set_disabled(leaver_id, true)))],
   }
+}
+
+fn list_games(user: TestClient, round: Str, name: Str) {
+  retitle(user, listed(user, round, "Game of {name}"), "Game of {name}", "Box of {name}")
+  take_out(user, listed(user, round, "Slip of {name}"), "Slip of {name}")
 }

@@ -5,6 +5,11 @@ import ./main { play }
 
 with scenarios
 
+// Has the admin start a round, and returns its id.
+pub fn started_round(title: Str = "Spring swap") -> Text {
+  signed_in("admin").send(Server.rounds.start(RoundDetails { title }))
+}
+
 test "an organizer starts rounds, and a newcomer sees the newest first" with test_tabs {
   play(() => {
     office = signed_in("admin").open_tab("/")

@@ -3,21 +3,51 @@
 import server/members
 import server/saved_state
 import server/store
-import ../share/details { RoundDetails }
+import ../share/details { GameDetails, RoundDetails }
 import ./roles { Role }
+import ./rules
 
 pub type UserName = Text
   where not it.is_blank() and it.char_count() <= 100, "Enter a name of up to 100 characters."
 
 pub data Round { details: RoundDetails, closed_at: Moment? = none }
 
+// One collector's copy of a game, in one round. `revision` goes up with each edit.
+pub data Game { round_id: Text, owner_id: Text, details: GameDetails, revision: Int = 1 }
+
+pub data GameIndexes { round: store.Index<Text>, owner_and_round: store.Index<(Text, Text)> }
+
+pub GameIndexes is store.Indexes<Text, Game> {
+  fn add_keys(edit self, _id: Text, game: Game) {
+    @round.add(game.round_id)
+    @owner_and_round.add((game.owner_id, game.round_id))
+  }
+}
+
 pub type State {
   // By user id. Show these to others, and not email addresses.
   pub names: store.Table<Text, UserName> = store.Table(),
   pub rounds: store.Table<Text, Round> = store.Table(),
+  pub games: store.Table<Text, Game, store.InMemory, GameIndexes> = store.Table(),
 }
 
 pub State is store.Tables
+
+pub fn State.is_open(self, round_id: Str) -> Bool {
+  // The rules and the mutations both call this, so only this claim would notice a mistake in it.
+  claim result == (@rounds.has(round_id) and @rounds.get(round_id)?.closed_at is none)
+
+  @rounds.get(round_id) is some(round) and round.closed_at is none
+}
+
+// Returns the ids of a round's games, oldest first.
+pub fn State.games_in(self, round_id: Str) -> List<Text> {
+  @games.all_with_key(it => it.round, round_id).keys()
+}
+
+pub fn State.games_of(self, owner_id: Str, round_id: Str) -> List<Text> {
+  @games.all_with_key(it => it.owner_and_round, (owner_id, round_id)).keys()
+}
 
 pub const database = saved_state.Database<State>.new()
 
@@ -38,7 +68,7 @@ pub State is saved_state.Stored {
   // This runs after every change, whichever mutation, job or sign-up made it. If a rule is broken,
   // nothing is saved. Each `proved require` also has the prover show that no change breaks it.
   fn rules(before: State, after: State, edit tx: saved_state.Tx) {
-    State { names, rounds } = after
+    State { names, rounds, games: _ } = after
     is_organizer = tx.role >= Role.organizer.rank()
 
     only_own_name = names.all_changes(before.names, (user_id, _, _) => user_id == tx.user_id)
@@ -48,5 +78,25 @@ pub State is saved_state.Stored {
     kept_organizing =
       tx.keeps_rule("only an organizer can run a round", same_rounds or is_organizer)
     proved require kept_organizing
+
+    kept_closed =
+      tx.keeps_rule("a closed round stays closed", rules.closed_rounds_stay_closed(before, after))
+    proved require kept_closed
+
+    kept_games = tx.keeps_rule(
+      "games only change in an open round",
+      rules.games_change_while_open(before, after),
+    )
+    proved require kept_games
+
+    kept_owners = tx.keeps_rule(
+      "only its owner can list or edit a game",
+      rules.only_own_games(before, after, tx.user_id, is_organizer),
+    )
+    proved require kept_owners
+
+    kept_revisions =
+      tx.keeps_rule("an edited game gets a new revision", rules.edits_are_revisions(before, after))
+    proved require kept_revisions
   }
 }

@@ -8,9 +8,21 @@ fn rank_of(user_id: Str) -> Int {
 
 const open_round = Round { details: RoundDetails { title: "Swap" } }
 
+const closed_round = Round { ..open_round, closed_at: Moment.epoch() }
+
+fn game_of(owner_id: Str, round_id: Str = "open", revision: Int = 1) -> Game {
+  Game { round_id, owner_id, details: GameDetails { title: "A game" }, revision }
+}
+
 fn sample() -> State {
   var db = State {}
   db.rounds.insert("open", open_round)
+  db.games.insert("azul", game_of("ann"))
+  db.games.insert("brass", game_of("bo"))
+
+  db.rounds.insert("closed", closed_round)
+  db.games.insert("arboretum", game_of("ann", "closed"))
+  db.games.insert("bohnanza", game_of("bo", "closed"))
   db
 }
 
@@ -34,4 +46,36 @@ test "only an organizer can run a round" {
   expect refusal("olga", db => db.rounds.put("new", open_round)) is none
   expect refusal("ann", db => db.rounds.put("new", open_round)) == rule
   expect refusal("ann", db => db.rounds.remove("open")) == rule
+}
+
+test "a closed round stays closed" {
+  rule = "a closed round stays closed"
+  expect refusal("olga", db => db.rounds.put("open", closed_round)) is none
+  expect refusal("olga", db => db.rounds.put("closed", open_round)) == rule
+  expect refusal("olga", db => db.rounds.remove("closed")) == rule
+}
+
+test "games only change in an open round" {
+  rule = "games only change in an open round"
+  expect refusal("ann", db => db.games.put("new", game_of("ann"))) is none
+  expect refusal("ann", db => db.games.put("new", game_of("ann", each("closed", "nowhere"))))
+    == rule
+  expect refusal("ann", db => db.games.put("arboretum", game_of("ann", each("open", "closed"), 2)))
+    == rule
+  expect refusal(each("ann", "olga"), db => db.games.remove("arboretum")) == rule
+}
+
+test "only its owner can list or edit a game" {
+  rule = "only its owner can list or edit a game"
+  expect refusal(each("bo", "olga"), db => db.games.put("new", game_of("ann"))) == rule
+  expect refusal("olga", db => db.games.put("azul", game_of(each("ann", "olga"), revision: 2)))
+    == rule
+  expect refusal("bo", db => db.games.remove("azul")) == rule
+  expect refusal(each("ann", "olga"), db => db.games.remove("azul")) is none
+}
+
+test "an edited game gets a new revision" {
+  edited = Game { ..game_of("ann"), details: GameDetails { title: "Uno" } }
+  expect refusal("ann", db => db.games.put("azul", edited)) == "an edited game gets a new revision"
+  expect refusal("ann", db => db.games.put("azul", Game { ..edited, revision: 2 })) is none
 }

@@ -1,0 +1,73 @@
+// The games that collectors have listed in a round.
+import calls { Edit, Seen }
+import fields
+import server/backend { Tx, User }
+import ../share/details { GameDetails }
+import ./access
+import ./account
+import ./state { State }
+
+// This keeps one collector from burying everyone else's games.
+const max_games_each = 100
+
+pub data Game {
+  key id: Text,
+  details: GameDetails,
+  revision: Int,
+  owner: Text,
+  is_mine: Bool,
+  may_edit: Bool,
+  may_remove: Bool,
+}
+
+pub Game is fields.Fields
+
+pub fn shown(db: State, user: User, id: Str) -> Game {
+  saved = access.game(db, user, id, :read)
+  Game {
+    id,
+    details: saved.details,
+    revision: saved.revision,
+    owner: account.name_of(db, saved.owner_id),
+    is_mine: saved.owner_id == user.id,
+    may_edit: access.game_refusal(db, user, saved, :change) is none,
+    may_remove: access.game_refusal(db, user, saved, :remove) is none,
+  }
+}
+
+export query list(user: User, db: State, round_id: Text) -> List<Game> {
+  db.games_in(round_id).map(id => shown(db, user, id))
+}
+
+export mutation add(edit db: State, edit tx: Tx, round_id: Text, details: GameDetails) -> Text {
+  _ = access.open_round(db, round_id)
+  if db.games_of(tx.user_id, round_id).size >= max_games_each {
+    fail calls.invalid("You can list up to {max_games_each} games in a round.")
+  }
+
+  id = tx.new_id()
+  db.games.insert(id, state.Game { round_id, owner_id: tx.user_id, details })
+  id
+}
+
+export mutation update(
+  user: User,
+  edit db: State,
+  id: Text,
+  change: Edit<GameDetails>,
+) -> GameDetails {
+  saved = access.game(db, user, id, :change)
+  details = change.over(saved.details)
+
+  // A new revision voids everyone's ticks, so saving the form as it was mustn't make one.
+  if details != saved.details {
+    db.games.put(id, state.Game { ..saved, details, revision: saved.revision + 1 })
+  }
+
+  details
+}
+
+export mutation remove(user: User, edit db: State, id: Text, seen: Seen<GameDetails>) {
+  seen.check_unchanged(access.game(db, user, id, :remove).details)
+  db.games.remove(id)
+}

@@ -1,0 +1,35 @@
+// What each rule in state.stet means. Each compares the State before a change with the one after
+// it.
+import ./state { State }
+
+pub fn closed_rounds_stay_closed(before: State, after: State) -> Bool {
+  after.rounds.all_changes(before.rounds, (_, was, now) => {
+    was?.closed_at is none or now?.closed_at == was?.closed_at
+  })
+}
+
+pub fn games_change_while_open(before: State, after: State) -> Bool {
+  after.games.all_old_rows(before.games, game => after.is_open(game.round_id))
+    and after.games.all_new_values(before.games, game => game.round_id, id => after.is_open(id))
+}
+
+pub fn only_own_games(before: State, after: State, user_id: Str, is_organizer: Bool) -> Bool {
+  after.games.all_changes(before.games, (_, was, now) => {
+    was_theirs = was is none or was?.owner_id == user_id
+    if now is some(game) {
+      was_theirs and game.owner_id == user_id
+    } else {
+      was_theirs or is_organizer
+    }
+  })
+}
+
+pub fn edits_are_revisions(before: State, after: State) -> Bool {
+  after.games.all_changes(before.games, (_, was, now) => {
+    if was is some(earlier) and now is some(later) {
+      later.revision > earlier.revision
+    } else {
+      true
+    }
+  })
+}
