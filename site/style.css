@@ -17,6 +17,11 @@
 }
 .cards.roomy { --card-width: 20rem; gap: 1rem }
 
+h1, h2, h3 { overflow-wrap: anywhere }
+.field-pair { --column-width: 9rem; --gap: 1rem }
+.round-status { --gap: 0.4rem 0.75rem }
+.round-notes { max-width: 48rem; white-space: pre-line; overflow-wrap: anywhere }
+
 .sign-in { width: 100%; max-width: 24rem; margin-inline: auto }
 .signed-out { visibility: hidden }
 .sign-in-again { width: 26rem; border: 0; background: none; box-shadow: none }

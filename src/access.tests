@@ -15,6 +15,7 @@ test "each route keeps users apart" with scenarios {
     :shared("/_calls/account/join"),
     :shared("/_calls/reset/*"),
     :shared("/_calls/rounds/list"),
+    :shared("/_calls/rounds/one"),
     :shared("/_calls/games/list"),
     :shared_input("/_calls/games/add", "round_id"),
   ])

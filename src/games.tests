@@ -1,4 +1,5 @@
-import server/scenarios { TestClient, anonymous, kill, start }
+import test_tabs { css }
+import server/scenarios { TestClient, anonymous, becomes_true, kill, start }
 import ./account { joined, signed_in }
 import ./main { play }
 import ./rounds { started_round }
@@ -74,5 +75,50 @@ test "a collector can list 100 games in each round" {
     for number in 1..=100 { _ = listed(ann, round, "Game {number}") }
     expect listed(ann, round, "One more") fails e and e.message.contains("up to 100 games")
     _ = (listed(ann, started_round(), "One more"), listed(joined("bo"), round, "Brass"))
+  })
+}
+
+// ## Through the page
+
+test "a collector lists, edits and removes a game, while another watches" with test_tabs {
+  play(() => {
+    address = "/rounds/{started_round()}"
+    (ann, bo) = (joined("ann").open_tab(address), joined("bo").open_tab(address))
+    expect bo.is_visible("No games here")
+    ann.click("List a game")
+    ann.type("Title", " ")
+    ann.type("Its condition", "worn")
+    ann.click("List it")
+    expect ann.is_visible("Enter a title of up to 100 characters.")
+    ann.type("Title", "Azul")
+    ann.click("List it")
+    expect becomes_true(5s, () => bo.texts(css(".game-card .badge")) == ["Worn"])
+
+    ann.click("Open Azul")
+    ann.click("Edit game")
+    ann.type("Notes", "One tile is chipped.")
+    ann.click("Save")
+    expect becomes_true(5s, () => bo.is_visible("One tile is chipped."))
+    bo.click("Open Azul")
+    expect not bo.is_visible("Edit game") and not bo.is_visible("Remove game")
+
+    ann.click("Remove game")
+    ann.click("Take it out")
+    expect becomes_true(5s, () => bo.is_visible("No games here"))
+  })
+}
+
+test "a round's games are counted, sorted by title, and can be searched" with test_tabs {
+  play(() => {
+    (ann, bo, round) = (joined("ann"), joined("bo"), started_round())
+    _ = (listed(ann, round, "Catan"), listed(bo, round, "Azul"), listed(ann, round, "Cascadia"))
+    _ = listed(joined("cy"), started_round("Another"), "Calico")
+    tab = ann.open_tab("/")
+    tab.click("Spring swap")
+    expect tab.is_visible("3 games from 2 collectors")
+    expect tab.texts(css(".game-card h3")) == ["Azul", "Cascadia", "Catan"]
+    expect tab.texts(css(".game-card .owner")) == ["bo", "Yours", "Yours"]
+    tab.type("Search games", "ca")
+    expect becomes_true(2s, () => tab.texts(css(".game-card h3")) == ["Cascadia", "Catan"])
   })
 }

@@ -6,17 +6,32 @@ import ../share/details { RoundDetails }
 import ./access
 import ./state { State }
 
-pub data Round { key id: Text, details: RoundDetails, closed_at: Moment? }
+pub data Round {
+  key id: Text,
+  details: RoundDetails,
+  closed_at: Moment?,
+  game_count: Int,
+  collector_count: Int,
+}
 
 pub fn shown(db: State, id: Str) -> Round {
   saved = access.round(db, id)
-  Round { id, details: saved.details, closed_at: saved.closed_at }
+  owners = db.games.all_with_key(it => it.round, id).map(row => row.value().owner_id)
+  Round {
+    id,
+    details: saved.details,
+    closed_at: saved.closed_at,
+    game_count: owners.size,
+    collector_count: Set.of(owners).size,
+  }
 }
 
 // Gives the newest round first.
 export query list(_: User, db: State) -> List<Round> {
   db.rounds.all().reversed().keys().map(id => shown(db, id))
 }
+
+export query one(_: User, db: State, id: Text) -> Round { shown(db, id) }
 
 export mutation start(_: Staff, edit db: State, edit tx: Tx, details: RoundDetails) -> Text {
   check_not_past(details.closes_on, tx.now)

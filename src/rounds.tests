@@ -1,5 +1,5 @@
 import test_tabs { css, open_tab }
-import server/scenarios { anonymous }
+import server/scenarios { anonymous, wait }
 import ./account { join_by_form, joined, signed_in }
 import ./main { play }
 
@@ -44,5 +44,17 @@ test "only an organizer can start a round, and a visitor sees none" {
     starting = Server.rounds.start(RoundDetails { title: "Spring swap" })
     expect joined("ann").send(starting) fails e and e.kind is :forbidden
     expect anonymous().send(Server.rounds.list()) fails e and e.kind is :signed_out
+  })
+}
+
+test "a round stays open past its planned day, and says so" with test_tabs {
+  play(() => {
+    admin = signed_in("admin")
+    details = RoundDetails { title: "Spring swap", closes_on: time.Date.parse("2027-03-01") }
+    tab = admin.open_tab("/rounds/{admin.send(Server.rounds.start(details))}")
+    expect tab.is_visible("Open, due to close Mar 1, 2027")
+    tab.close()
+    wait(24h)
+    expect admin.open_tab("/").is_visible("Still open, but was due to close Mar 1, 2027")
   })
 }

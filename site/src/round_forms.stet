@@ -1,5 +1,6 @@
 // An organizer's forms for a round.
 import editing { Draft }
+import router
 import widgets/dialog
 import ../../share/details { RoundDetails }
 import ../../src/rounds
@@ -13,9 +14,9 @@ pub view NewRoundDialog(on.close) {
       edits={edit @draft}
       key={1}
       on.submit={
-        _ = await Server.rounds.start(form)
+        id = await Server.rounds.start(form)
         form.reset()
-        on.close()
+        router.push("/rounds/{id}")
       }
     >
       <h2>"New round"</h2>

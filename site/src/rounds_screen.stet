@@ -1,10 +1,10 @@
 // The first screen, which lists the rounds.
 import icons { Icon }
-import locale
 import ../../src/account
 import ../../src/rounds { Round }
 import ./layout { Empty, Shell }
 import ./round_forms { NewRoundDialog }
+import ./round_status { RoundStatus }
 
 view RoundsScreen() at "/" in Shell {
   live all_rounds = await Server.rounds.list()
@@ -36,7 +36,7 @@ view RoundsScreen() at "/" in Shell {
 
 view RoundCard(round: Round) {
   <li class="card stack round-card">
-    <h3>{round.details.title}</h3>
-    if round.details.closes_on is some(day) { <p class="muted">"Closes {locale.date(day)}"</p> }
+    <h3><a href="/rounds/{round.id}">{round.details.title}</a></h3>
+    <RoundStatus round={round}/>
   </li>
 }
