@@ -2,8 +2,9 @@
 // test the user themselves.
 import calls
 import server/backend { User }
+import server/private_rows { Private }
 import ./roles { Role }
-import ./state { Game, Round, State }
+import ./state { Game, Round, State, WantList }
 
 const has_closed = "This round has closed, so its games and want lists can't change."
 
@@ -45,4 +46,20 @@ table game_rules(action: GameAction, is_open: Bool, is_owner: Bool, is_organizer
   _       | _     | true | _    => none
   :remove | _     | _    | true => none
   _       | _     | _    | _    => "That isn't your game."
+}
+
+// Someone else's list looks just like one that has no ticks.
+pub fn own_want_list(db: State, user: User, game_id: Str) -> WantList {
+  claim if db.want_lists.get(game_id)?.owner != user.id { result.ticks.size == 0 }
+
+  stored = db.want_lists.get(game_id) else return WantList {}
+  own(user, stored) else WantList {}
+}
+
+// Returns none if the row is someone else's.
+pub fn own<T>(user: User, stored: Private<T>) -> read T? {
+  from stored
+  claim if result is not none { stored.owner == user.id }
+
+  stored.read(private_rows.read_as(user.id))
 }

@@ -6,6 +6,7 @@ import ./games { listed, retitle, take_out }
 import ./main { play }
 import ./people { invited }
 import ./rounds { started_round }
+import ./wants { Club, new_club, ticking }
 
 // This fails if a collector can see or change what's another's, or use what's only for organizers.
 // It finds each export by itself, and what the app is meant to share is listed here.
@@ -18,12 +19,12 @@ test "each route keeps users apart" with scenarios {
     :shared("/_calls/rounds/one"),
     :shared("/_calls/games/list"),
     :shared_input("/_calls/games/add", "round_id"),
+    :shared_input("/_calls/wants/set", "wanted_id"),
   ])
 }
 
 // The test above lets a `:shared` route send anything. This one plays a scene twice, changing only
-// a secret, and fails if any route then sends an outsider something different. Copy it for each
-// thing that your app hides, such as a private title or a bid.
+// a secret, and fails if any route then sends an outsider something different.
 test "only organizers can tell what a collector's email address is" with scenarios {
   set_time_limit(5m)
   two_worlds.run(play, worlds => {
@@ -34,6 +35,23 @@ test "only organizers can tell what a collector's email address is" with scenari
       () => admin.post_call(Server.people.invite("Ann", "ann@example.com", :collector)),
       () => admin.post_call(Server.people.invite("Ann", "amy@example.com", :collector)),
     )
+  })
+}
+
+test "nobody can tell what's on another's want list, or that it has any ticks" with scenarios {
+  set_time_limit(5m)
+  two_worlds.run(play, worlds => {
+    Club { round, ann, bo, azul, brass, .. } = new_club()
+    outsiders = [copy bo, signed_in("admin"), anonymous()]
+    _ = worlds.secretly(owner: ann, outsiders: outsiders, () => ann.post_call(ticking(azul, brass)))
+    bo.send(ticking(brass, azul))
+    for user in outsiders[..] + [ann] {
+      _ = (user.post_call(Server.wants.mine(round)), user.post_call(Server.games.list(round)))
+      _ = user.post_call(Server.rounds.one(round))
+    }
+
+    retitle(bo, brass, "Brass", "Bus")
+    take_out(bo, brass, "Bus")
   })
 }
 
@@ -52,6 +70,9 @@ fn set_up_users(name: Str) -> Customer {
     (invited("clerk-{name}", :organizer), invited("left-{name}", :organizer))
   round = started_round("Swap for {name}")
   list_games(user, round, name)
+  (offered, wanted) = (listed(user, round, "Offer of {name}"), listed(leaver, round, "Prize"))
+  user.send(ticking(offered, wanted))
+  leaver.send(ticking(wanted, offered))
   Customer {
     people: [user],
     staff: [copy admin, copy clerk],  // They may see every user's data.

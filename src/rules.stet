@@ -33,3 +33,17 @@ pub fn edits_are_revisions(before: State, after: State) -> Bool {
     }
   })
 }
+
+pub fn want_lists_change_while_open(before: State, after: State) -> Bool {
+  after.want_lists.all_changes(before.want_lists, (game_id, _, _) => {
+    before.games.get(game_id) is some(game) and after.is_open(game.round_id)
+  })
+}
+
+// A list also goes when an organizer takes its game out.
+pub fn only_own_want_lists(before: State, after: State, user_id: Str) -> Bool {
+  after.want_lists.all_changes(before.want_lists, (game_id, _, now) => {
+    game = after.games.get(game_id) else return now is none
+    game.owner_id == user_id and (now is none or now?.owner == user_id)
+  })
+}

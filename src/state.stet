@@ -1,6 +1,7 @@
 // What the server saves, and the rules that every change has to follow. Rows are held in memory,
 // and each change is synced to a log on disk before the reply is sent.
 import server/members
+import server/private_rows { Private }
 import server/saved_state
 import server/store
 import ../share/details { GameDetails, RoundDetails }
@@ -24,11 +25,15 @@ pub GameIndexes is store.Indexes<Text, Game> {
   }
 }
 
+// The games that would be accepted for one game, each by its id, with the revision that was ticked.
+pub data WantList { ticks: Map<Text, Int> = Map() }
+
 pub type State {
   // By user id. Show these to others, and not email addresses.
   pub names: store.Table<Text, UserName> = store.Table(),
   pub rounds: store.Table<Text, Round> = store.Table(),
   pub games: store.Table<Text, Game, store.InMemory, GameIndexes> = store.Table(),
+  pub want_lists: store.Table<Text, Private<WantList>> = store.Table(),  // by the offered game's id
 }
 
 pub State is store.Tables
@@ -68,7 +73,7 @@ pub State is saved_state.Stored {
   // This runs after every change, whichever mutation, job or sign-up made it. If a rule is broken,
   // nothing is saved. Each `proved require` also has the prover show that no change breaks it.
   fn rules(before: State, after: State, edit tx: saved_state.Tx) {
-    State { names, rounds, games: _ } = after
+    State { names, rounds, games: _, want_lists: _ } = after
     is_organizer = tx.role >= Role.organizer.rank()
 
     only_own_name = names.all_changes(before.names, (user_id, _, _) => user_id == tx.user_id)
@@ -98,5 +103,17 @@ pub State is saved_state.Stored {
     kept_revisions =
       tx.keeps_rule("an edited game gets a new revision", rules.edits_are_revisions(before, after))
     proved require kept_revisions
+
+    kept_lists = tx.keeps_rule(
+      "want lists only change in an open round",
+      rules.want_lists_change_while_open(before, after),
+    )
+    proved require kept_lists
+
+    kept_own_lists = tx.keeps_rule(
+      "only its owner can change a want list",
+      rules.only_own_want_lists(before, after, tx.user_id),
+    )
+    proved require kept_own_lists
   }
 }

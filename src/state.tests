@@ -14,15 +14,26 @@ fn game_of(owner_id: Str, round_id: Str = "open", revision: Int = 1) -> Game {
   Game { round_id, owner_id, details: GameDetails { title: "A game" }, revision }
 }
 
+fn list_of(owner_id: Str, wanted_id: Str, revision: Int = 1) -> Private<WantList> {
+  var list = WantList {}
+  list.ticks[wanted_id] = revision
+  Private(owner_id, list)
+}
+
+// In each round, Ann and Bo want each other's game.
 fn sample() -> State {
   var db = State {}
   db.rounds.insert("open", open_round)
   db.games.insert("azul", game_of("ann"))
   db.games.insert("brass", game_of("bo"))
+  db.want_lists.insert("azul", list_of("ann", "brass"))
+  db.want_lists.insert("brass", list_of("bo", "azul"))
 
   db.rounds.insert("closed", closed_round)
   db.games.insert("arboretum", game_of("ann", "closed"))
   db.games.insert("bohnanza", game_of("bo", "closed"))
+  db.want_lists.insert("arboretum", list_of("ann", "bohnanza"))
+  db.want_lists.insert("bohnanza", list_of("bo", "arboretum"))
   db
 }
 
@@ -78,4 +89,19 @@ test "an edited game gets a new revision" {
   edited = Game { ..game_of("ann"), details: GameDetails { title: "Uno" } }
   expect refusal("ann", db => db.games.put("azul", edited)) == "an edited game gets a new revision"
   expect refusal("ann", db => db.games.put("azul", Game { ..edited, revision: 2 })) is none
+}
+
+test "want lists only change in an open round" {
+  rule = "want lists only change in an open round"
+  expect refusal("ann", db => db.want_lists.put("azul", list_of("ann", "bus"))) is none
+  expect refusal("ann", db => db.want_lists.put("arboretum", list_of("ann", "bus"))) == rule
+  expect refusal("ann", db => db.want_lists.remove("arboretum")) == rule
+}
+
+test "only its owner can change a want list" {
+  rule = "only its owner can change a want list"
+  other = each("bo", "olga")
+  expect refusal(other, db => db.want_lists.put("azul", list_of(other, "bus"))) == rule
+  expect refusal(other, db => db.want_lists.remove("azul")) == rule
+  expect refusal("ann", db => db.want_lists.put("azul", list_of(other, "bus"))) == rule
 }

@@ -1,0 +1,120 @@
+import calls { ExportCall }
+import tasks
+import server/scenarios { TestClient }
+import ./account { joined, signed_in }
+import ./games { listed, retitle, take_out }
+import ./main { play }
+import ./rounds { started_round }
+
+with scenarios
+
+// A round in which Ann has listed Azul, Bo has listed Brass, and Cy has listed Catan.
+pub data Club {
+  round: Text,
+  ann: TestClient,
+  bo: TestClient,
+  cy: TestClient,
+  azul: Text,
+  brass: Text,
+  catan: Text,
+}
+
+pub fn new_club() -> Club {
+  (round, ann, bo, cy) = (started_round(), joined("ann"), joined("bo"), joined("cy"))
+  azul = listed(ann, round, "Azul")
+  brass = listed(bo, round, "Brass")
+  catan = listed(cy, round, "Catan")
+  Club { round, ann, bo, cy, azul, brass, catan }
+}
+
+pub fn ticking(offered_id: Str, wanted_id: Str, revision: Int = 1) -> ExportCall<()> {
+  Server.wants.set(Tick { offered_id, wanted_id }, revision, true)
+}
+
+pub fn unticking(offered_id: Str, wanted_id: Str) -> ExportCall<()> {
+  Server.wants.set(Tick { offered_id, wanted_id }, 1, false)
+}
+
+pub fn first_list(owner: TestClient, round_id: Str) -> WantList {
+  copy owner.send(Server.wants.mine(round_id))[0]
+}
+
+test "each game has a want list of its own" {
+  play(() => {
+    Club { round, ann, azul, brass, catan, .. } = new_club()
+    agricola = listed(ann, round, "Agricola")
+    for call in [
+      ticking(azul, brass),
+      ticking(azul, brass),
+      ticking(azul, catan),
+      ticking(agricola, catan),
+      unticking(azul, catan),
+    ] {
+      ann.send(call)
+    }
+
+    lists = ann.send(Server.wants.mine(round))
+    expect lists == [
+      WantList { game_id: azul, wanted: [brass] },
+      WantList { game_id: agricola, wanted: [catan] },
+    ]
+  })
+}
+
+test "a tick has to be on someone else's game in the same round" {
+  play(() => {
+    Club { round, ann, bo, azul, .. } = new_club()
+    (agricola, elsewhere) = (listed(ann, round, "Agricola"), listed(bo, started_round(), "Bus"))
+    expect ann.send(ticking(azul, agricola)) fails e and e.message == "That game is already yours."
+    expect ann.send(ticking(azul, elsewhere)) fails e and e.message.contains("another round")
+    expect ann.send(ticking(azul, "nothing")) fails e and e.kind is :not_found
+  })
+}
+
+test "nobody else can change a want list, not even an admin" {
+  play(() => {
+    Club { round, ann, bo, azul, brass, catan, .. } = new_club()
+    ann.send(ticking(azul, catan))
+    for other in [bo, signed_in("admin")] {
+      expect other.send(ticking(azul, brass)) fails e and e.message == "That isn't your game."
+      expect other.send(unticking(azul, catan)) fails e and e.kind is :forbidden
+    }
+
+    expect first_list(ann, round).wanted == [catan]
+  })
+}
+
+test "a tick stops counting when its game is edited, until it's ticked again" {
+  play(() => {
+    Club { round, ann, bo, azul, brass, .. } = new_club()
+    ann.send(ticking(azul, brass))
+    retitle(bo, brass, "Brass", "Brass")
+    expect first_list(ann, round).wanted == [brass]
+
+    retitle(bo, brass, "Brass", "Uno")
+    expect first_list(ann, round) == WantList { game_id: azul, outdated: [brass] }
+    expect ann.send(ticking(azul, brass)) fails e and e.message.contains("just edited")
+    ann.send(ticking(azul, brass, revision: 2))
+    expect first_list(ann, round) == WantList { game_id: azul, wanted: [brass] }
+  })
+}
+
+test "a game that's taken out leaves everyone's lists, and takes its own with it" {
+  play(() => {
+    Club { round, ann, bo, azul, brass, .. } = new_club()
+    ann.send(ticking(azul, brass))
+    bo.send(ticking(brass, azul))
+    take_out(signed_in("admin"), brass, "Brass")
+    expect first_list(ann, round) == WantList { game_id: azul }
+    expect bo.send(Server.wants.mine(round)).is_empty()
+  })
+}
+
+test "ticks that are made at the same time are all kept" {
+  play(() => {
+    Club { round, ann, azul, brass, catan, .. } = new_club()
+    wanted = [brass, catan]
+    _ = simulate(only: [], () => tasks.map_index(2, i => ann.post_call(ticking(azul, wanted[i]))))
+    expect first_list(ann, round).wanted.sorted() == wanted
+  })
+}
