@@ -22,6 +22,11 @@ h1, h2, h3 { overflow-wrap: anywhere }
 .round-status { --gap: 0.4rem 0.75rem }
 .round-notes { max-width: 48rem; white-space: pre-line; overflow-wrap: anywhere }
 
+.tick-row { --box-size: 1.6rem; display: flex; align-items: center; gap: 0.75rem; cursor: pointer }
+.tick-row input { flex: none; margin: 0 }
+.tick-row small { display: block; color: var(--muted-foreground); font-weight: 400 }
+.tick-row :is(strong, small) { overflow-wrap: anywhere }
+
 .sign-in { width: 100%; max-width: 24rem; margin-inline: auto }
 .signed-out { visibility: hidden }
 .sign-in-again { width: 26rem; border: 0; background: none; box-shadow: none }

@@ -1,6 +1,7 @@
 import calls { ExportCall }
 import tasks
-import server/scenarios { TestClient }
+import test_tabs { css }
+import server/scenarios { TestClient, becomes_true, wait }
 import ./account { joined, signed_in }
 import ./games { listed, retitle, take_out }
 import ./main { play }
@@ -116,5 +117,78 @@ test "ticks that are made at the same time are all kept" {
     wanted = [brass, catan]
     _ = simulate(only: [], () => tasks.map_index(2, i => ann.post_call(ticking(azul, wanted[i]))))
     expect first_list(ann, round).wanted.sorted() == wanted
+  })
+}
+
+// ## Through the page
+
+test "a collector ticks from either screen, and both show the same lists" with test_tabs {
+  play(() => {
+    Club { round, ann, bo, .. } = new_club()
+    _ = listed(ann, round, "Agricola")
+    tab = ann.open_tab("/rounds/{round}/mine")
+    expect tab.texts(css("td strong")) == ["Brass", "Catan"]
+    tab.click("Accept Brass from bo")
+    tab.click("Accept Catan from cy")
+    expect tab.texts(css(".game-choice small")) == ["2 ticked", "Nothing ticked"]
+
+    tab.click("All games")
+    tab.click("Open Catan")
+    expect tab.is_checked("Give Azul") and not tab.is_checked("Give Agricola")
+    tab.click("Give Agricola")
+    tab.click("Done")
+    buttons = css(".game-card button")
+    expect tab.texts(buttons) == ["Details", "Details", "On 1 list", "On 2 lists"]
+    expect bo.open_tab("/rounds/{round}").texts(buttons)
+      == ["Want it", "Want it", "Details", "Want it"]
+
+    tab.click("Your want lists")
+    tab.click("Want list for Agricola")
+    tab.click("Only ticked")
+    expect tab.texts(css("td strong")) == ["Catan"]
+    tab.click("Accept Catan from cy")
+    expect tab.texts(css(".game-choice small")) == ["2 ticked", "Nothing ticked"]
+  })
+}
+
+test "a collector is told when a game that they ticked is edited" with test_tabs {
+  play(() => {
+    Club { round, ann, bo, brass, .. } = new_club()
+    tab = ann.open_tab("/rounds/{round}/mine")
+    tab.click("Accept Brass from bo")
+    retitle(bo, brass, "Brass", "Uno")
+    expect becomes_true(5s, () => tab.is_visible("Nothing ticked, 1 edited since"))
+    expect tab.has_text(css(".alert"), "Uno has been edited")
+      and not tab.is_checked("Accept Uno from bo")
+    tab.click(each("Forget Uno", "Accept Uno from bo"))
+    expect tab.count(css(".alert")) == 0
+  })
+}
+
+test "a collector is warned only if they could get two copies of a game" with test_tabs {
+  play(() => {
+    Club { round, ann, bo, azul, catan, .. } = new_club()
+    (agricola, _) = (listed(ann, round, "Agricola"), listed(bo, round, "catan"))
+    for offered in [azul, agricola] { ann.send(ticking(offered, catan)) }
+    tab = ann.open_tab("/rounds/{round}/mine")
+    expect tab.count(css(".alert")) == 0
+    tab.click("Accept catan from bo")
+    expect tab.has_text(css(".alert"), "You could get two copies of catan,")
+  })
+}
+
+test "a tick outlasts a lost reply, and goes back if it can't be saved" with test_tabs {
+  play(() => {
+    Club { round, ann, brass, .. } = new_club()
+    tab = ann.open_tab("/rounds/{round}/mine")
+    tab.set_network(:lost_reply(1))
+    tab.click("Accept Brass from bo")
+    wait(45s)
+    tab.set_network(:offline)
+    tab.click("Accept Catan from cy")
+    expect tab.is_checked("Accept Catan from cy")
+    wait(1m)
+    expect tab.is_checked("Accept Brass from bo") and not tab.is_checked("Accept Catan from cy")
+    expect first_list(ann, round).wanted == [brass]
   })
 }

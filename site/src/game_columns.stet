@@ -7,8 +7,8 @@ pub fn game_columns() -> List<Column> {
   conditions = Condition.all.map(it => FilterOption { value: it.name, label: it.label })
   [
     column("details.title", "Game", cell_class: "wrap", also_shows: ["details.notes"]),
-    column("details.genre", "Kind", options: genres),
-    column("details.condition", "Condition", options: conditions),
+    column("details.genre", "Kind", options: genres, cell_class: "wide-only"),
+    column("details.condition", "Condition", options: conditions, cell_class: "card-top"),
     column("owner", "Owner"),
   ]
 }

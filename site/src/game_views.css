@@ -1,6 +1,7 @@
 .game { display: flex; align-items: start; gap: 1rem }
-.game > div { display: grid; gap: 0.35rem; flex: 1; min-width: 0; overflow-wrap: anywhere }
+.game > div { display: grid; gap: 0.45rem; flex: 1; min-width: 0; overflow-wrap: anywhere }
 .game .row { --gap: 0.5rem }
+.game :is(p, h3) { margin: 0 }
 h3 { font-size: 1.1rem; line-height: 1.25 }
 small, .notes { color: var(--muted-foreground) }
 .notes { font-size: 0.875rem; white-space: pre-line }

@@ -3,3 +3,5 @@
 .game-card :global(.notes) { display: -webkit-box; -webkit-box-orient: vertical; -webkit-line-clamp: 2; overflow: hidden }
 .game-card button { flex: none }
 .owner { overflow: hidden; font-size: 0.875rem; text-overflow: ellipsis; white-space: nowrap }
+.wanted { border-color: var(--primary-text) }
+.wanted button { color: var(--primary-text); background: var(--selected) }

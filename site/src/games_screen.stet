@@ -1,12 +1,14 @@
 // Every game in a round, to browse.
 import avatar { Avatar }
+import icons { Icon }
 import extra/data_table
-import widgets/dialog
 import widgets/toasts
 import ../../src/games { Game }
 import ../../src/rounds
+import ../../src/wants
 import ./game_columns { game_columns }
-import ./game_forms { GameButtons, ListGameButton }
+import ./game_dialog { GameDialog }
+import ./game_forms { ListGameButton }
 import ./game_views { GameSummary }
 import ./layout { Empty }
 import ./round_layout { RoundLayout }
@@ -14,6 +16,8 @@ import ./round_layout { RoundLayout }
 view GamesScreen(id: Text) at "/rounds/{id}" in RoundLayout {
   live round = await Server.rounds.one(id)
   live listed = await Server.games.list(id)
+  live lists = await Server.wants.mine(id)
+  live is_open = @round.closed_at is none
   live table =
     data_table.table(@listed, game => game.id, game_columns(), default_sort: "details.title")
   var opened_id: Text? = none
@@ -22,7 +26,7 @@ view GamesScreen(id: Text) at "/rounds/{id}" in RoundLayout {
     <data_table.Search table={@table} label="Search games"/>
     <data_table.Filter table={@table} field="details.genre"/>
     <data_table.Filter table={@table} field="details.condition"/>
-    if @round.closed_at is none {
+    if @is_open {
       <div class="end">
         <ListGameButton
           round_id={id}
@@ -38,18 +42,30 @@ view GamesScreen(id: Text) at "/rounds/{id}" in RoundLayout {
   } else {
     <ul class="cards">
       for row in @table.page key row.id {
-        <GameCard game={row.record} on.open={@opened_id = row.id}/>
+        <GameCard
+          game={row.record}
+          tick_count={@lists.count(list => list.wanted.has(row.id))}
+          is_open={@is_open}
+          on.open={@opened_id = row.id}
+        />
       }
     </ul>
     <data_table.Footer table={@table}/>
   }
   if @listed.first_where(game => game.id == @opened_id) is some(opened) {
-    <GameDialog game={opened} on.close={@opened_id = none}/>
+    <GameDialog
+      game={opened}
+      lists={@lists}
+      listed={@listed}
+      is_open={@is_open}
+      on.close={@opened_id = none}
+    />
   }
 }
 
-view GameCard(game: Game, on.open) {
-  <li class="card game-card">
+// `tick_count` is how many of this collector's lists have the game.
+view GameCard(game: Game, tick_count: Int, is_open: Bool, on.open) {
+  <li class="card game-card" class.wanted={tick_count > 0}>
     <GameSummary details={game.details}/>
     <div class="row">
       <Avatar name={game.owner}/>
@@ -57,20 +73,14 @@ view GameCard(game: Game, on.open) {
         if game.is_mine { "Yours" } else { {game.owner} }
       </span>
       <button class="small end" aria-label="Open {game.details.title}" on.click={on.open()}>
-        "Details"
+        if tick_count > 0 {
+          <Icon name={icons.check}/>"On {tick_count.with_noun("list", "lists")}"
+        } else if is_open and not game.is_mine {
+          <Icon name={icons.heart}/>"Want it"
+        } else {
+          "Details"
+        }
       </button>
     </div>
   </li>
-}
-
-view GameDialog(game: Game, on.close) {
-  <dialog.Dialog aria-label={game.details.title} on.close={on.close()}>
-    <div class="stack">
-      <GameSummary details={game.details}><p>"Listed by {game.owner}"</p></GameSummary>
-      <div class="row">
-        <GameButtons game={game}/>
-        <button class="primary end" autofocus on.click={on.close()}>"Done"</button>
-      </div>
-    </div>
-  </dialog.Dialog>
 }

@@ -7,6 +7,7 @@ import ./round_status { RoundStatus }
 
 table Tab | label: Str {
   games   | "All games"
+  mine    | "Your want lists"
 }
 
 pub view RoundLayout(id: Text, children: view()) at "/rounds/{id}" in Shell {

@@ -1,0 +1,47 @@
+// One game in full, with a box for each of this collector's games that they could give for it.
+import widgets/dialog
+import ../../src/games { Game }
+import ../../src/wants { WantList }
+import ./game_forms { GameButtons }
+import ./game_views { GameBox, GameSummary }
+import ./tick_box { TickBox }
+
+pub view GameDialog(
+  game: Game,
+  lists: List<WantList>,
+  listed: List<Game>,
+  is_open: Bool,
+  on.close,
+) {
+  <dialog.Dialog aria-label={game.details.title} on.close={on.close()}>
+    <div class="stack">
+      <GameSummary details={game.details}><p>"Listed by {game.owner}"</p></GameSummary>
+      if is_open and not game.is_mine { <Offers wanted={game} lists={lists} listed={listed}/> }
+      <div class="row">
+        <GameButtons game={game}/>
+        <button class="primary end" autofocus on.click={on.close()}>"Done"</button>
+      </div>
+    </div>
+  </dialog.Dialog>
+}
+
+view Offers(wanted: Game, lists: List<WantList>, listed: List<Game>) {
+  <fieldset>
+    <legend>"Which of your games would you give for it?"</legend>
+    for list in lists {
+      offered = listed.first_where(it => it.id == list.game_id) else continue
+      <label class="tick-row">
+        <TickBox list={list} wanted={wanted} aria-label="Give {offered.details.title}"/>
+        <GameBox genre={offered.details.genre}/>
+        <strong>{offered.details.title}</strong>
+      </label>
+    }
+    <p class="muted">
+      if lists.is_empty() {
+        "List a game of your own first."
+      } else {
+        "You'd give at most one of them. Nobody else can see these ticks."
+      }
+    </p>
+  </fieldset>
+}

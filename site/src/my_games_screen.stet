@@ -1,0 +1,62 @@
+// A collector's own games in a round, and the want list of the one that's chosen.
+import ../../src/games { Game }
+import ../../src/rounds
+import ../../src/wants { WantList }
+import ./game_forms { GameButtons, ListGameButton }
+import ./game_views { GameBox, GameSummary }
+import ./layout { Empty }
+import ./round_layout { RoundLayout }
+import ./want_table { WantTable }
+
+// `game` is the chosen one's id, which is kept in the address.
+view MyGamesScreen(id: Text, edit game: Text = "") at "/rounds/{id}/mine" in RoundLayout {
+  live round = await Server.rounds.one(id)
+  live listed = await Server.games.list(id)
+  live lists = await Server.wants.mine(id)
+  live is_open = @round.closed_at is none
+  live chosen = @lists.get(@lists.find_where(list => list.game_id == @game) else 0)
+
+  <div class="my-games">
+    <aside class="stack" aria-label="Your games">
+      for list in @lists {
+        offered = @listed.first_where(it => it.id == list.game_id) else continue
+        <GameChoice
+          game={offered}
+          list={list}
+          aria-pressed={list.game_id == @chosen?.game_id}
+          on.click={@game = list.game_id}
+        />
+      }
+      if @is_open {
+        <ListGameButton round_id={id} on.listed={@game = value}/>
+      }
+    </aside>
+    if @chosen is some(list) and @listed.first_where(it => it.id == list.game_id) is some(offered) {
+      <div class="stack" key={offered.id}>
+        <GameSummary details={offered.details}>
+          <div class="row"><GameButtons game={offered}/></div>
+        </GameSummary>
+        <WantTable offered={offered} list={list} lists={@lists} listed={@listed}/>
+      </div>
+    } else {
+      <Empty title="You have no games in this round">
+        if @is_open {
+          <p>"List one that you're done with, and then tick what you'd take for it."</p>
+        }
+      </Empty>
+    }
+  </div>
+}
+
+view GameChoice(game: Game, list: WantList, ...button) {
+  <button class="plain game-choice" aria-label="Want list for {game.details.title}" ...>
+    <GameBox genre={game.details.genre}/>
+    <span class="words">
+      <strong>{game.details.title}</strong>
+      <small class.warning={list.wanted.is_empty() or not list.outdated.is_empty()}>
+        if list.wanted.is_empty() { "Nothing ticked" } else { "{list.wanted.size} ticked" }
+        if not list.outdated.is_empty() { ", {list.outdated.size} edited since" }
+      </small>
+    </span>
+  </button>
+}
