@@ -2,6 +2,7 @@ import server/access_test { Customer }
 import server/scenarios { TestClient, anonymous }
 import server/two_worlds
 import ./account { joined, signed_in }
+import ./closing { closing_of }
 import ./games { listed, retitle, take_out }
 import ./main { play }
 import ./people { invited }
@@ -18,6 +19,7 @@ test "each route keeps users apart" with scenarios {
     :shared("/_calls/rounds/list"),
     :shared("/_calls/rounds/one"),
     :shared("/_calls/games/list"),
+    :shared("/_calls/trades/outcome"),
     :shared_input("/_calls/games/add", "round_id"),
     :shared_input("/_calls/wants/set", "wanted_id"),
   ])
@@ -70,13 +72,14 @@ fn set_up_users(name: Str) -> Customer {
     (invited("clerk-{name}", :organizer), invited("left-{name}", :organizer))
   round = started_round("Swap for {name}")
   list_games(user, round, name)
-  (offered, wanted) = (listed(user, round, "Offer of {name}"), listed(leaver, round, "Prize"))
-  user.send(ticking(offered, wanted))
-  leaver.send(ticking(wanted, offered))
+  _ = want_each_other(user, leaver, round, name)
+  past_round = started_round("Past swap for {name}")
+  _ = want_each_other(user, leaver, past_round, name)
+  admin.send(closing_of(past_round, "Past swap for {name}"))
   Customer {
     people: [user],
     staff: [copy admin, copy clerk],  // They may see every user's data.
-    staff_only: ["/_calls/people/*", "/_calls/rounds/start"],
+    staff_only: ["/_calls/people/*", "/_calls/rounds/start", "/_calls/closing/close"],
     refused: [(signed_out, "/_calls/account/my_name"), (clerk, only_for_admins)],
     leavers: [(leaver, admin.new_call(Server.people.set_disabled(leaver_id, true)))],
   }
@@ -85,4 +88,12 @@ fn set_up_users(name: Str) -> Customer {
 fn list_games(user: TestClient, round: Str, name: Str) {
   retitle(user, listed(user, round, "Game of {name}"), "Game of {name}", "Box of {name}")
   take_out(user, listed(user, round, "Slip of {name}"), "Slip of {name}")
+}
+
+// Has each of them list a game and tick the other's, and returns the games' ids.
+fn want_each_other(user: TestClient, other: TestClient, round: Str, name: Str) -> (Text, Text) {
+  (offered, wanted) = (listed(user, round, "Offer of {name}"), listed(other, round, "Prize"))
+  user.send(ticking(offered, wanted))
+  other.send(ticking(wanted, offered))
+  (offered, wanted)
 }

@@ -13,12 +13,14 @@ import server/http
 import server/private_rows
 import server/saved_state
 import ./access
+import ./closing
 import ./people
 import ./routes
+import ./rules
 import ./state { database }
 
 // Only these functions can look inside a private row.
-claim never uses private_rows.read_as except [access.own]
+claim never uses private_rows.read_as except [access.own, closing.accepted_for, rules.is_wanted]
 
 fn main() {
   system.private_file_modes()  // so that this machine's other users can't read what it saves

@@ -1,5 +1,6 @@
 // What each rule in state.stet means. Each compares the State before a change with the one after
 // it.
+import server/private_rows
 import ./state { State }
 
 pub fn closed_rounds_stay_closed(before: State, after: State) -> Bool {
@@ -46,4 +47,35 @@ pub fn only_own_want_lists(before: State, after: State, user_id: Str) -> Bool {
     game = after.games.get(game_id) else return now is none
     game.owner_id == user_id and (now is none or now?.owner == user_id)
   })
+}
+
+pub fn trades_come_at_closing(before: State, after: State) -> Bool {
+  after.trades.all_changes(before.trades, (game_id, _, _) => {
+    game = after.games.get(game_id) else return false
+    before.is_open(game.round_id) and not after.is_open(game.round_id)
+  })
+}
+
+pub fn trades_are_wanted(before: State, after: State) -> Bool {
+  after.trades.all_changes(before.trades, (game_id, _, now) => {
+    trade = now else return true
+    is_wanted(after, game_id, trade.received_id)
+  })
+}
+
+// It has to be someone else's game in the same round, just as it was when it was ticked.
+fn is_wanted(db: State, given_id: Str, received_id: Str) -> Bool {
+  given = db.games.get(given_id) else return false
+  received = db.games.get(received_id) else return false
+  stored = db.want_lists.get(given_id) else return false
+  list = stored.read(private_rows.read_as(given.owner_id)) else return false
+  list.ticks.get(received_id) == received.revision
+    and received.round_id == given.round_id
+    and received.owner_id != given.owner_id
+}
+
+// No game is received twice, so if each that's received is given up, each that's given up is
+// received.
+pub fn loops_are_closed(before: State, after: State) -> Bool {
+  after.trades.all_new_values(before.trades, trade => trade.received_id, id => after.trades.has(id))
 }

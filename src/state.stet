@@ -28,12 +28,25 @@ pub GameIndexes is store.Indexes<Text, Game> {
 // The games that would be accepted for one game, each by its id, with the revision that was ticked.
 pub data WantList { ticks: Map<Text, Int> = Map() }
 
+// What an owner gets for a game that they give up.
+pub data Trade { received_id: Text }
+
+pub data TradeIndexes { received: store.Index<Text> }
+
+pub TradeIndexes is store.Indexes<Text, Trade> {
+  // The key is unique, so the store refuses to give a game a second recipient.
+  fn add_keys(edit self, _id: Text, trade: Trade) { @received.add_unique(trade.received_id) }
+}
+
 pub type State {
   // By user id. Show these to others, and not email addresses.
   pub names: store.Table<Text, UserName> = store.Table(),
   pub rounds: store.Table<Text, Round> = store.Table(),
   pub games: store.Table<Text, Game, store.InMemory, GameIndexes> = store.Table(),
   pub want_lists: store.Table<Text, Private<WantList>> = store.Table(),  // by the offered game's id
+
+  // By the id of the game that's given up.
+  pub trades: store.Table<Text, Trade, store.InMemory, TradeIndexes> = store.Table(),
 }
 
 pub State is store.Tables
@@ -54,6 +67,19 @@ pub fn State.games_of(self, owner_id: Str, round_id: Str) -> List<Text> {
   @games.all_with_key(it => it.owner_and_round, (owner_id, round_id)).keys()
 }
 
+// Returns the id of the game that's given up in return for this one, if it's traded.
+pub fn State.given_for(self, game_id: Str) -> Text? {
+  (id, _) = try @trades.find(it => it.received, game_id)
+  id
+}
+
+// These two return a user's id, or none if the game isn't traded.
+pub fn State.sender_of(self, game_id: Str) -> Text? {
+  if @trades.has(game_id) { @games.get(game_id)?.owner_id } else { none }
+}
+
+pub fn State.recipient_of(self, game_id: Str) -> Text? { @sender_of(try @given_for(game_id)) }
+
 pub const database = saved_state.Database<State>.new()
 
 // Users sign in with an email address that they've shown is theirs. Their session is in a cookie.
@@ -73,7 +99,7 @@ pub State is saved_state.Stored {
   // This runs after every change, whichever mutation, job or sign-up made it. If a rule is broken,
   // nothing is saved. Each `proved require` also has the prover show that no change breaks it.
   fn rules(before: State, after: State, edit tx: saved_state.Tx) {
-    State { names, rounds, games: _, want_lists: _ } = after
+    State { names, rounds, games: _, want_lists: _, trades } = after
     is_organizer = tx.role >= Role.organizer.rank()
 
     only_own_name = names.all_changes(before.names, (user_id, _, _) => user_id == tx.user_id)
@@ -115,5 +141,25 @@ pub State is saved_state.Stored {
       rules.only_own_want_lists(before, after, tx.user_id),
     )
     proved require kept_own_lists
+
+    kept_trades = tx.keeps_rule("a trade is final", trades.all_old_rows(before.trades, _ => false))
+    proved require kept_trades
+
+    tx.guard_rule(
+      "trades are only made as their round closes",
+      rules.trades_come_at_closing(before, after),
+    )
+  }
+
+  // These run after every change too, and on all the rows that a new release starts with.
+  fn invariants(before: State, after: State, edit checks: saved_state.Checks) {
+    checks.guard_rule(
+      "a game is only given up for one on its want list",
+      rules.trades_are_wanted(before, after),
+    )
+    checks.guard_rule(
+      "a game that's received is given up by its owner",
+      rules.loops_are_closed(before, after),
+    )
   }
 }

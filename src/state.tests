@@ -34,12 +34,13 @@ fn sample() -> State {
   db.games.insert("bohnanza", game_of("bo", "closed"))
   db.want_lists.insert("arboretum", list_of("ann", "bohnanza"))
   db.want_lists.insert("bohnanza", list_of("bo", "arboretum"))
+  db.trades.insert("arboretum", Trade { received_id: "bohnanza" })
+  db.trades.insert("bohnanza", Trade { received_id: "arboretum" })
   db
 }
 
-// Returns the name of the rule that stops `user_id` from making this edit to the sample.
-fn refusal(user_id: Str, make_edit: fn(edit State)) -> Text? {
-  before = sample()
+// Returns the name of the rule that stops `user_id` from making this edit.
+fn refusal(user_id: Str, before: State = sample(), make_edit: fn(edit State)) -> Text? {
   var after = copy before, tx = saved_state.fake_tx(user_id, Moment.epoch(), rank_of(user_id))
   make_edit(edit after)
   saved_state.run_rules(before, after, edit tx)
@@ -104,4 +105,53 @@ test "only its owner can change a want list" {
   expect refusal(other, db => db.want_lists.put("azul", list_of(other, "bus"))) == rule
   expect refusal(other, db => db.want_lists.remove("azul")) == rule
   expect refusal("ann", db => db.want_lists.put("azul", list_of(other, "bus"))) == rule
+}
+
+// Closes the open round, with a trade for each pair of a game and what's received for it.
+fn close_with(edit db: State, pairs: [(Str, Str)]) {
+  db.rounds.put("open", closed_round)
+  for (game_id, received_id) in pairs { db.trades.put(game_id, Trade { received_id }) }
+}
+
+const swap: [(Str, Str)] = [("azul", "brass"), ("brass", "azul")]
+
+test "a trade is final" {
+  expect refusal("olga", db => db.trades.remove("arboretum")) == "a trade is final"
+}
+
+test "trades are only made as their round closes" {
+  expect refusal("olga", db => close_with(edit db, swap)) is none
+  left_open = refusal("olga", db => {
+    close_with(edit db, swap)
+    db.rounds.put("open", open_round)
+  })
+
+  expect left_open == "trades are only made as their round closes"
+}
+
+test "a game is only given up for one on its want list" {
+  var before = sample()
+  match each("unticked", "no list", "edited", "own game") {
+    "unticked" => before.want_lists.put("azul", list_of("ann", "bus"))
+    "no list" => before.want_lists.remove("azul")
+    "edited" => before.games.put("brass", game_of("bo", revision: 2))
+    else => {
+      before.games.put("brass", game_of("ann"))
+      before.want_lists.put("brass", list_of("ann", "azul"))
+    }
+  }
+
+  expect refusal("olga", before: before, db => close_with(edit db, swap))
+    == "a game is only given up for one on its want list"
+}
+
+test "a game that's received is given up by its owner" {
+  expect refusal("olga", db => close_with(edit db, swap[..1]))
+    == "a game that's received is given up by its owner"
+}
+
+test "no game has two recipients" {
+  var db = sample()
+  close_with(edit db, swap)
+  expect db.trades.has_conflict("catan", Trade { received_id: "azul" })
 }

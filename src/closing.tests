@@ -1,0 +1,133 @@
+import calls { ExportCall }
+import tasks
+import server/scenarios { TestClient }
+import ./account { signed_in }
+import ./games { listed, retitle, take_out }
+import ./main { play }
+import ./people { invited }
+import ./rounds { started_round }
+import ./trades
+import ./wants { Club, first_list, new_club, ticking, unticking }
+
+with scenarios
+
+pub fn closing_of(round_id: Str, title: Str = "Spring swap") -> ExportCall<()> {
+  Server.closing.close(round_id, Seen.of(RoundDetails { title }))
+}
+
+pub fn close_round(round_id: Str) { signed_in("admin").send(closing_of(round_id)) }
+
+// Ann wants Bo's game, Bo wants Cy's, and Cy wants Ann's.
+pub fn club_in_a_loop() -> Club {
+  club = new_club()
+  club.ann.send(ticking(club.azul, club.brass))
+  club.bo.send(ticking(club.brass, club.catan))
+  club.cy.send(ticking(club.catan, club.azul))
+  club
+}
+
+const whole_loop: List<Text> = ["Azul: ann to cy", "Catan: cy to bo", "Brass: bo to ann"]
+
+fn moves(user: TestClient, round_id: Str) -> List<Text> {
+  user.send(Server.trades.outcome(round_id)).loops.flat_map(parcels => {
+    parcels.map(it => "{it.game.title}: {it.sender} to {it.recipient}")
+  })
+}
+
+test "games go round a loop, in place of a swap that would move fewer" {
+  play(() => {
+    Club { round, bo, azul, brass, .. } = club_in_a_loop()
+    bo.send(ticking(brass, azul))
+    expect moves(bo, round).is_empty()
+    close_round(round)
+    expect moves(bo, round) == whole_loop
+  })
+}
+
+test "nobody gives up a game if one link of their loop is unticked, edited or removed" {
+  play(() => {
+    Club { round, bo, brass, catan, .. } = club_in_a_loop()
+    match each("untick", "edit", "remove") {
+      "untick" => bo.send(unticking(brass, catan))
+      "edit" => retitle(bo, brass, "Brass", "Uno")
+      else => take_out(bo, brass, "Brass")
+    }
+
+    close_round(round)
+    expect moves(bo, round).is_empty()
+  })
+}
+
+test "a disabled collector's games stay out of the trades" {
+  play(() => {
+    (Club { round, ann, azul, .. }, (di, di_id)) = (new_club(), invited("di"))
+    dune = listed(di, round, "Dune")
+    di.send(ticking(dune, azul))
+    ann.send(ticking(azul, dune))
+    is_disabled = each(true, false)
+    signed_in("admin").send(Server.people.set_disabled(di_id, is_disabled))
+    close_round(round)
+    expect moves(ann, round).size == if is_disabled { 0 } else { 2 }
+  })
+}
+
+test "only an organizer can close a round, and only once" {
+  play(() => {
+    (Club { round, ann, .. }, (olga, _)) = (new_club(), invited("olga", :organizer))
+    expect ann.send(closing_of(round)) fails e and e.kind is :forbidden
+    expect olga.send(closing_of(round, "An old title")) fails e and e.code == "changed_elsewhere"
+    olga.send(closing_of(round))
+    expect close_round(round) fails e and e.message == "This round has already closed."
+  })
+}
+
+test "closing an empty round leaves another alone" {
+  play(() => {
+    Club { round, ann, azul, catan, .. } = club_in_a_loop()
+    close_round(started_round())
+    ann.send(ticking(azul, catan))
+    expect moves(ann, round).is_empty()
+  })
+}
+
+test "neither games nor want lists change once the round has closed" {
+  play(() => {
+    Club { round, ann, azul, brass, catan, .. } = club_in_a_loop()
+    close_round(round)
+    reason = "This round has closed, so its games and want lists can't change."
+    expect listed(ann, round, "Agricola") fails e and e.message == reason
+    expect retitle(ann, azul, "Azul", "Uno") fails e and e.message == reason
+    expect take_out(ann, azul, "Azul") fails e and e.message == reason
+    expect take_out(signed_in("admin"), azul, "Azul") fails e and e.message == reason
+    expect ann.send(ticking(azul, catan)) fails e and e.message == reason
+    expect ann.send(unticking(azul, brass)) fails e and e.message == reason
+    expect first_list(ann, round).wanted == [brass]
+  })
+}
+
+test "if an untick races two closings, one closes, and the untick counts or is refused" {
+  play(() => {
+    (Club { round, ann, azul, brass, .. }, admin) = (club_in_a_loop(), signed_in("admin"))
+    replies = simulate(only: [], () => tasks.map_index(3, i => {
+      if i == 1 {
+        ann.post_call(unticking(azul, brass))
+      } else {
+        admin.post_call(closing_of(round))
+      }
+    }))
+
+    worked = replies.map(reply => reply.status() == 200)
+    expect worked[0] != worked[2]
+    expect moves(ann, round) == if worked[1] { [] } else { whole_loop }
+  })
+}
+
+test "a round closes with all of its trades, even if the server crashes or its disk fails" {
+  play(() => {
+    Club { round, ann, .. } = club_in_a_loop()
+    same_call = signed_in("admin").with_header("idempotency-key", "closing")
+    _ = simulate(() => same_call.post_call(closing_of(round)))
+    same_call.send(closing_of(round))
+    expect moves(ann, round) == whole_loop
+  })
+}

@@ -1,0 +1,59 @@
+// The loops that a round's trades make, which everyone who is signed in can see.
+import fields
+import server/backend { User }
+import ../share/details { GameDetails }
+import ./access
+import ./account
+import ./state { State }
+
+// A traded game, on its way from its old owner to its new one.
+pub data Parcel {
+  key game_id: Text,
+  game: GameDetails,
+  sender: Text,
+  recipient: Text,
+  is_from_me: Bool,
+}
+
+pub Parcel is fields.Fields
+
+// In a loop, each parcel goes to the sender of the next, and the last to the sender of the first.
+pub data Outcome { loops: List<List<Parcel>>, trader_count: Int }
+
+// Gives the longest loop first.
+export query outcome(user: User, db: State, round_id: Text) -> Outcome {
+  traded = db.games_in(round_id).filter(id => db.trades.has(id))
+  loops = loops_of(db, traded).sorted_by(ids => -ids.size)
+  Outcome {
+    loops: loops.map(ids => ids.map(id => parcel(db, user, id))),
+    trader_count: Set.of(traded.filter_map(id => db.sender_of(id))).size,
+  }
+}
+
+fn loops_of(db: State, traded: [Text]) -> List<List<Text>> {
+  var loops = List<List<Text>>(), seen = Set<Text>()
+  for first in traded {
+    var ids = List<Text>(), id = copy first
+    while not seen.has(id) {
+      seen.add(id)
+      ids.push(id)
+      id = db.given_for(id) else panic("every traded game has a recipient")
+    }
+
+    if not ids.is_empty() { loops.push(ids) }
+  }
+
+  loops
+}
+
+pub fn parcel(db: State, user: User, game_id: Str) -> Parcel {
+  game = access.game(db, user, game_id, :read)
+  recipient_id = db.recipient_of(game_id) else panic("every traded game has a recipient")
+  Parcel {
+    game_id,
+    game: game.details,
+    sender: account.name_of(db, game.owner_id),
+    recipient: account.name_of(db, recipient_id),
+    is_from_me: game.owner_id == user.id,
+  }
+}
