@@ -1,6 +1,8 @@
+import calls { Edit, Seen }
 import server/access_test { Customer }
 import server/scenarios { TestClient, anonymous }
 import server/two_worlds
+import ../share/details { RoundDetails }
 import ./account { joined, signed_in }
 import ./closing { closing_of }
 import ./games { listed, retitle, take_out }
@@ -58,6 +60,10 @@ test "nobody can tell what's on another's want list, or that it has any ticks" w
 }
 
 // List what a lower role may use after `except`, so that a route that's added later is refused too.
+const only_for_organizers = """
+  /_calls/people/* /_calls/closing/* /_calls/rounds/* except /_calls/rounds/list /_calls/rounds/one
+  """
+
 const only_for_admins = """
   /_calls/people/* except /_calls/people/list /_calls/people/invite /_calls/people/withdraw
   /_calls/people/set_disabled
@@ -71,6 +77,7 @@ fn set_up_users(name: Str) -> Customer {
   ((clerk, _), (leaver, leaver_id)) =
     (invited("clerk-{name}", :organizer), invited("left-{name}", :organizer))
   round = started_round("Swap for {name}")
+  run_rounds(admin)
   list_games(user, round, name)
   _ = want_each_other(user, leaver, round, name)
   past_round = started_round("Past swap for {name}")
@@ -79,10 +86,17 @@ fn set_up_users(name: Str) -> Customer {
   Customer {
     people: [user],
     staff: [copy admin, copy clerk],  // They may see every user's data.
-    staff_only: ["/_calls/people/*", "/_calls/rounds/start", "/_calls/closing/close"],
+    staff_only: [only_for_organizers],
     refused: [(signed_out, "/_calls/account/my_name"), (clerk, only_for_admins)],
     leavers: [(leaver, admin.new_call(Server.people.set_disabled(leaver_id, true)))],
   }
+}
+
+fn run_rounds(admin: TestClient) {
+  (id, slip, mended) =
+    (started_round("Slip"), RoundDetails { title: "Slip" }, RoundDetails { title: "Mended" })
+  _ = admin.send(Server.rounds.update(id, Edit.of(slip, mended)))
+  admin.send(Server.rounds.delete(id, Seen.of(mended)))
 }
 
 fn list_games(user: TestClient, round: Str, name: Str) {

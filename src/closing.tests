@@ -1,6 +1,7 @@
 import calls { ExportCall }
 import tasks
-import server/scenarios { TestClient }
+import test_tabs { css }
+import server/scenarios { TestClient, wait }
 import ./account { signed_in }
 import ./games { listed, retitle, take_out }
 import ./main { play }
@@ -128,6 +129,25 @@ test "a round closes with all of its trades, even if the server crashes or its d
     same_call = signed_in("admin").with_header("idempotency-key", "closing")
     _ = simulate(() => same_call.post_call(closing_of(round)))
     same_call.send(closing_of(round))
+    expect moves(ann, round) == whole_loop
+  })
+}
+
+test "a tick that arrives after the organizer's press is refused, and goes back" with test_tabs {
+  play(() => {
+    Club { round, ann, .. } = club_in_a_loop()
+    (tab, office) =
+      (ann.open_tab("/rounds/{round}/mine"), signed_in("admin").open_tab("/rounds/{round}"))
+    expect not tab.is_visible("Close round") and not tab.is_visible("Edit round")
+    tab.set_network(:late_request(5s))
+    tab.click("Accept Brass from bo")
+    office.click("Close round")
+    office.click("Close and trade")
+    tab.set_network(:ok)
+    wait(7s)
+    expect tab.has_text(css("body"), "This round has closed, so its games and want lists can't")
+    expect tab.is_checked("Accept Brass from bo") and tab.is_disabled("Accept Brass from bo")
+    expect not tab.is_visible("Edit game") and not tab.is_visible("List a game")
     expect moves(ann, round) == whole_loop
   })
 }

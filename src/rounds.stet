@@ -1,5 +1,5 @@
 // Rounds of trading, which organizers start and everyone can see.
-import calls
+import calls { Edit, Seen }
 import time
 import server/backend { Staff, Tx, User }
 import ../share/details { RoundDetails }
@@ -38,6 +38,31 @@ export mutation start(_: Staff, edit db: State, edit tx: Tx, details: RoundDetai
   id = tx.new_id()
   db.rounds.insert(id, state.Round { details })
   id
+}
+
+// A closed round's notes can still be edited, since plans for handing games over may change.
+export mutation update(
+  _: Staff,
+  edit db: State,
+  edit tx: Tx,
+  id: Text,
+  change: Edit<RoundDetails>,
+) -> RoundDetails {
+  saved = access.round(db, id)
+  details = change.over(saved.details)
+  if details.closes_on != saved.details.closes_on { check_not_past(details.closes_on, tx.now) }
+  db.rounds.put(id, state.Round { ..saved, details })
+  details
+}
+
+// This is for a round that was started by mistake.
+export mutation delete(_: Staff, edit db: State, id: Text, seen: Seen<RoundDetails>) {
+  seen.check_unchanged(access.open_round(db, id).details)
+  if db.games.count_by(it => it.round, id) > 0 {
+    fail calls.invalid("This round can't be deleted, since someone has listed a game in it.")
+  }
+
+  db.rounds.remove(id)
 }
 
 // The organizer's time zone isn't known, so a day has passed once it's over everywhere.

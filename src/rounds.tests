@@ -1,6 +1,7 @@
 import test_tabs { css, open_tab }
 import server/scenarios { anonymous, wait }
 import ./account { join_by_form, joined, signed_in }
+import ./games { listed }
 import ./main { play }
 
 with scenarios
@@ -56,5 +57,31 @@ test "a round stays open past its planned day, and says so" with test_tabs {
     tab.close()
     wait(24h)
     expect admin.open_tab("/").is_visible("Still open, but was due to close Mar 1, 2027")
+  })
+}
+
+test "an organizer edits a round whose day has passed, and then deletes it" with test_tabs {
+  play(() => {
+    admin = signed_in("admin")
+    details = RoundDetails { title: "Spring swap", closes_on: time.Date.parse("2027-03-01") }
+    id = admin.send(Server.rounds.start(details))
+    wait(48h)
+    tab = admin.open_tab("/rounds/{id}")
+    tab.click("Edit round")
+    tab.type("Notes for collectors", "Last call!")
+    tab.click("Save")
+    expect tab.texts(css(".round-notes")) == ["Last call!"]
+    tab.click("Delete round")
+    tab.click("Delete")
+    expect tab.is_visible("No rounds yet")
+  })
+}
+
+test "a round can't be deleted once someone has listed a game" {
+  play(() => {
+    id = started_round()
+    _ = listed(joined("ann"), id, "Azul")
+    deleting = Server.rounds.delete(id, Seen.of(RoundDetails { title: "Spring swap" }))
+    expect signed_in("admin").send(deleting) fails e and e.message.contains("has listed a game")
   })
 }

@@ -9,6 +9,12 @@ pub fn closed_rounds_stay_closed(before: State, after: State) -> Bool {
   })
 }
 
+pub fn rounds_keep_their_games(before: State, after: State) -> Bool {
+  after.rounds.all_changes(before.rounds, (id, _, now) => {
+    now is not none or after.games.count_by(it => it.round, id) == 0
+  })
+}
+
 pub fn games_change_while_open(before: State, after: State) -> Bool {
   after.games.all_old_rows(before.games, game => after.is_open(game.round_id))
     and after.games.all_new_values(before.games, game => game.round_id, id => after.is_open(id))

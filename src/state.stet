@@ -114,6 +114,12 @@ pub State is saved_state.Stored {
       tx.keeps_rule("a closed round stays closed", rules.closed_rounds_stay_closed(before, after))
     proved require kept_closed
 
+    kept_rounds = tx.keeps_rule(
+      "a round that has games isn't deleted",
+      rules.rounds_keep_their_games(before, after),
+    )
+    proved require kept_rounds
+
     kept_games = tx.keeps_rule(
       "games only change in an open round",
       rules.games_change_while_open(before, after),

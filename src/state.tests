@@ -67,6 +67,10 @@ test "a closed round stays closed" {
   expect refusal("olga", db => db.rounds.remove("closed")) == rule
 }
 
+test "a round that has games isn't deleted" {
+  expect refusal("olga", db => db.rounds.remove("open")) == "a round that has games isn't deleted"
+}
+
 test "games only change in an open round" {
   rule = "games only change in an open round"
   expect refusal("ann", db => db.games.put("new", game_of("ann"))) is none

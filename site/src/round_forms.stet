@@ -3,7 +3,7 @@ import editing { Draft }
 import router
 import widgets/dialog
 import ../../share/details { RoundDetails }
-import ../../src/rounds
+import ../../src/rounds { Round }
 import ./layout { Field }
 
 pub view NewRoundDialog(on.close) {
@@ -24,6 +24,28 @@ pub view NewRoundDialog(on.close) {
       <footer>
         <button type="button" on.click={on.close()}>"Cancel"</button>
         <button class="primary">"Start the round"</button>
+      </footer>
+    </form>
+  </dialog.Dialog>
+}
+
+pub view RoundEditor(round: Round, on.close) {
+  var draft = Draft.of(round.details)
+
+  <dialog.Dialog aria-label="This round's details" on.close={on.close()}>
+    <form
+      edits={edit @draft}
+      key={round.id}
+      on.submit={
+        await Server.rounds.update(round.id, form)
+        on.close()
+      }
+    >
+      <h2>"Edit this round"</h2>
+      <RoundFields round={edit @draft}/>
+      <footer>
+        <button type="button" on.click={on.close()}>"Cancel"</button>
+        <button class="primary">"Save"</button>
       </footer>
     </form>
   </dialog.Dialog>

@@ -1,8 +1,10 @@
 // The heading and the tabs that go around each of a round's screens.
 import router
 import widgets/tabs
+import ../../src/account
 import ../../src/rounds
 import ./layout { Shell }
+import ./round_controls { RoundControls }
 import ./round_status { RoundStatus }
 
 table Tab | label: Str {
@@ -12,6 +14,7 @@ table Tab | label: Str {
 
 pub view RoundLayout(id: Text, children: view()) at "/rounds/{id}" in Shell {
   live round = await Server.rounds.one(id)
+  live is_organizer = await Server.account.is_organizer()
   live current = Tab.from_name(router.segments().get(2) else "") else :games
 
   <title>"{@round.details.title} · Trade Loops"</title>
@@ -20,6 +23,7 @@ pub view RoundLayout(id: Text, children: view()) at "/rounds/{id}" in Shell {
       <h1>{@round.details.title}</h1>
       <RoundStatus round={@round}/>
     </hgroup>
+    if @is_organizer { <RoundControls round={@round}/> }
   </header>
   if not @round.details.notes.is_blank() { <p class="round-notes">{@round.details.notes}</p> }
   <tabs.Tabs
