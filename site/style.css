@@ -4,6 +4,9 @@
 @palette { color: #1c6b4f; gray: warm }
 
 :root {
+  --felt: radial-gradient(ellipse at center, #22745a, #134434);
+  --ivory: #f6efdc;
+  --gold: #ffd15c;
   --radius: 10px;
   --font-heading: "Iowan Old Style", "Palatino Linotype", Palatino, Charter, Georgia, serif;
 }

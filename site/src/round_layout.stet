@@ -7,9 +7,10 @@ import ./layout { Shell }
 import ./round_controls { RoundControls }
 import ./round_status { RoundStatus }
 
-table Tab | label: Str {
-  games   | "All games"
-  mine    | "Your want lists"
+table Tab | label: Str        | is_result: Bool {
+  loops   | "Loops"           | true
+  games   | "All games"       | false
+  mine    | "Your want lists" | false
 }
 
 pub view RoundLayout(id: Text, children: view()) at "/rounds/{id}" in Shell {
@@ -29,7 +30,9 @@ pub view RoundLayout(id: Text, children: view()) at "/rounds/{id}" in Shell {
   <tabs.Tabs
     id="round"
     aria-label="This round"
-    items={Tab.all}
+    items={Tab.all.filter(
+      tab => not tab.is_result or @round.closed_at is not none or tab == @current
+    )}
     selected={@current}
     on.select={
       if value == :games {

@@ -1,0 +1,43 @@
+import test_tabs { css }
+import server/scenarios
+import ./account { joined }
+import ./closing { close_round, club_in_a_loop }
+import ./games { listed }
+import ./main { play }
+import ./wants { Club, new_club, ticking }
+
+with scenarios, test_tabs
+
+test "the figures, the diagrams and the table all show the trades" {
+  play(() => {
+    // Beside the loop of three, Ann and Bo swap directly. Cy has a game left, and Di trades
+    // nothing.
+    Club { round, ann, bo, cy, .. } = club_in_a_loop()
+    (agricola, bus) = (listed(ann, round, "Agricola"), listed(bo, round, "Bus"))
+    _ = (listed(cy, round, "Chess"), listed(joined("di"), round, "Dune"))
+    ann.send(ticking(agricola, bus))
+    bo.send(ticking(bus, agricola))
+    close_round(round)
+
+    tab = bo.open_tab("/rounds/{round}")
+    tab.click("Loops")
+    expect tab.texts(css(".stats dd")) == ["5 of 7", "3 of 4", "2"]
+    expect tab.texts(css("figcaption")) == ["Loop 1 · 3 games", "Loop 2 · 2 games"]
+    expect tab.texts(css(".stop .who")) == ["ann", "cy", "You", "ann", "You"]
+    expect tab.texts(css(".stop .what")) == ["Azul", "Catan", "Brass", "Agricola", "Bus"]
+    expect tab.texts(css(".stop.mine .what")) == ["Brass", "Bus"]
+    expect tab.texts(css("tbody td:nth-child(1)")) == ["Agricola", "Azul", "Brass", "Bus", "Catan"]
+    expect tab.texts(css("tbody td:nth-child(2)")) == ["ann", "ann", "bo", "bo", "cy"]
+    expect tab.texts(css("tbody td:nth-child(3)")) == ["bo", "cy", "ann", "ann", "bo"]
+  })
+}
+
+test "the screen says why there are no loops" {
+  play(() => {
+    Club { round, ann, .. } = new_club()
+    tab = ann.open_tab("/rounds/{round}/loops")
+    expect tab.is_visible("No loops yet")
+    close_round(round)
+    expect scenarios.becomes_true(5s, () => tab.is_visible("No games moved"))
+  })
+}
