@@ -24,6 +24,7 @@ test "each route keeps users apart" with scenarios {
     :shared("/_calls/trades/outcome"),
     :shared_input("/_calls/games/add", "round_id"),
     :shared_input("/_calls/wants/set", "wanted_id"),
+    :shared_input("/_calls/notes/mine", "round_id"),
   ])
 }
 

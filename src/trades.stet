@@ -2,7 +2,6 @@
 import fields
 import server/backend { User }
 import ../share/details { GameDetails }
-import ./access
 import ./account
 import ./state { State }
 
@@ -25,7 +24,7 @@ export query outcome(user: User, db: State, round_id: Text) -> Outcome {
   traded = db.games_in(round_id).filter(id => db.trades.has(id))
   loops = loops_of(db, traded).sorted_by(ids => -ids.size)
   Outcome {
-    loops: loops.map(ids => ids.map(id => parcel(db, user, id))),
+    loops: loops.map(ids => ids.map(id => parcel(db, user.id, id))),
     trader_count: Set.of(traded.filter_map(id => db.sender_of(id))).size,
   }
 }
@@ -46,14 +45,14 @@ fn loops_of(db: State, traded: [Text]) -> List<List<Text>> {
   loops
 }
 
-pub fn parcel(db: State, user: User, game_id: Str) -> Parcel {
-  game = access.game(db, user, game_id, :read)
+pub fn parcel(db: State, viewer_id: Str, game_id: Str) -> Parcel {
+  game = db.games.get(game_id) else panic("a traded game is never removed")
   recipient_id = db.recipient_of(game_id) else panic("every traded game has a recipient")
   Parcel {
     game_id,
     game: game.details,
     sender: account.name_of(db, game.owner_id),
     recipient: account.name_of(db, recipient_id),
-    is_from_me: game.owner_id == user.id,
+    is_from_me: game.owner_id == viewer_id,
   }
 }

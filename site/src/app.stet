@@ -7,6 +7,7 @@ import ./account_screen
 import ./games_screen
 import ./loops_screen
 import ./my_games_screen
+import ./note_screen
 import ./people_screen
 import ./reset_screens
 import ./rounds_screen

@@ -8,6 +8,7 @@ import ./round_controls { RoundControls }
 import ./round_status { RoundStatus }
 
 table Tab | label: Str        | is_result: Bool {
+  note    | "Your note"       | true
   loops   | "Loops"           | true
   games   | "All games"       | false
   mine    | "Your want lists" | false

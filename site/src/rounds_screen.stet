@@ -36,7 +36,15 @@ view RoundsScreen() at "/" in Shell {
 
 view RoundCard(round: Round) {
   <li class="card stack round-card">
-    <h3><a href="/rounds/{round.id}">{round.details.title}</a></h3>
+    <h3>
+      <a
+        href={
+          if round.closed_at is none { "/rounds/{round.id}" } else { "/rounds/{round.id}/note" }
+        }
+      >
+        {round.details.title}
+      </a>
+    </h3>
     <RoundStatus round={round}/>
   </li>
 }
