@@ -4,7 +4,7 @@ import calls
 import server/backend { User }
 import server/private_rows { Private }
 import ./roles { Role }
-import ./state { Game, Round, State, WantList }
+import ./state { Delivery, Game, Round, State, WantList }
 
 const has_closed = "This round has closed, so its games and want lists can't change."
 
@@ -46,6 +46,19 @@ table game_rules(action: GameAction, is_open: Bool, is_owner: Bool, is_organizer
   _       | _     | true | _    => none
   :remove | _     | _    | true => none
   _       | _     | _    | _    => "That isn't your game."
+}
+
+pub fn outgoing_delivery(db: State, user: User, game_id: Str) -> Delivery {
+  if db.sender_of(game_id) != user.id {
+    fail calls.forbidden("You aren't sending that game to anyone.")
+  }
+
+  db.delivery(game_id)
+}
+
+pub fn incoming_delivery(db: State, user: User, game_id: Str) -> Delivery {
+  if db.recipient_of(game_id) != user.id { fail calls.forbidden("That game isn't coming to you.") }
+  db.delivery(game_id)
 }
 
 // Someone else's list looks just like one that has no ticks.

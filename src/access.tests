@@ -5,6 +5,7 @@ import server/two_worlds
 import ../share/details { RoundDetails }
 import ./account { joined, signed_in }
 import ./closing { closing_of }
+import ./deliveries
 import ./games { listed, retitle, take_out }
 import ./main { play }
 import ./people { invited }
@@ -82,8 +83,10 @@ fn set_up_users(name: Str) -> Customer {
   list_games(user, round, name)
   _ = want_each_other(user, leaver, round, name)
   past_round = started_round("Past swap for {name}")
-  _ = want_each_other(user, leaver, past_round, name)
+  (given, received) = want_each_other(user, leaver, past_round, name)
   admin.send(closing_of(past_round, "Past swap for {name}"))
+  user.send(Server.deliveries.set_sent(given, true))
+  user.send(Server.deliveries.set_arrived(received, true))
   Customer {
     people: [user],
     staff: [copy admin, copy clerk],  // They may see every user's data.

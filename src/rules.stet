@@ -85,3 +85,11 @@ fn is_wanted(db: State, given_id: Str, received_id: Str) -> Bool {
 pub fn loops_are_closed(before: State, after: State) -> Bool {
   after.trades.all_new_values(before.trades, trade => trade.received_id, id => after.trades.has(id))
 }
+
+pub fn only_own_deliveries(before: State, after: State, user_id: Str) -> Bool {
+  after.deliveries.all_changes(before.deliveries, (game_id, _, _) => {
+    (was, now) = (before.delivery(game_id), after.delivery(game_id))
+    (now.is_sent == was.is_sent or before.sender_of(game_id) == user_id)
+      and (now.has_arrived == was.has_arrived or before.recipient_of(game_id) == user_id)
+  })
+}

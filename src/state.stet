@@ -38,6 +38,8 @@ pub TradeIndexes is store.Indexes<Text, Trade> {
   fn add_keys(edit self, _id: Text, trade: Trade) { @received.add_unique(trade.received_id) }
 }
 
+pub data Delivery { is_sent: Bool = false, has_arrived: Bool = false }
+
 pub type State {
   // By user id. Show these to others, and not email addresses.
   pub names: store.Table<Text, UserName> = store.Table(),
@@ -45,8 +47,9 @@ pub type State {
   pub games: store.Table<Text, Game, store.InMemory, GameIndexes> = store.Table(),
   pub want_lists: store.Table<Text, Private<WantList>> = store.Table(),  // by the offered game's id
 
-  // By the id of the game that's given up.
+  // Both are by the id of the game that's given up.
   pub trades: store.Table<Text, Trade, store.InMemory, TradeIndexes> = store.Table(),
+  pub deliveries: store.Table<Text, Delivery> = store.Table(),
 }
 
 pub State is store.Tables
@@ -80,6 +83,8 @@ pub fn State.sender_of(self, game_id: Str) -> Text? {
 
 pub fn State.recipient_of(self, game_id: Str) -> Text? { @sender_of(try @given_for(game_id)) }
 
+pub fn State.delivery(self, game_id: Str) -> Delivery { @deliveries.get(game_id) else Delivery {} }
+
 pub const database = saved_state.Database<State>.new()
 
 // Users sign in with an email address that they've shown is theirs. Their session is in a cookie.
@@ -99,7 +104,7 @@ pub State is saved_state.Stored {
   // This runs after every change, whichever mutation, job or sign-up made it. If a rule is broken,
   // nothing is saved. Each `proved require` also has the prover show that no change breaks it.
   fn rules(before: State, after: State, edit tx: saved_state.Tx) {
-    State { names, rounds, games: _, want_lists: _, trades } = after
+    State { names, rounds, games: _, want_lists: _, trades, deliveries: _ } = after
     is_organizer = tx.role >= Role.organizer.rank()
 
     only_own_name = names.all_changes(before.names, (user_id, _, _) => user_id == tx.user_id)
@@ -155,6 +160,12 @@ pub State is saved_state.Stored {
       "trades are only made as their round closes",
       rules.trades_come_at_closing(before, after),
     )
+
+    kept_deliveries = tx.keeps_rule(
+      "a delivery is marked by its own sender and recipient",
+      rules.only_own_deliveries(before, after, tx.user_id),
+    )
+    proved require kept_deliveries
   }
 
   // These run after every change too, and on all the rows that a new release starts with.

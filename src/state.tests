@@ -159,3 +159,13 @@ test "no game has two recipients" {
   close_with(edit db, swap)
   expect db.trades.has_conflict("catan", Trade { received_id: "azul" })
 }
+
+test "a delivery is marked by its own sender and recipient" {
+  rule = "a delivery is marked by its own sender and recipient"
+  (sent, arrived) = (Delivery { is_sent: true }, Delivery { has_arrived: true })
+  expect refusal("ann", db => db.deliveries.put("arboretum", sent)) is none
+  expect refusal("bo", db => db.deliveries.put("arboretum", arrived)) is none
+  expect refusal(each("bo", "olga"), db => db.deliveries.put("arboretum", sent)) == rule
+  expect refusal(each("ann", "olga"), db => db.deliveries.put("arboretum", arrived)) == rule
+  expect refusal("ann", db => db.deliveries.put("azul", sent)) == rule
+}

@@ -2,8 +2,9 @@
 import fields
 import server/backend { User }
 import ../share/details { GameDetails }
+import ../share/progress { Progress }
 import ./account
-import ./state { State }
+import ./state { Delivery, State }
 
 // A traded game, on its way from its old owner to its new one.
 pub data Parcel {
@@ -12,6 +13,7 @@ pub data Parcel {
   sender: Text,
   recipient: Text,
   is_from_me: Bool,
+  progress: Progress,
 }
 
 pub Parcel is fields.Fields
@@ -54,5 +56,11 @@ pub fn parcel(db: State, viewer_id: Str, game_id: Str) -> Parcel {
     sender: account.name_of(db, game.owner_id),
     recipient: account.name_of(db, recipient_id),
     is_from_me: game.owner_id == viewer_id,
+    progress: progress_of(db.delivery(game_id)),
   }
+}
+
+// A game that's handed over in person may arrive without being marked as sent.
+fn progress_of(delivery: Delivery) -> Progress {
+  if delivery.has_arrived { :arrived } else if delivery.is_sent { :sent } else { :waiting }
 }

@@ -21,7 +21,7 @@ test "the figures, the diagrams and the table all show the trades" {
 
     tab = bo.open_tab("/rounds/{round}")
     tab.click("Loops")
-    expect tab.texts(css(".stats dd")) == ["5 of 7", "3 of 4", "2"]
+    expect tab.texts(css(".stats dd")) == ["5 of 7", "3 of 4", "2", "0 of 5"]
     expect tab.texts(css("figcaption")) == ["Loop 1 · 3 games", "Loop 2 · 2 games"]
     expect tab.texts(css(".stop .who")) == ["ann", "cy", "You", "ann", "You"]
     expect tab.texts(css(".stop .what")) == ["Azul", "Catan", "Brass", "Agricola", "Bus"]

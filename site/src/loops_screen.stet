@@ -1,9 +1,11 @@
 // What came of a round: its figures, a diagram of each loop, and a table of every trade.
-import extra/data_table { DataTable, column }
+import extra/data_table { DataTable, FilterOption, column }
+import ../../share/progress { Progress }
 import ../../src/rounds
 import ../../src/trades { Outcome, Parcel }
 import ./layout { Empty }
 import ./loop_diagram { LoopDiagram }
+import ./progress_badge { ProgressBadge }
 import ./round_layout { RoundLayout }
 
 view LoopsScreen(id: Text) at "/rounds/{id}/loops" in RoundLayout {
@@ -40,17 +42,30 @@ view Figures(outcome: Outcome, parcels: List<Parcel>, round: rounds.Round) {
       <dt>"Collectors trading"</dt><dd>"{outcome.trader_count} of {round.collector_count}"</dd>
     </div>
     <div><dt>"Loops made"</dt><dd>"{outcome.loops.size}"</dd></div>
+    <div>
+      <dt>"Games delivered"</dt>
+      <dd>"{parcels.count(it => it.progress == :arrived)} of {parcels.size}"</dd>
+    </div>
   </dl>
 }
 
 view TradeTable(parcels: List<Parcel>) {
+  live stages = Progress.all.map(it => FilterOption { value: it.name, label: it.label })
   live columns = [
     column("game.title", "Game", cell_class: "wrap"),
     column("sender", "From"),
     column("recipient", "To"),
+    column("progress", "Delivery", options: @stages, cell_class: "card-top"),
   ]
   live table =
     data_table.table(parcels, parcel => parcel.game_id, @columns, default_sort: "game.title")
 
-  <DataTable table={@table} label="Trades"/>
+  <DataTable table={@table} label="Trades">
+    view cell(parcel, field) {
+      match field {
+        "progress" => <ProgressBadge progress={parcel.progress}/>
+        else => "{@table.cell_text(parcel, field)}"
+      }
+    }
+  </DataTable>
 }

@@ -1,5 +1,7 @@
-.swap { display: grid; align-items: start; gap: 1.25rem 2rem; break-inside: avoid }
+.swap { display: grid; gap: 1.25rem 2rem; break-inside: avoid }
 .swap p { margin: 0 }
+.half { display: flex; flex-direction: column; gap: 1rem }
+.checkoff { justify-content: space-between; margin-top: auto; padding-top: 0.75rem; border-top: 1px solid var(--border) }
 .direction { font-size: 1.05rem; color: var(--muted-foreground); overflow-wrap: anywhere }
 .direction strong { color: var(--foreground) }
 

@@ -1,9 +1,12 @@
 // A collector's note, which says what to send to whom and what to expect.
 import icons { Icon }
 import locale
+import ../../src/deliveries
 import ../../src/notes { Note, Swap }
+import ../../src/trades { Parcel }
 import ./game_views { GameSummary }
 import ./layout { Empty }
+import ./progress_badge { ProgressBadge }
 import ./round_layout { RoundLayout }
 
 view NoteScreen(id: Text) at "/rounds/{id}/note" in RoundLayout {
@@ -35,14 +38,48 @@ view Instructions(note: Note) {
 
 view SwapCard(swap: Swap) {
   <div class="card swap">
-    <div class="stack outgoing">
-      <p class="direction">"Send to " <strong>{swap.outgoing.recipient}</strong></p>
-      <GameSummary details={swap.outgoing.game}/>
-    </div>
+    <Outgoing parcel={swap.outgoing}/>
     <span class="exchange"><Icon name={icons.arrow_right_left}/></span>
-    <div class="stack incoming">
-      <p class="direction">"Expect from " <strong>{swap.incoming.sender}</strong></p>
-      <GameSummary details={swap.incoming.game}/>
-    </div>
+    <Incoming parcel={swap.incoming}/>
+  </div>
+}
+
+view Outgoing(parcel: Parcel) {
+  live is_sent = Server.deliveries.set_sent.pending_for(parcel.game_id)?.is_sent
+    else (parcel.progress != :waiting)
+
+  <div class="half">
+    <p class="direction">"Send to " <strong>{parcel.recipient}</strong></p>
+    <GameSummary details={parcel.game}/>
+    <Checkoff
+      label="I've sent {parcel.game.title}"
+      parcel={parcel}
+      checked={@is_sent}
+      disabled={parcel.progress == :arrived}
+      on.change={Server.deliveries.set_sent(parcel.game_id, checked)}
+    />
+  </div>
+}
+
+view Incoming(parcel: Parcel) {
+  live has_arrived = Server.deliveries.set_arrived.pending_for(parcel.game_id)?.has_arrived
+    else (parcel.progress == :arrived)
+
+  <div class="half">
+    <p class="direction">"Expect from " <strong>{parcel.sender}</strong></p>
+    <GameSummary details={parcel.game}/>
+    <Checkoff
+      label="{parcel.game.title} has arrived"
+      parcel={parcel}
+      checked={@has_arrived}
+      on.change={Server.deliveries.set_arrived(parcel.game_id, checked)}
+    />
+  </div>
+}
+
+view Checkoff(label: Str, parcel: Parcel, ...input) {
+  <div class="row checkoff">
+    <label><input type="checkbox" .../>{label}</label>
+    <ProgressBadge progress={parcel.progress}/>
   </div>
 }
