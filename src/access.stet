@@ -4,7 +4,7 @@ import calls
 import server/backend { User }
 import server/private_rows { Private }
 import ./roles { Role }
-import ./state { Delivery, Game, Round, State, WantList }
+import ./state { Address, Delivery, Game, Round, State, WantList }
 
 const has_closed = "This round has closed, so its games and want lists can't change."
 
@@ -69,8 +69,27 @@ pub fn own_want_list(db: State, user: User, game_id: Str) -> WantList {
   own(user, stored) else WantList {}
 }
 
+pub fn own_address(db: State, user: User) -> Address? {
+  stored = try db.addresses.get(user.id)
+  copy own(user, stored)
+}
+
+// Returns where a game has to go, if `user` still has to get it there.
+pub fn destination(db: State, user: User, game_id: Str) -> Address? {
+  claim if result is not none {
+    db.games.get(game_id)?.owner_id == user.id
+      and db.trades.has(game_id)
+      and db.deliveries.get(game_id)?.has_arrived != true
+  }
+
+  if db.sender_of(game_id) != user.id or db.delivery(game_id).has_arrived { return none }
+  recipient_id = try db.recipient_of(game_id)
+  stored = try db.addresses.get(recipient_id)
+  copy stored.read(private_rows.read_as(recipient_id))
+}
+
 // Returns none if the row is someone else's.
-pub fn own<T>(user: User, stored: Private<T>) -> read T? {
+fn own<T>(user: User, stored: Private<T>) -> read T? {
   from stored
   claim if result is not none { stored.owner == user.id }
 

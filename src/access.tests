@@ -4,13 +4,16 @@ import server/scenarios { TestClient, anonymous }
 import server/two_worlds
 import ../share/details { RoundDetails }
 import ./account { joined, signed_in }
-import ./closing { closing_of }
+import ./closing { close_round, closing_of, club_in_a_loop }
 import ./deliveries
 import ./games { listed, retitle, take_out }
 import ./main { play }
 import ./people { invited }
+import ./profile { giving_address }
 import ./rounds { started_round }
 import ./wants { Club, new_club, ticking }
+import ./notes
+import ./trades
 
 // This fails if a collector can see or change what's another's, or use what's only for organizers.
 // It finds each export by itself, and what the app is meant to share is listed here.
@@ -61,6 +64,23 @@ test "nobody can tell what's on another's want list, or that it has any ticks" w
   })
 }
 
+test "only someone who has to send a collector a game can tell their address" with scenarios {
+  set_time_limit(5m)
+  two_worlds.run(play, worlds => {
+    Club { round, ann, bo, cy, .. } = club_in_a_loop()
+    close_round(round)
+    outsiders = [bo, signed_in("admin"), anonymous()]
+    _ = worlds.secretly(
+      owner: cy,
+      outsiders: outsiders,
+      () => cy.post_call(giving_address("cy", "3 Cedar Lane")),
+    )
+    for user in outsiders[..] + [ann] {
+      _ = (user.post_call(Server.notes.mine(round)), user.post_call(Server.trades.outcome(round)))
+    }
+  })
+}
+
 // List what a lower role may use after `except`, so that a route that's added later is refused too.
 const only_for_organizers = """
   /_calls/people/* /_calls/closing/* /_calls/rounds/* except /_calls/rounds/list /_calls/rounds/one
@@ -79,6 +99,8 @@ fn set_up_users(name: Str) -> Customer {
   ((clerk, _), (leaver, leaver_id)) =
     (invited("clerk-{name}", :organizer), invited("left-{name}", :organizer))
   round = started_round("Swap for {name}")
+  _ = user.send(giving_address(name, "House of {name}"))
+  _ = leaver.send(giving_address("left-{name}", "Next door to {name}"))
   run_rounds(admin)
   list_games(user, round, name)
   _ = want_each_other(user, leaver, round, name)

@@ -20,7 +20,12 @@ import ./rules
 import ./state { database }
 
 // Only these functions can look inside a private row.
-claim never uses private_rows.read_as except [access.own, closing.accepted_for, rules.is_wanted]
+claim never uses private_rows.read_as except [
+  access.own,
+  access.destination,
+  closing.accepted_for,
+  rules.is_wanted,
+]
 
 fn main() {
   system.private_file_modes()  // so that this machine's other users can't read what it saves

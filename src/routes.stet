@@ -8,6 +8,7 @@ import ./deliveries
 import ./games
 import ./notes
 import ./people
+import ./profile
 import ./reset
 import ./rounds
 import ./state { database }
@@ -29,6 +30,7 @@ pub fn add(edit router: backend.Router) {
   games.add_routes(edit router)
   notes.add_routes(edit router)
   people.add_routes(edit router)
+  profile.add_routes(edit router)
   reset.add_routes(edit router)
   rounds.add_routes(edit router)
   trades.add_routes(edit router)

@@ -11,6 +11,8 @@ import ./rules
 pub type UserName = Text
   where not it.is_blank() and it.char_count() <= 100, "Enter a name of up to 100 characters."
 
+pub type Address = Text where it.char_count() <= 500, "Keep this to 500 characters."
+
 pub data Round { details: RoundDetails, closed_at: Moment? = none }
 
 // One collector's copy of a game, in one round. `revision` goes up with each edit.
@@ -41,8 +43,10 @@ pub TradeIndexes is store.Indexes<Text, Trade> {
 pub data Delivery { is_sent: Bool = false, has_arrived: Bool = false }
 
 pub type State {
-  // By user id. Show these to others, and not email addresses.
+  // Both are by user id.
   pub names: store.Table<Text, UserName> = store.Table(),
+  pub addresses: store.Table<Text, Private<Address>> = store.Table(),
+
   pub rounds: store.Table<Text, Round> = store.Table(),
   pub games: store.Table<Text, Game, store.InMemory, GameIndexes> = store.Table(),
   pub want_lists: store.Table<Text, Private<WantList>> = store.Table(),  // by the offered game's id
@@ -104,11 +108,18 @@ pub State is saved_state.Stored {
   // This runs after every change, whichever mutation, job or sign-up made it. If a rule is broken,
   // nothing is saved. Each `proved require` also has the prover show that no change breaks it.
   fn rules(before: State, after: State, edit tx: saved_state.Tx) {
-    State { names, rounds, games: _, want_lists: _, trades, deliveries: _ } = after
+    State { names, addresses, rounds, games: _, want_lists: _, trades, deliveries: _ } = after
     is_organizer = tx.role >= Role.organizer.rank()
 
     only_own_name = names.all_changes(before.names, (user_id, _, _) => user_id == tx.user_id)
     tx.guard_rule("only an organizer can set someone else's name", only_own_name or is_organizer)
+
+    only_own_address = addresses.all_changes(before.addresses, (user_id, _, now) => {
+      user_id == tx.user_id and (now is none or now?.owner == user_id)
+    })
+
+    kept_addresses = tx.keeps_rule("nobody can redirect someone else's games", only_own_address)
+    proved require kept_addresses
 
     same_rounds = rounds.all_changes(before.rounds, (_, _, _) => false)
     kept_organizing =

@@ -53,6 +53,13 @@ test "only an organizer can set someone else's name" {
     == "only an organizer can set someone else's name"
 }
 
+test "nobody can redirect someone else's games" {
+  expect refusal("ann", db => db.addresses.put("ann", Private("ann", "1 Ash Street"))) is none
+  other = each("bo", "olga")
+  expect refusal(other, db => db.addresses.put("ann", Private(each("ann", other), "2 Birch Road")))
+    == "nobody can redirect someone else's games"
+}
+
 test "only an organizer can run a round" {
   rule = "only an organizer can run a round"
   expect refusal("olga", db => db.rounds.put("new", open_round)) is none

@@ -158,10 +158,10 @@ test "a collector is told when a game that they ticked is edited" with test_tabs
     tab.click("Accept Brass from bo")
     retitle(bo, brass, "Brass", "Uno")
     expect becomes_true(5s, () => tab.is_visible("Nothing ticked, 1 edited since"))
-    expect tab.has_text(css(".alert"), "Uno has been edited")
+    expect tab.has_text(css(".want-list .alert"), "Uno has been edited")
       and not tab.is_checked("Accept Uno from bo")
     tab.click(each("Forget Uno", "Accept Uno from bo"))
-    expect tab.count(css(".alert")) == 0
+    expect tab.count(css(".want-list .alert")) == 0
   })
 }
 
@@ -171,9 +171,9 @@ test "a collector is warned only if they could get two copies of a game" with te
     (agricola, _) = (listed(ann, round, "Agricola"), listed(bo, round, "catan"))
     for offered in [azul, agricola] { ann.send(ticking(offered, catan)) }
     tab = ann.open_tab("/rounds/{round}/mine")
-    expect tab.count(css(".alert")) == 0
+    expect tab.count(css(".want-list .alert")) == 0
     tab.click("Accept catan from bo")
-    expect tab.has_text(css(".alert"), "You could get two copies of catan,")
+    expect tab.has_text(css(".want-list .alert"), "You could get two copies of catan,")
   })
 }
 

@@ -5,6 +5,7 @@ import ../../src/wants { WantList }
 import ./game_forms { GameButtons, ListGameButton }
 import ./game_views { GameBox, GameSummary }
 import ./layout { Empty }
+import ./profile_form { AddressReminder }
 import ./round_layout { RoundLayout }
 import ./want_table { WantTable }
 
@@ -30,9 +31,10 @@ view MyGamesScreen(id: Text, edit game: Text = "") at "/rounds/{id}/mine" in Rou
       if @is_open {
         <ListGameButton round_id={id} on.listed={@game = value}/>
       }
+      if @is_open and not @lists.is_empty() { <AddressReminder/> }
     </aside>
     if @chosen is some(list) and @listed.first_where(it => it.id == list.game_id) is some(offered) {
-      <div class="stack" key={offered.id}>
+      <div class="stack want-list" key={offered.id}>
         <GameSummary details={offered.details}>
           <div class="row"><GameButtons game={offered}/></div>
         </GameSummary>

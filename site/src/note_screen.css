@@ -5,6 +5,14 @@
 .direction { font-size: 1.05rem; color: var(--muted-foreground); overflow-wrap: anywhere }
 .direction strong { color: var(--foreground) }
 
+.address {
+  padding: 0.75rem 1rem;
+  border: 1px dashed var(--input);
+  border-radius: var(--radius);
+  white-space: pre-line;
+  overflow-wrap: anywhere;
+}
+
 .exchange {
   display: grid;
   place-items: center;

@@ -6,6 +6,7 @@ import ../../src/notes { Note, Swap }
 import ../../src/trades { Parcel }
 import ./game_views { GameSummary }
 import ./layout { Empty }
+import ./profile_form { AddressReminder }
 import ./progress_badge { ProgressBadge }
 import ./round_layout { RoundLayout }
 
@@ -31,6 +32,7 @@ view Instructions(note: Note) {
     </Empty>
   } else {
     <h2>"You made {note.swaps.size.with_noun("trade", "trades")}"</h2>
+    if note.swaps.any(it => it.incoming.progress == :waiting) { <AddressReminder/> }
     for swap in note.swaps key swap.outgoing.game_id { <SwapCard swap={swap}/> }
   }
   if not note.kept.is_empty() { <p class="kept">"You keep {locale.list(note.kept)}."</p> }
@@ -38,19 +40,26 @@ view Instructions(note: Note) {
 
 view SwapCard(swap: Swap) {
   <div class="card swap">
-    <Outgoing parcel={swap.outgoing}/>
+    <Outgoing parcel={swap.outgoing} address={swap.address}/>
     <span class="exchange"><Icon name={icons.arrow_right_left}/></span>
     <Incoming parcel={swap.incoming}/>
   </div>
 }
 
-view Outgoing(parcel: Parcel) {
+view Outgoing(parcel: Parcel, address: Text?) {
   live is_sent = Server.deliveries.set_sent.pending_for(parcel.game_id)?.is_sent
     else (parcel.progress != :waiting)
 
   <div class="half">
     <p class="direction">"Send to " <strong>{parcel.recipient}</strong></p>
     <GameSummary details={parcel.game}/>
+    if address is some(given) and not given.is_blank() {
+      <p class="address">{given}</p>
+    } else if parcel.progress != :arrived {
+      <p class="address muted">
+        "{parcel.recipient} hasn't given an address yet. It will appear here."
+      </p>
+    }
     <Checkoff
       label="I've sent {parcel.game.title}"
       parcel={parcel}

@@ -1,0 +1,22 @@
+// A collector's name, and where their games should be sent.
+import calls { Edit }
+import server/backend { User }
+import server/private_rows { Private }
+import ./access
+import ./state { Address, State, UserName }
+
+pub data Profile { name: UserName, address: Address }
+
+export query mine(user: User, db: State) -> Profile { saved_profile(db, user) }
+
+export mutation update(user: User, edit db: State, change: Edit<Profile>) -> Profile {
+  profile = change.over(saved_profile(db, user))
+  db.names.put(user.id, profile.name)
+  db.addresses.put(user.id, Private(user.id, profile.address))
+  profile
+}
+
+fn saved_profile(db: State, user: User) -> Profile {
+  name = db.names.get(user.id) else panic("joining saves a name")
+  Profile { name, address: access.own_address(db, user) else "" }
+}
