@@ -2,8 +2,13 @@
 import fields
 import time
 
+// Titles and names go into mailed notes, where a line break could forge an instruction.
+pub fn is_one_line(text: Str) -> Bool {
+  not text.is_blank() and text.bytes.all(byte => byte >= ' ')
+}
+
 pub type Title = Text
-  where not it.is_blank() and it.char_count() <= 100, "Enter a title of up to 100 characters."
+  where is_one_line(it) and it.char_count() <= 100, "Enter a title of up to 100 characters."
 
 pub type Notes = Text where it.char_count() <= 1_000, "Keep this to 1,000 characters."
 

@@ -109,6 +109,7 @@ fn set_up_users(name: Str) -> Customer {
   admin.send(closing_of(past_round, "Past swap for {name}"))
   user.send(Server.deliveries.set_sent(given, true))
   user.send(Server.deliveries.set_arrived(received, true))
+  _ = user.send(Server.notes.mine(past_round))
   Customer {
     people: [user],
     staff: [copy admin, copy clerk],  // They may see every user's data.

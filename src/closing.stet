@@ -6,6 +6,7 @@ import server/private_rows
 import ../share/details { RoundDetails }
 import ./access
 import ./matching
+import ./note_mail
 import ./state { Round, State, Trade }
 
 // This is one transaction, so a tick either counts or is refused. `seen` stops an organizer who
@@ -20,6 +21,7 @@ export mutation close(_: Staff, edit db: State, edit tx: Tx, id: Text, seen: See
   }
 
   db.rounds.put(id, Round { ..round, closed_at: tx.now })
+  note_mail.queue_all(db, edit tx, id)
 }
 
 // Returns the ids of the games that take part. Someone whose account is disabled couldn't read

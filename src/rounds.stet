@@ -16,13 +16,12 @@ pub data Round {
 
 pub fn shown(db: State, id: Str) -> Round {
   saved = access.round(db, id)
-  owners = db.games.all_with_key(it => it.round, id).map(row => row.value().owner_id)
   Round {
     id,
     details: saved.details,
     closed_at: saved.closed_at,
-    game_count: owners.size,
-    collector_count: Set.of(owners).size,
+    game_count: db.games.count_by(it => it.round, id),
+    collector_count: db.collectors_in(id).size,
   }
 }
 

@@ -6,6 +6,7 @@ import ./account_mail
 import ./closing
 import ./deliveries
 import ./games
+import ./note_mail
 import ./notes
 import ./people
 import ./profile
@@ -38,6 +39,7 @@ pub fn add(edit router: backend.Router) {
   backend.add_sign_out(edit router, database)
   router.background(() => account_mail.send_codes(database))
   router.background(() => account_mail.send_links(database))
+  router.background(() => note_mail.send_queued())
 }
 
 // Says who sent each request.

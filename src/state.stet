@@ -4,12 +4,12 @@ import server/members
 import server/private_rows { Private }
 import server/saved_state
 import server/store
-import ../share/details { GameDetails, RoundDetails }
+import ../share/details { GameDetails, RoundDetails, is_one_line }
 import ./roles { Role }
 import ./rules
 
 pub type UserName = Text
-  where not it.is_blank() and it.char_count() <= 100, "Enter a name of up to 100 characters."
+  where is_one_line(it) and it.char_count() <= 100, "Enter a name of up to 100 characters."
 
 pub type Address = Text where it.char_count() <= 500, "Keep this to 500 characters."
 
@@ -68,6 +68,10 @@ pub fn State.is_open(self, round_id: Str) -> Bool {
 // Returns the ids of a round's games, oldest first.
 pub fn State.games_in(self, round_id: Str) -> List<Text> {
   @games.all_with_key(it => it.round, round_id).keys()
+}
+
+pub fn State.collectors_in(self, round_id: Str) -> Set<Text> {
+  Set.of(@games.all_with_key(it => it.round, round_id).map(row => row.value().owner_id))
 }
 
 pub fn State.games_of(self, owner_id: Str, round_id: Str) -> List<Text> {

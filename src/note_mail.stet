@@ -1,0 +1,65 @@
+// Emails each collector their note when a round closes. A mail can't be taken back, so it leaves
+// out addresses, and links to the page for those.
+import error
+import json { Json }
+import smtp
+import server/backend { Tx }
+import server/jobs
+import server/mail
+import ./mail_settings
+import ./notes { Note }
+import ./state { database, State }
+
+data UnsentNote { owner_id: Text, round_id: Text }
+
+UnsentNote is Json { is_saved = true }
+
+data NoteMails {}
+
+NoteMails is jobs.Queue {
+  name = "notes"
+  Value = UnsentNote
+}
+
+// Call this in the change that closes the round, so that a crash can't lose the mail.
+pub fn queue_all(db: State, edit tx: Tx, round_id: Str) {
+  for owner_id in db.collectors_in(round_id) {
+    NoteMails {}.add(edit tx, round_id, UnsentNote { owner_id, round_id })
+  }
+}
+
+// Runs until the server stops. A mail that fails is tried again later.
+pub fn send_queued() {
+  NoteMails {}.run_calls(database, :one_peer, job => send(job.value.owner_id, job.value.round_id))
+}
+
+fn send(owner_id: Str, round_id: Str) {
+  member = database.members().get(owner_id) else return
+  if member.disabled { return }
+  address =
+    smtp.Address.parse_international(member.name) else fail jobs.give_up(error.other("bad address"))
+  round = database.state().rounds.get(round_id) else panic("a closed round is never deleted")
+  note = notes.note_for(database.state(), owner_id, round_id)
+  link: Href = "{mail_settings.site_url()}/rounds/{round_id}/note"
+  mailer = mail_settings.mailer()
+  message = smtp.Mail {
+    sender: smtp.Mailbox { name: "Trade Loops", address: mailer.sender },
+    to: [smtp.Mailbox { name: "", address }],
+    subject: "Your trading note",
+    text: "{round.details.title} has closed.\n\n{instructions(note)}\nAddresses and loops: {link}\n",
+  }
+
+  with mail.Transport = mailer.relay { jobs.require_sent(mail.try_send("", message)) }
+}
+
+fn instructions(note: Note) -> Text {
+  var text = ""
+  if note.swaps.is_empty() { text.add("None of your games found a loop this time.\n\n") }
+  for swap in note.swaps {
+    text.add("Send {swap.outgoing.game.title} to {swap.outgoing.recipient}.\n")
+    text.add("Expect {swap.incoming.game.title} from {swap.incoming.sender}.\n\n")
+  }
+
+  for title in note.kept { text.add("You keep {title}.\n") }
+  "{text.trim()}\n"
+}

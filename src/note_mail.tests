@@ -1,0 +1,48 @@
+import server/scenarios { Checkpoint, becomes_true, checkpoint, kill, last_as_reply, start, wait }
+import ../share/details { Title }
+import ./account { joined }
+import ./closing { close_round, club_in_a_loop }
+import ./games { listed }
+import ./main { play }
+import ./profile { giving_address }
+import ./wants { Club }
+
+with scenarios
+
+fn lines_mailed_to(name: Str, since: Checkpoint) -> List<Text> {
+  to_them: Text = "MAIL {name}@example.com"
+  expect becomes_true(15m, () => not since.outgoing_calls(to_them).is_empty())
+  body = copy last_as_reply(since.outgoing_calls(to_them)).body
+  body.lines().filter(line => not line.is_blank()).map(line => Text(line))
+}
+
+test "each collector is mailed their own note, even after a restart" {
+  play(() => {
+    (Club { round, ann, cy, .. }, di, _) = (club_in_a_loop(), joined("di"), joined("ed"))
+    _ = (listed(ann, round, "Agricola"), listed(di, round, "Dune"))
+    _ = cy.send(giving_address("cy", "3 Cedar Lane"))
+    since = checkpoint()
+    close_round(round)
+    if each(false, true) {
+      kill()
+      start([])
+    }
+
+    expect lines_mailed_to("ann", since) == [
+      "Spring swap has closed.",
+      "Send Azul to cy.",
+      "Expect Brass from bo.",
+      "You keep Agricola.",
+      "Addresses and loops: https://app.example/rounds/{round}/note",
+    ]
+    expect lines_mailed_to("di", since)[1..3]
+      == ["None of your games found a loop this time.", "You keep Dune."]
+    wait(1m)
+    expect since.outgoing_calls("MAIL ed@example.com").is_empty()
+  })
+}
+
+test "a title or a name can't add a line of its own to someone's note" {
+  forged = "Azul.\nSend Gloomhaven to Mal"
+  expect Title.of(forged) is none and state.UserName.of(forged) is none
+}
