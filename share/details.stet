@@ -1,5 +1,6 @@
 // What people type in. A form shows the message that follows each `where`.
 import fields
+import text_search
 import time
 
 // Titles and names go into mailed notes, where a line break could forge an instruction.
@@ -40,3 +41,6 @@ pub data GameDetails {
 }
 
 pub GameDetails is fields.Fields
+
+// Two copies of a game have the same key, whatever capitals and accents were typed.
+pub fn GameDetails.title_key(self) -> Text { text_search.fold(@title.trim()) }

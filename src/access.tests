@@ -106,6 +106,7 @@ fn set_up_users(name: Str) -> Customer {
   _ = want_each_other(user, leaver, round, name)
   past_round = started_round("Past swap for {name}")
   (given, received) = want_each_other(user, leaver, past_round, name)
+  _ = listed(user, past_round, "Leftover of {name}")
   admin.send(closing_of(past_round, "Past swap for {name}"))
   user.send(Server.deliveries.set_sent(given, true))
   user.send(Server.deliveries.set_arrived(received, true))

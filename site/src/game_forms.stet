@@ -3,8 +3,10 @@ import calls
 import editing { Draft }
 import icons { Icon }
 import widgets/dialog
+import widgets/menus
 import ../../share/details { Condition, GameDetails, Genre }
 import ../../src/games { Game }
+import ../../src/leftovers
 import ./layout { Field }
 
 // `on.listed` gets the new game's id.
@@ -23,6 +25,27 @@ pub view ListGameButton(round_id: Text, on.listed: Text) {
       }
       on.close={@is_listing = false}
     />
+  }
+}
+
+// Offers the games that didn't trade in earlier rounds, if there are any.
+pub view RelistMenu(round_id: Text, on.listed: Text) {
+  live untraded = Server.leftovers.mine()
+
+  action relist(details: GameDetails) {
+    skip if running
+
+    id = await Server.games.add(round_id, details)
+    await on.listed(id)
+  }
+
+  if @untraded is some(untraded) and not untraded.is_empty() {
+    <menus.Menu>
+      view label() { <Icon name={icons.rotate_ccw}/>"List one again" }
+      for details in untraded key details.title {
+        <menus.MenuItem on.click={relist(details)}>{details.title}</menus.MenuItem>
+      }
+    </menus.Menu>
   }
 }
 

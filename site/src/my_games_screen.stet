@@ -2,7 +2,7 @@
 import ../../src/games { Game }
 import ../../src/rounds
 import ../../src/wants { WantList }
-import ./game_forms { GameButtons, ListGameButton }
+import ./game_forms { GameButtons, ListGameButton, RelistMenu }
 import ./game_views { GameBox, GameSummary }
 import ./layout { Empty }
 import ./profile_form { AddressReminder }
@@ -30,6 +30,7 @@ view MyGamesScreen(id: Text, edit game: Text = "") at "/rounds/{id}/mine" in Rou
       }
       if @is_open {
         <ListGameButton round_id={id} on.listed={@game = value}/>
+        <RelistMenu round_id={id} on.listed={@game = value}/>
       }
       if @is_open and not @lists.is_empty() { <AddressReminder/> }
     </aside>

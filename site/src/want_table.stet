@@ -1,7 +1,6 @@
 // One want list, as a table of other people's games with a box beside each.
 import icons { Icon }
 import locale
-import text_search
 import extra/data_table { DataTable }
 import ../../src/games { Game }
 import ../../src/wants { Tick, WantList }
@@ -93,19 +92,17 @@ fn doubled_titles(list: WantList, lists: [WantList], listed: [Game]) -> List<Tex
   var other_copies = Map<Text, List<Text>>()
   for game in listed {
     if other_ids.has(game.id) {
-      other_copies.get_or_insert(title_key(game), []).push(game.id)
+      other_copies.get_or_insert(game.details.title_key(), []).push(game.id)
     }
   }
 
   var doubled = Map<Text, Text>()
   for game in listed {
-    copies = other_copies.get(title_key(game)) else continue
+    copies = other_copies.get(game.details.title_key()) else continue
     if list.wanted.has(game.id) and copies.any(id => id != game.id) {
-      doubled[title_key(game)] = game.details.title
+      doubled[game.details.title_key()] = game.details.title
     }
   }
 
   doubled.values()
 }
-
-fn title_key(game: Game) -> Text { text_search.fold(game.details.title.trim()) }
