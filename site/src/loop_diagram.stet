@@ -10,26 +10,28 @@ const label_distance = 30.0
 const pawn = "M0-15a5.5 5.5 0 0 1 5.3 7C10-6.5 15-4.5 15-1.5c0 2.5-4 3-7.5 2.5C9 5 13 10 13 13q0 1-2 1H4L0 8l-4 6h-7q-2 0-2-1c0-3 4-8 5.5-12C-11 1.5-15 1-15-1.5c0-3 5-5 9.7-6.5A5.5 5.5 0 0 1 0-15z"
 
 pub view LoopDiagram(label: Str, parcels: List<Parcel>) {
+  <Zoomable label={label} class="felt"><LoopDrawing parcels={parcels}/></Zoomable>
+}
+
+pub view LoopDrawing(parcels: List<Parcel>) {
   live course = Track(parcels.size)
   live reach = radius + @course.straight / 2.0
 
-  <Zoomable label={label} class="felt">
-    <svg
-      viewBox="{-width / 2.0} {-@reach - margin} {width} {2.0 * (@reach + margin)}"
-      role="img"
-      aria-label={parcels.map(describe).join(" ")}
-    >
-      <rect
-        class="track"
-        x={-radius}
-        y={-@reach}
-        width={2.0 * radius}
-        height={2.0 * @reach}
-        rx={radius}
-      />
-      for index, parcel in parcels { <Stop course={@course} index={index} parcel={parcel}/> }
-    </svg>
-  </Zoomable>
+  <svg
+    viewBox="{-width / 2.0} {-@reach - margin} {width} {2.0 * (@reach + margin)}"
+    role="img"
+    aria-label={parcels.map(describe).join(" ")}
+  >
+    <rect
+      class="track"
+      x={-radius}
+      y={-@reach}
+      width={2.0 * radius}
+      height={2.0 * @reach}
+      rx={radius}
+    />
+    for index, parcel in parcels { <Stop course={@course} index={index} parcel={parcel}/> }
+  </svg>
 }
 
 view Stop(course: Track, index: Int, parcel: Parcel) {

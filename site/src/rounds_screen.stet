@@ -5,6 +5,7 @@ import ../../src/rounds { Round }
 import ./layout { Empty, Shell }
 import ./round_forms { NewRoundDialog }
 import ./round_status { RoundStatus }
+import ./welcome { HowItWorks }
 
 view RoundsScreen() at "/" in Shell {
   live all_rounds = await Server.rounds.list()
@@ -31,6 +32,7 @@ view RoundsScreen() at "/" in Shell {
       for round in @all_rounds { <RoundCard round={round}/> }
     </ul>
   }
+  <HowItWorks/>
   if @is_starting { <NewRoundDialog on.close={@is_starting = false}/> }
 }
 
@@ -46,5 +48,12 @@ view RoundCard(round: Round) {
       </a>
     </h3>
     <RoundStatus round={round}/>
+    <p class="next-step">
+      if round.closed_at is none {
+        "List games and tick your wants →"
+      } else {
+        "Read your note and see the loops →"
+      }
+    </p>
   </li>
 }
