@@ -21,6 +21,7 @@
 .cards.roomy { --card-width: 20rem; gap: 1rem }
 
 h1, h2, h3 { overflow-wrap: anywhere }
+.columns > form { align-content: start }
 .field-pair { --column-width: 9rem; --gap: 1rem }
 .round-status { --gap: 0.4rem 0.75rem }
 .round-notes { max-width: 48rem; white-space: pre-line; overflow-wrap: anywhere }

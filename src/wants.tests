@@ -192,3 +192,18 @@ test "a tick outlasts a lost reply, and goes back if it can't be saved" with tes
     expect first_list(ann, round).wanted == [brass]
   })
 }
+
+test "listing a game opens its want list" with test_tabs {
+  play(() => {
+    tab = joined("ann").open_tab("/rounds/{started_round()}/mine")
+    for title in ["Azul", "Agricola"] {
+      tab.click("List a game")
+      expect tab.value("Title") == ""
+      tab.type("Title", title)
+      tab.click("List it")
+      expect tab.texts(css(".want-list .game h3")) == [title]
+    }
+
+    expect tab.is_visible("Nobody else has listed a game yet.")
+  })
+}

@@ -23,7 +23,7 @@ view GamesScreen(id: Text) at "/rounds/{id}" in RoundLayout {
   var opened_id: Text? = none
 
   <div class="row">
-    <data_table.Search table={@table} label="Search games"/>
+    <div class="search-box"><data_table.Search table={@table} label="Search games"/></div>
     <data_table.Filter table={@table} field="details.genre"/>
     <data_table.Filter table={@table} field="details.condition"/>
     if @is_open {

@@ -15,3 +15,8 @@ text { fill: var(--ivory); font-size: 14px }
 .color-3 { fill: #7445a8 }
 .color-4 { fill: #c26410 }
 .color-5 { fill: #33302e }
+
+/* On a phone, this keeps the zoom buttons off the last labels. */
+@media (max-width: 36rem) {
+  .felt svg { padding-bottom: 2.25rem }
+}

@@ -9,6 +9,7 @@ aside { --gap: 0.5rem; grid-template-columns: minmax(0, 1fr) }
   --box-size: 2.1rem;
   display: flex;
   align-items: center;
+  justify-content: start;
   gap: 0.85rem;
   width: 100%;
   padding: 0.6rem 0.75rem;

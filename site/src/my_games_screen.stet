@@ -17,37 +17,44 @@ view MyGamesScreen(id: Text, edit game: Text = "") at "/rounds/{id}/mine" in Rou
   live is_open = @round.closed_at is none
   live chosen = @lists.get(@lists.find_where(list => list.game_id == @game) else 0)
 
-  <div class="my-games">
-    <aside class="stack" aria-label="Your games">
-      for list in @lists {
-        offered = @listed.first_where(it => it.id == list.game_id) else continue
-        <GameChoice
-          game={offered}
-          list={list}
-          aria-pressed={list.game_id == @chosen?.game_id}
-          on.click={@game = list.game_id}
-        />
-      }
-      if @is_open {
-        <ListGameButton round_id={id} on.listed={@game = value}/>
-        <RelistMenu round_id={id} on.listed={@game = value}/>
-      }
-      if @is_open and not @lists.is_empty() { <AddressReminder/> }
-    </aside>
-    if @chosen is some(list) and @listed.first_where(it => it.id == list.game_id) is some(offered) {
+  if @chosen is some(list) and @listed.first_where(it => it.id == list.game_id) is some(offered) {
+    <div class="my-games">
+      <aside class="stack" aria-label="Your games">
+        for choice in @lists {
+          own = @listed.first_where(it => it.id == choice.game_id) else continue
+          <GameChoice
+            game={own}
+            list={choice}
+            aria-pressed={own.id == offered.id}
+            on.click={@game = own.id}
+          />
+        }
+        if @is_open {
+          <ListingButtons round_id={id} on.listed={@game = value}/>
+          <AddressReminder/>
+        }
+      </aside>
       <div class="stack want-list" key={offered.id}>
         <GameSummary details={offered.details}>
           <div class="row"><GameButtons game={offered}/></div>
         </GameSummary>
         <WantTable offered={offered} list={list} lists={@lists} listed={@listed}/>
       </div>
-    } else {
-      <Empty title="You have no games in this round">
-        if @is_open {
-          <p>"List one that you're done with, and then tick what you'd take for it."</p>
-        }
-      </Empty>
-    }
+    </div>
+  } else {
+    <Empty title="You have no games in this round">
+      if @is_open {
+        <p>"List one, and then tick what you'd take for it."</p>
+        <ListingButtons round_id={id} on.listed={@game = value}/>
+      }
+    </Empty>
+  }
+}
+
+view ListingButtons(round_id: Text, on.listed: Text) {
+  <div class="row">
+    <ListGameButton round_id={round_id} on.listed={on.listed(value)}/>
+    <RelistMenu round_id={round_id} on.listed={on.listed(value)}/>
   </div>
 }
 

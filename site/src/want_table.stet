@@ -22,7 +22,8 @@ pub view WantTable(offered: Game, list: WantList, lists: List<WantList>, listed:
     </h2>
     <p>
       <Icon name={icons.lock}/>
-      " Only you can see this list. You get one of these games, or keep yours."
+      " Only you can see this list."
+      if offered.may_edit { " You get one game that you tick, or keep yours." }
     </p>
   </hgroup>
   if offered.may_edit { <Warnings list={list} lists={lists} listed={listed}/> }

@@ -16,6 +16,7 @@
   grid-template-columns: repeat(auto-fit, minmax(12rem, 1fr));
   gap: 1.5rem 2rem;
   max-width: none;
+  margin-top: 1.5rem;
   padding: 1.75rem;
   border-radius: var(--radius);
   list-style: none;
