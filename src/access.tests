@@ -8,12 +8,12 @@ import ./closing { close_round, closing_of, club_in_a_loop }
 import ./deliveries
 import ./games { listed, retitle, take_out }
 import ./main { play }
+import ./notes
 import ./people { invited }
 import ./profile { giving_address }
 import ./rounds { started_round }
-import ./wants { Club, new_club, ticking }
-import ./notes
 import ./trades
+import ./wants { Club, new_club, ticking }
 
 // This fails if a collector can see or change what's another's, or use what's only for organizers.
 // It finds each export by itself, and what the app is meant to share is listed here.
@@ -54,13 +54,21 @@ test "nobody can tell what's on another's want list, or that it has any ticks" w
     outsiders = [copy bo, signed_in("admin"), anonymous()]
     _ = worlds.secretly(owner: ann, outsiders: outsiders, () => ann.post_call(ticking(azul, brass)))
     bo.send(ticking(brass, azul))
-    for user in outsiders[..] + [ann] {
-      _ = (user.post_call(Server.wants.mine(round)), user.post_call(Server.games.list(round)))
-      _ = user.post_call(Server.rounds.one(round))
-    }
+    for user in outsiders[..] + [ann] { read_round(user, round) }
 
     retitle(bo, brass, "Brass", "Bus")
     take_out(bo, brass, "Bus")
+  })
+}
+
+test "a tick that wasn't used stays hidden once the round has closed" with scenarios {
+  set_time_limit(5m)
+  two_worlds.run(play, worlds => {
+    Club { round, ann, cy, azul, catan, .. } = club_in_a_loop()
+    outsiders = [cy, signed_in("admin")]
+    _ = worlds.secretly(owner: ann, outsiders: outsiders, () => ann.post_call(ticking(azul, catan)))
+    close_round(round)
+    for user in outsiders[..] + [ann] { read_round(user, round) }
   })
 }
 
@@ -75,10 +83,17 @@ test "only someone who has to send a collector a game can tell their address" wi
       outsiders: outsiders,
       () => cy.post_call(giving_address("cy", "3 Cedar Lane")),
     )
-    for user in outsiders[..] + [ann] {
-      _ = (user.post_call(Server.notes.mine(round)), user.post_call(Server.trades.outcome(round)))
-    }
+    for user in outsiders[..] + [ann] { read_round(user, round) }
   })
+}
+
+// two_worlds doesn't find a round's id by itself, so the scenes make these reads.
+fn read_round(user: TestClient, round: Str) {
+  _ = user.post_call(Server.rounds.one(round))
+  _ = user.post_call(Server.games.list(round))
+  _ = user.post_call(Server.wants.mine(round))
+  _ = user.post_call(Server.notes.mine(round))
+  _ = user.post_call(Server.trades.outcome(round))
 }
 
 // List what a lower role may use after `except`, so that a route that's added later is refused too.
@@ -104,16 +119,10 @@ fn set_up_users(name: Str) -> Customer {
   run_rounds(admin)
   list_games(user, round, name)
   _ = want_each_other(user, leaver, round, name)
-  past_round = started_round("Past swap for {name}")
-  (given, received) = want_each_other(user, leaver, past_round, name)
-  _ = listed(user, past_round, "Leftover of {name}")
-  admin.send(closing_of(past_round, "Past swap for {name}"))
-  user.send(Server.deliveries.set_sent(given, true))
-  user.send(Server.deliveries.set_arrived(received, true))
-  _ = user.send(Server.notes.mine(past_round))
+  finish_a_trade(user, leaver, admin, name)
   Customer {
     people: [user],
-    staff: [copy admin, copy clerk],  // They may see every user's data.
+    staff: [copy admin, copy clerk],  // The tests above cover what's hidden from them.
     staff_only: [only_for_organizers],
     refused: [(signed_out, "/_calls/account/my_name"), (clerk, only_for_admins)],
     leavers: [(leaver, admin.new_call(Server.people.set_disabled(leaver_id, true)))],
@@ -130,6 +139,16 @@ fn run_rounds(admin: TestClient) {
 fn list_games(user: TestClient, round: Str, name: Str) {
   retitle(user, listed(user, round, "Game of {name}"), "Game of {name}", "Box of {name}")
   take_out(user, listed(user, round, "Slip of {name}"), "Slip of {name}")
+}
+
+fn finish_a_trade(user: TestClient, other: TestClient, admin: TestClient, name: Str) {
+  round = started_round("Past swap for {name}")
+  (given, received) = want_each_other(user, other, round, name)
+  _ = listed(user, round, "Leftover of {name}")
+  admin.send(closing_of(round, "Past swap for {name}"))
+  user.send(Server.deliveries.set_sent(given, true))
+  user.send(Server.deliveries.set_arrived(received, true))
+  _ = user.send(Server.notes.mine(round))
 }
 
 // Has each of them list a game and tick the other's, and returns the games' ids.

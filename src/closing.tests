@@ -59,6 +59,29 @@ test "nobody gives up a game if one link of their loop is unticked, edited or re
   })
 }
 
+test "two collectors who want the same game each have a chance, but only one gets it" {
+  play(() => {
+    (Club { ann, bo, cy, .. }, admin) = (new_club(), signed_in("admin"))
+    var outcomes = Set<List<Text>>()
+    for _ in 0..30 {
+      round = admin.send(Server.rounds.start(RoundDetails { title: "Spring swap" }))
+      azul = listed(ann, round, "Azul")
+      for rival in [copy bo, copy cy] {
+        offer = listed(rival, round, "Offer")
+        rival.send(ticking(offer, azul))
+        ann.send(ticking(azul, offer))
+      }
+
+      admin.send(closing_of(round))
+      outcomes.add(moves(ann, round))
+    }
+
+    expect outcomes.size == 2
+    expect outcomes.has(["Azul: ann to bo", "Offer: bo to ann"])
+    expect outcomes.has(["Azul: ann to cy", "Offer: cy to ann"])
+  })
+}
+
 test "a disabled collector's games stay out of the trades" {
   play(() => {
     (Club { round, ann, azul, .. }, (di, di_id)) = (new_club(), invited("di"))
