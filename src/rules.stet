@@ -4,14 +4,14 @@ import server/private_rows
 import ./state { State }
 
 pub fn closed_rounds_stay_closed(before: State, after: State) -> Bool {
-  after.rounds.all_changes(before.rounds, (_, was, now) => {
-    was?.closed_at is none or now?.closed_at == was?.closed_at
+  after.rounds.all_changes(before.rounds, (_, old_row, new_row) => {
+    old_row?.closed_at is none or new_row?.closed_at == old_row?.closed_at
   })
 }
 
 pub fn rounds_keep_their_games(before: State, after: State) -> Bool {
-  after.rounds.all_changes(before.rounds, (id, _, now) => {
-    now is not none or after.games.count_by(it => it.round, id) == 0
+  after.rounds.all_changes(before.rounds, (id, _, new_row) => {
+    new_row is not none or after.games.count_by(it => it.round, id) == 0
   })
 }
 
@@ -21,9 +21,9 @@ pub fn games_change_while_open(before: State, after: State) -> Bool {
 }
 
 pub fn only_own_games(before: State, after: State, user_id: Str, is_organizer: Bool) -> Bool {
-  after.games.all_changes(before.games, (_, was, now) => {
-    was_theirs = was is none or was?.owner_id == user_id
-    if now is some(game) {
+  after.games.all_changes(before.games, (_, old_row, new_row) => {
+    was_theirs = old_row is none or old_row?.owner_id == user_id
+    if new_row is some(game) {
       was_theirs and game.owner_id == user_id
     } else {
       was_theirs or is_organizer
@@ -32,8 +32,8 @@ pub fn only_own_games(before: State, after: State, user_id: Str, is_organizer: B
 }
 
 pub fn edits_are_revisions(before: State, after: State) -> Bool {
-  after.games.all_changes(before.games, (_, was, now) => {
-    if was is some(earlier) and now is some(later) {
+  after.games.all_changes(before.games, (_, old_row, new_row) => {
+    if old_row is some(earlier) and new_row is some(later) {
       later.revision > earlier.revision
     } else {
       true
@@ -49,9 +49,9 @@ pub fn want_lists_change_while_open(before: State, after: State) -> Bool {
 
 // A list also goes when an organizer takes its game out.
 pub fn only_own_want_lists(before: State, after: State, user_id: Str) -> Bool {
-  after.want_lists.all_changes(before.want_lists, (game_id, _, now) => {
-    game = after.games.get(game_id) else return now is none
-    game.owner_id == user_id and (now is none or now?.owner == user_id)
+  after.want_lists.all_changes(before.want_lists, (game_id, _, new_row) => {
+    game = after.games.get(game_id) else return new_row is none
+    game.owner_id == user_id and (new_row is none or new_row?.owner == user_id)
   })
 }
 
@@ -63,8 +63,8 @@ pub fn trades_come_at_closing(before: State, after: State) -> Bool {
 }
 
 pub fn trades_are_wanted(before: State, after: State) -> Bool {
-  after.trades.all_changes(before.trades, (game_id, _, now) => {
-    trade = now else return true
+  after.trades.all_changes(before.trades, (game_id, _, new_row) => {
+    trade = new_row else return true
     is_wanted(after, game_id, trade.received_id)
   })
 }
@@ -80,16 +80,16 @@ fn is_wanted(db: State, given_id: Str, received_id: Str) -> Bool {
     and received.owner_id != given.owner_id
 }
 
-// No game is received twice, so if each that's received is given up, each that's given up is
-// received.
+// The index on trades lets no game be received twice. So if each that's received is given up, each
+// that's given up is received.
 pub fn loops_are_closed(before: State, after: State) -> Bool {
   after.trades.all_new_values(before.trades, trade => trade.received_id, id => after.trades.has(id))
 }
 
 pub fn only_own_deliveries(before: State, after: State, user_id: Str) -> Bool {
   after.deliveries.all_changes(before.deliveries, (game_id, _, _) => {
-    (was, now) = (before.delivery(game_id), after.delivery(game_id))
-    (now.is_sent == was.is_sent or before.sender_of(game_id) == user_id)
-      and (now.has_arrived == was.has_arrived or before.recipient_of(game_id) == user_id)
+    (old_row, new_row) = (before.delivery(game_id), after.delivery(game_id))
+    (new_row.is_sent == old_row.is_sent or before.sender_of(game_id) == user_id)
+      and (new_row.has_arrived == old_row.has_arrived or before.recipient_of(game_id) == user_id)
   })
 }

@@ -118,8 +118,8 @@ pub State is saved_state.Stored {
     only_own_name = names.all_changes(before.names, (user_id, _, _) => user_id == tx.user_id)
     tx.guard_rule("only an organizer can set someone else's name", only_own_name or is_organizer)
 
-    only_own_address = addresses.all_changes(before.addresses, (user_id, _, now) => {
-      user_id == tx.user_id and (now is none or now?.owner == user_id)
+    only_own_address = addresses.all_changes(before.addresses, (user_id, _, new_row) => {
+      user_id == tx.user_id and (new_row is none or new_row?.owner == user_id)
     })
 
     kept_addresses = tx.keeps_rule("nobody can redirect someone else's games", only_own_address)
