@@ -122,3 +122,17 @@ test "a round's games are counted, sorted by title, and can be searched" with te
     expect becomes_true(2s, () => tab.texts(css(".game-card h3")) == ["Cascadia", "Catan"])
   })
 }
+
+test "games can be filtered by their kind and their condition" with test_tabs {
+  play(() => {
+    (ann, round) = (joined("ann"), started_round())
+    _ = ann.send(Server.games.add(round, GameDetails { title: "Brass", condition: :like_new }))
+    _ = ann.send(Server.games.add(round, GameDetails { title: "Jaipur", genre: :two_player }))
+    (filter, choice, title) =
+      each(("Kind", "Two-player", "Jaipur"), ("Condition", "Like new", "Brass"))
+    tab = ann.open_tab("/rounds/{round}")
+    tab.click("Filter by {filter}")
+    tab.click(choice)
+    expect tab.texts(css(".game-card h3")) == [title]
+  })
+}

@@ -1,4 +1,4 @@
-import test_tabs { css }
+import test_tabs { BrowserTab, css }
 import server/scenarios
 import ./account { joined }
 import ./closing { close_round, club_in_a_loop }
@@ -30,6 +30,26 @@ test "the figures, the diagrams and the table all show the trades" {
     expect tab.texts(css("tbody td:nth-child(2)")) == ["ann", "ann", "bo", "bo", "cy"]
     expect tab.texts(css("tbody td:nth-child(3)")) == ["bo", "cy", "ann", "ann", "bo"]
   })
+}
+
+test "an arrow is drawn from a game's sender toward its recipient" {
+  play(() => {
+    Club { round, ann, .. } = club_in_a_loop()
+    close_round(round)
+    tab = ann.open_tab("/rounds/{round}/loops")
+
+    // On a circle of radius 84, Ann is at two o'clock and Cy at six, so her arrow is at four.
+    expect rounded(tab, ".stop.mine circle", "cx") == 73
+      and rounded(tab, ".stop.mine circle", "cy") == -42
+    expect tab.texts(css(".stop.bottom .who")) == ["cy"]
+      and rounded(tab, ".stop.bottom circle", "cy") == 84
+    expect tab.attribute(css(".stop.mine .arrow"), "transform") == "translate(73 42) rotate(120)"
+  })
+}
+
+fn rounded(tab: BrowserTab, selector: Str, attribute: Str) -> Int? {
+  text = try tab.attribute(css(selector), attribute)
+  (try text.to_float()).round().to_int()
 }
 
 test "the screen says why there are no loops" {

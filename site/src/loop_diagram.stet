@@ -54,7 +54,7 @@ view Stop(course: Track, index: Int, parcel: Parcel) {
     <path
       class="arrow"
       d="M-6-7L7 0L-6 7z"
-      transform="translate({@arrow.x} {@arrow.y}) rotate({@arrow.heading})"
+      transform="translate({@arrow.x.round()} {@arrow.y.round()}) rotate({@arrow.heading.round()})"
     />
     <circle cx={@spot.x} cy={@spot.y} r="20"/>
     <path
