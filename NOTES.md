@@ -27,3 +27,15 @@ Privacy:
 
 ## Other rules
 - A round's closing day is a plan. The round stays open until an organizer closes it, which they may do early.
+- A round can't be planned to close on a day that has passed.
+- A round's title and notes can be edited after it closes. It can only be deleted while it's open and has no games.
+- Several rounds can be open at once. Nothing stops a collector from listing one copy of a game in two of them.
+- A collector can list up to 100 games in a round.
+- Any edit to a game voids everyone's ticks on it. Their want lists say so, and they can tick it again. The game's own want list stays.
+- Taking a game out removes its want list, and it leaves everyone else's.
+- Ticks aren't ranked. Where several sets of trades move equally many games, chance picks one.
+- The games of a collector whose account is disabled when the round closes don't trade.
+- Everyone else who listed a game is mailed their note, even if nothing of theirs traded. The mail has no addresses.
+- An address is optional, and collectors who have games are reminded to give one. Names needn't be unique.
+- A mark of sent or arrived can be taken back. Everyone who is signed in can see how far each game has got.
+- A game that didn't trade is offered for listing again, until its owner next lists that title.
