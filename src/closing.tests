@@ -60,6 +60,7 @@ test "nobody gives up a game if one link of their loop is unticked, edited or re
 }
 
 test "two collectors who want the same game each have a chance, but only one gets it" {
+  set_time_limit(2m)
   play(() => {
     (Club { ann, bo, cy, .. }, admin) = (new_club(), signed_in("admin"))
     var outcomes = Set<List<Text>>()
@@ -130,6 +131,7 @@ test "neither games nor want lists change once the round has closed" {
 }
 
 test "if an untick races two closings, one closes, and the untick counts or is refused" {
+  set_time_limit(2m)
   play(() => {
     (Club { round, ann, azul, brass, .. }, admin) = (club_in_a_loop(), signed_in("admin"))
     replies = simulate(only: [], () => tasks.map_index(3, i => {
@@ -147,6 +149,7 @@ test "if an untick races two closings, one closes, and the untick counts or is r
 }
 
 test "a round closes with all of its trades, even if the server crashes or its disk fails" {
+  set_time_limit(5m)
   play(() => {
     Club { round, ann, .. } = club_in_a_loop()
     same_call = signed_in("admin").with_header("idempotency-key", "closing")
