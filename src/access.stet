@@ -76,16 +76,32 @@ pub fn own_address(db: State, user: User) -> Address? {
 
 // Returns where a game has to go, if `user` still has to get it there.
 pub fn destination(db: State, user: User, game_id: Str) -> Address? {
-  claim if result is not none {
-    db.games.get(game_id)?.owner_id == user.id
-      and db.trades.has(game_id)
-      and db.deliveries.get(game_id)?.has_arrived != true
+  claim if result is not none { has_to_send(db, user.id, game_id) }
+
+  // It's the address of the collector who gives up a game for this one.
+  claim result is none or any id: Text { db.trades.row(id)?.received_id == game_id }
+  claim every id: Text {
+    if db.trades.row(id)?.received_id == game_id and db.games.row(id) is some(given) {
+      result
+        == if has_to_send(db, user.id, game_id) { address_of(db, given.owner_id) } else { none }
+    }
   }
 
   if db.sender_of(game_id) != user.id or db.delivery(game_id).has_arrived { return none }
   recipient_id = try db.recipient_of(game_id)
   stored = try db.addresses.get(recipient_id)
   copy stored.read(private_rows.read_as(recipient_id))
+}
+
+pub spec fn has_to_send(db: State, user_id: Str, game_id: Str) -> Bool {
+  db.games.row(game_id)?.owner_id == user_id
+    and db.trades.has(game_id)
+    and db.deliveries.row(game_id)?.has_arrived != true
+}
+
+spec fn address_of(db: State, user_id: Str) -> Address? {
+  stored = try db.addresses.row(user_id)
+  copy stored.read(private_rows.read_as(user_id))
 }
 
 // Returns none if the row is someone else's.

@@ -78,20 +78,43 @@ pub fn State.games_of(self, owner_id: Str, round_id: Str) -> List<Text> {
   @games.all_with_key(it => it.owner_and_round, (owner_id, round_id)).keys()
 }
 
-// Returns the id of the game that's given up in return for this one, if it's traded.
+// Returns the id of the game that's given up in return for this one, if it's traded. The delivery
+// rule shares this and the next three with the mutations, so their claims read the rows themselves.
 pub fn State.given_for(self, game_id: Str) -> Text? {
+  claim every id: Text { (result == id) == (@trades.row(id)?.received_id == game_id) }
+
   (id, _) = try @trades.find(it => it.received, game_id)
   id
 }
 
 // These two return a user's id, or none if the game isn't traded.
 pub fn State.sender_of(self, game_id: Str) -> Text? {
+  claim if @trades.row(game_id) is none {
+    result is none
+  } else {
+    result == @games.row(game_id)?.owner_id
+  }
+
   if @trades.has(game_id) { @games.get(game_id)?.owner_id } else { none }
 }
 
-pub fn State.recipient_of(self, game_id: Str) -> Text? { @sender_of(try @given_for(game_id)) }
+pub fn State.recipient_of(self, game_id: Str) -> Text? {
+  // It's whoever gives up a game for this one, and there's no recipient unless someone does.
+  claim every id: Text {
+    if @trades.row(id)?.received_id == game_id { result == @games.row(id)?.owner_id }
+  }
 
-pub fn State.delivery(self, game_id: Str) -> Delivery { @deliveries.get(game_id) else Delivery {} }
+  claim result is none or any id: Text { @trades.row(id)?.received_id == game_id }
+
+  @sender_of(try @given_for(game_id))
+}
+
+pub fn State.delivery(self, game_id: Str) -> Delivery {
+  claim result.is_sent == (@deliveries.row(game_id)?.is_sent == true)
+  claim result.has_arrived == (@deliveries.row(game_id)?.has_arrived == true)
+
+  @deliveries.get(game_id) else Delivery {}
+}
 
 pub const database = saved_state.Database<State>.new()
 
