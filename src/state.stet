@@ -5,6 +5,7 @@ import server/private_rows { Private }
 import server/saved_state
 import server/store
 import ../share/details { GameDetails, RoundDetails, is_one_line }
+import ./fairness { has_fair_trades }
 import ./roles { Role }
 import ./rules
 
@@ -67,6 +68,9 @@ pub fn State.is_open(self, round_id: Str) -> Bool {
 
 // Returns the ids of a round's games, oldest first.
 pub fn State.games_in(self, round_id: Str) -> List<Text> {
+  claim every id: Text { result.has(id) == (@games.row(id)?.round_id == round_id) }
+  claim result.all_distinct(id => id)
+
   @games.all_with_key(it => it.round, round_id).keys()
 }
 
@@ -194,27 +198,37 @@ pub State is saved_state.Stored {
     kept_trades = tx.keeps_rule("a trade is final", trades.all_old_rows(before.trades, _ => false))
     proved require kept_trades
 
-    tx.guard_rule(
+    kept_timing = tx.keeps_rule(
       "trades are only made as their round closes",
       rules.trades_come_at_closing(before, after),
     )
+    proved require kept_timing
 
     kept_deliveries = tx.keeps_rule(
       "a delivery is marked by its own sender and recipient",
       rules.only_own_deliveries(before, after, tx.user_id),
     )
     proved require kept_deliveries
+
+    // This is about all of the trades, and not just those that changed. Only the tests that break
+    // a rule on purpose skip it.
+    if not tx.skips_proof {
+      proved require if has_fair_trades(before) { has_fair_trades(after) }
+    }
   }
 
   // These run after every change too, and on all the rows that a new release starts with.
   fn invariants(before: State, after: State, edit checks: saved_state.Checks) {
-    checks.guard_rule(
+    kept_wanted = checks.keeps_rule(
       "a game is only given up for one on its want list",
       rules.trades_are_wanted(before, after),
     )
-    checks.guard_rule(
+    proved require kept_wanted
+
+    kept_senders = checks.keeps_rule(
       "a game that's received is given up by its owner",
       rules.loops_are_closed(before, after),
     )
+    proved require kept_senders
   }
 }

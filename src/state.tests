@@ -156,6 +156,18 @@ test "a game is only given up for one on its want list" {
     == "a game is only given up for one on its want list"
 }
 
+test "a game isn't given up for one in another round" {
+  var before = sample()
+  before.rounds.put("other", open_round)
+  before.games.put("brass", game_of("bo", "other"))
+  across_rounds = refusal("olga", before: before, db => {
+    close_with(edit db, swap)
+    db.rounds.put("other", closed_round)
+  })
+
+  expect across_rounds == "a game is only given up for one on its want list"
+}
+
 test "a game that's received is given up by its owner" {
   expect refusal("olga", db => close_with(edit db, swap[..1]))
     == "a game that's received is given up by its owner"

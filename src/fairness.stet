@@ -1,0 +1,75 @@
+// What the spec means by a fair set of trades, in terms of the saved rows. Only claims use this,
+// and it calls none of the code that they judge.
+import server/private_rows
+import ./state { State }
+
+// Whether one game's owner has agreed to give it up for the other. That has to be someone else's
+// game in the same round, just as it was when they ticked it.
+pub spec fn accepts(db: State, given_id: Str, received_id: Str) -> Bool {
+  given = db.games.row(given_id) else return false
+  received = db.games.row(received_id) else return false
+  stored = db.want_lists.row(given_id) else return false
+  list = stored.read(private_rows.read_as(given.owner_id)) else return false
+  list.ticks.get(received_id) == received.revision
+    and received.round_id == given.round_id
+    and received.owner_id != given.owner_id
+}
+
+// A plan has what's received for each game that's given up. In a fair one, that was accepted, and
+// each game that moves has one sender and one recipient.
+pub spec fn is_fair(db: State, plan: Map<Text, Text>) -> Bool {
+  every given, received in plan {
+    accepts(db, given, received)
+      and plan.has(received)
+      and any _, theirs in plan { theirs == given }
+      and every other, theirs in plan { theirs != received or other == given }
+  }
+}
+
+// The same, of every trade that's saved, along with that its round has closed. This is true of a
+// new server, and state.stet proves that every change keeps it true.
+pub spec fn has_fair_trades(db: State) -> Bool {
+  every id: Text {
+    if db.trades.row(id) is some(trade) {
+      accepts(db, id, trade.received_id)
+        and db.trades.row(trade.received_id) is not none
+        and has_recipient(db, id)
+        and not has_two_recipients(db, trade.received_id)
+        and db.games.row(id) is some(game)
+        and db.rounds.row(game.round_id)?.closed_at is not none
+    }
+  }
+}
+
+pub proof fn a_new_server_is_fair() { claim has_fair_trades(State {}) }
+
+spec fn has_recipient(db: State, game_id: Str) -> Bool {
+  any id: Text { db.trades.row(id)?.received_id == game_id }
+}
+
+spec fn has_two_recipients(db: State, game_id: Str) -> Bool {
+  any id: Text {
+    db.trades.row(id)?.received_id == game_id
+      and any other: Text { other != id and db.trades.row(other)?.received_id == game_id }
+  }
+}
+
+// Whether `after` has the trades of `before`, those of the plan, and no others.
+pub spec fn adds_trades(before: State, after: State, plan: Map<Text, Text>) -> Bool {
+  every id: Text {
+    if plan.has(id) {
+      before.trades.row(id) is none and after.trades.row(id)?.received_id == plan.get(id)
+    } else {
+      after.trades.row(id) == before.trades.row(id)
+    }
+  }
+}
+
+pub proof fn closing_stays_fair(before: State, after: State, round_id: Str, plan: Map<Text, Text>) {
+  require is_fair(before, plan) and adds_trades(before, after, plan)
+  require every id, _ in plan { before.games.row(id)?.round_id == round_id }
+  require identical(after.games, before.games) and identical(after.want_lists, before.want_lists)
+  require after.rounds.differs_only_at(before.rounds, round_id)
+  require after.rounds.row(round_id)?.closed_at is not none
+  claim if has_fair_trades(before) { has_fair_trades(after) }
+}
