@@ -1,11 +1,13 @@
 // Closing a round, which turns its want lists into trades.
+part proofs/closing
+
 import calls { Seen }
 import random
 import server/backend { Staff, Tx }
 import server/private_rows
 import ../share/details { RoundDetails }
 import ./access
-import ./fairness { accepts, is_fair }
+import ./fairness { accepts, has_fair_trades, is_fair }
 import ./matching
 import ./note_mail
 import ./state { Round, State, Trade }
@@ -13,6 +15,23 @@ import ./state { Round, State, Trade }
 // This is one transaction, so a tick either counts or is refused. `seen` stops an organizer who
 // doesn't know that another has just put off the closing day.
 export mutation close(_: Staff, edit db: State, edit tx: Tx, id: Text, seen: Seen<RoundDetails>) {
+  // No fair plan for the games that take part would have moved more of them.
+  claim every other: Map<Text, Text> {
+    if succeeds
+        and is_fair(old db, other)
+        and every game_id, _ in other { takes_part(old db, old tx, id, game_id) } {
+      other.size <= db.trades.size() - (old db).trades.size()
+    }
+  }
+
+  // No other game trades.
+  claim every game_id: Text {
+    db.trades.row(game_id) == (old db).trades.row(game_id)
+      or takes_part(old db, old tx, id, game_id)
+  }
+
+  claim if succeeds { db.rounds.row(id)?.closed_at is not none }
+
   round = access.round(db, id)
   if round.closed_at is not none { fail calls.invalid("This round has already closed.") }
   seen.check_unchanged(round.details)
@@ -20,15 +39,17 @@ export mutation close(_: Staff, edit db: State, edit tx: Tx, id: Text, seen: See
   plan = choose_trades(db, entries(db, tx, id))
   save_trades(edit db, plan)
   db.rounds.put(id, Round { ..round, closed_at: tx.now })
-  proof fairness.closing_stays_fair(old db, db, id, plan)
+  proof closing_stays_fair(old db, db, id, plan)
   note_mail.queue_all(db, edit tx, id)
 }
 
 fn save_trades(edit db: State, plan: Map<Text, Text>) {
   claim identical(db, State { ..old db, trades: db.trades })
   claim fairness.adds_trades(old db, db, plan)
+  claim db.trades.size() == (old db).trades.size() + plan.size
 
   for game_id, received_id in plan {
+    invariant db.trades.size() == (old db).trades.size() + plan.size - _rest.size()
     invariant every id: Text {
       if plan.has(id) and not _rest.has(id) {
         (old db).trades.row(id) is none and db.trades.row(id)?.received_id == plan.get(id)
@@ -41,10 +62,15 @@ fn save_trades(edit db: State, plan: Map<Text, Text>) {
   }
 }
 
-// Returns the ids of the games that take part. Someone whose account is disabled couldn't read
-// their note, so theirs don't. The order decides between equally good answers, so it's random.
+// Someone whose account is disabled couldn't read their note, so their games stay out.
+spec fn takes_part(db: State, tx: Tx, round_id: Str, game_id: Str) -> Bool {
+  game = db.games.row(game_id) else return false
+  game.round_id == round_id and tx.members.get(game.owner_id) is some(owner) and not owner.disabled
+}
+
+// The order decides between equally good answers, so it's random.
 fn entries(db: State, tx: Tx, round_id: Str) -> List<Text> {
-  claim every id in result { db.games.row(id)?.round_id == round_id }
+  claim every id: Text { result.has(id) == takes_part(db, tx, round_id, id) }
   claim result.all_distinct(id => id)
 
   var ids = db.games_in(round_id).filter(id => {
@@ -61,19 +87,28 @@ fn choose_trades(db: State, ids: [Text]) -> Map<Text, Text> {
   proved require ids.all_distinct(id => id)
   claim every id, _ in result { ids.has(id) }
   claim is_fair(db, result)
+  claim every other: Map<Text, Text> {
+    if is_fair(db, other) and every id, _ in other { ids.has(id) } { other.size <= result.size }
+  }
 
-  named_trades(ids, matching.best_trades(numbered_wants(db, ids)))
+  wants = numbered_wants(db, ids)
+  receives = matching.best_trades(wants)
+  plan = named_trades(ids, receives)
+  proof moves_as_many(ids, plan, receives)
+  prove every other: Map<Text, Text> {
+    if is_fair(db, other) and every id, _ in other { ids.has(id) } { other.size <= plan.size }
+  } by {
+    numbers_fairly(db, ids, wants, other)
+    moves_as_many(ids, other, numbered(ids, other))
+  }
+
+  plan
 }
 
 // The solver knows each game by its position in `ids`.
 fn numbered_wants(db: State, ids: [Text]) -> List<List<Int>> {
   proved require ids.all_distinct(id => id)
-  claim result.size == ids.size
-  claim every game in 0..ids.size {
-    every other in 0..ids.size {
-      result[game].has(other) == accepts(db, ids[game], ids[other])
-    }
-  }
+  claim same_wants(db, ids, result)
 
   var numbers = Map<Text, Int>()
   for number, id in ids {
@@ -89,10 +124,7 @@ fn numbered_wants(db: State, ids: [Text]) -> List<List<Int>> {
 fn named_trades(ids: [Text], receives: [Int]) -> Map<Text, Text> {
   proved require ids.all_distinct(id => id)
   proved require receives.size == ids.size and receives.all(game => 0 <= game < ids.size)
-  claim every id, _ in result { ids.has(id) }
-  claim every game, received in receives {
-    result.get(ids[game]) == if received == game { none } else { some(ids[received]) }
-  }
+  claim same_trades(ids, result, receives)
 
   var trades = Map<Text, Text>()
   for game, received in receives {

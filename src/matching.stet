@@ -30,14 +30,14 @@ pub fn best_trades(wants: [List<Int>]) -> List<Int> {
 }
 
 // Each game ends up with just one owner, who keeps their own unless they get one that they wanted.
-spec fn is_fair(wants: [List<Int>], receives: [Int]) -> Bool {
+pub spec fn is_fair(wants: [List<Int>], receives: [Int]) -> Bool {
   receives.size == wants.size
     and receives.all(received => 0 <= received < wants.size)
     and is_permutation(receives, range_list(0, wants.size))
     and every game, received in receives { received == game or wants[game].has(received) }
 }
 
-spec fn moved(receives: [Int]) -> Int {
+pub spec fn moved(receives: [Int]) -> Int {
   range_list(0, receives.size).count(game => receives[game] != game)
 }
 
