@@ -79,6 +79,13 @@ pub fn State.collectors_in(self, round_id: Str) -> Set<Text> {
 }
 
 pub fn State.games_of(self, owner_id: Str, round_id: Str) -> List<Text> {
+  claim every id: Text {
+    result.has(id)
+      == (@games.row(id)?.owner_id == owner_id and @games.row(id)?.round_id == round_id)
+  }
+
+  claim result.all_distinct(id => id)
+
   @games.all_with_key(it => it.owner_and_round, (owner_id, round_id)).keys()
 }
 

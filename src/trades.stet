@@ -18,6 +18,24 @@ pub data Parcel {
 
 pub Parcel is fields.Fields
 
+// Whether all that a parcel says agrees with the saved rows.
+pub spec fn Parcel.is_true(self, db: State, viewer_id: Str) -> Bool {
+  saved = db.games.row(@game_id) else return false
+  delivery = db.deliveries.row(@game_id)
+  @game == saved.details
+    and @is_from_me == (saved.owner_id == viewer_id)
+    and is_owned_by(db, @game_id, @sender)
+    and any id: Text {
+      db.trades.row(id)?.received_id == @game_id and is_owned_by(db, id, @recipient)
+    }
+    and (@progress is :arrived) == (delivery?.has_arrived == true)
+    and (@progress is :waiting) == (delivery?.has_arrived != true and delivery?.is_sent != true)
+}
+
+spec fn is_owned_by(db: State, game_id: Str, name: Str) -> Bool {
+  db.games.row(game_id) is some(game) and name == (db.names.row(game.owner_id) else "")
+}
+
 // In a loop, each parcel goes to the sender of the next, and the last to the sender of the first.
 pub data Outcome { loops: List<List<Parcel>>, trader_count: Int }
 
@@ -48,6 +66,8 @@ fn loops_of(db: State, traded: [Text]) -> List<List<Text>> {
 }
 
 pub fn parcel(db: State, viewer_id: Str, game_id: Str) -> Parcel {
+  claim result.game_id == game_id and result.is_true(db, viewer_id)
+
   game = db.games.get(game_id) else panic("a traded game is never removed")
   recipient_id = db.recipient_of(game_id) else panic("every traded game has a recipient")
   Parcel {
