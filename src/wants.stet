@@ -3,6 +3,7 @@ import calls
 import server/backend { User }
 import server/private_rows { Private }
 import ./access
+import ./fairness { accepts }
 import ./state { State }
 
 // `outdated` has the games that have been edited since they were ticked. Those ticks don't count.
@@ -13,10 +14,25 @@ pub data Tick { offered_id: Text, wanted_id: Text }
 
 // Gives a list for each of the user's games in the round.
 export query mine(user: User, db: State, round_id: Text) -> List<WantList> {
+  claim succeeds and result.map(list => list.game_id) == db.games_of(user.id, round_id)
+
+  // No tick that could cost them a game is hidden from them.
+  claim succeeds and every list in result {
+    every id: Text {
+      if accepts(db, list.game_id, id) { list.wanted.has(id) }
+    }
+  }
+
   db.games_of(user.id, round_id).map(id => shown(db, id, access.own_want_list(db, user, id)))
 }
 
 fn shown(db: State, game_id: Str, saved: state.WantList) -> WantList {
+  claim result.game_id == game_id
+  claim every id: Text {
+    result.wanted.has(id)
+      == (db.games.row(id) is some(game) and saved.ticks.get(id) == game.revision)
+  }
+
   var list = WantList { game_id }
   for id, revision in saved.ticks {
     game = db.games.get(id) else continue
@@ -28,6 +44,16 @@ fn shown(db: State, game_id: Str, saved: state.WantList) -> WantList {
 
 // `seen_revision` is the wanted game's as it was shown, so that nobody accepts an edit unread.
 export mutation set(user: User, edit db: State, tick: Tick, seen_revision: Int, is_ticked: Bool) {
+  claim succeeds == may_set(old db, user.id, tick, seen_revision, is_ticked)
+
+  // A closing would count this box as it's now set, and every other just as it would have before.
+  claim if succeeds { accepts(db, tick.offered_id, tick.wanted_id) == is_ticked }
+  claim every other: Tick {
+    other == tick
+      or accepts(db, other.offered_id, other.wanted_id)
+        == accepts(old db, other.offered_id, other.wanted_id)
+  }
+
   offered = access.game(db, user, tick.offered_id, :change)
   var list = access.own_want_list(db, user, tick.offered_id)
   if is_ticked {
@@ -38,6 +64,15 @@ export mutation set(user: User, edit db: State, tick: Tick, seen_revision: Int, 
   }
 
   db.want_lists.put(tick.offered_id, Private(user.id, list))
+}
+
+spec fn may_set(db: State, user_id: Str, tick: Tick, seen_revision: Int, is_ticked: Bool) -> Bool {
+  offered = db.games.row(tick.offered_id) else return false
+  may_want = db.games.row(tick.wanted_id) is some(wanted)
+    and wanted.owner_id != user_id
+    and wanted.round_id == offered.round_id
+    and wanted.revision == seen_revision
+  offered.owner_id == user_id and db.is_open(offered.round_id) and (may_want or not is_ticked)
 }
 
 fn check_can_want(offered: state.Game, wanted: state.Game, seen_revision: Int) {
