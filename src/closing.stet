@@ -44,7 +44,6 @@ export mutation close(_: Staff, edit db: State, edit tx: Tx, id: Text, seen: See
 }
 
 fn save_trades(edit db: State, plan: Map<Text, Text>) {
-  claim identical(db, State { ..old db, trades: db.trades })
   claim fairness.adds_trades(old db, db, plan)
   claim db.trades.size() == (old db).trades.size() + plan.size
 
@@ -145,7 +144,7 @@ fn accepted_for(db: State, game_id: Str) -> List<Text> {
   claim every id: Text { result.has(id) == accepts(db, game_id, id) }
 
   offered = db.games.get(game_id) else return []
-  stored = db.want_lists.get(game_id) else return []
+  stored = db.stored_want_lists().get(game_id) else return []
   list = stored.read(private_rows.read_as(offered.owner_id)) else return []
   list.ticks.keys().filter(id => {
     wanted = db.games.get(id) else return false

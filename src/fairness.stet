@@ -8,7 +8,7 @@ import ./state { State }
 pub spec fn accepts(db: State, given_id: Str, received_id: Str) -> Bool {
   given = db.games.row(given_id) else return false
   received = db.games.row(received_id) else return false
-  stored = db.want_lists.row(given_id) else return false
+  stored = db.stored_want_lists().row(given_id) else return false
   list = stored.read(private_rows.read_as(given.owner_id)) else return false
   list.ticks.get(received_id) == received.revision
     and received.round_id == given.round_id
@@ -26,8 +26,8 @@ pub spec fn is_fair(db: State, plan: Map<Text, Text>) -> Bool {
   }
 }
 
-// The same, of every trade that's saved, along with that its round has closed. This is true of a
-// new server, and state.stet proves that every change keeps it true.
+// Whether every saved trade is fair in the same way, and is in a closed round. state.stet proves
+// that this is true of a new server, and that every change keeps it true.
 pub spec fn has_fair_trades(db: State) -> Bool {
   every id: Text {
     if db.trades.row(id) is some(trade) {
@@ -40,8 +40,6 @@ pub spec fn has_fair_trades(db: State) -> Bool {
     }
   }
 }
-
-pub proof fn a_new_server_is_fair() { claim has_fair_trades(State {}) }
 
 spec fn has_recipient(db: State, game_id: Str) -> Bool {
   any id: Text { db.trades.row(id)?.received_id == game_id }

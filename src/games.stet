@@ -70,5 +70,5 @@ export mutation update(
 export mutation remove(user: User, edit db: State, id: Text, seen: Seen<GameDetails>) {
   seen.check_unchanged(access.game(db, user, id, :remove).details)
   db.games.remove(id)
-  db.want_lists.remove(id)
+  db.remove_want_list(id)
 }

@@ -14,10 +14,25 @@ import server/private_rows
 import server/saved_state
 import ./access
 import ./closing
+import ./notes
 import ./people
+import ./profile
 import ./routes
 import ./rules
 import ./state { database }
+import ./wants
+
+// No other export or job can read these tables, even to count their rows. Before you add one here,
+// prove in privacy.stet that it keeps their secrets.
+claim never uses state.State.stored_want_lists except [
+  wants.mine,
+  wants.set,
+  closing.close,
+  state.State.rules,
+  state.State.invariants,
+]
+
+claim never uses state.State.stored_addresses except [profile.mine, profile.update, notes.mine]
 
 // Only these functions can look inside a private row.
 claim never uses private_rows.read_as except [

@@ -1,7 +1,6 @@
 // A collector's name, and where their games should be sent.
 import calls { Edit }
 import server/backend { User }
-import server/private_rows { Private }
 import ./access
 import ./state { Address, State, UserName }
 
@@ -12,7 +11,7 @@ export query mine(user: User, db: State) -> Profile { saved_profile(db, user) }
 export mutation update(user: User, edit db: State, change: Edit<Profile>) -> Profile {
   profile = change.over(saved_profile(db, user))
   db.names.put(user.id, profile.name)
-  db.addresses.put(user.id, Private(user.id, profile.address))
+  db.put_address(user.id, profile.address)
   profile
 }
 

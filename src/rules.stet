@@ -42,14 +42,14 @@ pub fn edits_are_revisions(before: State, after: State) -> Bool {
 }
 
 pub fn want_lists_change_while_open(before: State, after: State) -> Bool {
-  after.want_lists.all_changes(before.want_lists, (game_id, _, _) => {
+  after.stored_want_lists().all_changes(before.stored_want_lists(), (game_id, _, _) => {
     before.games.get(game_id) is some(game) and after.is_open(game.round_id)
   })
 }
 
 // A list also goes when an organizer takes its game out.
 pub fn only_own_want_lists(before: State, after: State, user_id: Str) -> Bool {
-  after.want_lists.all_changes(before.want_lists, (game_id, _, new_row) => {
+  after.stored_want_lists().all_changes(before.stored_want_lists(), (game_id, _, new_row) => {
     game = after.games.get(game_id) else return new_row is none
     game.owner_id == user_id and (new_row is none or new_row?.owner == user_id)
   })
@@ -73,7 +73,7 @@ pub fn trades_are_wanted(before: State, after: State) -> Bool {
 fn is_wanted(db: State, given_id: Str, received_id: Str) -> Bool {
   given = db.games.get(given_id) else return false
   received = db.games.get(received_id) else return false
-  stored = db.want_lists.get(given_id) else return false
+  stored = db.stored_want_lists().get(given_id) else return false
   list = stored.read(private_rows.read_as(given.owner_id)) else return false
   list.ticks.get(received_id) == received.revision
     and received.round_id == given.round_id

@@ -1,5 +1,7 @@
 // What the server saves, and the rules that every change has to follow. Rows are held in memory,
 // and each change is synced to a log on disk before the reply is sent.
+part private_tables
+
 import server/members
 import server/private_rows { Private }
 import server/saved_state
@@ -46,11 +48,11 @@ pub data Delivery { is_sent: Bool = false, has_arrived: Bool = false }
 pub type State {
   // Both are by user id.
   pub names: store.Table<Text, UserName> = store.Table(),
-  pub addresses: store.Table<Text, Private<Address>> = store.Table(),
+  addresses: store.Table<Text, Private<Address>> = store.Table(),
 
   pub rounds: store.Table<Text, Round> = store.Table(),
   pub games: store.Table<Text, Game, store.InMemory, GameIndexes> = store.Table(),
-  pub want_lists: store.Table<Text, Private<WantList>> = store.Table(),  // by the offered game's id
+  want_lists: store.Table<Text, Private<WantList>> = store.Table(),  // by the offered game's id
 
   // Both are by the id of the game that's given up.
   pub trades: store.Table<Text, Trade, store.InMemory, TradeIndexes> = store.Table(),
@@ -58,6 +60,8 @@ pub type State {
 }
 
 pub State is store.Tables
+
+pub proof fn a_new_server_is_fair() { claim has_fair_trades(State {}) }
 
 pub fn State.is_open(self, round_id: Str) -> Bool {
   // The rules and the mutations both call this, so only this claim would notice a mistake in it.
