@@ -99,7 +99,7 @@ pub spec fn has_to_send(db: State, user_id: Str, game_id: Str) -> Bool {
     and db.deliveries.row(game_id)?.has_arrived != true
 }
 
-spec fn address_of(db: State, user_id: Str) -> Address? {
+pub spec fn address_of(db: State, user_id: Str) -> Address? {
   stored = try db.stored_addresses().row(user_id)
   copy stored.read(private_rows.read_as(user_id))
 }

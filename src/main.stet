@@ -16,6 +16,7 @@ import ./access
 import ./closing
 import ./notes
 import ./people
+import ./privacy  // so that a release proves it
 import ./profile
 import ./routes
 import ./rules

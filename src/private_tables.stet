@@ -15,3 +15,7 @@ pub fn State.stored_addresses(self) -> read store.Table<Text, Private<Address>> 
 pub fn State.put_address(edit self, user_id: Str, take address: Address) {
   @addresses.put(user_id, Private(user_id, address))
 }
+
+pub spec fn State.differs_only_in_secrets(self, other: State) -> Bool {
+  identical(other, State { ..self, addresses: other.addresses, want_lists: other.want_lists })
+}

@@ -9,6 +9,8 @@ pub data Profile { name: UserName, address: Address }
 export query mine(user: User, db: State) -> Profile { saved_profile(db, user) }
 
 export mutation update(user: User, edit db: State, change: Edit<Profile>) -> Profile {
+  claim if succeeds { access.address_of(db, user.id) == result.address }
+
   profile = change.over(saved_profile(db, user))
   db.names.put(user.id, profile.name)
   db.put_address(user.id, profile.address)

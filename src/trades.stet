@@ -28,8 +28,9 @@ pub spec fn Parcel.is_true(self, db: State, viewer_id: Str) -> Bool {
   @game == saved.details
     and @is_from_me == (saved.owner_id == viewer_id)
     and is_owned_by(db, @game_id, @sender)
-    and any id: Text {
-      db.trades.row(id)?.received_id == @game_id and is_owned_by(db, id, @recipient)
+    and any id: Text { db.trades.row(id)?.received_id == @game_id }
+    and every id: Text {
+      if db.trades.row(id)?.received_id == @game_id { is_owned_by(db, id, @recipient) }
     }
     and (@progress is :arrived) == (delivery?.has_arrived == true)
     and (@progress is :waiting) == (delivery?.has_arrived != true and delivery?.is_sent != true)

@@ -1,0 +1,158 @@
+// Proves that the exports which read want lists or addresses give away nobody else's. Each proof
+// makes one call in two worlds, which may differ in any secrets that the user isn't meant to see.
+// Nothing calls this code. main.stet keeps every other export from those tables, apart from
+// closing.close, whose trades are meant to depend on the lists.
+import calls { Edit }
+import server/backend { User }
+import ./access
+import ./notes
+import ./profile { Profile }
+import ./state { State }
+import ./trades { Parcel }
+import ./wants { Tick }
+
+// A user may see their own lists, their own address, and that of anyone they have to send a game.
+pub spec fn look_alike(db: State, other: State, user_id: Str) -> Bool {
+  db.differs_only_in_secrets(other)
+    and every game_id: Text {
+      (list, other_list) =
+        (db.stored_want_lists().row(game_id), other.stored_want_lists().row(game_id))
+      identical(list, other_list) or (list?.owner != user_id and other_list?.owner != user_id)
+    }
+    and every id: Text {
+      identical(db.stored_addresses().row(id), other.stored_addresses().row(id))
+        or (id != user_id and not owes_a_game(db, user_id, id))
+    }
+}
+
+spec fn owes_a_game(db: State, user_id: Str, recipient_id: Str) -> Bool {
+  any id: Text {
+    db.games.row(id)?.owner_id == recipient_id
+      and db.trades.row(id) is some(trade)
+      and access.has_to_send(db, user_id, trade.received_id)
+  }
+}
+
+// A refusal could give a secret away too.
+type Outcome<T, E> = replied(T) | refused(E)
+
+fn outcome<T, E>(call: fn() -> T fails E) -> Outcome<T, E> {
+  :replied(call() catch refusal { return :refused(refusal) })
+}
+
+pub fn reading_want_lists(user: User, db: State, other: State, round_id: Text) -> ProofOnly<Bool>
+    fails nothing {
+  proved require look_alike(db, other, user.id)
+  claim result
+
+  first = outcome(() => wants.mine(user, db, round_id))
+  second = outcome(() => wants.mine(user, other, round_id))
+  proof_only(identical(first, second))
+}
+
+pub fn ticking_a_box(
+  user: User,
+  edit db: State,
+  edit other: State,
+  tick: Tick,
+  revision: Int,
+  is_ticked: Bool,
+) -> ProofOnly<Bool> fails nothing {
+  proved require look_alike(db, other, user.id)
+  claim result
+
+  first = outcome(() => wants.set(user, edit db, tick, revision, is_ticked))
+  second = outcome(() => wants.set(user, edit other, tick, revision, is_ticked))
+  proof_only(identical(first, second) and look_alike(db, other, user.id))
+}
+
+pub fn reading_a_note(user: User, db: State, other: State, round_id: Text) -> ProofOnly<Bool>
+    fails nothing {
+  proved require look_alike(db, other, user.id)
+  claim result
+
+  first = outcome(() => notes.mine(user, db, round_id))
+  second = outcome(() => notes.mine(user, other, round_id))
+  if first is :replied(some(note)) and second is :replied(some(other_note)) {
+    prove every swap in note.swaps {
+      swap.address == access.destination(other, user, swap.outgoing.game_id)
+    }
+
+    prove identical(db.games_of(user.id, round_id), other.games_of(user.id, round_id))
+    prove note.swaps.size == other_note.swaps.size
+    prove every i in 0..note.swaps.size { identical(note.swaps[i], other_note.swaps[i]) } by {
+      prove note.swaps[i].outgoing.game_id == other_note.swaps[i].outgoing.game_id
+      parcels_agree(db, other, user.id, note.swaps[i].outgoing, other_note.swaps[i].outgoing)
+      parcels_agree(db, other, user.id, note.swaps[i].incoming, other_note.swaps[i].incoming)
+    }
+
+    prove identical(note, other_note)
+  }
+
+  proof_only(identical(first, second))
+}
+
+pub fn reading_a_profile(user: User, db: State, other: State) -> ProofOnly<Bool> fails nothing {
+  proved require look_alike(db, other, user.id)
+  claim result
+
+  first = outcome(() => profile.mine(user, db))
+  second = outcome(() => profile.mine(user, other))
+  proof_only(identical(first, second))
+}
+
+pub fn editing_a_profile(
+  user: User,
+  edit db: State,
+  edit other: State,
+  change: Edit<Profile>,
+) -> ProofOnly<Bool> fails nothing {
+  proved require look_alike(db, other, user.id)
+  claim result
+
+  first = outcome(() => profile.update(user, edit db, change))
+  second = outcome(() => profile.update(user, edit other, change))
+  proof_only(identical(first, second))
+}
+
+// Nor does a tick leave a trace in another table, such as a count of how wanted a game is.
+pub fn watching_a_tick(
+  user: User,
+  edit db: State,
+  onlooker_id: Str,
+  tick: Tick,
+  revision: Int,
+  is_ticked: Bool,
+) -> ProofOnly<Bool> fails nothing {
+  proved require onlooker_id != user.id
+    and db.stored_want_lists().row(tick.offered_id)?.owner != onlooker_id
+  claim result
+
+  _ = outcome(() => wants.set(user, edit db, tick, revision, is_ticked))
+  proof_only(look_alike(old db, db, onlooker_id))
+}
+
+// All that an onlooker can tell from an edit to a profile is the name that was typed.
+pub fn watching_a_profile(
+  user: User,
+  edit db: State,
+  onlooker_id: Str,
+  change: Edit<Profile>,
+) -> ProofOnly<Bool> fails nothing {
+  proved require onlooker_id != user.id and not owes_a_game(db, onlooker_id, user.id)
+  claim result
+
+  typed = change.over(profile.mine(user, db)) catch _ { return proof_only(true) }
+  var renamed = copy db
+
+  // allow(lost-edit): this copy is only for comparing.
+  renamed.names.put(user.id, typed.name)
+  _ = outcome(() => profile.update(user, edit db, change))
+  proof_only(look_alike(renamed, db, onlooker_id))
+}
+
+proof fn parcels_agree(db: State, other: State, user_id: Str, first: Parcel, second: Parcel) {
+  require db.differs_only_in_secrets(other) and first.game_id == second.game_id
+  require first.is_true(db, user_id) and second.is_true(other, user_id)
+  claim identical(first, second)
+}
