@@ -29,7 +29,7 @@ pub fn club_in_a_loop() -> Club {
 
 const whole_loop: List<Text> = ["Azul: ann to cy", "Catan: cy to bo", "Brass: bo to ann"]
 
-fn moves(user: TestClient, round_id: Str) -> List<Text> {
+pub fn moves(user: TestClient, round_id: Str) -> List<Text> {
   user.send(Server.trades.outcome(round_id)).loops.flat_map(parcels => {
     parcels.map(it => "{it.game.title}: {it.sender} to {it.recipient}")
   })

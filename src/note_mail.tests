@@ -9,7 +9,7 @@ import ./wants { Club }
 
 with scenarios
 
-fn lines_mailed_to(name: Str, since: Checkpoint) -> List<Text> {
+pub fn lines_mailed_to(name: Str, since: Checkpoint) -> List<Text> {
   to_them: Text = "MAIL {name}@example.com"
   expect becomes_true(15m, () => not since.outgoing_calls(to_them).is_empty())
   body = copy last_as_reply(since.outgoing_calls(to_them)).body
