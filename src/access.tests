@@ -51,7 +51,7 @@ test "nobody can tell what's on another's want list, or that it has any ticks" w
   set_time_limit(5m)
   two_worlds.run(play, worlds => {
     Club { round, ann, bo, azul, brass, .. } = new_club()
-    outsiders = [copy bo, signed_in("admin"), anonymous()]
+    outsiders = [copy bo, organizer(), signed_in("admin"), anonymous()]
     _ = worlds.secretly(owner: ann, outsiders: outsiders, () => ann.post_call(ticking(azul, brass)))
     bo.send(ticking(brass, azul))
     for user in outsiders[..] + [ann] { read_round(user, round) }
@@ -65,7 +65,7 @@ test "a tick that wasn't used stays hidden once the round has closed" with scena
   set_time_limit(5m)
   two_worlds.run(play, worlds => {
     Club { round, ann, cy, azul, catan, .. } = club_in_a_loop()
-    outsiders = [cy, signed_in("admin")]
+    outsiders = [cy, organizer(), signed_in("admin")]
     _ = worlds.secretly(owner: ann, outsiders: outsiders, () => ann.post_call(ticking(azul, catan)))
     close_round(round)
     for user in outsiders[..] + [ann] { read_round(user, round) }
@@ -77,7 +77,7 @@ test "only someone who has to send a collector a game can tell their address" wi
   two_worlds.run(play, worlds => {
     Club { round, ann, bo, cy, .. } = club_in_a_loop()
     close_round(round)
-    outsiders = [bo, signed_in("admin"), anonymous()]
+    outsiders = [bo, organizer(), signed_in("admin"), anonymous()]
     _ = worlds.secretly(
       owner: cy,
       outsiders: outsiders,
@@ -87,7 +87,55 @@ test "only someone who has to send a collector a game can tell their address" wi
   })
 }
 
-// two_worlds doesn't find a round's id by itself, so the scenes make these reads.
+test "nobody can tell which of a collector's games they'd give for which, even as those change"
+    with scenarios {
+  set_time_limit(5m)
+  two_worlds.run(play, worlds => {
+    Club { round, ann, bo, cy, azul, brass, catan } = club_in_a_loop()
+    olga = organizer()
+    (agricola, bus, onitama) =
+      (listed(ann, round, "Agricola"), listed(bo, round, "Bus"), listed(olga, round, "Onitama"))
+    olga.send(ticking(onitama, brass))
+    bo.send(ticking(bus, catan))
+    outsiders = [copy bo, cy, copy olga]
+    _ = worlds.secretly_either(
+      owner: ann,
+      outsiders: outsiders,
+      () => ann.post_call(ticking(agricola, bus)),
+      () => ann.post_call(ticking(azul, onitama)),
+    )
+    for user in outsiders { read_round(user, round) }
+
+    // These void the secret tick in each world, so the same loop trades in both.
+    retitle(bo, bus, "Bus", "Bohnanza")
+    take_out(olga, onitama, "Onitama")
+    for user in outsiders { read_round(user, round) }
+    olga.send(closing_of(round))
+    for user in outsiders[..] + [ann] { read_round(user, round) }
+  })
+}
+
+test "a sender can't tell their recipient's address once the game has arrived" with scenarios {
+  set_time_limit(5m)
+  two_worlds.run(play, worlds => {
+    Club { round, ann, cy, azul, .. } = club_in_a_loop()
+    close_round(round)
+    cy.send(Server.deliveries.set_arrived(azul, true))
+    outsiders = [copy ann, organizer()]
+    _ = worlds.secretly(
+      owner: cy,
+      outsiders: outsiders,
+      () => cy.post_call(giving_address("cy", "3 Cedar Lane")),
+    )
+    _ = ann.post_call(Server.deliveries.set_arrived(azul, false))
+    for user in outsiders { read_round(user, round) }
+  })
+}
+
+fn organizer() -> TestClient { invited("olga", :organizer).0 }
+
+// two_worlds doesn't find a round's id by itself, so the scenes make these reads. A query that
+// isn't here still can't read a secret, unless main.stet lists it.
 fn read_round(user: TestClient, round: Str) {
   _ = user.post_call(Server.rounds.one(round))
   _ = user.post_call(Server.games.list(round))
