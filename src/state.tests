@@ -54,10 +54,16 @@ test "only an organizer can set someone else's name" {
 }
 
 test "nobody can redirect someone else's games" {
+  rule = "nobody can redirect someone else's games"
   expect refusal("ann", db => db.addresses.put("ann", Private("ann", "1 Ash Street"))) is none
   other = each("bo", "olga")
   expect refusal(other, db => db.addresses.put("ann", Private(each("ann", other), "2 Birch Road")))
-    == "nobody can redirect someone else's games"
+    == rule
+  expect refusal("ann", db => db.addresses.put("ann", Private(other, "1 Ash Street"))) == rule
+
+  var before = sample()
+  before.put_address("ann", "1 Ash Street")
+  expect refusal(other, before: before, db => db.addresses.remove("ann")) == rule
 }
 
 test "only an organizer can run a round" {
@@ -128,6 +134,8 @@ const swap: [(Str, Str)] = [("azul", "brass"), ("brass", "azul")]
 
 test "a trade is final" {
   expect refusal("olga", db => db.trades.remove("arboretum")) == "a trade is final"
+  expect refusal("olga", db => db.trades.put("arboretum", Trade { received_id: "brass" }))
+    == "a trade is final"
 }
 
 test "trades are only made as their round closes" {
@@ -187,4 +195,15 @@ test "a delivery is marked by its own sender and recipient" {
   expect refusal(each("bo", "olga"), db => db.deliveries.put("arboretum", sent)) == rule
   expect refusal(each("ann", "olga"), db => db.deliveries.put("arboretum", arrived)) == rule
   expect refusal("ann", db => db.deliveries.put("azul", sent)) == rule
+}
+
+// In a direct swap, whoever sends Ann a game also receives hers, so that can't tell the two apart.
+test "a game's recipient is the next in its loop, and nobody else can take back their mark" {
+  var before = sample()
+  before.games.insert("catan", game_of("cy"))
+  close_with(edit before, [("azul", "brass"), ("brass", "catan"), ("catan", "azul")])
+  before.deliveries.put("azul", Delivery { has_arrived: true })
+  expect refusal("cy", before: before, db => db.deliveries.remove("azul")) is none
+  expect refusal(each("ann", "bo", "olga"), before: before, db => db.deliveries.remove("azul"))
+    == "a delivery is marked by its own sender and recipient"
 }
