@@ -1,5 +1,5 @@
 #!/usr/bin/env python3
-"""Plays a convention-sized round against the built server, and checks every collector's note.
+"""Plays a convention-sized round against the built server, and checks the notes and the loops.
 
 The first 1,800 games form one ring, hidden among random ticks, and nobody wants the other 200.
 So exactly 1,800 can move.
@@ -77,6 +77,16 @@ def check_notes(notes):
             expected.append((received, swap["incoming"]["sender"], f"c{number}"))
     assert sorted(sent) == sorted(expected)
     assert sorted(game for game, _, _ in sent) == list(range(WANTED_GAMES))
+    return sent
+
+
+def check_loops(loops, sent):
+    shown = []
+    for loop in loops:
+        for parcel, following in zip(loop, loop[1:] + loop[:1]):
+            assert parcel["recipient"] == following["sender"]
+            shown.append((int(parcel["game"]["title"]), parcel["sender"], parcel["recipient"]))
+    assert sorted(shown) == sorted(sent)
 
 
 def play(pool):
@@ -98,7 +108,8 @@ def play(pool):
     began = time.monotonic()
     admin.call("closing/close", id=round_id, seen=details)
     print(f"closed a round of {GAMES} games in {time.monotonic() - began:.2f} s")
-    check_notes([person.call("notes/mine", round_id=round_id) for person in people])
+    sent = check_notes([person.call("notes/mine", round_id=round_id) for person in people])
+    check_loops(admin.call("trades/outcome", round_id=round_id)["loops"], sent)
 
 
 def main():
