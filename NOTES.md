@@ -1,7 +1,7 @@
 # Notes
 
 ## Open questions
-- **Who may see the loops?** A trade shows that its recipient ticked that game, so the diagram gives away one tick of each traded game. For now everyone who is signed in sees it. No other tick is ever shown.
+- **Who may see the loops?** A trade shows that its recipient ticked that game, so the diagram gives away one tick of each traded game. For now everyone who is signed in sees it. No other tick is ever shown, though the result can imply that one is missing: if I ticked your game for mine and neither traded, you didn't tick mine for yours.
 - **May an organizer see want lists?** Organizers trade too, so for now they can't. They don't get a count of ticks or a preview of the result either, since both would tell them about the lists.
 - **Should a round favor more collectors over more games?** The spec says games, so one collector may trade several games while another trades none. Someone who ticks two copies of a game, on different lists, may get both.
 

@@ -9,24 +9,39 @@ Then open http://127.0.0.1:8081, sign in as that admin and start a round. Anyone
 `stet prove` runs the proofs, and `stet test --scripts` the tests. Those need Node 22.15 or later, Python 3 and Chromium. Run `stet accept` after changing a saved type.
 
 ## How sure each rule is
-**Proved for every mutation** (src/state.stet and src/rules.stet)
-- A closed round never reopens, and its games and want lists never change. No trade is ever edited or removed.
+The proofs are about calls that return, so they don't rule out a panic, which fails the request and saves nothing. They trust Stet's store, and its sign-in to say who is calling.
+
+**Proved for every mutation** (src/state.stet, src/rules.stet and src/fairness.stet)
+- A game is only given up for someone else's in the same round, which was ticked for it and hasn't been edited since.
+- Every traded game has one sender and one recipient.
+- Trades are only made as their round closes, and are never edited or removed.
+- A closed round never reopens, and its games and want lists never change.
 - Only an organizer starts, edits, closes or deletes a round, and one that has games isn't deleted.
 - Nobody else can list or edit your games, or change your want lists or your address. An organizer can only take a game out, with its list.
-- Only a game's sender marks it as sent, and only its recipient as arrived. Looking up who those two are is only tested.
+- Only a game's sender marks it as sent, and only its recipient as arrived.
 
-**Checked at every closing,** which saves nothing if a check fails
-- The solver's answer follows the want lists, gives each game to one person, and moves as many games as any such answer could. The check is proved to let nothing else through (src/matching.stet). That the solver finds an answer, and is given the right lists, is only tested.
-- Separately, the store refuses a trade unless the game received was ticked for the game given up, and hasn't been edited since. It also refuses one that leaves a traded game without exactly one sender and one recipient.
+These are also checked on each save. The proofs don't cover rows that another release saved, and only the first two rules are checked of those, when a release starts.
+
+**Proved about what a call does**
+- Closing saves as many trades as any fair plan could, going by the saved want lists. Every game in the round takes part, unless its owner's account is disabled (src/closing.stet). This rests on a proved check of the solver's answer, which runs at every closing and panics on a bad one (src/matching.stet). That the solver always passes it is only tested.
+- A valid tick or untick is accepted, and changes just that box. Your lists show every tick that could count (src/wants.stet).
+- Once a round has closed, your note has each of your games in it once, and says just what the saved trades do: what to send to whom, what to expect from whom, and what you keep (src/notes.stet).
+- The loops have each of the round's traded games once, and each goes to the sender of the next (src/trades.stet). The order of the loops and the count of traders are only tested.
+- A sender's or a recipient's mark is accepted, and leaves the other's alone (src/deliveries.stet).
+- A sender is given their own recipient's address, until the game has arrived (src/access.stet).
 
 **Privacy**
-- The compiler checks that only four functions can open a want list or an address (src/main.stet). One is proved to open only your own. One is proved to give an address only to the owner of a traded game that hasn't arrived. The other two make and check the trades.
-- That no reply gives away a tick or an address, even to an admin, is tested by playing scenes with and without the secret. That a sender gets the right address is tested too.
+- The compiler lets only six exports read the want lists or the addresses, even to count them (src/main.stet). That covers any export or job that's added later. The store's rules read them too.
+- Five of the six are proved to give the same reply or refusal whatever other people's lists and addresses hold, even to an admin. The exception is the address of someone you have to send a game. Ticking a box or giving an address is proved to leave no trace in the app's other tables (src/privacy.stet).
+- The sixth is closing, whose trades depend on the lists by design (see NOTES.md). That it shows no unused tick is only tested, by playing scenes with and without the secret. So is that only organizers can tell an email address.
+- Nothing checks what a reply's timing gives away, or that of the signal which makes open pages refresh.
 
-**Only tested:** the notes, the mail, the diagrams and everything else on the page, along with races, lost replies and crashes. test/large_round.py closes a round of 2,000 games on the built server, and checks every note.
+**Only checked on each save:** that nobody but you or an organizer sets your name.
+
+**Only tested:** the mail's wording and who gets it, accounts and roles, the diagrams and everything else on the page, the other rules in NOTES.md, and races, lost replies and crashes. src/fairness.tests plays generated rounds against a plain model. test/large_round.py closes a round of 2,000 games on the built server, and checks every note and loop.
 
 ## Reading the code
-Start at src/state.stet for the data, src/access.stet for who may do what, and src/closing.stet for how want lists become trades. The page starts at site/src/app.stet, and share/ has the types that both sides use.
+Start at src/state.stet for the data, src/access.stet for who may do what, and src/closing.stet for how want lists become trades. src/fairness.stet says what a fair trade is, and src/proofs/ has lemmas that you can skip. The page starts at site/src/app.stet, and share/ has the types that both sides use.
 
 The page uses Stet's look, data_table, zoomable, tabs, dialog, menus, toasts, avatar and icons. It leaves out three parts that might fit:
 - combobox's MultiSelect, since choosing a game means reading its condition and notes, which a table shows and a chip doesn't.
