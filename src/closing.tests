@@ -5,6 +5,7 @@ import server/scenarios { TestClient, wait }
 import ./account { signed_in }
 import ./games { listed, retitle, take_out }
 import ./main { play }
+import ./notes
 import ./people { invited }
 import ./rounds { started_round }
 import ./trades
@@ -63,6 +64,7 @@ test "two collectors who want the same game each have a chance, but only one get
   set_time_limit(2m)
   play(() => {
     (Club { ann, bo, cy, .. }, admin) = (new_club(), signed_in("admin"))
+    has_hopeless_tick = each(false, true)
     var outcomes = Set<List<Text>>()
     for _ in 0..30 {
       round = admin.send(Server.rounds.start(RoundDetails { title: "Spring swap" }))
@@ -73,6 +75,11 @@ test "two collectors who want the same game each have a chance, but only one get
         ann.send(ticking(azul, offer))
       }
 
+      // Agricola can't trade, since Ann has ticked nothing for it.
+      if has_hopeless_tick {
+        cy.send(ticking(first_list(cy, round).game_id, listed(ann, round, "Agricola")))
+      }
+
       admin.send(closing_of(round))
       outcomes.add(moves(ann, round))
     }
@@ -80,6 +87,28 @@ test "two collectors who want the same game each have a chance, but only one get
     expect outcomes.size == 2
     expect outcomes.has(["Azul: ann to bo", "Offer: bo to ann"])
     expect outcomes.has(["Azul: ann to cy", "Offer: cy to ann"])
+  })
+}
+
+test "a collector doesn't always get the game that they ticked first" {
+  set_time_limit(2m)
+  play(() => {
+    (Club { ann, bo, .. }, admin) = (new_club(), signed_in("admin"))
+    var received_for_azul = Set<Text>()
+    for _ in 0..30 {
+      round = admin.send(Server.rounds.start(RoundDetails { title: "Spring swap" }))
+      (azul, agricola) = (listed(ann, round, "Azul"), listed(ann, round, "Agricola"))
+      (brass, bus) = (listed(bo, round, "Brass"), listed(bo, round, "Bus"))
+      for wanted in [copy brass, copy bus] { ann.send(ticking(azul, wanted)) }
+      for wanted in [copy bus, copy brass] { ann.send(ticking(agricola, wanted)) }
+      bo.send(ticking(brass, azul))
+      bo.send(ticking(bus, agricola))
+      admin.send(closing_of(round))
+      note = ann.send(Server.notes.mine(round)) else panic("the round has closed")
+      received_for_azul.add(note.swaps[0].incoming.game.title)
+    }
+
+    expect received_for_azul.has("Brass") and received_for_azul.has("Bus")
   })
 }
 
