@@ -46,6 +46,35 @@ test "it moves as many games as trying every answer does" (ticks: Set<(SmallGame
   expect most_by_trying(wants, 0, []) == 8 - staying
 }
 
+// Returns every way to leave each of the first `count` games' owners with a different game, which
+// is their own or one that they want.
+fn all_answers(wants: [List<Int>], count: Int) -> List<List<Int>> {
+  if count == 0 { return [[]] }
+  choices = wants[count - 1] + [count - 1]
+  all_answers(wants, count - 1).flat_map(earlier => {
+    choices.filter(choice => not earlier.has(choice)).map(choice => earlier + [choice])
+  })
+}
+
+type TinyGame = Int where 0 <= it < 4
+
+test "every best answer has a chance" (ticks: Set<(TinyGame, TinyGame)>) {
+  var wants = List.filled(4, List<Int>())
+  for (game, wanted) in ticks { wants[game].push(wanted) }
+  most = most_by_trying(wants, 0, [])
+  var never_chosen = all_answers(wants, 4).filter(receives => {
+    most == Int([0, 1, 2, 3].count(game => receives[game] != game))
+  })
+
+  for _ in 0..1_000 {
+    chosen = best_trades(wants)
+    never_chosen.retain(receives => receives != chosen)
+    if never_chosen.is_empty() { break }
+  }
+
+  expect never_chosen == []
+}
+
 // Games with low numbers are in more demand.
 fn random_wants(seed: u64, count: Size, ticks: Size) -> List<List<Int>> {
   var rng = random.new(seed)
