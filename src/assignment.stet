@@ -2,19 +2,24 @@
 // Nothing here is proved, since matching.stet checks both.
 //
 // Games are numbered from 0, and `wants[game]` has the games that would be accepted for it.
-import graph { Network }
+import graph { Graph, Network }
+import random
 
-// Returns the game that's received for each one, which is itself if it stays.
-//
-// One unit flows from the source through each game as it's given up, and on through the game that's
-// received for it. Only staying has a cost, so the cheapest flow moves the most games.
+// Returns the game that's received for each one, which is itself if it stays. Only staying has a
+// cost, so the cheapest answer moves the most games.
 pub fn solve(wants: [List<Int>]) -> List<Int> {
-  count = wants.size
-  (source, sink) = (2 * count, 2 * count + 1)
   pairs = allowed_pairs(wants)
+  costs = pairs.map(((game, received)) => u32(cost(game, received)))
+  cheapest_answer(List.filled_by(wants.size, game => game), pairs, costs)
+}
+
+// One unit flows from the source through each game as it's given up, and on through the game that's
+// received for it. Games and pairs are tried in the order that they're listed.
+fn cheapest_answer(games: [Int], pairs: [(Int, Int)], take costs: List<u32>) -> List<Int> {
+  count = games.size
+  (source, sink) = (2 * count, 2 * count + 1)
   var edges = pairs.map(((game, received)) => (game, count + received))
-  var costs = pairs.map(((game, received)) => u32(cost(game, received)))
-  for game in 0..count {
+  for game in games {
     edges.extend([(source, game), (count + game, sink)])
     costs.grow_by(2, 0)
   }
@@ -39,6 +44,29 @@ pub fn prices(wants: [List<Int>], receives: [Int]) -> List<Int> {
   games: List<Int> = List.filled_by(wants.size, game => game)
   paths = network.bellman_ford(games, costs) catch _ { panic("more games could have moved") }
   games.map(game => -(paths.cost(game) else panic("every game is a start")))
+}
+
+// Picks by chance among the answers that are as good as `receives`. Shuffling what `solve` is given
+// wouldn't do that, since there are best answers that it reaches in no order.
+pub fn draw_lots(wants: [List<Int>], receives: [Int], price_of: [Int]) -> List<Int> {
+  // In a best answer, everyone has one of their cheapest choices.
+  var pairs = allowed_pairs(wants).filter(((game, other)) => {
+    cost(game, other) + price_of[other] == cost(game, receives[game]) + price_of[receives[game]]
+  })
+
+  // An owner can only switch to another if a ring of others switch too. Leaving out the rest keeps
+  // a tick that's in no best answer from changing anyone's odds.
+  switches = Graph.from_edges(wants.size, pairs.map(((game, other)) => (receives[game], other)))
+    else panic("only listed games are wanted")
+
+  rings = switches.strongly_connected_components()
+  pairs.retain(((game, other)) => rings.labels[other] == rings.labels[receives[game]])
+
+  var games: List<Int> = List.filled_by(wants.size, game => game)
+  var lot = random.new(u64(Random.below(Int.max_value())))
+  lot.shuffle(edit games)
+  lot.shuffle(edit pairs)
+  cheapest_answer(games, pairs, List.filled(pairs.size, u32(0)))
 }
 
 fn cost(game: Int, received: Int) -> Int {

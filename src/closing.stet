@@ -2,7 +2,6 @@
 part proofs/closing
 
 import calls { Seen }
-import random
 import server/backend { Staff, Tx }
 import server/private_rows
 import ../share/details { RoundDetails }
@@ -67,18 +66,13 @@ spec fn takes_part(db: State, tx: Tx, round_id: Str, game_id: Str) -> Bool {
   game.round_id == round_id and tx.members.get(game.owner_id) is some(owner) and not owner.disabled
 }
 
-// The order decides between equally good answers, so it's random.
 fn entries(db: State, tx: Tx, round_id: Str) -> List<Text> {
   claim every id: Text { result.has(id) == takes_part(db, tx, round_id, id) }
   claim result.all_distinct(id => id)
 
-  var ids = db.games_in(round_id).filter(id => {
+  db.games_in(round_id).filter(id => {
     db.games.get(id) is some(game) and tx.members.get(game.owner_id)?.disabled == false
   })
-
-  var lot = random.new(u64(Random.below(Int.max_value())))
-  lot.shuffle(edit ids)
-  ids
 }
 
 // Returns what's received for each game that trades.

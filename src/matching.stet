@@ -16,9 +16,10 @@ pub fn best_trades(wants: [List<Int>]) -> List<Int> {
     every b in 0..a { result[a] != result[b] }
   }
 
-  receives = assignment.solve(wants)
+  first_answer = assignment.solve(wants)
+  prices = assignment.prices(wants, first_answer)
+  receives = assignment.draw_lots(wants, first_answer, prices)
   if not follows_wants(wants, receives) { panic("the proposed trades aren't fair") }
-  prices = assignment.prices(wants, receives)
   if not is_best_at(prices, wants, receives) { panic("the proposed trades aren't the most") }
   prove every other: List<Int> {
     if is_fair(wants, other) { moved(other) <= moved(receives) }
