@@ -1,7 +1,7 @@
 import calls { ExportCall }
 import tasks
 import test_tabs { css }
-import server/scenarios { TestClient, becomes_true, wait }
+import server/scenarios { TestClient, becomes_true, stored_rows, wait }
 import ./account { joined, signed_in }
 import ./games { listed, retitle, take_out }
 import ./main { play }
@@ -108,6 +108,23 @@ test "a game that's taken out leaves everyone's lists, and takes its own with it
     take_out(signed_in("admin"), brass, "Brass")
     expect first_list(ann, round) == WantList { game_id: azul }
     expect bo.send(Server.wants.mine(round)).is_empty()
+  })
+}
+
+test "games that come and go don't pile up in a saved list" {
+  play(() => {
+    Club { round, ann, bo, azul, brass, .. } = new_club()
+    var gone = List<Text>()
+    for _ in 0..3 {
+      bus = listed(bo, round, "Bus")
+      ann.send(ticking(azul, bus))
+      take_out(bo, bus, "Bus")
+      gone.push(bus)
+    }
+
+    ann.send(ticking(azul, brass))
+    saved = copy stored_rows("want_lists")[0].value
+    expect saved.contains(brass) and gone.count(id => saved.contains(id)) == 0
   })
 }
 
