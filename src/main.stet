@@ -41,6 +41,7 @@ claim never uses private_rows.read_as except [
   access.destination,
   closing.accepted_for,
   rules.is_wanted,
+  rules.ticks_are_on_listed_games,
 ]
 
 fn main() {

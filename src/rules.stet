@@ -55,6 +55,16 @@ pub fn only_own_want_lists(before: State, after: State, user_id: Str) -> Bool {
   })
 }
 
+// Each tick saves its whole list, so this keeps a list no longer than its round. Ticks on a game
+// that's taken out stay until their list next changes, and don't count meanwhile.
+pub fn ticks_are_on_listed_games(before: State, after: State) -> Bool {
+  after.stored_want_lists().all_changes(before.stored_want_lists(), (_, _, new_row) => {
+    stored = new_row else return true
+    list = stored.read(private_rows.read_as(stored.owner)) else return false
+    list.ticks.all((id, _) => after.games.has(id))
+  })
+}
+
 pub fn trades_come_at_closing(before: State, after: State) -> Bool {
   after.trades.all_changes(before.trades, (game_id, _, _) => {
     game = after.games.get(game_id) else return false

@@ -206,6 +206,12 @@ pub State is saved_state.Stored {
     )
     proved require kept_own_lists
 
+    kept_ticks = tx.keeps_rule(
+      "a want list is only saved with games that are still listed",
+      rules.ticks_are_on_listed_games(before, after),
+    )
+    proved require kept_ticks
+
     kept_trades = tx.keeps_rule("a trade is final", trades.all_old_rows(before.trades, _ => false))
     proved require kept_trades
 

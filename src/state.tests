@@ -111,7 +111,7 @@ test "an edited game gets a new revision" {
 
 test "want lists only change in an open round" {
   rule = "want lists only change in an open round"
-  expect refusal("ann", db => db.want_lists.put("azul", list_of("ann", "bus"))) is none
+  expect refusal("ann", db => db.want_lists.put("azul", Private("ann", WantList {}))) is none
   expect refusal("ann", db => db.want_lists.put("arboretum", list_of("ann", "bus"))) == rule
   expect refusal("ann", db => db.want_lists.remove("arboretum")) == rule
 }
@@ -122,6 +122,15 @@ test "only its owner can change a want list" {
   expect refusal(other, db => db.want_lists.put("azul", list_of(other, "bus"))) == rule
   expect refusal(other, db => db.want_lists.remove("azul")) == rule
   expect refusal("ann", db => db.want_lists.put("azul", list_of(other, "bus"))) == rule
+}
+
+test "a want list is only saved with games that are still listed" {
+  var before = sample()
+  before.games.insert("bus", game_of("bo"))
+  expect refusal("ann", before: before, db => db.want_lists.put("azul", list_of("ann", "bus")))
+    is none
+  expect refusal("ann", db => db.want_lists.put("azul", list_of("ann", "bus")))
+    == "a want list is only saved with games that are still listed"
 }
 
 // Closes the open round, with a trade for each pair of a game and what's received for it.
