@@ -56,6 +56,7 @@ export mutation set(user: User, edit db: State, tick: Tick, seen_revision: Int, 
 
   offered = access.game(db, user, tick.offered_id, :change)
   var list = access.own_want_list(db, user, tick.offered_id)
+  list.ticks.retain((id, _) => db.games.has(id))
   if is_ticked {
     check_can_want(offered, access.game(db, user, tick.wanted_id, :read), seen_revision)
     list.ticks[tick.wanted_id] = seen_revision

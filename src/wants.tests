@@ -87,13 +87,15 @@ test "nobody else can change a want list, not even an admin" {
 
 test "a tick stops counting when its game is edited, until it's ticked again" {
   play(() => {
-    Club { round, ann, bo, azul, brass, .. } = new_club()
+    Club { round, ann, bo, azul, brass, catan, .. } = new_club()
     ann.send(ticking(azul, brass))
     retitle(bo, brass, "Brass", "Brass")
     expect first_list(ann, round).wanted == [brass]
 
     retitle(bo, brass, "Brass", "Uno")
     expect first_list(ann, round) == WantList { game_id: azul, outdated: [brass] }
+    ann.send(unticking(azul, catan))
+    expect first_list(ann, round).outdated == [brass]
     expect ann.send(ticking(azul, brass)) fails e and e.message.contains("just edited")
     ann.send(ticking(azul, brass, revision: 2))
     expect first_list(ann, round) == WantList { game_id: azul, wanted: [brass] }
