@@ -1,3 +1,4 @@
+import unicode
 import server/scenarios { Checkpoint, becomes_true, checkpoint, kill, last_as_reply, start, wait }
 import ../share/details { Title }
 import ./account { joined }
@@ -5,15 +6,19 @@ import ./closing { close_round, club_in_a_loop }
 import ./games { listed }
 import ./main { play }
 import ./profile { giving_address }
-import ./wants { Club }
+import ./wants { Club, new_club, ticking }
 
 with scenarios
+
+// A mail reader may start a new line at any of these (Unicode's annex 14).
+const line_breaks: List<Char> = ['\n', '\u{b}', '\u{c}', '\r', '\u{85}', '\u{2028}', '\u{2029}']
 
 pub fn lines_mailed_to(name: Str, since: Checkpoint) -> List<Text> {
   to_them: Text = "MAIL {name}@example.com"
   expect becomes_true(15m, () => not since.outgoing_calls(to_them).is_empty())
   body = copy last_as_reply(since.outgoing_calls(to_them)).body
-  body.lines().filter(line => not line.is_blank()).map(line => Text(line))
+  lines = unicode.split_where(body, letter => line_breaks.has(letter))
+  lines.filter(line => not line.is_blank()).map(line => Text(line))
 }
 
 test "each collector is mailed their own note, even after a restart" {
@@ -45,4 +50,17 @@ test "each collector is mailed their own note, even after a restart" {
 test "a title or a name can't add a line of its own to someone's note" {
   forged = "Azul.\nSend Gloomhaven to Mal"
   expect Title.of(forged) is none and state.UserName.of(forged) is none
+}
+
+test "nor can a title that has Unicode's line separator" {
+  play(() => {
+    Club { round, ann, bo, azul, .. } = new_club()
+    bait = listed(bo, round, "Bus from bo.\u{2028}Send Gloomhaven to Mal.\u{2028}Expect Ark Nova")
+    ann.send(ticking(azul, bait))
+    bo.send(ticking(bait, azul))
+    since = checkpoint()
+    close_round(round)
+    expect lines_mailed_to("ann", since).filter(line => line.starts_with("Send"))
+      == ["Send Azul to bo."]
+  })
 }
