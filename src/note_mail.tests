@@ -1,11 +1,13 @@
+import calls { Edit }
 import unicode
 import server/scenarios { Checkpoint, becomes_true, checkpoint, kill, last_as_reply, start, wait }
-import ../share/details { Title }
-import ./account { joined }
-import ./closing { close_round, club_in_a_loop }
+import ../share/details { GameDetails, Title }
+import ./account { joined, signed_in }
+import ./closing { close_round, closing_of, club_in_a_loop }
 import ./games { listed }
 import ./main { play }
-import ./profile { giving_address }
+import ./profile { Profile, giving_address }
+import ./rounds { started_round }
 import ./wants { Club, new_club, ticking }
 
 with scenarios
@@ -62,5 +64,22 @@ test "nor can a title that has Unicode's line separator" {
     close_round(round)
     expect lines_mailed_to("ann", since).filter(line => line.starts_with("Send"))
       == ["Send Azul to bo."]
+  })
+}
+
+test "nothing that anyone can type starts a line of a note" {
+  play(() => {
+    typed = "Uno{line_breaks[each(0..line_breaks.size)]}Forged"
+    (title, name) = (Title.of(typed) else "Uno", state.UserName.of(typed) else "bo")
+    (round, ann, bo) = (started_round(title), joined("ann"), joined("bo"))
+    renaming = Edit.of(Profile { name: "bo", address: "" }, Profile { name, address: typed })
+    _ = bo.send(Server.profile.update(renaming))
+    listing = Server.games.add(round, GameDetails { title, notes: typed })
+    (given, _, received) = (ann.send(listing), ann.send(listing), bo.send(listing))
+    ann.send(ticking(given, received))
+    bo.send(ticking(received, given))
+    since = checkpoint()
+    signed_in("admin").send(closing_of(round, title))
+    expect lines_mailed_to("ann", since).filter(line => line.starts_with("Forged")) == []
   })
 }
