@@ -3,7 +3,7 @@ import fields
 import text_search
 import time
 
-// Titles and names go into mailed notes, where a line break could forge an instruction.
+// This only knows ASCII's line breaks. src/note_mail.stet keeps the others out of mailed notes.
 pub fn is_one_line(text: Str) -> Bool {
   not text.is_blank() and text.bytes.all(byte => byte >= ' ')
 }

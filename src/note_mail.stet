@@ -3,6 +3,7 @@
 import error
 import json { Json }
 import smtp
+import unicode
 import server/backend { Tx }
 import server/jobs
 import server/mail
@@ -41,25 +42,38 @@ fn send(owner_id: Str, round_id: Str) {
   round = database.state().rounds.get(round_id) else panic("a closed round is never deleted")
   note = notes.note_for(database.state(), owner_id, round_id)
   link: Href = "{mail_settings.site_url()}/rounds/{round_id}/note"
+  var lines: List<Text> = ["{round.details.title} has closed.", ""]
+  lines.append(instructions(note))
+  lines.push("Addresses and loops: {link}")
   mailer = mail_settings.mailer()
   message = smtp.Mail {
     sender: smtp.Mailbox { name: "Trade Loops", address: mailer.sender },
     to: [smtp.Mailbox { name: "", address }],
     subject: "Your trading note",
-    text: "{round.details.title} has closed.\n\n{instructions(note)}\nAddresses and loops: {link}\n",
+    text: body(lines),
   }
 
   with mail.Transport = mailer.relay { jobs.require_sent(mail.try_send("", message)) }
 }
 
-fn instructions(note: Note) -> Text {
-  var text = ""
-  if note.swaps.is_empty() { text.add("None of your games found a loop this time.\n\n") }
-  for swap in note.swaps {
-    text.add("Send {swap.outgoing.game.title} to {swap.outgoing.recipient}.\n")
-    text.add("Expect {swap.incoming.game.title} from {swap.incoming.sender}.\n\n")
+// Titles and names may have Unicode's line breaks, or a run of spaces that wraps like one. Either
+// could forge an instruction, so each line is squeezed back into one.
+fn body(lines: [Text]) -> Text {
+  lines.map(line => "{unicode.words(line).join(" ")}\n").join("")
+}
+
+fn instructions(note: Note) -> List<Text> {
+  var lines = List<Text>()
+  if note.swaps.is_empty() {
+    lines.append(["None of your games found a loop this time.", ""])
   }
 
-  for title in note.kept { text.add("You keep {title}.\n") }
-  "{text.trim()}\n"
+  for swap in note.swaps {
+    lines.push("Send {swap.outgoing.game.title} to {swap.outgoing.recipient}.")
+    lines.append(["Expect {swap.incoming.game.title} from {swap.incoming.sender}.", ""])
+  }
+
+  for title in note.kept { lines.push("You keep {title}.") }
+  if not note.kept.is_empty() { lines.push("") }
+  lines
 }
