@@ -49,6 +49,24 @@ test "each collector is mailed their own note, even after a restart" {
   })
 }
 
+test "a collector who has two copies of a game is told which to send" {
+  play(() => {
+    Club { round, ann, bo, brass, .. } = new_club()
+    details = GameDetails { title: "azul", condition: :worn, notes: "German edition.\nNo bag." }
+    worn = ann.send(Server.games.add(round, details))
+    ann.send(ticking(worn, brass))
+    bo.send(ticking(brass, worn))
+    since = checkpoint()
+    close_round(round)
+    expect lines_mailed_to("ann", since)[1..5] == [
+      "Send azul to bo.",
+      "Which copy: Worn. German edition. No bag.",
+      "Expect Brass from bo.",
+      "You keep Azul.",
+    ]
+  })
+}
+
 test "a title or a name can't add a line of its own to someone's note" {
   forged = "Azul.\nSend Gloomhaven to Mal"
   expect Title.of(forged) is none and state.UserName.of(forged) is none

@@ -2,6 +2,7 @@ import calls { ExportCall }
 import tasks
 import test_tabs { css }
 import server/scenarios { TestClient, becomes_true, stored_rows, wait }
+import ../share/details { GameDetails }
 import ./account { joined, signed_in }
 import ./games { listed, retitle, take_out }
 import ./main { play }
@@ -167,6 +168,16 @@ test "a collector ticks from either screen, and both show the same lists" with t
     expect tab.texts(css("td strong")) == ["Catan"]
     tab.click("Accept Catan from cy")
     expect tab.texts(css(".game-choice small")) == ["2 ticked", "Nothing ticked"]
+  })
+}
+
+test "a collector who has two copies of a game can see which they're offering" with test_tabs {
+  play(() => {
+    Club { round, ann, .. } = new_club()
+    _ = ann.send(Server.games.add(round, GameDetails { title: "Azul", condition: :sealed }))
+    tab = ann.open_tab("/rounds/{round}")
+    tab.click("Open Brass")
+    expect tab.texts(css("dialog .tick-row .badge")) == ["Good", "Sealed"]
   })
 }
 
