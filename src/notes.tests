@@ -1,10 +1,13 @@
 import test_tabs { css }
-import server/scenarios { becomes_true }
+import server/scenarios { becomes_true, checkpoint }
+import ../share/details { Condition, GameDetails }
 import ./account { joined }
 import ./closing { close_round, club_in_a_loop }
 import ./games { listed }
 import ./main { play }
-import ./wants { Club, new_club }
+import ./note_mail { lines_mailed_to }
+import ./rounds { started_round }
+import ./wants { Club, new_club, ticking }
 
 with scenarios, test_tabs
 
@@ -37,5 +40,35 @@ test "someone who doesn't trade is told why" {
     expect joined("di")
       .open_tab("/rounds/{round}/note")
       .is_visible("You had no games in this round.")
+  })
+}
+
+// Both copies go to Bo, for games that are alike, so only their own details can tell them apart.
+test "two copies read the same only if they are, wherever their owner offers or sends one" {
+  play(() => {
+    first = GameDetails { title: "Azul" }
+    condition = Condition.all[each(0..Condition.all.size)]
+    second = GameDetails { ..first, condition, notes: each("", "German edition") }
+    (round, ann, bo) = (started_round(), joined("ann"), joined("bo"))
+    for details in [copy first, copy second] {
+      (azul, brass) = (ann.send(Server.games.add(round, details)), listed(bo, round, "Brass"))
+      ann.send(ticking(azul, brass))
+      bo.send(ticking(brass, azul))
+    }
+
+    _ = listed(bo, round, "Bus")
+    tab = ann.open_tab("/rounds/{round}")
+    tab.click("Open Bus")
+    offers = tab.texts(css("dialog .tick-row"))
+
+    since = checkpoint()
+    close_round(round)
+    cards = ann.open_tab("/rounds/{round}/note").texts(css(".swap"))
+    lines = lines_mailed_to("ann", since)
+    instructions = lines[1..lines.size - 1].join("")
+    mailed = instructions.split_text("Send ").list()[1..].map(it => Text(it))
+    for shown in [offers, cards, mailed] {
+      expect shown.size == 2 and (shown[0] == shown[1]) == (first == second)
+    }
   })
 }
