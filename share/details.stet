@@ -43,4 +43,6 @@ pub data GameDetails {
 pub GameDetails is fields.Fields
 
 // Two copies of a game have the same key, whatever capitals and accents were typed.
-pub fn GameDetails.title_key(self) -> Text { text_search.fold(@title.trim()) }
+pub fn key_of_title(title: Str) -> Text { text_search.fold(title.trim()) }
+
+pub fn GameDetails.title_key(self) -> Text { key_of_title(@title) }

@@ -7,6 +7,7 @@ import unicode
 import server/backend { Tx }
 import server/jobs
 import server/mail
+import ../share/details { key_of_title }
 import ./mail_settings
 import ./notes { Note }
 import ./state { database, State }
@@ -63,13 +64,21 @@ fn body(lines: [Text]) -> Text {
 }
 
 fn instructions(note: Note) -> List<Text> {
+  own_titles = note.swaps.map(swap => swap.outgoing.game.title_key())
+    + note.kept.map(title => key_of_title(title))
   var lines = List<Text>()
   if note.swaps.is_empty() {
     lines.append(["None of your games found a loop this time.", ""])
   }
 
   for swap in note.swaps {
-    lines.push("Send {swap.outgoing.game.title} to {swap.outgoing.recipient}.")
+    game = swap.outgoing.game
+    lines.push("Send {game.title} to {swap.outgoing.recipient}.")
+    title = game.title_key()
+    if own_titles.count(it => it == title) > 1 {
+      lines.push("Which copy: {game.condition.label}. {game.notes}")
+    }
+
     lines.append(["Expect {swap.incoming.game.title} from {swap.incoming.sender}.", ""])
   }
 

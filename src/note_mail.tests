@@ -52,7 +52,14 @@ test "each collector is mailed their own note, even after a restart" {
 test "a collector who has two copies of a game is told which to send" {
   play(() => {
     Club { round, ann, bo, brass, .. } = new_club()
-    details = GameDetails { title: "azul", condition: :worn, notes: "German edition.\nNo bag." }
+
+    // SMTP carries neither a line of 1,000 bytes nor a zero as it is.
+    (notes, mailed) = each(
+      (Text("German edition.\nNo bag."), Text("German edition. No bag.")),
+      ("x".repeat(1_000), "x".repeat(1_000)),
+      (Text("a\u{0}b"), Text("a\u{0}b")),
+    )
+    details = GameDetails { title: "azul", condition: :worn, notes }
     worn = ann.send(Server.games.add(round, details))
     ann.send(ticking(worn, brass))
     bo.send(ticking(brass, worn))
@@ -60,7 +67,7 @@ test "a collector who has two copies of a game is told which to send" {
     close_round(round)
     expect lines_mailed_to("ann", since)[1..5] == [
       "Send azul to bo.",
-      "Which copy: Worn. German edition. No bag.",
+      "Which copy: Worn. {mailed}",
       "Expect Brass from bo.",
       "You keep Azul.",
     ]

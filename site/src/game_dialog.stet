@@ -3,7 +3,7 @@ import widgets/dialog
 import ../../src/games { Game }
 import ../../src/wants { WantList }
 import ./game_forms { GameButtons }
-import ./game_views { GameBox, GameSummary }
+import ./game_views { ConditionBadge, GameBox, GameSummary }
 import ./tick_box { TickBox }
 
 pub view GameDialog(
@@ -31,9 +31,19 @@ view Offers(wanted: Game, lists: List<WantList>, listed: List<Game>) {
     for list in lists {
       offered = listed.first_where(it => it.id == list.game_id) else continue
       <label class="tick-row">
-        <TickBox list={list} wanted={wanted} aria-label="Give {offered.details.title}"/>
+        <TickBox
+          list={list}
+          wanted={wanted}
+          aria-label="Give {offered.details.title}"
+          aria-describedby="copy-{offered.id}"
+        />
         <GameBox genre={offered.details.genre}/>
-        <strong>{offered.details.title}</strong>
+        <span>
+          <strong>{offered.details.title}</strong>
+          <small id="copy-{offered.id}">
+            <ConditionBadge condition={offered.details.condition}/>" {offered.details.notes}"
+          </small>
+        </span>
       </label>
     }
     <p class="muted">
