@@ -1,6 +1,9 @@
 # Notes
 
 ## Open questions
+- **May one title be listed in two open rounds?** For now it may, since the app can't tell two copies from one copy that's listed twice. If that one copy trades in both, its owner is told to send it to two people, and one of them gives a game away for nothing. Refusing the second listing, or having one open round at a time, would stop that, but would also stop someone who does have two.
+- **Should strangers be able to join?** For now anyone with an email address can, and calls aren't rate limited. A stranger can list 100 games that they don't have, and be given the address and a game of those who trade with them. About 20 accounts that tick every box of 2,000 games make a round too large to close. A disabled account's games stay on show, and can be ticked, until an organizer takes each out. The alternative is invitations only, which share/joining.stet can switch on.
+- **Must names differ?** For now they needn't, and a name can change after a round closes. If there are two Alexes and the recipient gives no address, a note doesn't say which is meant. The alternatives are unique names, or a required address.
 - **Who may see the loops?** A trade shows that its recipient ticked that game, so the diagram gives away one tick of each traded game. For now everyone who is signed in sees it. No other tick is ever shown, though the result can imply that one is missing: if I ticked your game for mine and neither traded, you didn't tick mine for yours.
 - **May an organizer see want lists?** Organizers trade too, so for now they can't. They don't get a count of ticks or a preview of the result either, since both would tell them about the lists.
 - **Should a round favor more collectors over more games?** The spec says games, so one collector may trade several games while another trades none. Someone who ticks two copies of a game, on different lists, may get both.
@@ -19,6 +22,7 @@ Trading:
 - I never receive a game whose description has changed since I ticked it.
 - Once a round has closed, its games, its want lists and its trades never change, and it never reopens.
 - Nobody else can list a game in my name, edit my game or change my want lists.
+- Nothing that anyone types can add a line to my mailed note.
 - Only a game's sender can say that it was sent, and only its recipient that it arrived.
 
 Privacy:
@@ -29,13 +33,13 @@ Privacy:
 - A round's closing day is a plan. The round stays open until an organizer closes it, which they may do early.
 - A round can't be planned to close on a day that has passed.
 - A round's title and notes can be edited after it closes. It can only be deleted while it's open and has no games.
-- Several rounds can be open at once. Nothing stops a collector from listing one copy of a game in two of them.
+- Several rounds can be open at once.
 - A collector can list up to 100 games in a round.
 - Any edit to a game voids everyone's ticks on it. Their want lists say so, and they can tick it again. The game's own want list stays.
 - Taking a game out removes its want list, and it leaves everyone else's.
-- Ticks aren't ranked. Where several sets of trades move equally many games, chance picks one.
+- Ticks aren't ranked. Where several sets of trades move equally many games, chance picks one. Each has a chance, though their odds may differ.
 - The games of a collector whose account is disabled when the round closes don't trade.
-- Everyone else who listed a game is mailed their note, even if nothing of theirs traded. The mail has no addresses.
-- An address is optional, and collectors who have games are reminded to give one. Names needn't be unique.
+- Everyone else who listed a game is mailed their note, even if nothing of theirs traded. The mail has no addresses. If they listed a title twice, it gives the condition and notes of the copy to send.
+- An address is optional, and collectors who have games are reminded to give one.
 - A mark of sent or arrived can be taken back. Everyone who is signed in can see how far each game has got.
-- A game that didn't trade is offered for listing again, until its owner next lists that title.
+- A game that didn't trade is offered for listing again, until its owner next lists that title. Only a title's latest listing counts, even if they had two copies.

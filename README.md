@@ -12,18 +12,19 @@ Then open http://127.0.0.1:8081, sign in as that admin and start a round. Anyone
 The proofs are about calls that return, so they don't rule out a panic, which fails the request and saves nothing. They trust Stet's store, and its sign-in to say who is calling.
 
 **Proved for every mutation** (src/state.stet, src/rules.stet and src/fairness.stet)
-- A game is only given up for someone else's in the same round, which was ticked for it and hasn't been edited since.
+- A game is only given up for someone else's in the same round, which was ticked for it and hasn't been edited since. That takes it for granted that a removed game's id is never used again, which would revive old ticks.
 - Every traded game has one sender and one recipient.
 - Trades are only made as their round closes, and are never edited or removed.
 - A closed round never reopens, and its games and want lists never change.
 - Only an organizer starts, edits, closes or deletes a round, and one that has games isn't deleted.
 - Nobody else can list or edit your games, or change your want lists or your address. An organizer can only take a game out, with its list.
+- A want list is only saved with ticks on games that are still listed.
 - Only a game's sender marks it as sent, and only its recipient as arrived.
 
 These are also checked on each save. The proofs don't cover rows that another release saved, and only the first two rules are checked of those, when a release starts.
 
 **Proved about what a call does**
-- Closing saves as many trades as any fair plan could, going by the saved want lists. Every game in the round takes part, unless its owner's account is disabled (src/closing.stet). This rests on a proved check of the solver's answer, which runs at every closing and panics on a bad one (src/matching.stet). That the solver always passes it is only tested.
+- Closing saves as many trades as any fair plan could, going by the saved want lists. Every game in the round takes part, unless its owner's account is disabled (src/closing.stet). This rests on a proved check of the solver's answer, which runs at every closing and panics on a bad one (src/matching.stet). That the solver always passes it, and that closing succeeds, are only tested. No rule stops a new mutation from closing a round without its trades.
 - A valid tick or untick is accepted, and changes just that box. Your lists show every tick that could count (src/wants.stet).
 - Once a round has closed, your note has each of your games in it once, and says just what the saved trades do: what to send to whom, what to expect from whom, and what you keep (src/notes.stet).
 - The loops have each of the round's traded games once, and each goes to the sender of the next (src/trades.stet). The order of the loops and the count of traders are only tested.
@@ -31,14 +32,24 @@ These are also checked on each save. The proofs don't cover rows that another re
 - A sender is given their own recipient's address, until the game has arrived (src/access.stet).
 
 **Privacy**
-- The compiler lets only six exports read the want lists or the addresses, even to count them (src/main.stet). That covers any export or job that's added later. The store's rules read them too.
+- The compiler lets only six exports read the want lists or the addresses, even to count them (src/main.stet). That covers an export or a job that's added later, but not a new method in src/state.stet or src/private_tables.stet that reads those fields itself. The store's rules read them too.
 - Five of the six are proved to give the same reply or refusal whatever other people's lists and addresses hold, even to an admin. The exception is the address of someone you have to send a game. Ticking a box or giving an address is proved to leave no trace in the app's other tables (src/privacy.stet).
 - The sixth is closing, whose trades depend on the lists by design (see NOTES.md). That it shows no unused tick is only tested, by playing scenes with and without the secret. So is that only organizers can tell an email address.
 - Nothing checks what a reply's timing gives away, or that of the signal which makes open pages refresh.
 
 **Only checked on each save:** that nobody but you or an organizer sets your name.
 
-**Only tested:** the mail's wording and who gets it, accounts and roles, the diagrams and everything else on the page, the other rules in NOTES.md, and races, lost replies and crashes. src/fairness.tests plays generated rounds against a plain model. test/large_round.py closes a round of 2,000 games on the built server, and checks every note and loop.
+**Only tested:** that every best set of trades has a chance, the mail's wording and who gets it, accounts and roles, the diagrams and everything else on the page, the other rules in NOTES.md, and races, lost replies and crashes. src/fairness.tests plays generated rounds against a plain model. test/large_round.py closes a round of 2,000 games on the built server, and checks every note and loop.
+
+## How large a round can be
+Closing is one request, so it has 10 s of CPU time and 256 MiB. Past either, nothing is saved and the round stays open. These were measured by hand, on the built server:
+
+| Games | Ticks | Closing |
+|-|-|-|
+| 2,000 | 1.9 million | 2 s |
+| 2,000 | 3.8 million | out of memory |
+| 5,000 | 450,000, each for a dearer game, which is the slowest shape found | 1.5 s |
+| 10,000 | 950,000, likewise | 9 s |
 
 ## Reading the code
 Start at src/state.stet for the data, src/access.stet for who may do what, and src/closing.stet for how want lists become trades. src/fairness.stet says what a fair trade is, and src/proofs/ has lemmas that you can skip. The page starts at site/src/app.stet, and share/ has the types that both sides use.

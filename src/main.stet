@@ -23,8 +23,9 @@ import ./rules
 import ./state { database }
 import ./wants
 
-// No other export or job can read these tables, even to count their rows. Before you add one here,
-// prove in privacy.stet that it keeps their secrets.
+// No other export or job can read these tables, even to count their rows, so long as State has no
+// other method that reads them. Before you add one here, prove in privacy.stet that it keeps their
+// secrets.
 claim never uses state.State.stored_want_lists except [
   wants.mine,
   wants.set,
