@@ -1,4 +1,5 @@
 // The proof says nothing if best_trades panics, so these show that it finds an answer.
+import clock { FakeRandom }
 import random
 
 expect best_trades([]) == []
@@ -58,7 +59,9 @@ fn all_answers(wants: [List<Int>], count: Int) -> List<List<Int>> {
 
 type TinyGame = Int where 0 <= it < 4
 
-test "every best answer has a chance" (ticks: Set<(TinyGame, TinyGame)>) {
+// Without the fake, Stet generates the random numbers too, and may give the same one every time.
+test "every best answer has a chance" (ticks: Set<(TinyGame, TinyGame)>)
+    with Random = FakeRandom() {
   var wants = List.filled(4, List<Int>())
   for (game, wanted) in ticks { wants[game].push(wanted) }
   most = most_by_trying(wants, 0, [])
