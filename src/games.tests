@@ -1,8 +1,11 @@
+import tasks
 import test_tabs { css }
 import server/scenarios { TestClient, anonymous, becomes_true, kill, start }
 import ./account { joined, signed_in }
+import ./closing { close_round }
 import ./main { play }
 import ./rounds { started_round }
+import ./wants { first_list, ticking }
 
 with scenarios
 
@@ -78,7 +81,68 @@ test "a collector can list 100 games in each round" {
   })
 }
 
+// ## One open round for each title
+
+const is_in_spring = "You've already listed that title in Spring swap, which is still open."
+
+test "a title can't be listed in a second open round, until it has left the first" {
+  play(() => {
+    (ann, bo) = (joined("ann"), joined("bo"))
+    (spring, summer) = (started_round(), started_round("Summer swap"))
+    first = listed(ann, spring, "Azul")
+    expect listed(ann, summer, " AZÚL ") fails e and e.message == is_in_spring
+    (second, _) = (listed(ann, spring, "Azul"), listed(bo, summer, "Azul"))
+
+    if each(true, false) {
+      close_round(spring)
+    } else {
+      take_out(ann, first, "Azul")
+      expect listed(ann, summer, "Azul") fails e and e.message == is_in_spring
+      take_out(ann, second, "Azul")
+    }
+
+    _ = listed(ann, summer, "Azul")
+    expect titles(ann, summer) == ["Azul", "Azul"]
+  })
+}
+
+test "a game can't be given a title that's in another open round, and keeps its ticks" {
+  play(() => {
+    (ann, bo) = (joined("ann"), joined("bo"))
+    (spring, summer) = (started_round(), started_round("Summer swap"))
+    (_, brass) = (listed(ann, spring, "Azul"), listed(ann, summer, "Brass"))
+    bo.send(ticking(listed(bo, summer, "Catan"), brass))
+    expect retitle(ann, brass, "Brass", "azul") fails e and e.message == is_in_spring
+    expect titles(ann, summer) == ["Brass", "Catan"] and first_list(bo, summer).wanted == [brass]
+  })
+}
+
+test "if a title is sent to two open rounds at once, just one accepts it" {
+  play(() => {
+    (ann, rounds) = (joined("ann"), [started_round(), started_round("Summer swap")])
+    replies = simulate(only: [], () => tasks.map_index(2, i => {
+      ann.post_call(Server.games.add(rounds[i], GameDetails { title: "Hive" }))
+    }))
+
+    expect replies.count(reply => reply.status() == 200) == 1
+    expect titles(ann, rounds[0]) + titles(ann, rounds[1]) == ["Hive"]
+  })
+}
+
 // ## Through the page
+
+test "both forms say by the title which open round already has it" with test_tabs {
+  play(() => {
+    (ann, spring, summer) = (joined("ann"), started_round(), started_round("Summer swap"))
+    _ = (listed(ann, spring, "Azul"), listed(ann, summer, "Brass"))
+    tab = ann.open_tab("/rounds/{summer}/mine")
+    (opener, saver) = each(("List a game", "List it"), ("Edit game", "Save"))
+    tab.click(opener)
+    tab.type("Title", "azul")
+    tab.click(saver)
+    expect tab.is_visible(is_in_spring) and tab.attribute("Title", "aria-invalid") == "true"
+  })
+}
 
 test "a collector lists, edits and removes a game, while another watches" with test_tabs {
   play(() => {
