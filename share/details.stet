@@ -2,6 +2,7 @@
 import fields
 import text_search
 import time
+import unicode
 
 // This only knows ASCII's line breaks. src/note_mail.stet keeps the others out of mailed notes.
 pub fn is_one_line(text: Str) -> Bool {
@@ -42,7 +43,5 @@ pub data GameDetails {
 
 pub GameDetails is fields.Fields
 
-// Two copies of a game have the same key, whatever capitals and accents were typed.
-pub fn key_of_title(title: Str) -> Text { text_search.fold(title.trim()) }
-
-pub fn GameDetails.title_key(self) -> Text { key_of_title(@title) }
+// This is src/sameness.stet's key without the rare capitals, whose tables would slow the page.
+pub fn rough_key(text: Str) -> Text { unicode.words(text_search.fold(text)).join(" ") }

@@ -2,6 +2,7 @@
 import server/backend { User }
 import ../share/details { GameDetails }
 import ./access
+import ./sameness { key_of }
 import ./state { State }
 
 // Each title goes by its latest listing, so one that has since been listed again is left out.
@@ -10,7 +11,7 @@ export query mine(user: User, db: State) -> List<GameDetails> {
   var seen_titles = Set<Text>(), leftovers = List<GameDetails>()
   for id in reverse ids {
     game = access.game(db, user, id, :read)
-    title = game.details.title_key()
+    title = key_of(game.details.title)
     if seen_titles.has(title) { continue }
     seen_titles.add(title)
     if not db.is_open(game.round_id) and not db.trades.has(id) { leftovers.push(game.details) }

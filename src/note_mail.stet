@@ -7,9 +7,9 @@ import unicode
 import server/backend { Tx }
 import server/jobs
 import server/mail
-import ../share/details { key_of_title }
 import ./mail_settings
 import ./notes { Note }
+import ./sameness { key_of }
 import ./state { database, State }
 
 data UnsentNote { owner_id: Text, round_id: Text }
@@ -64,8 +64,8 @@ fn body(lines: [Text]) -> Text {
 }
 
 fn instructions(note: Note) -> List<Text> {
-  own_titles = note.swaps.map(swap => swap.outgoing.game.title_key())
-    + note.kept.map(title => key_of_title(title))
+  own_titles =
+    note.swaps.map(swap => key_of(swap.outgoing.game.title)) + note.kept.map(title => key_of(title))
   var lines = List<Text>()
   if note.swaps.is_empty() {
     lines.append(["None of your games found a loop this time.", ""])
@@ -74,7 +74,7 @@ fn instructions(note: Note) -> List<Text> {
   for swap in note.swaps {
     game = swap.outgoing.game
     lines.push("Send {game.title} to {swap.outgoing.recipient}.")
-    title = game.title_key()
+    title = key_of(game.title)
     if own_titles.count(it => it == title) > 1 {
       lines.push("Which copy: {game.condition.label}. {game.notes}")
     }

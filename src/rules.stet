@@ -1,6 +1,7 @@
 // What each rule in state.stet means. Each compares the State before a change with the one after
 // it.
 import server/private_rows
+import ./sameness { key_of }
 import ./state { State }
 
 pub fn closed_rounds_stay_closed(before: State, after: State) -> Bool {
@@ -38,6 +39,17 @@ pub fn edits_are_revisions(before: State, after: State) -> Bool {
     } else {
       true
     }
+  })
+}
+
+// An earlier release saved some titles in two open rounds. Those may stay, and be edited.
+pub fn titles_enter_one_open_round(before: State, after: State) -> Bool {
+  after.games.all_changes(before.games, (_, old_row, new_row) => {
+    game = new_row else return true
+    was_there = old_row is some(earlier)
+      and earlier.round_id == game.round_id
+      and key_of(earlier.details.title) == key_of(game.details.title)
+    was_there or after.other_open_round_with(game) is none
   })
 }
 

@@ -10,6 +10,7 @@ import ../share/details { GameDetails, RoundDetails, is_one_line }
 import ./fairness { has_fair_trades }
 import ./roles { Role }
 import ./rules
+import ./sameness { key_of }
 
 pub type UserName = Text
   where is_one_line(it) and it.char_count() <= 100, "Enter a name of up to 100 characters."
@@ -21,12 +22,17 @@ pub data Round { details: RoundDetails, closed_at: Moment? = none }
 // One collector's copy of a game, in one round. `revision` goes up with each edit.
 pub data Game { round_id: Text, owner_id: Text, details: GameDetails, revision: Int = 1 }
 
-pub data GameIndexes { round: store.Index<Text>, owner_and_round: store.Index<(Text, Text)> }
+pub data GameIndexes {
+  round: store.Index<Text>,
+  owner_and_round: store.Index<(Text, Text)>,
+  owner_and_title: store.Index<(Text, Text)>,
+}
 
 pub GameIndexes is store.Indexes<Text, Game> {
   fn add_keys(edit self, _id: Text, game: Game) {
     @round.add(game.round_id)
     @owner_and_round.add((game.owner_id, game.round_id))
+    @owner_and_title.add((game.owner_id, key_of(game.details.title)))
   }
 }
 
@@ -91,6 +97,26 @@ pub fn State.games_of(self, owner_id: Str, round_id: Str) -> List<Text> {
   claim result.all_distinct(id => id)
 
   @games.all_with_key(it => it.owner_and_round, (owner_id, round_id)).keys()
+}
+
+// Returns the id of an open round, other than this game's, in which its owner has the same title.
+pub fn State.other_open_round_with(self, game: Game) -> Text? {
+  // The rule and the mutations both call this, so its claim reads the rows themselves.
+  claim (result is none) == every id: Text {
+    if @games.row(id) is some(other) { not @is_double_listing(game, other) }
+  }
+
+  copies =
+    @games.all_with_key(it => it.owner_and_title, (game.owner_id, key_of(game.details.title)))
+  copies.values()
+    .first_where(other => other.round_id != game.round_id and @is_open(other.round_id))?.round_id
+}
+
+spec fn State.is_double_listing(self, game: Game, other: Game) -> Bool {
+  other.owner_id == game.owner_id
+    and key_of(other.details.title) == key_of(game.details.title)
+    and other.round_id != game.round_id
+    and @is_open(other.round_id)
 }
 
 // Returns the id of the game that's given up in return for this one, if it's traded. The delivery
@@ -193,6 +219,12 @@ pub State is saved_state.Stored {
     kept_revisions =
       tx.keeps_rule("an edited game gets a new revision", rules.edits_are_revisions(before, after))
     proved require kept_revisions
+
+    kept_titles = tx.keeps_rule(
+      "a collector's title doesn't enter a second open round",
+      rules.titles_enter_one_open_round(before, after),
+    )
+    proved require kept_titles
 
     kept_lists = tx.keeps_rule(
       "want lists only change in an open round",

@@ -109,6 +109,25 @@ test "an edited game gets a new revision" {
   expect refusal("ann", db => db.games.put("azul", Game { ..edited, revision: 2 })) is none
 }
 
+test "a collector's title doesn't enter a second open round" {
+  rule = "a collector's title doesn't enter a second open round"
+  var before = sample()
+  before.rounds.put("other", open_round)
+  before.games.put("uno", Game { ..game_of("ann", "other"), details: GameDetails { title: "Uno" } })
+  before.games.put("spare", game_of("ann"))
+  again = Game { ..game_of("ann", "other", 2), details: GameDetails { title: "a  GAME" } }
+
+  // She lists it, retitles another game, or moves one of her two copies.
+  expect refusal("ann", before: before, db => db.games.put(each("new", "uno", "spare"), again))
+    == rule
+  expect refusal("cy", before: before, db => db.games.put("new", game_of("cy", "other"))) is none
+
+  before.games.put("saved", game_of("ann", "other"))
+  expect refusal("ann", before: before, db => db.games.put("saved", again)) is none
+  expect refusal("ann", before: before, db => db.games.remove("saved")) is none
+  expect refusal("ann", before: before, db => db.games.put("new", again)) == rule
+}
+
 test "want lists only change in an open round" {
   rule = "want lists only change in an open round"
   expect refusal("ann", db => db.want_lists.put("azul", Private("ann", WantList {}))) is none

@@ -2,6 +2,7 @@
 import icons { Icon }
 import locale
 import extra/data_table { DataTable }
+import ../../share/details { rough_key }
 import ../../src/games { Game }
 import ../../src/wants { Tick, WantList }
 import ./game_columns { game_columns }
@@ -93,15 +94,15 @@ fn doubled_titles(list: WantList, lists: [WantList], listed: [Game]) -> List<Tex
   var other_copies = Map<Text, List<Text>>()
   for game in listed {
     if other_ids.has(game.id) {
-      other_copies.get_or_insert(game.details.title_key(), []).push(game.id)
+      other_copies.get_or_insert(rough_key(game.details.title), []).push(game.id)
     }
   }
 
   var doubled = Map<Text, Text>()
   for game in listed {
-    copies = other_copies.get(game.details.title_key()) else continue
+    copies = other_copies.get(rough_key(game.details.title)) else continue
     if list.wanted.has(game.id) and copies.any(id => id != game.id) {
-      doubled[game.details.title_key()] = game.details.title
+      doubled[rough_key(game.details.title)] = game.details.title
     }
   }
 
