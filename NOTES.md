@@ -1,7 +1,6 @@
 # Notes
 
 ## Open questions
-- **May one title be listed in two open rounds?** For now it may, since the app can't tell two copies from one copy that's listed twice. If that one copy trades in both, its owner is told to send it to two people, and one of them gives a game away for nothing. Refusing the second listing, or having one open round at a time, would stop that, but would also stop someone who does have two.
 - **Should strangers be able to join?** For now anyone with an email address can, and calls aren't rate limited. A stranger can list 100 games that they don't have, and be given the address and a game of those who trade with them. About 20 accounts that tick every box of 2,000 games make a round too large to close. A disabled account's games stay on show, and can be ticked, until an organizer takes each out. The alternative is invitations only, which share/joining.stet can switch on.
 - **Must names differ?** For now they needn't, and a name can change after a round closes. If there are two Alexes and the recipient gives no address, a note doesn't say which is meant. The alternatives are unique names, or a required address.
 - **Who may see the loops?** A trade shows that its recipient ticked that game, so the diagram gives away one tick of each traded game. For now everyone who is signed in sees it. No other tick is ever shown, though the result can imply that one is missing: if I ticked your game for mine and neither traded, you didn't tick mine for yours.
@@ -20,6 +19,7 @@ Trading:
 - Every traded game has one sender and one recipient, and they're different people.
 - Closing a round moves as many games as the want lists allow.
 - I never receive a game whose description has changed since I ticked it.
+- Nothing that I do puts a title of mine into a second open round.
 - Once a round has closed, its games, its want lists and its trades never change, and it never reopens.
 - Nobody else can list a game in my name, edit my game or change my want lists.
 - Nothing that anyone types can add a line to my mailed note.
@@ -34,6 +34,8 @@ Privacy:
 - A round can't be planned to close on a day that has passed.
 - A round's title and notes can be edited after it closes. It can only be deleted while it's open and has no games.
 - Several rounds can be open at once.
+- Two titles, or two names, are the same if they differ only in capitals, accents or the amount of space around words.
+- Listing or retitling a game is refused if its owner has that title in another open round, and the refusal names that round. Copies within one round are allowed. Double listings that an earlier release saved stay, and can be edited or removed, but can't be added to.
 - A collector can list up to 100 games in a round.
 - Any edit to a game voids everyone's ticks on it. Their want lists say so, and they can tick it again. The game's own want list stays.
 - Taking a game out removes its want list, and it leaves everyone else's.

@@ -166,8 +166,8 @@ fn set_up_users(name: Str) -> Customer {
   _ = leaver.send(giving_address("left-{name}", "Next door to {name}"))
   run_rounds(admin)
   list_games(user, round, name)
-  _ = want_each_other(user, leaver, round, name)
   finish_a_trade(user, leaver, admin, name)
+  _ = want_each_other(user, leaver, round, name)
   Customer {
     people: [user],
     staff: [copy admin, copy clerk],  // The tests above cover what's hidden from them.

@@ -2,7 +2,7 @@ import calls { ExportCall }
 import tasks
 import test_tabs { css }
 import server/scenarios { TestClient, wait }
-import ./account { signed_in }
+import ./account { joined, signed_in }
 import ./games { listed, retitle, take_out }
 import ./main { play }
 import ./notes
@@ -63,7 +63,7 @@ test "nobody gives up a game if one link of their loop is unticked, edited or re
 test "two collectors who want the same game each have a chance, but only one gets it" {
   set_time_limit(2m)
   play(() => {
-    (Club { ann, bo, cy, .. }, admin) = (new_club(), signed_in("admin"))
+    (ann, bo, cy, admin) = (joined("ann"), joined("bo"), joined("cy"), signed_in("admin"))
     has_hopeless_tick = each(false, true)
     var outcomes = Set<List<Text>>()
     for _ in 0..30 {
@@ -93,7 +93,7 @@ test "two collectors who want the same game each have a chance, but only one get
 test "a collector doesn't always get the game that they ticked first" {
   set_time_limit(2m)
   play(() => {
-    (Club { ann, bo, .. }, admin) = (new_club(), signed_in("admin"))
+    (ann, bo, admin) = (joined("ann"), joined("bo"), signed_in("admin"))
     var received_for_azul = Set<Text>()
     for _ in 0..30 {
       round = admin.send(Server.rounds.start(RoundDetails { title: "Spring swap" }))

@@ -5,6 +5,7 @@ import server/backend { Tx, User }
 import ../share/details { GameDetails }
 import ./access
 import ./account
+import ./sameness { key_of }
 import ./state { State }
 
 // This keeps one collector from burying everyone else's games.
@@ -45,8 +46,10 @@ export mutation add(edit db: State, edit tx: Tx, round_id: Text, details: GameDe
     fail calls.invalid("You can list up to {max_games_each} games in a round.")
   }
 
+  game = state.Game { round_id, owner_id: tx.user_id, details }
+  check_not_listed_elsewhere(db, game)
   id = tx.new_id()
-  db.games.insert(id, state.Game { round_id, owner_id: tx.user_id, details })
+  db.games.insert(id, game)
   id
 }
 
@@ -58,13 +61,22 @@ export mutation update(
 ) -> GameDetails {
   saved = access.game(db, user, id, :change)
   details = change.over(saved.details)
+  edited = state.Game { ..saved, details, revision: saved.revision + 1 }
+  if key_of(details.title) != key_of(saved.details.title) { check_not_listed_elsewhere(db, edited) }
 
   // A new revision voids everyone's ticks, so saving the form as it was mustn't make one.
-  if details != saved.details {
-    db.games.put(id, state.Game { ..saved, details, revision: saved.revision + 1 })
-  }
-
+  if details != saved.details { db.games.put(id, edited) }
   details
+}
+
+// A second listing may be the same copy, which could then trade in both rounds.
+fn check_not_listed_elsewhere(db: State, game: state.Game) {
+  round_id = db.other_open_round_with(game) else return
+  round = access.round(db, round_id).details.title
+  fail calls.invalid(
+    "You've already listed that title in {round}, which is still open.",
+    field: "title",
+  )
 }
 
 export mutation remove(user: User, edit db: State, id: Text, seen: Seen<GameDetails>) {
