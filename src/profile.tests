@@ -11,6 +11,10 @@ pub fn giving_address(name: Str, address: Str) -> ExportCall<Profile> {
   Server.profile.update(Edit.of(Profile { name, address: "" }, Profile { name, address }))
 }
 
+pub fn renaming(from: Str, to: Str) -> ExportCall<Profile> {
+  Server.profile.update(Edit.of(Profile { name: from, address: "" }, Profile { name: to, address: "" }))
+}
+
 test "a sender sees their recipient's address, until the game arrives" with scenarios, test_tabs {
   play(() => {
     Club { round, ann, bo, cy, azul, .. } = club_in_a_loop()
