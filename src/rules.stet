@@ -4,6 +4,15 @@ import server/private_rows
 import ./sameness { key_of }
 import ./state { State }
 
+// Namesakes that an earlier release saved may keep their name.
+pub fn new_names_are_free(before: State, after: State) -> Bool {
+  after.names.all_changes(before.names, (_, old_row, new_row) => {
+    name = new_row else return true
+    had_it = old_row is some(earlier) and key_of(earlier) == key_of(name)
+    had_it or after.names.count_by(it => it.key, key_of(name)) == 1
+  })
+}
+
 pub fn closed_rounds_stay_closed(before: State, after: State) -> Bool {
   after.rounds.all_changes(before.rounds, (_, old_row, new_row) => {
     old_row?.closed_at is none or new_row?.closed_at == old_row?.closed_at

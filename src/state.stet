@@ -15,6 +15,13 @@ import ./sameness { key_of }
 pub type UserName = Text
   where is_one_line(it) and it.char_count() <= 100, "Enter a name of up to 100 characters."
 
+pub data NameIndexes { key: store.Index<Text> }
+
+pub NameIndexes is store.Indexes<Text, UserName> {
+  // The key isn't unique, since a release has to start on namesakes that an earlier one saved.
+  fn add_keys(edit self, _id: Text, name: UserName) { @key.add(key_of(name)) }
+}
+
 pub type Address = Text where it.char_count() <= 500, "Keep this to 500 characters."
 
 pub data Round { details: RoundDetails, closed_at: Moment? = none }
@@ -53,7 +60,7 @@ pub data Delivery { is_sent: Bool = false, has_arrived: Bool = false }
 
 pub type State {
   // Both are by user id.
-  pub names: store.Table<Text, UserName> = store.Table(),
+  pub names: store.Table<Text, UserName, store.InMemory, NameIndexes> = store.Table(),
   addresses: store.Table<Text, Private<Address>> = store.Table(),
 
   pub rounds: store.Table<Text, Round> = store.Table(),
@@ -181,6 +188,12 @@ pub State is saved_state.Stored {
 
     only_own_name = names.all_changes(before.names, (user_id, _, _) => user_id == tx.user_id)
     tx.guard_rule("only an organizer can set someone else's name", only_own_name or is_organizer)
+
+    kept_names = tx.keeps_rule(
+      "nobody takes a name that someone else has",
+      rules.new_names_are_free(before, after),
+    )
+    proved require kept_names
 
     only_own_address = addresses.all_changes(before.addresses, (user_id, _, new_row) => {
       user_id == tx.user_id and (new_row is none or new_row?.owner == user_id)

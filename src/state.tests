@@ -53,6 +53,21 @@ test "only an organizer can set someone else's name" {
     == "only an organizer can set someone else's name"
 }
 
+test "nobody takes a name that someone else has" {
+  rule = "nobody takes a name that someone else has"
+  var before = sample()
+  for (id, name) in [("ann", "Alex"), ("bo", "Alex"), ("cy", "Cy")] { before.names.put(id, name) }
+  expect refusal("olga", before: before, db => db.names.put(each("cy", "new"), " ÁLEX")) == rule
+  expect refusal("ann", before: before, db => db.names.put("ann", "cy")) == rule
+  expect refusal("ann", before: before, db => db.names.put("ann", each("ALEX", "Ann"))) is none
+  both_at_once = refusal("olga", db => {
+    db.names.put("ann", "Sam")
+    db.names.put("bo", "Sam")
+  })
+
+  expect both_at_once == rule
+}
+
 test "nobody can redirect someone else's games" {
   rule = "nobody can redirect someone else's games"
   expect refusal("ann", db => db.addresses.put("ann", Private("ann", "1 Ash Street"))) is none
