@@ -2,7 +2,6 @@
 
 ## Open questions
 - **Should strangers be able to join?** For now anyone with an email address can, and calls aren't rate limited. A stranger can list 100 games that they don't have, and be given the address and a game of those who trade with them. About 20 accounts that tick every box of 2,000 games make a round too large to close. A disabled account's games stay on show, and can be ticked, until an organizer takes each out. The alternative is invitations only, which share/joining.stet can switch on.
-- **Must names differ?** For now they needn't, and a name can change after a round closes. If there are two Alexes and the recipient gives no address, a note doesn't say which is meant. The alternatives are unique names, or a required address.
 - **Who may see the loops?** A trade shows that its recipient ticked that game, so the diagram gives away one tick of each traded game. For now everyone who is signed in sees it. No other tick is ever shown, though the result can imply that one is missing: if I ticked your game for mine and neither traded, you didn't tick mine for yours.
 - **May an organizer see want lists?** Organizers trade too, so for now they can't. They don't get a count of ticks or a preview of the result either, since both would tell them about the lists.
 - **Should a round favor more collectors over more games?** The spec says games, so one collector may trade several games while another trades none. Someone who ticks two copies of a game, on different lists, may get both.
@@ -13,6 +12,7 @@ Who may see and do what:
 - A **collector** sees every round, its games and, once it has closed, its loops. They list their own games, and tick what they'd accept for each.
 - An **organizer** is a collector who can also start, edit and close any round, take a game out of an open one, and invite or disable collectors.
 - An **admin** is an organizer who also gives out roles.
+- Nobody can take a name that someone else has.
 
 Trading:
 - I give up a game only if I receive one from that game's want list.
@@ -36,6 +36,9 @@ Privacy:
 - Several rounds can be open at once.
 - Two titles, or two names, are the same if they differ only in capitals, accents or the amount of space around words.
 - Listing or retitling a game is refused if its owner has that title in another open round, and the refusal names that round. Copies within one round are allowed. Double listings that an earlier release saved stay, and can be edited or removed, but can't be added to.
+- Joining, inviting and renaming refuse a name that another account has, even an invited or disabled one. Namesakes that an earlier release saved keep their names, and can change their capitals, accents and address.
+- Asking for a code to join is refused if the name is taken, so a visitor can tell that it is. It doesn't reserve the name: whoever brings a code first gets it, and the other can use their code with another name.
+- A new ADMIN_EMAIL's admin is called Admin, or else the first of Admin 2, Admin 3 and so on that's free.
 - A collector can list up to 100 games in a round.
 - Any edit to a game voids everyone's ticks on it. Their want lists say so, and they can tick it again. The game's own want list stays.
 - Taking a game out removes its want list, and it leaves everyone else's.

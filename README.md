@@ -16,7 +16,8 @@ The proofs are about calls that return, so they don't rule out a panic, which fa
 - Every traded game has one sender and one recipient.
 - Trades are only made as their round closes, and are never edited or removed.
 - A closed round never reopens, and its games and want lists never change.
-- Nothing puts a title of yours into a second open round. The app goes by titles alone: it refuses a second copy that you really own, and can't notice one copy under two titles, or one that you've already traded away. Which spellings count as the same title is only tested (src/sameness.stet).
+- Nothing puts a title of yours into a second open round. The app goes by titles alone: it refuses a second copy that you really own, and can't notice one copy under two titles, or one that you've already traded away.
+- Nobody takes a name that another account has. Which spellings count as the same name or title is only tested (src/sameness.stet). Letters from two alphabets that look alike count as different, and so does an invisible character.
 - Only an organizer starts, edits, closes or deletes a round, and one that has games isn't deleted.
 - Nobody else can list or edit your games, or change your want lists or your address. An organizer can only take a game out, with its list.
 - A want list is only saved with ticks on games that are still listed.

@@ -1,14 +1,33 @@
 // Joining, signing in, and a user's own account.
 import calls
+import error
 import server/backend { Password, Session, User }
 import ../share/joining { anyone_may_join }
 import ./account_mail
 import ./roles { Role }
+import ./sameness { key_of }
 import ./state { database, State }
 
 pub type UserName = state.UserName
 
+const taken_message: error.Sentence =
+  "Someone already has that name. Add an initial, or choose another."
+
 pub fn name_of(db: State, user_id: Str) -> Text { db.names.get(user_id) else "" }
+
+pub fn is_taken(db: State, name: Str) -> Bool { db.names.count_by(it => it.key, key_of(name)) > 0 }
+
+// A note says whom to send a game by name alone, so names have to differ.
+fn check_not_taken(db: State, name: Str) {
+  if is_taken(db, name) { fail calls.invalid("{taken_message}", field: "name") }
+}
+
+// Anyone may keep or respell the name that they have, even if they have a namesake.
+pub fn set_name(edit db: State, user_id: Str, name: UserName) {
+  has_it = db.names.get(user_id) is some(saved) and key_of(saved) == key_of(name)
+  if not has_it { check_not_taken(db, name) }
+  db.names.put(user_id, name)
+}
 
 export query my_name(user: User, db: State) -> Text { name_of(db, user.id) }
 
@@ -30,8 +49,11 @@ export mutation join(
 
   if not anyone_may_join { fail calls.forbidden("You need an invitation to join.") }
   account_mail.check_can_send()
+  if code is none { check_not_taken(database.state(), name) }  // This saves waiting for a mail.
   backend.sign_up_with_code(edit session, email, password, code, database, (draft, user) => {
-    draft.state.names.insert(user.id, name)
+    set_name(edit draft.state, user.id, name) catch _ {
+      fail error.with_field(error.bad_request(taken_message), "name")
+    }
   })
 }
 

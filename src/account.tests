@@ -151,6 +151,25 @@ test "if three people reach for a name at once, just one gets it" with scenarios
   })
 }
 
+test "someone whose name was taken while they waited for a code is told by the name"
+    with scenarios, test_tabs {
+  play(() => {
+    (tab, since) = (open_tab("/"), checkpoint())
+    tab.click("Create an account")
+    tab.type("Email", "cy@example.com")
+    tab.type("Name", "Bo")
+    tab.type("Password", "a-password")
+    tab.click("Join")
+    tab.type("Code", mailed_code("cy", since))
+    _ = joined("bo")
+    tab.click("Join")
+    expect tab.is_visible(name_is_taken) and tab.attribute("Name", "aria-invalid") == "true"
+    tab.type("Name", "Cy")
+    tab.click("Join")
+    expect tab.is_visible("No rounds yet")
+  })
+}
+
 test "each form says by the name that it's taken" with scenarios, test_tabs {
   play(() => {
     (visitor, office) = (open_tab("/"), signed_in("admin").open_tab("/people"))

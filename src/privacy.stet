@@ -147,8 +147,8 @@ pub fn watching_a_profile(
 
   // allow(lost-edit): this copy is only for comparing.
   renamed.names.put(user.id, typed.name)
-  _ = outcome(() => profile.update(user, edit db, change))
-  proof_only(look_alike(renamed, db, onlooker_id))
+  is_saved = outcome(() => profile.update(user, edit db, change)) is :replied(_)
+  proof_only(look_alike(if is_saved { renamed } else { old db }, db, onlooker_id))
 }
 
 proof fn parcels_agree(db: State, other: State, user_id: Str, first: Parcel, second: Parcel) {

@@ -2,6 +2,7 @@
 import calls { Edit }
 import server/backend { User }
 import ./access
+import ./account
 import ./state { Address, State, UserName }
 
 pub data Profile { name: UserName, address: Address }
@@ -12,7 +13,7 @@ export mutation update(user: User, edit db: State, change: Edit<Profile>) -> Pro
   claim if succeeds { access.address_of(db, user.id) == result.address }
 
   profile = change.over(saved_profile(db, user))
-  db.names.put(user.id, profile.name)
+  account.set_name(edit db, user.id, profile.name)
   db.put_address(user.id, profile.address)
   profile
 }

@@ -12,7 +12,9 @@ pub fn giving_address(name: Str, address: Str) -> ExportCall<Profile> {
 }
 
 pub fn renaming(from: Str, to: Str) -> ExportCall<Profile> {
-  Server.profile.update(Edit.of(Profile { name: from, address: "" }, Profile { name: to, address: "" }))
+  Server.profile.update(
+    Edit.of(Profile { name: from, address: "" }, Profile { name: to, address: "" })
+  )
 }
 
 test "a sender sees their recipient's address, until the game arrives" with scenarios, test_tabs {
