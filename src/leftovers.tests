@@ -1,11 +1,13 @@
 import test_tabs { css }
+import server/backend
 import server/scenarios { TestClient }
-import ../share/details { Condition }
+import ../share/details { Condition, RoundDetails }
 import ./account { joined, signed_in }
 import ./closing { close_round, closing_of, club_in_a_loop }
 import ./games { listed }
 import ./main { play }
 import ./rounds { started_round }
+import ./state
 import ./wants { Club, ticking }
 
 test "a collector lists again a game that didn't trade" with scenarios, test_tabs {
@@ -85,4 +87,77 @@ test "a copy whose title is in another open round is refused, with the reason"
     tab.click("Go")
     expect tab.has_text(css("body"), "You've already listed that title in Summer swap")
   })
+}
+
+// ## Against a plain model
+
+table Spelling | title: Str | is_go: Bool {
+  go           | "Go"       | true
+  loud_go      | " GÓ "     | true
+  azul         | "Azul"     | false
+}
+
+data Listing { spelling: Spelling, is_worn: Bool, has_notes: Bool, will_trade: Bool }
+
+fn Listing.details(self) -> GameDetails {
+  GameDetails {
+    title: @spelling.title,
+    condition: if @is_worn { :worn } else { :good },
+    notes: if @has_notes { "No lid" } else { "" },
+  }
+}
+
+const round_count = 4
+
+type RoundNumber = Int where 0 <= it < round_count
+
+// `shelf` has the positions in `listings` of the copies that are on offer.
+fn use_up(edit shelf: List<Int>, listings: [(RoundNumber, Listing)], listing: Listing) {
+  same_title = shelf.filter(at => listings[at].1.spelling.is_go == listing.spelling.is_go)
+  alike = same_title.filter(at => {
+    (listings[at].1.is_worn, listings[at].1.has_notes) == (listing.is_worn, listing.has_notes)
+  })
+
+  used = alike.min() else (same_title.min() else return)
+  shelf.retain(at => at != used)
+}
+
+// Rounds close in any order, and may share a title, as they can in an earlier release's data.
+test "the offers are those of a shelf that's kept up as each round closes" (
+  listings: List<(RoundNumber, Listing)>,
+  closings: List<RoundNumber>,
+) {
+  var db = state.empty(), shelf = List<Int>()
+  for round in 0..round_count {
+    db.rounds.insert("{round}", state.Round { details: RoundDetails { title: "Swap" } })
+  }
+
+  for at, (round, listing) in listings {
+    game = state.Game { round_id: "{round}", owner_id: "bo", details: listing.details() }
+    db.games.insert(at.zero_pad(9), game)
+    db.games.insert("ann's {at}", state.Game { ..game, owner_id: "ann" })
+  }
+
+  for minute, round in closings {
+    if not db.is_open("{round}") { continue }
+    _ = db.rounds.update("{round}", it => { it.closed_at = Moment.epoch() + 1m * minute })
+    for (its_round, listing) in listings {
+      if its_round == round { use_up(edit shelf, listings, listing) }
+    }
+
+    for at, (its_round, listing) in listings {
+      if its_round != round { continue }
+      if listing.will_trade {
+        db.trades.insert(at.zero_pad(9), state.Trade { received_id: "ann's {at}" })
+      } else {
+        shelf.push(at)
+      }
+    }
+  }
+
+  for (round, listing) in listings.sorted_by(it => it.0) {
+    if not closings.has(round) { use_up(edit shelf, listings, listing) }
+  }
+
+  expect mine(backend.fake_user("bo"), db) == shelf.sorted().map(at => listings[at].1.details())
 }

@@ -20,6 +20,8 @@ fn list_of(owner_id: Str, wanted_id: Str, revision: Int = 1) -> Private<WantList
   Private(owner_id, list)
 }
 
+pub fn empty() -> State { State {} }
+
 // In each round, Ann and Bo want each other's game.
 fn sample() -> State {
   var db = State {}
