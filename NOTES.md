@@ -47,4 +47,4 @@ Privacy:
 - Everyone else who listed a game is mailed their note, even if nothing of theirs traded. The mail has no addresses. If they listed a title twice, it gives the condition and notes of the copy to send.
 - An address is optional, and collectors who have games are reminded to give one.
 - A mark of sent or arrived can be taken back. Everyone who is signed in can see how far each game has got.
-- A game that didn't trade is offered for listing again, until its owner next lists that title. Only a title's latest listing counts, even if they had two copies.
+- Every copy that didn't trade is offered for listing again, oldest first, with its condition and notes where a title repeats among the offers. Each listing of that title by its owner, in a round that's still open or closed later, uses up one such copy: the oldest with the same condition and notes, or else the oldest. Taking that listing out brings the copy back.

@@ -5,17 +5,46 @@ import ./access
 import ./sameness { key_of }
 import ./state { State }
 
-// Each title goes by its latest listing, so one that has since been listed again is left out.
+data Listing { id: Text, details: GameDetails }
+
+// Gives each copy that didn't trade and hasn't been listed again since, oldest first.
 export query mine(user: User, db: State) -> List<GameDetails> {
-  ids = db.rounds.all().keys().flat_map(round_id => db.games_of(user.id, round_id)).sorted()
-  var seen_titles = Set<Text>(), leftovers = List<GameDetails>()
-  for id in reverse ids {
-    game = access.game(db, user, id, :read)
-    title = key_of(game.details.title)
-    if seen_titles.has(title) { continue }
-    seen_titles.add(title)
-    if not db.is_open(game.round_id) and not db.trades.has(id) { leftovers.push(game.details) }
+  var by_title = Map<Text, List<Listing>>()
+  for round_id in in_closing_order(db) {
+    listings = db.games_of(user.id, round_id)
+      .map(id => Listing { id, details: access.game(db, user, id, :read).details })
+    for listing in listings {
+      if edit by_title.get(key_of(listing.details.title)) is some(copies) {
+        use_up_one(edit copies, listing.details)
+      }
+    }
+
+    // These are added afterwards, since copies in one round don't use each other up.
+    if db.is_open(round_id) { continue }
+    for listing in listings {
+      if db.trades.has(listing.id) { continue }
+      by_title.get_or_insert(key_of(listing.details.title), []).push(listing)
+    }
   }
 
-  leftovers
+  leftovers = by_title.values().flat_map(copies => copy copies)
+  leftovers.sorted_by(it => it.id[..]).map(it => copy it.details)
+}
+
+// Returns the ids of all the rounds, with the open ones last.
+fn in_closing_order(db: State) -> List<Text> {
+  db.rounds.all()
+    .to_list()
+    .sorted_by(((_, round)) => (round.closed_at is none, round.closed_at else Moment.epoch()))
+    .map(((id, _)) => copy id)
+}
+
+// Removes the oldest copy that has the listing's condition and notes, or else the oldest.
+fn use_up_one(edit copies: List<Listing>, listed: GameDetails) {
+  copies.sort_by(it => it.id[..])
+  alike = copies.find_where(it => {
+    it.details.condition == listed.condition and it.details.notes == listed.notes
+  })
+
+  if not copies.is_empty() { _ = copies.remove(alike else 0) }
 }

@@ -97,9 +97,9 @@ table Spelling | title: Str | is_go: Bool {
   azul         | "Azul"     | false
 }
 
-data Listing { spelling: Spelling, is_worn: Bool, has_notes: Bool, will_trade: Bool }
+data Drawn { spelling: Spelling, is_worn: Bool, has_notes: Bool, will_trade: Bool }
 
-fn Listing.details(self) -> GameDetails {
+fn Drawn.details(self) -> GameDetails {
   GameDetails {
     title: @spelling.title,
     condition: if @is_worn { :worn } else { :good },
@@ -112,7 +112,7 @@ const round_count = 4
 type RoundNumber = Int where 0 <= it < round_count
 
 // `shelf` has the positions in `listings` of the copies that are on offer.
-fn use_up(edit shelf: List<Int>, listings: [(RoundNumber, Listing)], listing: Listing) {
+fn use_up(edit shelf: List<Int>, listings: [(RoundNumber, Drawn)], listing: Drawn) {
   same_title = shelf.filter(at => listings[at].1.spelling.is_go == listing.spelling.is_go)
   alike = same_title.filter(at => {
     (listings[at].1.is_worn, listings[at].1.has_notes) == (listing.is_worn, listing.has_notes)
@@ -124,7 +124,7 @@ fn use_up(edit shelf: List<Int>, listings: [(RoundNumber, Listing)], listing: Li
 
 // Rounds close in any order, and may share a title, as they can in an earlier release's data.
 test "the offers are those of a shelf that's kept up as each round closes" (
-  listings: List<(RoundNumber, Listing)>,
+  listings: List<(RoundNumber, Drawn)>,
   closings: List<RoundNumber>,
 ) {
   var db = state.empty(), shelf = List<Int>()

@@ -4,7 +4,7 @@ import editing { Draft }
 import icons { Icon }
 import widgets/dialog
 import widgets/menus
-import ../../share/details { Condition, GameDetails, Genre }
+import ../../share/details { Condition, GameDetails, Genre, rough_key }
 import ../../src/games { Game }
 import ../../src/leftovers
 import ./layout { Field }
@@ -42,11 +42,37 @@ pub view RelistMenu(round_id: Text, on.listed: Text) {
   if @untraded is some(untraded) and not untraded.is_empty() {
     <menus.Menu>
       view label() { <Icon name={icons.rotate_ccw}/>"List one again" }
-      for details in untraded key details.title {
-        <menus.MenuItem on.click={relist(details)}>{details.title}</menus.MenuItem>
+      repeated = repeated_titles(untraded)
+      for index, details in untraded key index {
+        <menus.MenuItem on.click={relist(details)}>
+          <Leftover details={details} is_repeated={repeated.has(rough_key(details.title))}/>
+        </menus.MenuItem>
       }
     </menus.Menu>
   }
+}
+
+// Returns the keys of the titles that come more than once.
+fn repeated_titles(games: [GameDetails]) -> Set<Text> {
+  var seen = Set<Text>(), repeated = Set<Text>()
+  for game in games {
+    title = rough_key(game.title)
+    if seen.has(title) { repeated.add(title) } else { seen.add(title) }
+  }
+
+  repeated
+}
+
+view Leftover(details: GameDetails, is_repeated: Bool) {
+  <span class="leftover">
+    <span class="title">{details.title}</span>
+    if is_repeated {
+      <small>
+        {details.condition.label}
+        if not details.notes.is_blank() { ": {details.notes}" }
+      </small>
+    }
+  </span>
 }
 
 view NewGameDialog(round_id: Text, on.listed: Text, on.close) {
