@@ -6,6 +6,7 @@ import ./closing { close_round, club_in_a_loop }
 import ./games { listed }
 import ./main { play }
 import ./note_mail { lines_mailed_to }
+import ./profile { renaming }
 import ./rounds { started_round }
 import ./wants { Club, new_club, ticking }
 
@@ -69,6 +70,29 @@ test "two copies read the same only if they are, wherever their owner offers or 
     mailed = instructions.split_text("Send ").list()[1..].map(it => Text(it))
     for shown in [offers, cards, mailed] {
       expect shown.size == 2 and (shown[0] == shown[1]) == (first == second)
+    }
+  })
+}
+
+test "on a phone, a note shows all of the longest titles and names" {
+  set_time_limit(2m)
+  play(() => {
+    (round, ann, bo, title) = (started_round(), joined("ann"), joined("bo"), "W".repeat(100))
+    _ = bo.send(renaming("bo", "M".repeat(100)))
+    (given, received) = (listed(ann, round, title), listed(bo, round, title))
+    _ = listed(ann, round, title)
+    ann.send(ticking(given, received))
+    bo.send(ticking(received, given))
+    close_round(round)
+
+    tab = ann.open_tab("/rounds/{round}/note")
+    tab.resize(390, 800)
+    expect tab.texts(css(".checkoff label, .kept"))
+      == ["I've sent {title}", "{title} has arrived", "You keep {title}."]
+    for part in [
+      "html", ".swap", ".direction", ".swap h3", ".address", ".checkoff label", ".kept",
+    ] {
+      expect not tab.overflows_horizontally(css(part))
     }
   })
 }
