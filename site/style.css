@@ -20,18 +20,18 @@
 }
 .cards.roomy { --card-width: 20rem; gap: 1rem }
 
-h1, h2, h3 { overflow-wrap: anywhere }
+/* A title or a name may have 100 letters and no space. */
+h1, h2, h3, p, label, form { overflow-wrap: anywhere }
 .columns > form { align-content: start }
 .empty > .row { justify-content: center; margin-top: 0.75rem }
 .empty dialog { text-align: start }
 .field-pair { --column-width: 9rem; --gap: 1rem }
 .round-status { --gap: 0.4rem 0.75rem }
-.round-notes { max-width: 48rem; white-space: pre-line; overflow-wrap: anywhere }
+.round-notes { max-width: 48rem; white-space: pre-line }
 
 .tick-row { --box-size: 1.6rem; display: flex; align-items: center; gap: 0.75rem; cursor: pointer }
 .tick-row input { flex: none; margin: 0 }
 .tick-row small { display: block; color: var(--muted-foreground); font-weight: 400 }
-.tick-row :is(strong, small) { overflow-wrap: anywhere }
 
 .sign-in { width: 100%; max-width: 24rem; margin-inline: auto }
 .signed-out { visibility: hidden }

@@ -1,2 +1,2 @@
-.leftover { display: grid; max-width: 20rem; white-space: normal; overflow-wrap: anywhere }
+.leftover { display: grid; max-width: 20rem; padding-block: 0.25rem; white-space: normal; overflow-wrap: anywhere }
 .leftover small { color: var(--muted-foreground) }

@@ -2,7 +2,7 @@
 .swap p { margin: 0 }
 .half { display: flex; flex-direction: column; gap: 1rem }
 .checkoff { justify-content: space-between; margin-top: auto; padding-top: 0.75rem; border-top: 1px solid var(--border) }
-.direction { font-size: 1.05rem; color: var(--muted-foreground); overflow-wrap: anywhere }
+.direction { font-size: 1.05rem; color: var(--muted-foreground) }
 .direction strong { color: var(--foreground) }
 
 .address {
@@ -10,7 +10,6 @@
   border: 1px dashed var(--input);
   border-radius: var(--radius);
   white-space: pre-line;
-  overflow-wrap: anywhere;
 }
 
 .exchange {
