@@ -29,6 +29,9 @@ Privacy:
 - Nobody else can see my want lists, not even an admin, and not even after the round has closed.
 - My address is only shown to someone who has to send me a game, and only until I say that it has arrived.
 
+Upgrades:
+- Everything that an earlier release saved still opens, and its open rounds can still close.
+
 ## Other rules
 - A round's closing day is a plan. The round stays open until an organizer closes it, which they may do early.
 - A round can't be planned to close on a day that has passed.

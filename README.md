@@ -41,7 +41,7 @@ These are also checked on each save. The proofs don't cover rows that another re
 
 **Only checked on each save:** that nobody but you or an organizer sets your name.
 
-**Only tested:** that every best set of trades has a chance, the mail's wording and who gets it, accounts and roles, the diagrams and everything else on the page, the other rules in NOTES.md, and races, lost replies and crashes. src/fairness.tests plays generated rounds against a plain model, and src/leftovers.tests does the same for "List one again". src/phone.tests shows each screen 390 px wide, with the longest titles and names. test/large_round.py closes a round of 2,000 games on the built server, and checks every note and loop.
+**Only tested:** that every best set of trades has a chance, the mail's wording and who gets it, accounts and roles, the diagrams and everything else on the page, the other rules in NOTES.md, and races, lost replies and crashes. src/fairness.tests plays generated rounds against a plain model, and src/leftovers.tests does the same for "List one again". src/phone.tests shows each screen 390 px wide, with the longest titles and names. test/large_round.py closes a round of 2,000 games on the built server, and checks every note and loop. test/earlier_data.py starts it on an earlier release's namesakes and double listings, and closes those rounds.
 
 ## How large a round can be
 Closing is one request, so it has 10 s of CPU time and 256 MiB. Past either, nothing is saved and the round stays open. These were measured by hand, on the built server:

@@ -4,48 +4,13 @@
 The first 1,800 games form one ring, hidden among random ticks, and nobody wants the other 200.
 So exactly 1,800 can move.
 """
-import http.client
-import json
-import os
 import random
-import re
-import subprocess
 import time
-import uuid
 from concurrent.futures import ThreadPoolExecutor
 
+from built_server import PASSWORD, Person, serving, wait_for_log
+
 COLLECTORS, GAMES, WANTED_GAMES, RANDOM_TICKS = 100, 2000, 1800, 7
-PASSWORD = "a-long-password"
-
-
-class Person:
-    def __init__(self):
-        self.cookie = ""
-
-    def call(self, export, **arguments):
-        connection = http.client.HTTPConnection("127.0.0.1", int(os.environ["PORT"]), timeout=60)
-        headers = {
-            "content-type": "application/json",
-            "cookie": self.cookie,
-            "idempotency-key": uuid.uuid4().hex,
-        }
-        connection.request("POST", f"/_calls/{export}", json.dumps(arguments), headers)
-        reply = connection.getresponse()
-        body = reply.read()
-        connection.close()
-        assert reply.status == 200, (export, reply.status, body)
-        if cookies := reply.headers.get_all("set-cookie"):
-            self.cookie = "; ".join(cookie.split(";")[0] for cookie in cookies)
-        return json.loads(body)
-
-
-def wait_for_log(pattern):
-    for _ in range(600):
-        with open("server.log") as log:
-            if found := re.search(pattern, log.read(), re.DOTALL):
-                return found
-        time.sleep(0.1)
-    raise TimeoutError(f"the server never logged {pattern}")
 
 
 def join(number):
@@ -112,19 +77,5 @@ def play(pool):
     check_loops(admin.call("trades/outcome", round_id=round_id)["loops"], sent)
 
 
-def main():
-    settings = {"ADMIN_EMAIL": "admin@example.com", "ADMIN_PASSWORD": PASSWORD, "SMTP": "log"}
-    with open("server.log", "w") as log:
-        server = subprocess.Popen(
-            os.environ["PROGRAM"], env=os.environ | settings, stdout=log, stderr=log
-        )
-    try:
-        wait_for_log(r"ready \d+")
-        with ThreadPoolExecutor(8) as pool:
-            play(pool)
-    finally:
-        server.terminate()
-        server.wait()
-
-
-main()
+with serving("admin@example.com"), ThreadPoolExecutor(8) as pool:
+    play(pool)
