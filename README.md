@@ -34,7 +34,8 @@ These are also checked on each save. The proofs don't cover rows that another re
 - A sender is given their own recipient's address, until the game has arrived (src/access.stet).
 
 **Privacy**
-- The compiler lets only six exports read the want lists or the addresses, even to count them (src/main.stet). That covers an export or a job that's added later, but not a new method in src/state.stet or src/private_tables.stet that reads those fields itself. The store's rules read them too.
+- The compiler lets only six exports read the want lists or the addresses, even to count them (src/main.stet). That covers an export, a job or a method of State that's added later. The store's rules read them too.
+- It doesn't cover a new method inside src/secrets.stet, which holds the two tables. Only tests would catch that: src/access.tests plays scenes with and without a tick, and compares what every query, even a new one, tells other people. They'd miss a leak that needs something which no scene has.
 - Five of the six are proved to give the same reply or refusal whatever other people's lists and addresses hold, even to an admin. The exception is the address of someone you have to send a game. Ticking a box or giving an address is proved to leave no trace in the app's other tables (src/privacy.stet).
 - The sixth is closing, whose trades depend on the lists by design (see NOTES.md). That it shows no unused tick is only tested, by playing scenes with and without the secret. So is that only organizers can tell an email address.
 - Nothing checks what a reply's timing gives away, or that of the signal which makes open pages refresh.

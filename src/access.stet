@@ -63,14 +63,14 @@ pub fn incoming_delivery(db: State, user: User, game_id: Str) -> Delivery {
 
 // Someone else's list looks just like one that has no ticks.
 pub fn own_want_list(db: State, user: User, game_id: Str) -> WantList {
-  claim if db.stored_want_lists().get(game_id)?.owner != user.id { result.ticks.size == 0 }
+  claim if db.secrets.stored_want_lists().get(game_id)?.owner != user.id { result.ticks.size == 0 }
 
-  stored = db.stored_want_lists().get(game_id) else return WantList {}
+  stored = db.secrets.stored_want_lists().get(game_id) else return WantList {}
   own(user, stored) else WantList {}
 }
 
 pub fn own_address(db: State, user: User) -> Address? {
-  stored = try db.stored_addresses().get(user.id)
+  stored = try db.secrets.stored_addresses().get(user.id)
   copy own(user, stored)
 }
 
@@ -89,7 +89,7 @@ pub fn destination(db: State, user: User, game_id: Str) -> Address? {
 
   if db.sender_of(game_id) != user.id or db.delivery(game_id).has_arrived { return none }
   recipient_id = try db.recipient_of(game_id)
-  stored = try db.stored_addresses().get(recipient_id)
+  stored = try db.secrets.stored_addresses().get(recipient_id)
   copy stored.read(private_rows.read_as(recipient_id))
 }
 
@@ -100,7 +100,7 @@ pub spec fn has_to_send(db: State, user_id: Str, game_id: Str) -> Bool {
 }
 
 pub spec fn address_of(db: State, user_id: Str) -> Address? {
-  stored = try db.stored_addresses().row(user_id)
+  stored = try db.secrets.stored_addresses().row(user_id)
   copy stored.read(private_rows.read_as(user_id))
 }
 

@@ -53,6 +53,7 @@ test "nobody can tell what's on another's want list, or that it has any ticks" w
     Club { round, ann, bo, azul, brass, .. } = new_club()
     outsiders = [copy bo, organizer(), signed_in("admin"), anonymous()]
     _ = worlds.secretly(owner: ann, outsiders: outsiders, () => ann.post_call(ticking(azul, brass)))
+    for user in outsiders { read_round(user, round) }
     bo.send(ticking(brass, azul))
     for user in outsiders[..] + [ann] { read_round(user, round) }
 
@@ -134,8 +135,8 @@ test "a sender can't tell their recipient's address once the game has arrived" w
 
 fn organizer() -> TestClient { invited("olga", :organizer).0 }
 
-// two_worlds doesn't find a round's id by itself, so the scenes make these reads. A query that
-// isn't here still can't read a secret, unless main.stet lists it.
+// two_worlds calls every query by itself, but only once a scene has ended. So the scenes make these
+// reads along the way.
 fn read_round(user: TestClient, round: Str) {
   _ = user.post_call(Server.rounds.one(round))
   _ = user.post_call(Server.games.list(round))

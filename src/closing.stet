@@ -138,7 +138,7 @@ fn accepted_for(db: State, game_id: Str) -> List<Text> {
   claim every id: Text { result.has(id) == accepts(db, game_id, id) }
 
   offered = db.games.get(game_id) else return []
-  stored = db.stored_want_lists().get(game_id) else return []
+  stored = db.secrets.stored_want_lists().get(game_id) else return []
   list = stored.read(private_rows.read_as(offered.owner_id)) else return []
   list.ticks.keys().filter(id => {
     wanted = db.games.get(id) else return false

@@ -8,7 +8,7 @@ import ./state { State }
 pub spec fn accepts(db: State, given_id: Str, received_id: Str) -> Bool {
   given = db.games.row(given_id) else return false
   received = db.games.row(received_id) else return false
-  stored = db.stored_want_lists().row(given_id) else return false
+  stored = db.secrets.stored_want_lists().row(given_id) else return false
   list = stored.read(private_rows.read_as(given.owner_id)) else return false
   list.ticks.get(received_id) == received.revision
     and received.round_id == given.round_id

@@ -82,5 +82,5 @@ fn check_not_listed_elsewhere(db: State, game: state.Game) {
 export mutation remove(user: User, edit db: State, id: Text, seen: Seen<GameDetails>) {
   seen.check_unchanged(access.game(db, user, id, :remove).details)
   db.games.remove(id)
-  db.remove_want_list(id)
+  db.secrets.remove_want_list(id)
 }

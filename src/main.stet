@@ -20,13 +20,13 @@ import ./privacy  // so that a release proves it
 import ./profile
 import ./routes
 import ./rules
+import ./secrets
 import ./state { database }
 import ./wants
 
-// No other export or job can read these tables, even to count their rows, so long as State has no
-// other method that reads them. Before you add one here, prove in privacy.stet that it keeps their
-// secrets.
-claim never uses state.State.stored_want_lists except [
+// No other export or job can read these tables, even to count their rows. Before you add one here,
+// prove in privacy.stet that it keeps their secrets.
+claim never uses secrets.Secrets.stored_want_lists except [
   wants.mine,
   wants.set,
   closing.close,
@@ -34,7 +34,12 @@ claim never uses state.State.stored_want_lists except [
   state.State.invariants,
 ]
 
-claim never uses state.State.stored_addresses except [profile.mine, profile.update, notes.mine]
+claim never uses secrets.Secrets.stored_addresses except [
+  profile.mine,
+  profile.update,
+  notes.mine,
+  state.State.rules,
+]
 
 // Only these functions can look inside a private row.
 claim never uses private_rows.read_as except [

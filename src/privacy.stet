@@ -15,12 +15,14 @@ import ./wants { Tick }
 pub spec fn look_alike(db: State, other: State, user_id: Str) -> Bool {
   db.differs_only_in_secrets(other)
     and every game_id: Text {
-      (list, other_list) =
-        (db.stored_want_lists().row(game_id), other.stored_want_lists().row(game_id))
+      (list, other_list) = (
+        db.secrets.stored_want_lists().row(game_id),
+        other.secrets.stored_want_lists().row(game_id),
+      )
       identical(list, other_list) or (list?.owner != user_id and other_list?.owner != user_id)
     }
     and every id: Text {
-      identical(db.stored_addresses().row(id), other.stored_addresses().row(id))
+      identical(db.secrets.stored_addresses().row(id), other.secrets.stored_addresses().row(id))
         or (id != user_id and not owes_a_game(db, user_id, id))
     }
 }
@@ -125,7 +127,7 @@ pub fn watching_a_tick(
   is_ticked: Bool,
 ) -> ProofOnly<Bool> fails nothing {
   proved require onlooker_id != user.id
-    and db.stored_want_lists().row(tick.offered_id)?.owner != onlooker_id
+    and db.secrets.stored_want_lists().row(tick.offered_id)?.owner != onlooker_id
   claim result
 
   _ = outcome(() => wants.set(user, edit db, tick, revision, is_ticked))

@@ -14,7 +14,7 @@ export mutation update(user: User, edit db: State, change: Edit<Profile>) -> Pro
 
   profile = change.over(saved_profile(db, user))
   account.set_name(edit db, user.id, profile.name)
-  db.put_address(user.id, profile.address)
+  db.secrets.put_address(user.id, profile.address)
   profile
 }
 

@@ -13,6 +13,13 @@ pub fn new_names_are_free(before: State, after: State) -> Bool {
   })
 }
 
+pub fn only_own_address(before: State, after: State, user_id: Str) -> Bool {
+  after.secrets.stored_addresses()
+    .all_changes(before.secrets.stored_addresses(), (id, _, new_row) => {
+      id == user_id and (new_row is none or new_row?.owner == user_id)
+    })
+}
+
 pub fn closed_rounds_stay_closed(before: State, after: State) -> Bool {
   after.rounds.all_changes(before.rounds, (_, old_row, new_row) => {
     old_row?.closed_at is none or new_row?.closed_at == old_row?.closed_at
@@ -63,27 +70,30 @@ pub fn titles_enter_one_open_round(before: State, after: State) -> Bool {
 }
 
 pub fn want_lists_change_while_open(before: State, after: State) -> Bool {
-  after.stored_want_lists().all_changes(before.stored_want_lists(), (game_id, _, _) => {
-    before.games.get(game_id) is some(game) and after.is_open(game.round_id)
-  })
+  after.secrets.stored_want_lists()
+    .all_changes(before.secrets.stored_want_lists(), (game_id, _, _) => {
+      before.games.get(game_id) is some(game) and after.is_open(game.round_id)
+    })
 }
 
 // A list also goes when an organizer takes its game out.
 pub fn only_own_want_lists(before: State, after: State, user_id: Str) -> Bool {
-  after.stored_want_lists().all_changes(before.stored_want_lists(), (game_id, _, new_row) => {
-    game = after.games.get(game_id) else return new_row is none
-    game.owner_id == user_id and (new_row is none or new_row?.owner == user_id)
-  })
+  after.secrets.stored_want_lists()
+    .all_changes(before.secrets.stored_want_lists(), (game_id, _, new_row) => {
+      game = after.games.get(game_id) else return new_row is none
+      game.owner_id == user_id and (new_row is none or new_row?.owner == user_id)
+    })
 }
 
 // Each tick saves its whole list, so this keeps a list no longer than its round. Ticks on a game
 // that's taken out stay until their list next changes, and don't count meanwhile.
 pub fn ticks_are_on_listed_games(before: State, after: State) -> Bool {
-  after.stored_want_lists().all_changes(before.stored_want_lists(), (_, _, new_row) => {
-    stored = new_row else return true
-    list = stored.read(private_rows.read_as(stored.owner)) else return false
-    list.ticks.all((id, _) => after.games.has(id))
-  })
+  after.secrets.stored_want_lists()
+    .all_changes(before.secrets.stored_want_lists(), (_, _, new_row) => {
+      stored = new_row else return true
+      list = stored.read(private_rows.read_as(stored.owner)) else return false
+      list.ticks.all((id, _) => after.games.has(id))
+    })
 }
 
 pub fn trades_come_at_closing(before: State, after: State) -> Bool {
@@ -104,7 +114,7 @@ pub fn trades_are_wanted(before: State, after: State) -> Bool {
 fn is_wanted(db: State, given_id: Str, received_id: Str) -> Bool {
   given = db.games.get(given_id) else return false
   received = db.games.get(received_id) else return false
-  stored = db.stored_want_lists().get(given_id) else return false
+  stored = db.secrets.stored_want_lists().get(given_id) else return false
   list = stored.read(private_rows.read_as(given.owner_id)) else return false
   list.ticks.get(received_id) == received.revision
     and received.round_id == given.round_id

@@ -1,9 +1,6 @@
 // What the server saves, and the rules that every change has to follow. Rows are held in memory,
 // and each change is synced to a log on disk before the reply is sent.
-part private_tables
-
 import server/members
-import server/private_rows { Private }
 import server/saved_state
 import server/store
 import ../share/details { GameDetails, RoundDetails, is_one_line }
@@ -11,6 +8,7 @@ import ./fairness { has_fair_trades }
 import ./roles { Role }
 import ./rules
 import ./sameness { key_of }
+import ./secrets { Secrets }
 
 pub type UserName = Text
   where is_one_line(it) and it.char_count() <= 100, "Enter a name of up to 100 characters."
@@ -59,20 +57,23 @@ pub TradeIndexes is store.Indexes<Text, Trade> {
 pub data Delivery { is_sent: Bool = false, has_arrived: Bool = false }
 
 pub type State {
-  // Both are by user id.
+  // by user id
   pub names: store.Table<Text, UserName, store.InMemory, NameIndexes> = store.Table(),
-  addresses: store.Table<Text, Private<Address>> = store.Table(),
+  pub secrets: Secrets = Secrets(),
 
   pub rounds: store.Table<Text, Round> = store.Table(),
   pub games: store.Table<Text, Game, store.InMemory, GameIndexes> = store.Table(),
-  want_lists: store.Table<Text, Private<WantList>> = store.Table(),  // by the offered game's id
 
   // Both are by the id of the game that's given up.
   pub trades: store.Table<Text, Trade, store.InMemory, TradeIndexes> = store.Table(),
   pub deliveries: store.Table<Text, Delivery> = store.Table(),
 }
 
-pub State is store.Tables
+pub State is store.Tables { secrets as store.flat }
+
+pub spec fn State.differs_only_in_secrets(self, other: State) -> Bool {
+  identical(other, State { ..self, secrets: other.secrets })
+}
 
 pub proof fn a_new_server_is_fair() { claim has_fair_trades(State {}) }
 
@@ -183,7 +184,7 @@ pub State is saved_state.Stored {
   // This runs after every change, whichever mutation, job or sign-up made it. If a rule is broken,
   // nothing is saved. Each `proved require` also has the prover show that no change breaks it.
   fn rules(before: State, after: State, edit tx: saved_state.Tx) {
-    State { names, addresses, rounds, games: _, want_lists: _, trades, deliveries: _ } = after
+    State { names, secrets: _, rounds, games: _, trades, deliveries: _ } = after
     is_organizer = tx.role >= Role.organizer.rank()
 
     only_own_name = names.all_changes(before.names, (user_id, _, _) => user_id == tx.user_id)
@@ -195,11 +196,10 @@ pub State is saved_state.Stored {
     )
     proved require kept_names
 
-    only_own_address = addresses.all_changes(before.addresses, (user_id, _, new_row) => {
-      user_id == tx.user_id and (new_row is none or new_row?.owner == user_id)
-    })
-
-    kept_addresses = tx.keeps_rule("nobody can redirect someone else's games", only_own_address)
+    kept_addresses = tx.keeps_rule(
+      "nobody can redirect someone else's games",
+      rules.only_own_address(before, after, tx.user_id),
+    )
     proved require kept_addresses
 
     same_rounds = rounds.all_changes(before.rounds, (_, _, _) => false)

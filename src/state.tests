@@ -1,5 +1,7 @@
 // These tests break each rule in state.stet on purpose. The mutations never do, so nothing else
 // would notice if a rule were weakened or removed.
+import server/private_rows { Private }
+import ./secrets
 
 // Olga is the organizer.
 fn rank_of(user_id: Str) -> Int {
@@ -28,14 +30,14 @@ fn sample() -> State {
   db.rounds.insert("open", open_round)
   db.games.insert("azul", game_of("ann"))
   db.games.insert("brass", game_of("bo"))
-  db.want_lists.insert("azul", list_of("ann", "brass"))
-  db.want_lists.insert("brass", list_of("bo", "azul"))
+  db.secrets.put_want_list("azul", list_of("ann", "brass"))
+  db.secrets.put_want_list("brass", list_of("bo", "azul"))
 
   db.rounds.insert("closed", closed_round)
   db.games.insert("arboretum", game_of("ann", "closed"))
   db.games.insert("bohnanza", game_of("bo", "closed"))
-  db.want_lists.insert("arboretum", list_of("ann", "bohnanza"))
-  db.want_lists.insert("bohnanza", list_of("bo", "arboretum"))
+  db.secrets.put_want_list("arboretum", list_of("ann", "bohnanza"))
+  db.secrets.put_want_list("bohnanza", list_of("bo", "arboretum"))
   db.trades.insert("arboretum", Trade { received_id: "bohnanza" })
   db.trades.insert("bohnanza", Trade { received_id: "arboretum" })
   db
@@ -72,15 +74,28 @@ test "nobody takes a name that someone else has" {
 
 test "nobody can redirect someone else's games" {
   rule = "nobody can redirect someone else's games"
-  expect refusal("ann", db => db.addresses.put("ann", Private("ann", "1 Ash Street"))) is none
+  expect refusal(
+    "ann",
+    db => secrets.put_address_row(edit db.secrets, "ann", Private("ann", "1 Ash Street")),
+  ) is none
   other = each("bo", "olga")
-  expect refusal(other, db => db.addresses.put("ann", Private(each("ann", other), "2 Birch Road")))
-    == rule
-  expect refusal("ann", db => db.addresses.put("ann", Private(other, "1 Ash Street"))) == rule
+  expect refusal(
+    other,
+    db => secrets.put_address_row(
+      edit db.secrets,
+      "ann",
+      Private(each("ann", other), "2 Birch Road"),
+    ),
+  ) == rule
+  expect refusal(
+    "ann",
+    db => secrets.put_address_row(edit db.secrets, "ann", Private(other, "1 Ash Street")),
+  ) == rule
 
   var before = sample()
-  before.put_address("ann", "1 Ash Street")
-  expect refusal(other, before: before, db => db.addresses.remove("ann")) == rule
+  before.secrets.put_address("ann", "1 Ash Street")
+  expect refusal(other, before: before, db => secrets.remove_address(edit db.secrets, "ann"))
+    == rule
 }
 
 test "only an organizer can run a round" {
@@ -147,25 +162,28 @@ test "a collector's title doesn't enter a second open round" {
 
 test "want lists only change in an open round" {
   rule = "want lists only change in an open round"
-  expect refusal("ann", db => db.want_lists.put("azul", Private("ann", WantList {}))) is none
-  expect refusal("ann", db => db.want_lists.put("arboretum", list_of("ann", "bus"))) == rule
-  expect refusal("ann", db => db.want_lists.remove("arboretum")) == rule
+  expect refusal("ann", db => db.secrets.put_want_list("azul", Private("ann", WantList {}))) is none
+  expect refusal("ann", db => db.secrets.put_want_list("arboretum", list_of("ann", "bus"))) == rule
+  expect refusal("ann", db => db.secrets.remove_want_list("arboretum")) == rule
 }
 
 test "only its owner can change a want list" {
   rule = "only its owner can change a want list"
   other = each("bo", "olga")
-  expect refusal(other, db => db.want_lists.put("azul", list_of(other, "bus"))) == rule
-  expect refusal(other, db => db.want_lists.remove("azul")) == rule
-  expect refusal("ann", db => db.want_lists.put("azul", list_of(other, "bus"))) == rule
+  expect refusal(other, db => db.secrets.put_want_list("azul", list_of(other, "bus"))) == rule
+  expect refusal(other, db => db.secrets.remove_want_list("azul")) == rule
+  expect refusal("ann", db => db.secrets.put_want_list("azul", list_of(other, "bus"))) == rule
 }
 
 test "a want list is only saved with games that are still listed" {
   var before = sample()
   before.games.insert("bus", game_of("bo"))
-  expect refusal("ann", before: before, db => db.want_lists.put("azul", list_of("ann", "bus")))
-    is none
-  expect refusal("ann", db => db.want_lists.put("azul", list_of("ann", "bus")))
+  expect refusal(
+    "ann",
+    before: before,
+    db => db.secrets.put_want_list("azul", list_of("ann", "bus")),
+  ) is none
+  expect refusal("ann", db => db.secrets.put_want_list("azul", list_of("ann", "bus")))
     == "a want list is only saved with games that are still listed"
 }
 
@@ -196,12 +214,12 @@ test "trades are only made as their round closes" {
 test "a game is only given up for one on its want list" {
   var before = sample()
   match each("unticked", "no list", "edited", "own game") {
-    "unticked" => before.want_lists.put("azul", list_of("ann", "bus"))
-    "no list" => before.want_lists.remove("azul")
+    "unticked" => before.secrets.put_want_list("azul", list_of("ann", "bus"))
+    "no list" => before.secrets.remove_want_list("azul")
     "edited" => before.games.put("brass", game_of("bo", revision: 2))
     else => {
       before.games.put("brass", game_of("ann"))
-      before.want_lists.put("brass", list_of("ann", "azul"))
+      before.secrets.put_want_list("brass", list_of("ann", "azul"))
     }
   }
 

@@ -64,7 +64,7 @@ export mutation set(user: User, edit db: State, tick: Tick, seen_revision: Int, 
     _ = list.ticks.swap_remove(tick.wanted_id)
   }
 
-  db.put_want_list(tick.offered_id, Private(user.id, list))
+  db.secrets.put_want_list(tick.offered_id, Private(user.id, list))
 }
 
 spec fn may_set(db: State, user_id: Str, tick: Tick, seen_revision: Int, is_ticked: Bool) -> Bool {

@@ -80,7 +80,7 @@ proof fn closing_stays_fair(before: State, after: State, round_id: Str, plan: Ma
   require is_fair(before, plan) and fairness.adds_trades(before, after, plan)
   require every id, _ in plan { before.games.row(id)?.round_id == round_id }
   require identical(after.games, before.games)
-    and identical(after.stored_want_lists(), before.stored_want_lists())
+    and identical(after.secrets.stored_want_lists(), before.secrets.stored_want_lists())
   require after.rounds.differs_only_at(before.rounds, round_id)
   require after.rounds.row(round_id)?.closed_at is not none
   claim if has_fair_trades(before) { has_fair_trades(after) }
