@@ -18,7 +18,7 @@ Trading:
 - I give up a game only if I receive one from that game's want list.
 - Every traded game has one sender and one recipient, and they're different people.
 - Closing a round moves as many games as the want lists allow.
-- I never receive a game whose description has changed since I ticked it.
+- I only receive a game as I ticked it: never one whose description has changed since, or another that's listed in its place.
 - Nothing that I do puts a title of mine into a second open round.
 - Once a round has closed, its games, its want lists and its trades never change, and it never reopens.
 - Nobody else can list a game in my name, edit my game or change my want lists.

@@ -12,7 +12,8 @@ Then open http://127.0.0.1:8081, sign in as that admin and start a round. Anyone
 The proofs are about calls that return, so they don't rule out a panic, which fails the request and saves nothing. They trust Stet's store, and its sign-in to say who is calling.
 
 **Proved for every mutation** (src/state.stet, src/rules.stet and src/fairness.stet)
-- A game is only given up for someone else's in the same round, which was ticked for it and hasn't been edited since. That takes it for granted that a removed game's id is never used again, which would revive old ticks.
+- A game is only given up for someone else's in the same round, which was ticked for it and hasn't been edited since.
+- Each new game's id sorts after that of every game listed before it, so a removed game's id, and the ticks on it, never come back. That the store's ids do rise is checked on every listing, which panics otherwise. Earlier releases didn't record the last id, so this doesn't cover the first listing after an upgrade from one.
 - Every traded game has one sender and one recipient.
 - Trades are only made as their round closes, and are never edited or removed.
 - A closed round never reopens, and its games and want lists never change.

@@ -60,6 +60,18 @@ test "nobody gives up a game if one link of their loop is unticked, edited or re
   })
 }
 
+test "a tick on a game that's taken out doesn't pass to the next that's listed" {
+  play(() => {
+    (ann, bo, round) = (joined("ann"), joined("bo"), started_round())
+    (azul, brass) = (listed(ann, round, "Azul"), listed(bo, round, "Brass"))
+    ann.send(ticking(azul, brass))
+    take_out(bo, brass, "Brass")
+    bo.send(ticking(listed(bo, round, "Catan"), azul))
+    close_round(round)
+    expect moves(ann, round).is_empty()
+  })
+}
+
 test "two collectors who want the same game each have a chance, but only one gets it" {
   set_time_limit(2m)
   play(() => {

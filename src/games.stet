@@ -49,6 +49,8 @@ export mutation add(edit db: State, edit tx: Tx, round_id: Text, details: GameDe
   game = state.Game { round_id, owner_id: tx.user_id, details }
   check_not_listed_elsewhere(db, game)
   id = tx.new_id()
+  if id <= db.last_game_id { panic("a new id sorts after every earlier one") }
+  db.last_game_id = id
   db.games.insert(id, game)
   id
 }

@@ -1,6 +1,6 @@
 import tasks
 import test_tabs { css }
-import server/scenarios { TestClient, anonymous, becomes_true, kill, start }
+import server/scenarios { TestClient, anonymous, becomes_true, kill, move_clock, power_loss, start }
 import ./account { joined, signed_in }
 import ./closing { close_round }
 import ./main { play }
@@ -69,6 +69,18 @@ test "a game is listed once, even if it's sent again after a restart" {
     start([])
     _ = listed(same_call, round, "Azul")
     expect titles(ann, round) == ["Azul"]
+  })
+}
+
+test "games can still be listed after a power cut that sets the clock back" {
+  play(() => {
+    (ann, round) = (joined("ann"), started_round())
+    take_out(ann, listed(ann, round, "Azul"), "Azul")
+    power_loss()
+    move_clock(-48h)
+    start([])
+    _ = listed(ann, round, "Brass")
+    expect titles(ann, round) == ["Brass"]
   })
 }
 

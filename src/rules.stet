@@ -48,6 +48,14 @@ pub fn only_own_games(before: State, after: State, user_id: Str, is_organizer: B
   })
 }
 
+// A tick outlasts its game, so it would count for any other that was given the same id.
+pub fn ids_only_rise(before: State, after: State) -> Bool {
+  before.last_game_id <= after.last_game_id
+    and after.games.all_changes(before.games, (id, old_row, _) => {
+      old_row is not none or before.last_game_id < id <= after.last_game_id
+    })
+}
+
 pub fn edits_are_revisions(before: State, after: State) -> Bool {
   after.games.all_changes(before.games, (_, old_row, new_row) => {
     if old_row is some(earlier) and new_row is some(later) {

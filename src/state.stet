@@ -63,6 +63,7 @@ pub type State {
 
   pub rounds: store.Table<Text, Round> = store.Table(),
   pub games: store.Table<Text, Game, store.InMemory, GameIndexes> = store.Table(),
+  pub last_game_id: Text = "",  // of the latest to be listed, even if it has been taken out
 
   // Both are by the id of the game that's given up.
   pub trades: store.Table<Text, Trade, store.InMemory, TradeIndexes> = store.Table(),
@@ -184,7 +185,7 @@ pub State is saved_state.Stored {
   // This runs after every change, whichever mutation, job or sign-up made it. If a rule is broken,
   // nothing is saved. Each `proved require` also has the prover show that no change breaks it.
   fn rules(before: State, after: State, edit tx: saved_state.Tx) {
-    State { names, secrets: _, rounds, games: _, trades, deliveries: _ } = after
+    State { names, secrets: _, rounds, games: _, last_game_id: _, trades, deliveries: _ } = after
     is_organizer = tx.role >= Role.organizer.rank()
 
     only_own_name = names.all_changes(before.names, (user_id, _, _) => user_id == tx.user_id)
@@ -228,6 +229,9 @@ pub State is saved_state.Stored {
       rules.only_own_games(before, after, tx.user_id, is_organizer),
     )
     proved require kept_owners
+
+    kept_ids = tx.keeps_rule("a game's id is never used again", rules.ids_only_rise(before, after))
+    proved require kept_ids
 
     kept_revisions =
       tx.keeps_rule("an edited game gets a new revision", rules.edits_are_revisions(before, after))

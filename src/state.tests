@@ -43,6 +43,11 @@ fn sample() -> State {
   db
 }
 
+fn list_game(edit db: State, id: Str, game: Game) {
+  db.games.put(id, game)
+  db.last_game_id = id
+}
+
 // Returns the name of the rule that stops `user_id` from making this edit.
 fn refusal(user_id: Str, before: State = sample(), make_edit: fn(edit State)) -> Text? {
   var after = copy before, tx = saved_state.fake_tx(user_id, Moment.epoch(), rank_of(user_id))
@@ -118,8 +123,8 @@ test "a round that has games isn't deleted" {
 
 test "games only change in an open round" {
   rule = "games only change in an open round"
-  expect refusal("ann", db => db.games.put("new", game_of("ann"))) is none
-  expect refusal("ann", db => db.games.put("new", game_of("ann", each("closed", "nowhere"))))
+  expect refusal("ann", db => list_game(edit db, "new", game_of("ann"))) is none
+  expect refusal("ann", db => list_game(edit db, "new", game_of("ann", each("closed", "nowhere"))))
     == rule
   expect refusal("ann", db => db.games.put("arboretum", game_of("ann", each("open", "closed"), 2)))
     == rule
@@ -128,11 +133,28 @@ test "games only change in an open round" {
 
 test "only its owner can list or edit a game" {
   rule = "only its owner can list or edit a game"
-  expect refusal(each("bo", "olga"), db => db.games.put("new", game_of("ann"))) == rule
+  expect refusal(each("bo", "olga"), db => list_game(edit db, "new", game_of("ann"))) == rule
   expect refusal("olga", db => db.games.put("azul", game_of(each("ann", "olga"), revision: 2)))
     == rule
   expect refusal("bo", db => db.games.remove("azul")) == rule
   expect refusal(each("ann", "olga"), db => db.games.remove("azul")) is none
+}
+
+test "a game's id is never used again" {
+  rule = "a game's id is never used again"
+  var before = sample()
+  list_game(edit before, "gone", game_of("bo"))
+  before.games.remove("gone")
+  expect refusal("bo", before: before, db => list_game(edit db, "new", game_of("bo"))) is none
+  expect refusal(
+    "bo",
+    before: before,
+    db => list_game(edit db, each("gone", "earlier"), game_of("bo")),
+  ) == rule
+
+  // Either of these would let a later change use an id again.
+  expect refusal("bo", before: before, db => db.games.put("new", game_of("bo"))) == rule
+  expect refusal("bo", before: before, db => { db.last_game_id = "" }) == rule
 }
 
 test "an edited game gets a new revision" {
@@ -150,14 +172,18 @@ test "a collector's title doesn't enter a second open round" {
   again = Game { ..game_of("ann", "other", 2), details: GameDetails { title: "a  GAME" } }
 
   // She lists it, retitles another game, or moves one of her two copies.
-  expect refusal("ann", before: before, db => db.games.put(each("new", "uno", "spare"), again))
-    == rule
-  expect refusal("cy", before: before, db => db.games.put("new", game_of("cy", "other"))) is none
+  expect refusal(
+    "ann",
+    before: before,
+    db => list_game(edit db, each("new", "uno", "spare"), again),
+  ) == rule
+  expect refusal("cy", before: before, db => list_game(edit db, "new", game_of("cy", "other")))
+    is none
 
   before.games.put("saved", game_of("ann", "other"))
   expect refusal("ann", before: before, db => db.games.put("saved", again)) is none
   expect refusal("ann", before: before, db => db.games.remove("saved")) is none
-  expect refusal("ann", before: before, db => db.games.put("new", again)) == rule
+  expect refusal("ann", before: before, db => list_game(edit db, "new", again)) == rule
 }
 
 test "want lists only change in an open round" {
