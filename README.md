@@ -26,8 +26,10 @@ The proofs are about calls that return, so they don't rule out a panic, which fa
 
 These are also checked on each save. The proofs don't cover rows that another release saved, and only the first two rules are checked of those, when a release starts.
 
+**Proved for every mutation, but not checked on saving**
+- Whatever closes a round saves as many trades as any fair plan could, going by the saved want lists. Every game in the round takes part, unless its owner's account is disabled (src/fairness.stet and src/closing.stet). This rests on a proved check of the solver's answer, which runs at every closing and panics on a bad one (src/matching.stet). That the solver always passes it, and that closing succeeds, are only tested. So is that editing a round leaves it open: no rule stops a new mutation from closing one early with all of its trades, or without its mail.
+
 **Proved about what a call does**
-- Closing saves as many trades as any fair plan could, going by the saved want lists. Every game in the round takes part, unless its owner's account is disabled (src/closing.stet). This rests on a proved check of the solver's answer, which runs at every closing and panics on a bad one (src/matching.stet). That the solver always passes it, and that closing succeeds, are only tested. No rule stops a new mutation from closing a round without its trades.
 - A valid tick or untick is accepted, and changes just that box. Your lists show every tick that could count (src/wants.stet).
 - Once a round has closed, your note has each of your games in it once, and says just what the saved trades do: what to send to whom, what to expect from whom, and what you keep (src/notes.stet).
 - The loops have each of the round's traded games once, and each goes to the sender of the next (src/trades.stet). The order of the loops and the count of traders are only tested.

@@ -6,7 +6,7 @@ import server/backend { Staff, Tx }
 import server/private_rows
 import ../share/details { RoundDetails }
 import ./access
-import ./fairness { accepts, has_fair_trades, is_fair }
+import ./fairness { accepts, has_fair_trades, is_fair, takes_part }
 import ./matching
 import ./note_mail
 import ./state { Round, State, Trade }
@@ -14,21 +14,9 @@ import ./state { Round, State, Trade }
 // This is one transaction, so a tick either counts or is refused. `seen` stops an organizer who
 // doesn't know that another has just put off the closing day.
 export mutation close(_: Staff, edit db: State, edit tx: Tx, id: Text, seen: Seen<RoundDetails>) {
-  // No fair plan for the games that take part would have moved more of them.
-  claim every other: Map<Text, Text> {
-    if succeeds
-        and is_fair(old db, other)
-        and every game_id, _ in other { takes_part(old db, old tx, id, game_id) } {
-      other.size <= db.trades.size() - (old db).trades.size()
-    }
-  }
-
-  // No other game trades.
-  claim every game_id: Text {
-    db.trades.row(game_id) == (old db).trades.row(game_id)
-      or takes_part(old db, old tx, id, game_id)
-  }
-
+  claim if succeeds { fairness.trades_the_most(old db, db, old tx, id) }
+  claim if fails { identical(db.trades, (old db).trades) }
+  claim db.rounds.differs_only_at((old db).rounds, id) and identical(tx.members, (old tx).members)
   claim if succeeds { db.rounds.row(id)?.closed_at is not none }
 
   round = access.round(db, id)
@@ -58,12 +46,6 @@ fn save_trades(edit db: State, plan: Map<Text, Text>) {
 
     db.trades.insert(game_id, Trade { received_id })
   }
-}
-
-// Someone whose account is disabled couldn't read their note, so their games stay out.
-spec fn takes_part(db: State, tx: Tx, round_id: Str, game_id: Str) -> Bool {
-  game = db.games.row(game_id) else return false
-  game.round_id == round_id and tx.members.get(game.owner_id) is some(owner) and not owner.disabled
 }
 
 fn entries(db: State, tx: Tx, round_id: Str) -> List<Text> {

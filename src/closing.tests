@@ -1,6 +1,7 @@
-import calls { ExportCall }
+import calls { Edit, ExportCall }
 import tasks
 import test_tabs { css }
+import time
 import server/scenarios { TestClient, wait }
 import ./account { joined, signed_in }
 import ./games { listed, retitle, take_out }
@@ -144,6 +145,29 @@ test "only an organizer can close a round, and only once" {
     expect olga.send(closing_of(round, "An old title")) fails e and e.code == "changed_elsewhere"
     olga.send(closing_of(round))
     expect close_round(round) fails e and e.message == "This round has already closed."
+  })
+}
+
+test "editing a round leaves it open, and its games trade when it does close" {
+  play(() => {
+    (Club { round, ann, bo, azul, brass, .. }, (olga, _)) =
+      (new_club(), invited("olga", :organizer))
+    ann.send(ticking(azul, brass))
+    bo.send(ticking(brass, azul))
+
+    // The new day is today, or a later one.
+    edited = RoundDetails {
+      title: "Last call",
+      closes_on: time.Date.parse(each("2027-03-01", "2027-03-02")),
+    }
+
+    _ = olga.send(
+      Server.rounds.update(round, Edit.of(RoundDetails { title: "Spring swap" }, edited))
+    )
+    wait(72h)
+    expect ann.send(Server.rounds.one(round)).closed_at is none
+    olga.send(Server.closing.close(round, Seen.of(edited)))
+    expect moves(ann, round) == ["Azul: ann to bo", "Brass: bo to ann"]
   })
 }
 

@@ -1,6 +1,7 @@
 // What the spec means by a fair set of trades, in terms of the saved rows. Only claims use this,
 // and it calls none of the code that they judge.
 import server/private_rows
+import server/saved_state { Tx }
 import ./state { State }
 
 // Whether one game's owner has agreed to give it up for the other. That has to be someone else's
@@ -59,6 +60,36 @@ pub spec fn adds_trades(before: State, after: State, plan: Map<Text, Text>) -> B
       before.trades.row(id) is none and after.trades.row(id)?.received_id == plan.get(id)
     } else {
       after.trades.row(id) == before.trades.row(id)
+    }
+  }
+}
+
+// Someone whose account is disabled couldn't read their note, so their games stay out.
+pub spec fn takes_part(db: State, tx: Tx, round_id: Str, game_id: Str) -> Bool {
+  game = db.games.row(game_id) else return false
+  game.round_id == round_id and tx.members.get(game.owner_id) is some(owner) and not owner.disabled
+}
+
+// Whether a change only trades games that take part in this round, and no fair plan for those would
+// have moved more of them.
+pub spec fn trades_the_most(before: State, after: State, tx: Tx, round_id: Str) -> Bool {
+  every id: Text {
+    after.trades.row(id) == before.trades.row(id) or takes_part(before, tx, round_id, id)
+  }
+    and every other: Map<Text, Text> {
+      if is_fair(before, other) and every id, _ in other { takes_part(before, tx, round_id, id) } {
+        other.size <= after.trades.size() - before.trades.size()
+      }
+    }
+}
+
+// Whether that's true of any round that the change closes. state.stet proves this of every change.
+pub spec fn closes_with_the_most(before: State, after: State, tx: Tx) -> Bool {
+  every id: Text {
+    if before.rounds.row(id) is some(round)
+        and round.closed_at is none
+        and after.rounds.row(id)?.closed_at is not none {
+      trades_the_most(before, after, tx, id)
     }
   }
 }

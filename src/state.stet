@@ -4,7 +4,7 @@ import server/members
 import server/saved_state
 import server/store
 import ../share/details { GameDetails, RoundDetails, is_one_line }
-import ./fairness { has_fair_trades }
+import ./fairness { closes_with_the_most, has_fair_trades }
 import ./roles { Role }
 import ./rules
 import ./sameness { key_of }
@@ -276,10 +276,11 @@ pub State is saved_state.Stored {
     )
     proved require kept_deliveries
 
-    // This is about all of the trades, and not just those that changed. Only the tests that break
-    // a rule on purpose skip it.
+    // These are only proved, since they're about all of the trades, and all that could have been
+    // made. Only the tests that break a rule on purpose skip them.
     if not tx.skips_proof {
       proved require if has_fair_trades(before) { has_fair_trades(after) }
+      proved require closes_with_the_most(before, after, tx)
     }
   }
 
