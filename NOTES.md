@@ -1,10 +1,7 @@
 # Notes
 
 ## Open questions
-- **Should strangers be able to join?** For now anyone with an email address can, and calls aren't rate limited. A stranger can list 100 games that they don't have, and be given the address and a game of those who trade with them. About 20 accounts that tick every box of 2,000 games make a round too large to close. A disabled account's games stay on show, and can be ticked, until an organizer takes each out. The alternative is invitations only, which share/joining.stet can switch on.
-- **Who may see the loops?** A trade shows that its recipient ticked that game, so the diagram gives away one tick of each traded game. For now everyone who is signed in sees it. No other tick is ever shown, though the result can imply that one is missing: if I ticked your game for mine and neither traded, you didn't tick mine for yours.
-- **May an organizer see want lists?** Organizers trade too, so for now they can't. They don't get a count of ticks or a preview of the result either, since both would tell them about the lists.
-- **Should a round favor more collectors over more games?** The spec says games, so one collector may trade several games while another trades none. Someone who ticks two copies of a game, on different lists, may get both.
+None.
 
 ## Rules that must always hold
 Who may see and do what:
@@ -17,7 +14,7 @@ Who may see and do what:
 Trading:
 - I give up a game only if I receive one from that game's want list.
 - Every traded game has one sender and one recipient, and they're different people.
-- Closing a round moves as many games as the want lists allow.
+- Closing a round moves as many games as the want lists allow, however it comes to close.
 - I only receive a game as I ticked it: never one whose description has changed since, or another that's listed in its place.
 - Nothing that I do puts a title of mine into a second open round.
 - Once a round has closed, its games, its want lists and its trades never change, and it never reopens.
@@ -26,13 +23,15 @@ Trading:
 - Only a game's sender can say that it was sent, and only its recipient that it arrived.
 
 Privacy:
-- Nobody else can see my want lists, not even an admin, and not even after the round has closed.
+- Nobody else can see my want lists, not even an admin, and not even after the round has closed. Organizers get no count of ticks and no preview of the result. What the result implies about a tick is no leak.
 - My address is only shown to someone who has to send me a game, and only until I say that it has arrived.
 
 Upgrades:
 - Everything that an earlier release saved still opens, and its open rounds can still close.
 
 ## Other rules
+- Anyone with an email address may join, and calls aren't rate limited. Organizers disable those they don't trust. A disabled account's games stay on show, and can be ticked, until an organizer takes each out.
+- Moving the most games comes first, so one collector may trade several games while another trades none. Someone who ticks two copies of a game, on different lists, may get both.
 - A round's closing day is a plan. The round stays open until an organizer closes it, which they may do early.
 - A round can't be planned to close on a day that has passed.
 - A round's title and notes can be edited after it closes. It can only be deleted while it's open and has no games.
