@@ -5,16 +5,19 @@ import ./access
 import ./sameness { key_of }
 import ./state { State }
 
-data Listing { id: Text, details: GameDetails }
+data Listing { id: Text, title_key: Text, details: GameDetails }
 
 // Gives each copy that didn't trade and hasn't been listed again since, oldest first.
 export query mine(user: User, db: State) -> List<GameDetails> {
   var by_title = Map<Text, List<Listing>>()
   for round_id in in_closing_order(db) {
-    listings = db.games_of(user.id, round_id)
-      .map(id => Listing { id, details: access.game(db, user, id, :read).details })
+    listings = db.games_of(user.id, round_id).map(id => {
+      details = access.game(db, user, id, :read).details
+      Listing { id, title_key: key_of(details.title), details }
+    })
+
     for listing in listings {
-      if edit by_title.get(key_of(listing.details.title)) is some(copies) {
+      if edit by_title.get(listing.title_key) is some(copies) {
         use_up_one(edit copies, listing.details)
       }
     }
@@ -23,7 +26,7 @@ export query mine(user: User, db: State) -> List<GameDetails> {
     if db.is_open(round_id) { continue }
     for listing in listings {
       if db.trades.has(listing.id) { continue }
-      by_title.get_or_insert(key_of(listing.details.title), []).push(listing)
+      by_title.get_or_insert(listing.title_key, []).push(listing)
     }
   }
 
