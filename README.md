@@ -13,8 +13,8 @@ The proofs are about calls that return, so they don't rule out a panic, which fa
 
 **Proved for every mutation** (src/state.stet, src/rules.stet and src/fairness.stet)
 - A game is only given up for someone else's in the same round, which was ticked for it and hasn't been edited since.
-- Each new game's id sorts after that of every game listed before it, so a removed game's id, and the ticks on it, never come back. That the store's ids do rise is checked on every listing, which panics otherwise. Earlier releases didn't record the last id, so this doesn't cover the first listing after an upgrade from one.
 - Every traded game has one sender and one recipient.
+- Each new game's id sorts after that of every game listed before it, so a removed game's id, and the ticks on it, never come back. That the store's ids do rise is checked on every listing, which panics otherwise. Earlier releases didn't record the last id, so this doesn't cover the first listing after an upgrade from one.
 - Trades are only made as their round closes, and are never edited or removed.
 - A closed round never reopens, and its games and want lists never change.
 - Nothing puts a title of yours into a second open round. The app goes by titles alone: it refuses a second copy that you really own, and can't notice one copy under two titles, or one that you've already traded away.
@@ -57,6 +57,8 @@ Closing is one request, so it has 10 s of CPU time and 256 MiB. Past either, not
 | 5,000 | 450,000, each for a dearer game, which is the slowest shape found | 1.5 s |
 | 10,000 | 950,000, likewise | 9 s |
 
+So about 20 accounts that tick every box of 2,000 games can stop a round from closing, until an organizer disables them.
+
 ## Reading the code
 Start at src/state.stet for the data, src/access.stet for who may do what, and src/closing.stet for how want lists become trades. src/fairness.stet says what a fair trade is, and src/proofs/ has lemmas that you can skip. The page starts at site/src/app.stet, and share/ has the types that both sides use.
 
@@ -74,3 +76,5 @@ For a hosting service, run `stet release --verify --target x86_64-linux-gnu` and
 - DATA is the folder that it saves in, which has to be on a disk that lasts. After the first start, set DATA_THERE=1, so that it won't start empty if that disk is missing. Back it up with `out/backup --from FOLDER --to NEW_FOLDER`, and never with cp.
 - ADMIN_EMAIL and ADMIN_PASSWORD add an admin. Use an address that's yours, since its mail can reset the password. If no admin can sign in, a new address adds another.
 - SMTP is the mail relay's HOST:PORT, and SMTP_LOGIN is user:password@HOST if it needs a login. MAIL_FROM is the sender's address, and SITE_URL is where a mail's links lead.
+
+Once a game has been listed, a release that doesn't know `last_game_id` refuses the data. To go back to one, add the `go-back:` line from its log to DATA/state.through, which drops only that field.

@@ -57,7 +57,7 @@ pub TradeIndexes is store.Indexes<Text, Trade> {
 pub data Delivery { is_sent: Bool = false, has_arrived: Bool = false }
 
 pub type State {
-  // by user id
+  // Names are by user id.
   pub names: store.Table<Text, UserName, store.InMemory, NameIndexes> = store.Table(),
   pub secrets: Secrets = Secrets(),
 
