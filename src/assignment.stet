@@ -1,15 +1,16 @@
 // Proposes an answer to the assignment problem, and prices which show that it's the best one.
 // Nothing here is proved, since matching.stet checks both.
 //
-// Games are numbered from 0, and `wants[game]` has the games that would be accepted for it.
+// Games are numbered from 0, and `wants[game]` has the games that would be accepted for it. Those
+// from `game_count` on stand for groups, as matching.stet explains.
 import graph { Graph, Network }
 import random
 
-// Returns the game that's received for each one, which is itself if it stays. Only staying has a
-// cost, so the cheapest answer moves the most games.
-pub fn solve(wants: [List<Int>]) -> List<Int> {
+// Returns the game that's received for each one, which is itself if it stays. Only a real game's
+// staying has a cost, so the cheapest answer moves the most games.
+pub fn solve(wants: [List<Int>], game_count: Int) -> List<Int> {
   pairs = allowed_pairs(wants)
-  costs = pairs.map(((game, received)) => u32(cost(game, received)))
+  costs = pairs.map(((game, received)) => u32(cost(game_count, game, received)))
   cheapest_answer(List.filled_by(wants.size, game => game), pairs, costs)
 }
 
@@ -36,10 +37,10 @@ fn cheapest_answer(games: [Int], pairs: [(Int, Int)], take costs: List<u32>) -> 
 
 // Returns a price for each game, at which `receives` is everyone's cheapest choice. An edge here is
 // what it would cost an owner to take another game instead, and the prices are minus the distances.
-pub fn prices(wants: [List<Int>], receives: [Int]) -> List<Int> {
+pub fn prices(wants: [List<Int>], game_count: Int, receives: [Int]) -> List<Int> {
   pairs = allowed_pairs(wants)
   edges = pairs.map(((game, other)) => (receives[game], other))
-  costs = pairs.map(((game, other)) => i32(cost(game, other) - cost(game, receives[game])))
+  costs = pairs.map(((game, other)) => i32(cost(game_count, game, other) - cost(game_count, game, receives[game])))
   network = Network.from_edges(wants.size, edges) else panic("only listed games are wanted")
   games: List<Int> = List.filled_by(wants.size, game => game)
   paths = network.bellman_ford(games, costs) catch _ { panic("more games could have moved") }
@@ -48,10 +49,10 @@ pub fn prices(wants: [List<Int>], receives: [Int]) -> List<Int> {
 
 // Picks by chance among the answers that are as good as `receives`. Shuffling what `solve` is given
 // wouldn't do that, since there are best answers that it reaches in no order.
-pub fn draw_lots(wants: [List<Int>], receives: [Int], price_of: [Int]) -> List<Int> {
+pub fn draw_lots(wants: [List<Int>], game_count: Int, receives: [Int], price_of: [Int]) -> List<Int> {
   // In a best answer, everyone has one of their cheapest choices.
   var pairs = allowed_pairs(wants).filter(((game, other)) => {
-    cost(game, other) + price_of[other] == cost(game, receives[game]) + price_of[receives[game]]
+    cost(game_count, game, other) + price_of[other] == cost(game_count, game, receives[game]) + price_of[receives[game]]
   })
 
   // An owner can only switch to another if a ring of others switch too. Leaving out the rest keeps
@@ -69,8 +70,8 @@ pub fn draw_lots(wants: [List<Int>], receives: [Int], price_of: [Int]) -> List<I
   cheapest_answer(games, pairs, List.filled(pairs.size, u32(0)))
 }
 
-fn cost(game: Int, received: Int) -> Int {
-  if received == game { 1 } else { 0 }
+fn cost(game_count: Int, game: Int, received: Int) -> Int {
+  if received == game and game < game_count { 1 } else { 0 }
 }
 
 fn allowed_pairs(wants: [List<Int>]) -> List<(Int, Int)> {

@@ -67,7 +67,7 @@ fn choose_trades(db: State, ids: [Text]) -> Map<Text, Text> {
   }
 
   wants = numbered_wants(db, ids)
-  receives = matching.best_trades(wants)
+  receives = matching.best_trades(wants, ids.size)
   plan = named_trades(ids, receives)
   proof moves_as_many(ids, plan, receives)
   prove every other: Map<Text, Text> {

@@ -3,12 +3,17 @@
 //
 // Games are numbered from 0. `wants[game]` has the games that its owner would accept for it, and
 // `receives[game]` is the one that they get, which is the game itself if it stays.
+//
+// Groups are numbered after the games, and each trades as a game would. It's wanted for the games
+// that it's ticked for, and it wants the games that it holds. So it passes on at most one of them,
+// to whoever receives it. A group doesn't count as a game that moves.
 import ./assignment
 
-pub fn best_trades(wants: [List<Int>]) -> List<Int> {
+pub fn best_trades(wants: [List<Int>], game_count: Int) -> List<Int> {
+  require 0 <= game_count <= wants.size
   claim is_fair(wants, result)
   claim every other: List<Int> {
-    if is_fair(wants, other) { moved(other) <= moved(result) }
+    if is_fair(wants, other) { moved(other[..game_count]) <= moved(result[..game_count]) }
   }
 
   // Two people are never promised the same game.
@@ -16,15 +21,18 @@ pub fn best_trades(wants: [List<Int>]) -> List<Int> {
     every b in 0..a { result[a] != result[b] }
   }
 
-  first_answer = assignment.solve(wants)
-  prices = assignment.prices(wants, first_answer)
-  receives = assignment.draw_lots(wants, first_answer, prices)
+  first_answer = assignment.solve(wants, game_count)
+  prices = assignment.prices(wants, game_count, first_answer)
+  receives = assignment.draw_lots(wants, game_count, first_answer, prices)
   if not follows_wants(wants, receives) { panic("the proposed trades aren't fair") }
-  if not is_best_at(prices, wants, receives) { panic("the proposed trades aren't the most") }
+  if not is_best_at(prices, wants, game_count, receives) {
+    panic("the proposed trades aren't the most")
+  }
+
   prove every other: List<Int> {
-    if is_fair(wants, other) { moved(other) <= moved(receives) }
+    if is_fair(wants, other) { moved(other[..game_count]) <= moved(receives[..game_count]) }
   } by {
-    if is_fair(wants, other) { none_moves_more(prices, wants, receives, other) }
+    if is_fair(wants, other) { none_moves_more(prices, wants, game_count, receives, other) }
   }
 
   receives
@@ -51,62 +59,75 @@ fn follows_wants(wants: [List<Int>], receives: [Int]) -> Bool {
 }
 
 // Returns whether, at these prices, no owner would profit more by another of their choices.
-fn is_best_at(prices: [Int], wants: [List<Int>], receives: [Int]) -> Bool {
+fn is_best_at(prices: [Int], wants: [List<Int>], game_count: Int, receives: [Int]) -> Bool {
   require receives.size == wants.size
   claim if result {
-    prices.size == wants.size and nobody_does_better(prices, wants, receives)
+    prices.size == wants.size and nobody_does_better(prices, wants, game_count, receives)
   }
 
   if prices.size != wants.size { return false }
   for game, wanted in wants {
-    actual = profit(prices, game, receives[game])
-    if profit(prices, game, game) > actual { return false }
-    if wanted.any(other => profit(prices, game, other) > actual) { return false }
+    actual = profit(prices, game_count, game, receives[game])
+    if profit(prices, game_count, game, game) > actual { return false }
+    if wanted.any(other => profit(prices, game_count, game, other) > actual) { return false }
   }
 
   true
 }
 
-// A game that moves earns 1, and its owner pays for whichever game they end up with.
-fn profit(prices: [Int], game: Int, received: Int) -> Int {
-  (if received == game { 0 } else { 1 }) - prices[received]
+// A game that moves earns 1, and a group nothing. Each pays for whatever it ends up with.
+fn profit(prices: [Int], game_count: Int, game: Int, received: Int) -> Int {
+  (if received == game or game >= game_count { 0 } else { 1 }) - prices[received]
 }
 
-spec fn nobody_does_better(prices: [Int], wants: [List<Int>], receives: [Int]) -> Bool {
+spec fn nobody_does_better(
+  prices: [Int],
+  wants: [List<Int>],
+  game_count: Int,
+  receives: [Int],
+) -> Bool {
   every game, wanted in wants {
-    profit(prices, game, game) <= profit(prices, game, receives[game]) and every other in wanted {
-      profit(prices, game, other) <= profit(prices, game, receives[game])
-    }
+    profit(prices, game_count, game, game) <= profit(prices, game_count, game, receives[game])
+      and every other in wanted {
+        profit(prices, game_count, game, other) <= profit(prices, game_count, game, receives[game])
+      }
   }
 }
 
 // Every fair answer pays for each game once, so the one with the most profit moves the most games.
-proof fn none_moves_more(prices: [Int], wants: [List<Int>], best: [Int], other: [Int]) {
-  require is_fair(wants, best) and is_fair(wants, other)
-  require prices.size == wants.size and nobody_does_better(prices, wants, best)
-  claim moved(other) <= moved(best)
+proof fn none_moves_more(
+  prices: [Int],
+  wants: [List<Int>],
+  game_count: Int,
+  best: [Int],
+  other: [Int],
+) {
+  require is_fair(wants, best) and is_fair(wants, other) and 0 <= game_count <= wants.size
+  require prices.size == wants.size and nobody_does_better(prices, wants, game_count, best)
+  claim moved(other[..game_count]) <= moved(best[..game_count])
 
   every_game = range_list(0, wants.size)
-  none_profits_more(prices, best, other, wants.size)
+  none_profits_more(prices, game_count, best, other, wants.size)
   permutation_sum(best, every_game, game => prices[game])
   permutation_sum(other, every_game, game => prices[game])
 }
 
 // This adds up the profits of the games before `end`.
-proof fn none_profits_more(prices: [Int], best: [Int], other: [Int], end: Int) {
-  require 0 <= end <= best.size and other.size == best.size
+proof fn none_profits_more(prices: [Int], game_count: Int, best: [Int], other: [Int], end: Int) {
+  require 0 <= end <= best.size and other.size == best.size and game_count >= 0
   require every game in best { 0 <= game < prices.size }
   require every game in other { 0 <= game < prices.size }
   require every game in 0..end {
-    profit(prices, game, other[game]) <= profit(prices, game, best[game])
+    profit(prices, game_count, game, other[game]) <= profit(prices, game_count, game, best[game])
   }
 
-  claim range_list(0, end).count(game => other[game] != game)
+  claim range_list(0, min(end, game_count)).count(game => other[game] != game)
       - other[..end].sum(game => prices[game])
-    <= range_list(0, end).count(game => best[game] != game) - best[..end].sum(game => prices[game])
+    <= range_list(0, min(end, game_count)).count(game => best[game] != game)
+      - best[..end].sum(game => prices[game])
 
   if end > 0 {
-    none_profits_more(prices, best, other, end - 1)
+    none_profits_more(prices, game_count, best, other, end - 1)
     prove range_list(0, end) == range_list(0, end - 1) + [end - 1]
     prove best[..end] == best[..end - 1] + [best[end - 1]]
     prove other[..end] == other[..end - 1] + [other[end - 1]]
