@@ -12,6 +12,9 @@ pub fn is_one_line(text: Str) -> Bool {
 pub type Title = Text
   where is_one_line(it) and it.char_count() <= 100, "Enter a title of up to 100 characters."
 
+pub type GroupName = Text
+  where is_one_line(it) and it.char_count() <= 100, "Enter a name of up to 100 characters."
+
 pub type Notes = Text where it.char_count() <= 1_000, "Keep this to 1,000 characters."
 
 // `closes_on` tells collectors what's planned. Only an organizer's press closes a round.

@@ -3,8 +3,9 @@
 import calls
 import server/backend { User }
 import server/private_rows { Private }
+import ../share/details { GroupName }
 import ./roles { Role }
-import ./state { Address, Delivery, Game, Round, State, WantList }
+import ./state { Address, Delivery, Game, Groups, Round, State, WantList }
 
 const has_closed = "This round has closed, so its games and want lists can't change."
 
@@ -67,6 +68,21 @@ pub fn own_want_list(db: State, user: User, game_id: Str) -> WantList {
 
   stored = db.secrets.stored_want_lists().get(game_id) else return WantList {}
   own(user, stored) else WantList {}
+}
+
+pub fn own_groups(db: State, user: User, round_id: Str) -> Groups {
+  stored = db.secrets.stored_groups().get((round_id, user.id)) else return Groups {}
+  own(user, stored) else Groups {}
+}
+
+pub fn groups_to_change(db: State, user: User, round_id: Str) -> Groups {
+  _ = open_round(db, round_id)
+  own_groups(db, user, round_id)
+}
+
+// An id only ever means one of the user's own groups, so they can't ask about anyone else's.
+pub fn group_name(groups: Groups, id: Int) -> GroupName {
+  groups.names.get(id) else fail calls.not_found("You have no such group in this round.")
 }
 
 pub fn own_address(db: State, user: User) -> Address? {

@@ -7,6 +7,7 @@ import ./account { joined, signed_in }
 import ./closing { close_round, closing_of, club_in_a_loop }
 import ./deliveries
 import ./games { listed, retitle, take_out }
+import ./groups { choice, grouping }
 import ./main { play }
 import ./notes
 import ./people { invited }
@@ -28,6 +29,8 @@ test "each route keeps users apart" with scenarios {
     :shared("/_calls/trades/outcome"),
     :shared_input("/_calls/games/add", "round_id"),
     :shared_input("/_calls/wants/set", "wanted_id"),
+    :shared_input("/_calls/groups/add", "round_id"),
+    :shared_input("/_calls/groups/add", "game_id"),
     :shared_input("/_calls/notes/mine", "round_id"),
   ])
 }
@@ -141,6 +144,7 @@ fn read_round(user: TestClient, round: Str) {
   _ = user.post_call(Server.rounds.one(round))
   _ = user.post_call(Server.games.list(round))
   _ = user.post_call(Server.wants.mine(round))
+  _ = user.post_call(Server.groups.mine(round))
   _ = user.post_call(Server.notes.mine(round))
   _ = user.post_call(Server.trades.outcome(round))
 }
@@ -169,6 +173,7 @@ fn set_up_users(name: Str) -> Customer {
   list_games(user, round, name)
   finish_a_trade(user, leaver, admin, name)
   _ = want_each_other(user, leaver, round, name)
+  make_groups(user, leaver, round, name)
   Customer {
     people: [user],
     staff: [copy admin, copy clerk],  // The tests above cover what's hidden from them.
@@ -188,6 +193,17 @@ fn run_rounds(admin: TestClient) {
 fn list_games(user: TestClient, round: Str, name: Str) {
   retitle(user, listed(user, round, "Game of {name}"), "Game of {name}", "Box of {name}")
   take_out(user, listed(user, round, "Slip of {name}"), "Slip of {name}")
+}
+
+fn make_groups(user: TestClient, other: TestClient, round: Str, name: Str) {
+  (first, second) = (listed(other, round, "First copy"), listed(other, round, "Second copy"))
+  slip = user.send(grouping(round, "Slip of {name}", [first]))
+  user.send(Server.groups.delete(round, slip, Seen.of("Slip of {name}")))
+  id = user.send(grouping(round, "Group of {name}", [first]))
+  _ = user.send(Server.groups.rename(round, id, Edit.of("Group of {name}", "Set of {name}")))
+  user.send(Server.groups.put_in(round, id, choice(second)))
+  user.send(Server.groups.accept(round, id, choice(first)))
+  user.send(Server.groups.take_out(round, id, second))
 }
 
 fn finish_a_trade(user: TestClient, other: TestClient, admin: TestClient, name: Str) {

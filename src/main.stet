@@ -14,6 +14,7 @@ import server/private_rows
 import server/saved_state
 import ./access
 import ./closing
+import ./groups
 import ./notes
 import ./people
 import ./privacy  // so that a release proves it
@@ -29,9 +30,23 @@ import ./wants
 claim never uses secrets.Secrets.stored_want_lists except [
   wants.mine,
   wants.set,
+  groups.add,
+  groups.put_in,
   closing.close,
   state.State.rules,
   state.State.invariants,
+]
+
+claim never uses secrets.Secrets.stored_groups except [
+  groups.mine,
+  groups.add,
+  groups.rename,
+  groups.delete,
+  groups.put_in,
+  groups.accept,
+  groups.take_out,
+  wants.set,
+  state.State.rules,
 ]
 
 claim never uses secrets.Secrets.stored_addresses except [
@@ -46,6 +61,7 @@ claim never uses private_rows.read_as except [
   access.own,
   access.destination,
   closing.accepted_for,
+  rules.groups_in,
   rules.is_wanted,
   rules.ticks_are_on_listed_games,
 ]

@@ -62,6 +62,7 @@ export mutation delete(_: Staff, edit db: State, id: Text, seen: Seen<RoundDetai
   }
 
   db.rounds.remove(id)
+  db.secrets.remove_groups_in(id)
 }
 
 // The organizer's time zone isn't known, so a day has passed once it's over everywhere.

@@ -6,6 +6,7 @@ import ./account_mail
 import ./closing
 import ./deliveries
 import ./games
+import ./groups
 import ./leftovers
 import ./note_mail
 import ./notes
@@ -30,6 +31,7 @@ pub fn add(edit router: backend.Router) {
   closing.add_routes(edit router)
   deliveries.add_routes(edit router)
   games.add_routes(edit router)
+  groups.add_routes(edit router)
   leftovers.add_routes(edit router)
   notes.add_routes(edit router)
   people.add_routes(edit router)

@@ -1,8 +1,8 @@
 // What each rule in state.stet means. Each compares the State before a change with the one after
 // it.
-import server/private_rows
+import server/private_rows { Private }
 import ./sameness { key_of }
-import ./state { State }
+import ./state { Groups, State }
 
 // Namesakes that an earlier release saved may keep their name.
 pub fn new_names_are_free(before: State, after: State) -> Bool {
@@ -102,6 +102,41 @@ pub fn ticks_are_on_listed_games(before: State, after: State) -> Bool {
       list = stored.read(private_rows.read_as(stored.owner)) else return false
       list.ticks.all((id, _) => after.games.has(id))
     })
+}
+
+// Groups also go when their round is deleted.
+pub fn groups_change_while_open(before: State, after: State) -> Bool {
+  after.secrets.stored_groups().all_changes(before.secrets.stored_groups(), (key, _, new_row) => {
+    (round_id, _) = key
+    after.is_open(round_id) or (new_row is none and not after.rounds.has(round_id))
+  })
+}
+
+pub fn only_own_groups(before: State, after: State, user_id: Str) -> Bool {
+  after.secrets.stored_groups().all_changes(before.secrets.stored_groups(), (key, _, new_row) => {
+    (round_id, owner_id) = key
+    stored = new_row else return owner_id == user_id or not after.rounds.has(round_id)
+    owner_id == user_id and stored.owner == user_id
+  })
+}
+
+// A place that an edit has voided may stay as it is.
+pub fn groups_take_current_games(before: State, after: State) -> Bool {
+  after.secrets.stored_groups()
+    .all_changes(before.secrets.stored_groups(), (key, old_row, new_row) => {
+      (round_id, owner_id) = key
+      earlier = groups_in(old_row, owner_id)
+      groups_in(new_row, owner_id).places.all((id, place) => {
+        if earlier.places.get(id) == place { return after.games.has(id) }
+        game = after.games.get(id) else return false
+        game.round_id == round_id and game.owner_id != owner_id and game.revision == place.revision
+      })
+    })
+}
+
+fn groups_in(row: Private<Groups>?, owner_id: Str) -> Groups {
+  stored = row else return Groups {}
+  stored.read(private_rows.read_as(owner_id)) else Groups {}
 }
 
 pub fn trades_come_at_closing(before: State, after: State) -> Bool {

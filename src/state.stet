@@ -3,7 +3,7 @@
 import server/members
 import server/saved_state
 import server/store
-import ../share/details { GameDetails, RoundDetails, is_one_line }
+import ../share/details { GameDetails, GroupName, RoundDetails, is_one_line }
 import ./fairness { closes_with_the_most, has_fair_trades }
 import ./roles { Role }
 import ./rules
@@ -43,6 +43,17 @@ pub GameIndexes is store.Indexes<Text, Game> {
 
 // The games that would be accepted for one game, each by its id, with the revision that was ticked.
 pub data WantList { ticks: Map<Text, Int> = Map() }
+
+// Which group a game is in, and the revision that was chosen.
+pub data Place { group_id: Int, revision: Int }
+
+// One collector's groups in one round. `places` is by the game's id, so no game is in two groups.
+// Their ids are counted here, where they tell nobody else anything.
+pub data Groups {
+  names: Map<Int, GroupName> = Map(),
+  places: Map<Text, Place> = Map(),
+  last_id: Int = 0,
+} where places.all((_, place) => names.has(place.group_id)) and names.all((id, _) => id <= last_id)
 
 // What an owner gets for a game that they give up.
 pub data Trade { received_id: Text }
@@ -260,6 +271,24 @@ pub State is saved_state.Stored {
       rules.ticks_are_on_listed_games(before, after),
     )
     proved require kept_ticks
+
+    kept_groups = tx.keeps_rule(
+      "groups only change in an open round",
+      rules.groups_change_while_open(before, after),
+    )
+    proved require kept_groups
+
+    kept_own_groups = tx.keeps_rule(
+      "only its owner can change a group",
+      rules.only_own_groups(before, after, tx.user_id),
+    )
+    proved require kept_own_groups
+
+    kept_places = tx.keeps_rule(
+      "a group only takes someone else's game from its round, as it is now",
+      rules.groups_take_current_games(before, after),
+    )
+    proved require kept_places
 
     kept_trades = tx.keeps_rule("a trade is final", trades.all_old_rows(before.trades, _ => false))
     proved require kept_trades

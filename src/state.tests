@@ -213,6 +213,48 @@ test "a want list is only saved with games that are still listed" {
     == "a want list is only saved with games that are still listed"
 }
 
+// A row with one group, which holds one game.
+fn group_of(owner_id: Str, game_id: Str, revision: Int = 1) -> Private<Groups> {
+  var groups = Groups { last_id: 1 }
+  groups.names[1] = "A group"
+  groups.places[game_id] = Place { group_id: 1, revision }
+  Private(owner_id, groups)
+}
+
+test "groups only change in an open round" {
+  rule = "groups only change in an open round"
+  expect refusal("ann", db => db.secrets.put_groups("open", "ann", group_of("ann", "brass")))
+    is none
+  closed_group = group_of("ann", "bohnanza")
+  expect refusal("ann", db => db.secrets.put_groups(each("closed", "nowhere"), "ann", closed_group))
+    == rule
+
+  var before = sample()
+  before.secrets.put_groups("closed", "ann", closed_group)
+  expect refusal("ann", before: before, db => db.secrets.remove_groups_in("closed")) == rule
+}
+
+test "only its owner can change a group" {
+  rule = "only its owner can change a group"
+  other = each("bo", "olga")
+  expect refusal(
+    other,
+    db => db.secrets.put_groups("open", "ann", group_of(each("ann", other), "brass")),
+  ) == rule
+  expect refusal("ann", db => db.secrets.put_groups("open", "ann", group_of(other, "brass")))
+    == rule
+
+  var before = sample()
+  before.secrets.put_groups("open", "ann", group_of("ann", "brass"))
+  expect refusal(other, before: before, db => db.secrets.remove_groups_in("open")) == rule
+}
+
+test "a group only takes someone else's game from its round, as it is now" {
+  (id, revision) = each(("azul", 1), ("bohnanza", 1), ("gone", 1), ("brass", 2))
+  expect refusal("ann", db => db.secrets.put_groups("open", "ann", group_of("ann", id, revision)))
+    == "a group only takes someone else's game from its round, as it is now"
+}
+
 // Closes the open round, with a trade for each pair of a game and what's received for it.
 fn close_with(edit db: State, pairs: [(Str, Str)]) {
   db.rounds.put("open", closed_round)

@@ -4,7 +4,7 @@ import server/backend { User }
 import server/private_rows { Private }
 import ./access
 import ./fairness { accepts }
-import ./state { State }
+import ./state { Groups, State }
 
 // `outdated` has the games that have been edited since they were ticked. Those ticks don't count.
 pub data WantList { key game_id: Text, wanted: List<Text> = [], outdated: List<Text> = [] }
@@ -55,6 +55,7 @@ export mutation set(user: User, edit db: State, tick: Tick, seen_revision: Int, 
   }
 
   offered = access.game(db, user, tick.offered_id, :change)
+  check_not_grouped(db, access.own_groups(db, user, offered.round_id), tick.wanted_id)
   var list = access.own_want_list(db, user, tick.offered_id)
   list.ticks.retain((id, _) => db.games.has(id))
   if is_ticked {
@@ -74,6 +75,14 @@ spec fn may_set(db: State, user_id: Str, tick: Tick, seen_revision: Int, is_tick
     and wanted.round_id == offered.round_id
     and wanted.revision == seen_revision
   offered.owner_id == user_id and db.is_open(offered.round_id) and (may_want or not is_ticked)
+}
+
+// An untick is refused too, since it wouldn't stop the game from coming through its group.
+fn check_not_grouped(db: State, groups: Groups, game_id: Str) {
+  if groups.places.get(game_id) is some(place) and db.games.has(game_id) {
+    name = groups.names[place.group_id]
+    fail calls.invalid("That game is in your group {name}, so it has no box of its own.")
+  }
 }
 
 fn check_can_want(offered: state.Game, wanted: state.Game, seen_revision: Int) {

@@ -1,0 +1,210 @@
+import calls { ExportCall }
+import tasks
+import server/scenarios { TestClient, stored_rows }
+import ../share/details { RoundDetails }
+import ./account { joined, signed_in }
+import ./closing { close_round }
+import ./games { listed, retitle }
+import ./main { play }
+import ./rounds { started_round }
+import ./wants { Club, WantList, first_list, new_club, ticking, unticking }
+
+with scenarios
+
+pub fn choice(game_id: Str, revision: Int = 1) -> Choice {
+  Choice { game_id, seen_revision: revision }
+}
+
+pub fn grouping(round_id: Str, name: Str, game_ids: [Str]) -> ExportCall<Int> {
+  Server.groups.add(round_id, name, game_ids.map(id => choice(id)))
+}
+
+pub fn groups_of(owner: TestClient, round_id: Str) -> List<Group> {
+  owner.send(Server.groups.mine(round_id))
+}
+
+// Every change that can be made to a group called Dune, which holds one game and not the other.
+pub fn changes_to(owner: TestClient, round: Str, id: Int, held: Str, other: Str) -> List<Text> {
+  [
+    refusal(() => owner.send(Server.groups.rename(round, id, Edit.of("Dune", "Arrakis")))),
+    refusal(() => owner.send(Server.groups.put_in(round, id, choice(other)))),
+    refusal(() => owner.send(Server.groups.accept(round, id, choice(held)))),
+    refusal(() => owner.send(Server.groups.take_out(round, id, held))),
+    refusal(() => owner.send(Server.groups.delete(round, id, Seen.of("Dune")))),
+  ]
+}
+
+fn refusal<T>(call: fn() -> T fails calls.CallError) -> Text {
+  _ = call() catch e { return "{e.message}" }
+  "not refused"
+}
+
+test "a collector makes, renames, changes and deletes a group" {
+  play(() => {
+    Club { round, ann, brass, catan, .. } = new_club()
+    id = ann.send(grouping(round, "Heavy", [brass]))
+    _ = ann.send(Server.groups.rename(round, id, Edit.of("Heavy", "HEAVY")))
+    ann.send(Server.groups.put_in(round, id, choice(catan)))
+    expect groups_of(ann, round) == [Group { id, name: "HEAVY", wanted: [brass, catan] }]
+
+    for game in [copy brass, copy catan] { ann.send(Server.groups.take_out(round, id, game)) }
+    expect groups_of(ann, round) == [Group { id, name: "HEAVY" }]
+    expect ann.send(Server.groups.accept(round, id, choice(brass))) fails e
+      and e.message == "That game isn't in your group HEAVY."
+
+    expect ann.send(Server.groups.delete(round, id, Seen.of("Heavy"))) fails e
+      and e.code == "changed_elsewhere"
+    ann.send(Server.groups.delete(round, id, Seen.of("HEAVY")))
+    expect groups_of(ann, round).is_empty()
+
+    // A tab that still shows the deleted group can't reach the next one.
+    expect ann.send(grouping(round, "HEAVY", [brass])) != id
+  })
+}
+
+test "putting a game in a group removes its single ticks, and it can't be ticked again" {
+  play(() => {
+    Club { round, ann, bo, azul, brass, catan, .. } = new_club()
+    bus = listed(bo, round, "Bus")
+    for wanted in [copy brass, copy catan, copy bus] { ann.send(ticking(azul, wanted)) }
+    retitle(bo, bus, "Bus", "Bohnanza")
+    id = ann.send(grouping(round, "Heavy", [brass, listed(bo, round, "Barrage")]))
+    ann.send(Server.groups.put_in(round, id, choice(bus, revision: 2)))
+    expect first_list(ann, round) == WantList { game_id: azul, wanted: [catan] }
+    expect ann.send(each(ticking(azul, brass), unticking(azul, brass))) fails e
+      and e.message == "That game is in your group Heavy, so it has no box of its own."
+
+    ann.send(Server.groups.take_out(round, id, brass))
+    expect first_list(ann, round).wanted == [catan]
+    ann.send(ticking(azul, brass))
+  })
+}
+
+test "an edit voids a game's place until it's accepted as it is now" {
+  play(() => {
+    Club { round, ann, bo, cy, brass, catan, .. } = new_club()
+    id = ann.send(grouping(round, "Heavy", [brass]))
+    retitle(bo, brass, "Brass", "Uno")
+    retitle(cy, catan, "Catan", "Clue")
+    for call in [
+      Server.groups.accept(round, id, choice(brass)),
+      Server.groups.put_in(round, id, choice(catan)),
+    ] {
+      expect ann.send(call) fails e and e.message.contains("has just edited")
+    }
+
+    expect groups_of(ann, round) == [Group { id, name: "Heavy", outdated: [brass] }]
+    ann.send(Server.groups.accept(round, id, choice(brass, revision: 2)))
+    expect groups_of(ann, round) == [Group { id, name: "Heavy", wanted: [brass] }]
+  })
+}
+
+test "a game that's taken out leaves its group, and doesn't pile up in the saved row" {
+  play(() => {
+    Club { round, ann, bo, brass, catan, .. } = new_club()
+    id = ann.send(grouping(round, "Heavy", [brass]))
+    games.take_out(bo, brass, "Brass")
+    expect groups_of(ann, round) == [Group { id, name: "Heavy" }]
+    ann.send(Server.groups.put_in(round, id, choice(catan)))
+    saved = copy stored_rows("groups")[0].value
+    expect saved.contains(catan) and not saved.contains(brass)
+  })
+}
+
+test "case 6: a refused group says why, and leaves the groups and ticks as they were" {
+  play(() => {
+    Club { round, ann, bo, cy, azul, brass, catan } = new_club()
+    (dune, summer) = (listed(bo, round, "Dune"), started_round("Summer swap"))
+    elsewhere = listed(bo, summer, "Bus")
+    _ = ann.send(grouping(round, "Dune", [dune]))
+    ann.send(ticking(azul, brass))
+    retitle(cy, catan, "Catan", "Clue")
+    before = (groups_of(ann, round), first_list(ann, round))
+    for (call, reason) in [
+      (
+        grouping(round, " DÚNE ", [brass]),
+        "You already have a group with that name in this round.",
+      ),
+      (grouping(round, "New", []), "Choose at least one game for the group."),
+      (grouping(round, "New", [brass, azul]), "Azul is already yours."),
+      (grouping(round, "New", [brass, elsewhere]), "Bus is in another round."),
+      (grouping(round, "New", [brass, dune]), "Dune is already in your group Dune."),
+      (
+        grouping(round, "New", [brass, catan]),
+        "Its owner has just edited Clue. Read it again before you choose it.",
+      ),
+    ] {
+      expect ann.send(call) fails e and e.message == reason
+    }
+
+    // A page can't even send these names.
+    for name in [" ", "a\\nb", "x".repeat(101)] {
+      games = `[{"game_id":"` + brass + `","seen_revision":1}]`
+      body = `{"round_id":"` + round + `","name":"` + name + `","games":` + games + "}"
+      expect ann.post("/_calls/groups/add", body).contains("Enter a name of up to 100 characters.")
+    }
+
+    expect (groups_of(ann, round), first_list(ann, round)) == before
+    _ = (bo.send(grouping(round, "Dune", [azul])), ann.send(grouping(summer, "Dune", [elsewhere])))
+    other = ann.send(grouping(round, "x".repeat(100), [brass]))
+    expect ann.send(Server.groups.rename(round, other, Edit.of("x".repeat(100), "dune"))) fails e
+      and e.message == "You already have a group with that name in this round."
+  })
+}
+
+test "case 6: a collector can have 100 groups in a round, even empty ones" {
+  set_time_limit(2m)
+  play(() => {
+    Club { round, ann, azul, brass, .. } = new_club()
+    for number in 1..=100 {
+      id = ann.send(grouping(round, "Group {number}", [brass]))
+      ann.send(Server.groups.take_out(round, id, brass))
+    }
+
+    ann.send(ticking(azul, brass))
+    expect ann.send(grouping(round, "One more", [brass])) fails e
+      and e.message == "You can have up to 100 groups in a round."
+    groups = groups_of(ann, round)
+    expect groups.size == 100 and first_list(ann, round).wanted == [brass]
+    ann.send(Server.groups.delete(round, groups[0].id, Seen.of("Group 1")))
+    _ = ann.send(grouping(round, "One more", [brass]))
+  })
+}
+
+test "case 6: of two new groups that are sent at once with the same game, just one is saved" {
+  play(() => {
+    Club { round, ann, cy, .. } = new_club()
+    hive = listed(cy, round, "Hive")
+    replies = simulate(only: [], () => {
+      tasks.map_index(2, i => ann.post_call(grouping(round, "Group {i}", [hive])))
+    })
+
+    expect replies.count(reply => reply.status() == 200) == 1
+    expect groups_of(ann, round).map(group => copy group.wanted) == [[hive]]
+  })
+}
+
+test "case 7: a group can be read after closing, but not changed" {
+  play(() => {
+    Club { round, ann, brass, catan, .. } = new_club()
+    id = ann.send(grouping(round, "Dune", [brass]))
+    close_round(round)
+    reason = "This round has closed, so its games and want lists can't change."
+    expect changes_to(ann, round, id, brass, catan) == List<Text>.filled(5, reason)
+    expect ann.send(grouping(round, "New", [catan])) fails e and e.message == reason
+    expect groups_of(ann, round) == [Group { id, name: "Dune", wanted: [brass] }]
+  })
+}
+
+test "case 7: a round that has groups but no games can be deleted, and they go with it" {
+  play(() => {
+    (ann, bo, round, other) = (joined("ann"), joined("bo"), started_round(), started_round())
+    dune = listed(bo, round, "Dune")
+    _ = ann.send(grouping(round, "Dune", [dune]))
+    _ = ann.send(grouping(other, "Hive", [listed(bo, other, "Hive")]))
+    games.take_out(bo, dune, "Dune")
+    deleting = Server.rounds.delete(round, Seen.of(RoundDetails { title: "Spring swap" }))
+    signed_in("admin").send(deleting)
+    expect groups_of(ann, round).is_empty() and groups_of(ann, other).size == 1
+  })
+}
