@@ -14,7 +14,7 @@ import ./people { invited }
 import ./profile { giving_address }
 import ./rounds { started_round }
 import ./trades
-import ./wants { Club, new_club, ticking }
+import ./wants { Club, new_club, ticking, ticking_group }
 
 // This fails if a collector can see or change what's another's, or use what's only for organizers.
 // It finds each export by itself, and what the app is meant to share is listed here.
@@ -201,6 +201,7 @@ fn make_groups(user: TestClient, other: TestClient, round: Str, name: Str) {
   user.send(Server.groups.delete(round, slip, Seen.of("Slip of {name}")))
   id = user.send(grouping(round, "Group of {name}", [first]))
   _ = user.send(Server.groups.rename(round, id, Edit.of("Group of {name}", "Set of {name}")))
+  user.send(ticking_group(listed(user, round, "Spare of {name}"), id))
   user.send(Server.groups.put_in(round, id, choice(second)))
   user.send(Server.groups.accept(round, id, choice(first)))
   user.send(Server.groups.take_out(round, id, second))

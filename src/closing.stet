@@ -6,10 +6,10 @@ import server/backend { Staff, Tx }
 import server/private_rows
 import ../share/details { RoundDetails }
 import ./access
-import ./fairness { accepts, has_fair_trades, is_fair, takes_part }
+import ./fairness { accepts, group_of, has_fair_trades, is_fair, takes_part }
 import ./matching
 import ./note_mail
-import ./state { Round, State, Trade }
+import ./state { Game, GroupKey, Place, Round, State, Trade }
 
 // This is one transaction, so a tick either counts or is refused. `seen` stops an organizer who
 // doesn't know that another has just put off the closing day.
@@ -66,8 +66,9 @@ fn choose_trades(db: State, ids: [Text]) -> Map<Text, Text> {
     if is_fair(db, other) and every id, _ in other { ids.has(id) } { other.size <= result.size }
   }
 
-  wants = numbered_wants(db, ids)
-  receives = matching.best_trades(wants, ids.size)
+  groups = groups_in_play(db, ids)
+  wants = numbered_wants(db, ids, groups)
+  receives = without_groups(matching.best_trades(wants, ids.size), ids.size)
   plan = named_trades(ids, receives)
   proof moves_as_many(ids, plan, receives)
   prove every other: Map<Text, Text> {
@@ -80,20 +81,41 @@ fn choose_trades(db: State, ids: [Text]) -> Map<Text, Text> {
   plan
 }
 
-// The solver knows each game by its position in `ids`.
-fn numbered_wants(db: State, ids: [Text]) -> List<List<Int>> {
-  proved require ids.all_distinct(id => id)
-  claim same_wants(db, ids, result)
+// Returns each group that's ticked for any of these games.
+fn groups_in_play(db: State, ids: [Text]) -> List<GroupKey> {
+  var groups = Set<GroupKey>()
+  for id in ids { groups.extend(ticked_groups(db, id)) }
+  groups.keys()
+}
 
-  var numbers = Map<Text, Int>()
-  for number, id in ids {
-    invariant every done in 0..number { numbers.get(ids[done]) == done }
-    invariant every key, done in numbers { 0 <= done < number and ids[done] == key }
+// The solver knows each game by its position in `ids`, and the groups come after them.
+fn numbered_wants(db: State, ids: [Text], groups: [GroupKey]) -> List<List<Int>> {
+  (numbers, group_numbers) = (numbered_from(0, ids), numbered_from(ids.size, groups))
+  var wants = ids.map(id => {
+    var wanted = ticked_games(db, id).filter_map(game => copy numbers.get(game))
+    wanted.extend(ticked_groups(db, id).filter_map(group => copy group_numbers.get(group)))
+    wanted
+  })
 
-    numbers[id] = number
-  }
+  wants.append(
+    groups.map(group => games_in_group(db, group).filter_map(game => copy numbers.get(game)))
+  )
+  wants
+}
 
-  ids.map(id => accepted_for(db, id).filter_map(wanted => copy numbers.get(wanted)))
+fn numbered_from<T: Key + Copy>(first: Size, items: [T]) -> Map<T, Int> {
+  var numbers = Map<T, Int>()
+  for at, item in items { numbers[item] = first + at }
+  numbers
+}
+
+// Whoever the solver gives a group receives the game that it gives to that group.
+fn without_groups(receives: [Int], game_count: Size) -> List<Int> {
+  receives[..game_count].map(received => if received < game_count {
+    received
+  } else {
+    receives[received]
+  })
 }
 
 fn named_trades(ids: [Text], receives: [Int]) -> Map<Text, Text> {
@@ -114,18 +136,54 @@ fn named_trades(ids: [Text], receives: [Int]) -> Map<Text, Text> {
   trades
 }
 
-// Returns the games on a want list that haven't been edited or removed since they were ticked.
-// wants.set refuses a tick on one's own game or in another round, and this doesn't rely on that.
-fn accepted_for(db: State, game_id: Str) -> List<Text> {
-  claim every id: Text { result.has(id) == accepts(db, game_id, id) }
-
+// Returns the games on a want list that haven't been edited or removed since they were ticked. The
+// mutations allow no tick on a game that's one's own, grouped or in another round, and this doesn't
+// rely on that.
+fn ticked_games(db: State, game_id: Str) -> List<Text> {
   offered = db.games.get(game_id) else return []
   stored = db.secrets.stored_want_lists().get(game_id) else return []
   list = stored.read(private_rows.read_as(offered.owner_id)) else return []
+  grouped = grouped_games(db, offered)
   list.ticks.keys().filter(id => {
     wanted = db.games.get(id) else return false
     wanted.revision == list.ticks.get(id)
       and wanted.round_id == offered.round_id
       and wanted.owner_id != offered.owner_id
+      and not grouped.has(id)
   })
+}
+
+fn grouped_games(db: State, offered: Game) -> Map<Text, Place> {
+  stored = db.secrets.stored_groups().get((offered.round_id, offered.owner_id)) else return Map()
+  groups = stored.read(private_rows.read_as(offered.owner_id)) else return Map()
+  copy groups.places
+}
+
+// This and the next use `read`, since `get` would copy a long row for the sake of a small part.
+fn ticked_groups(db: State, game_id: Str) -> List<GroupKey> {
+  offered = db.games.get(game_id) else return []
+  db.secrets.stored_want_lists().read(game_id, stored => {
+    list = stored.read(private_rows.read_as(offered.owner_id)) else return List<GroupKey>()
+    list.group_ids.map(id => GroupKey {
+      round_id: offered.round_id,
+      owner_id: offered.owner_id,
+      id,
+    })
+  }) else []
+}
+
+// Returns those that haven't been edited or removed since they were chosen.
+fn games_in_group(db: State, group: GroupKey) -> List<Text> {
+  db.secrets.stored_groups().read((group.round_id, group.owner_id), stored => {
+    groups = stored.read(private_rows.read_as(group.owner_id)) else return List<Text>()
+    groups.places
+      .filter((id, place) => {
+        place.group_id == group.id
+          and db.games.get(id) is some(wanted)
+          and wanted.revision == place.revision
+          and wanted.round_id == group.round_id
+          and wanted.owner_id != group.owner_id
+      })
+      .keys()
+  }) else []
 }

@@ -2,28 +2,50 @@
 // and it calls none of the code that they judge.
 import server/private_rows
 import server/saved_state { Tx }
-import ./state { State }
+import ./state { GroupKey, Place, State }
 
 // Whether one game's owner has agreed to give it up for the other. That has to be someone else's
-// game in the same round, just as it was when they ticked it.
+// game in the same round, just as it was when they chose it. If it's in one of their groups, then
+// only a tick on that group counts.
 pub spec fn accepts(db: State, given_id: Str, received_id: Str) -> Bool {
   given = db.games.row(given_id) else return false
   received = db.games.row(received_id) else return false
   stored = db.secrets.stored_want_lists().row(given_id) else return false
   list = stored.read(private_rows.read_as(given.owner_id)) else return false
-  list.ticks.get(received_id) == received.revision
-    and received.round_id == given.round_id
-    and received.owner_id != given.owner_id
+  is_chosen = if place_of(db, given.round_id, given.owner_id, received_id) is some(place) {
+    list.group_ids.has(place.group_id) and place.revision == received.revision
+  } else {
+    list.ticks.get(received_id) == received.revision
+  }
+
+  is_chosen and received.round_id == given.round_id and received.owner_id != given.owner_id
 }
 
-// A plan has what's received for each game that's given up. In a fair one, that was accepted, and
-// each game that moves has one sender and one recipient.
+// Where a collector has put a game among their groups, if anywhere.
+pub spec fn place_of(db: State, round_id: Str, owner_id: Str, game_id: Str) -> Place? {
+  stored = try db.secrets.stored_groups().row((round_id, owner_id))
+  groups = try stored.read(private_rows.read_as(owner_id))
+  copy groups.places.get(game_id)
+}
+
+// The group, if any, in which the owner of one game has put the other.
+pub spec fn group_of(db: State, given_id: Str, received_id: Str) -> GroupKey? {
+  given = try db.games.row(given_id)
+  place = try place_of(db, given.round_id, given.owner_id, received_id)
+  GroupKey { round_id: given.round_id, owner_id: given.owner_id, id: place.group_id }
+}
+
+// A plan has what's received for each game that's given up. In a fair one, that was accepted,
+// each game that moves has one sender and one recipient, and no group gives two games.
 pub spec fn is_fair(db: State, plan: Map<Text, Text>) -> Bool {
   every given, received in plan {
     accepts(db, given, received)
       and plan.has(received)
       and any _, theirs in plan { theirs == given }
       and every other, theirs in plan { theirs != received or other == given }
+      and if group_of(db, given, received) is some(group) {
+        every other, theirs in plan { group_of(db, other, theirs) != group or other == given }
+      }
   }
 }
 
@@ -36,6 +58,7 @@ pub spec fn has_fair_trades(db: State) -> Bool {
         and db.trades.row(trade.received_id) is not none
         and has_recipient(db, id)
         and not has_two_recipients(db, trade.received_id)
+        and not shares_its_group(db, id, trade.received_id)
         and db.games.row(id) is some(game)
         and db.rounds.row(game.round_id)?.closed_at is not none
     }
@@ -50,6 +73,14 @@ spec fn has_two_recipients(db: State, game_id: Str) -> Bool {
   any id: Text {
     db.trades.row(id)?.received_id == game_id
       and any other: Text { other != id and db.trades.row(other)?.received_id == game_id }
+  }
+}
+
+// Whether the owner of a game gets another from the same group as the one that they get for it.
+spec fn shares_its_group(db: State, given_id: Str, received_id: Str) -> Bool {
+  group = group_of(db, given_id, received_id) else return false
+  any id: Text {
+    id != given_id and db.trades.row(id) is some(trade) and group_of(db, id, trade.received_id) == group
   }
 }
 

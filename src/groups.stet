@@ -64,7 +64,7 @@ export mutation add(
     groups.places[game.game_id] = Place { group_id: id, revision: game.seen_revision }
   }
 
-  remove_single_ticks(edit db, user, round_id, games)
+  replace_single_ticks(edit db, user, round_id, groups, games, new_group_id: id)
   save(edit db, user, round_id, groups)
   id
 }
@@ -97,7 +97,7 @@ export mutation put_in(user: User, edit db: State, round_id: Text, id: Int, game
   _ = access.group_name(groups, id)
   check_can_put_in(db, user, round_id, groups, game)
   groups.places[game.game_id] = Place { group_id: id, revision: game.seen_revision }
-  remove_single_ticks(edit db, user, round_id, [game])
+  replace_single_ticks(edit db, user, round_id, groups, [game], new_group_id: none)
   save(edit db, user, round_id, groups)
 }
 
@@ -151,11 +151,23 @@ fn wanted_game(db: State, user: User, round_id: Str, choice: Choice) -> state.Ga
   game
 }
 
-fn remove_single_ticks(edit db: State, user: User, round_id: Str, games: [Choice]) {
+// Takes these games off the user's lists. If they make up a new group, that's ticked wherever all
+// of them had ticks that counted.
+fn replace_single_ticks(
+  edit db: State,
+  user: User,
+  round_id: Str,
+  groups: Groups,
+  games: [Choice],
+  new_group_id: Int?,
+) {
   ids = Set.of(games.map(game => copy game.game_id))
   for offered_id in db.games_of(user.id, round_id) {
     var list = access.own_want_list(db, user, offered_id)
     if not games.any(game => list.ticks.has(game.game_id)) { continue }
+    had_them_all = games.all(game => list.ticks.get(game.game_id) == game.seen_revision)
+    if had_them_all and new_group_id is some(group_id) { list.group_ids.add(group_id) }
+    list.group_ids.retain(id => groups.names.has(id))
     list.ticks.retain((id, _) => db.games.has(id) and not ids.has(id))
     db.secrets.put_want_list(offered_id, Private(user.id, list))
   }

@@ -1,13 +1,14 @@
 import calls { ExportCall }
 import tasks
 import server/scenarios { TestClient, stored_rows }
-import ../share/details { RoundDetails }
+import ../share/details { GameDetails, RoundDetails }
 import ./account { joined, signed_in }
-import ./closing { close_round }
+import ./closing { close_round, closing_of, moves }
 import ./games { listed, retitle }
 import ./main { play }
 import ./rounds { started_round }
-import ./wants { Club, WantList, first_list, new_club, ticking, unticking }
+import ./trades
+import ./wants { Club, WantList, first_list, new_club, ticking, ticking_group, unticking }
 
 with scenarios
 
@@ -186,12 +187,13 @@ test "case 6: of two new groups that are sent at once with the same game, just o
 
 test "case 7: a group can be read after closing, but not changed" {
   play(() => {
-    Club { round, ann, brass, catan, .. } = new_club()
+    Club { round, ann, azul, brass, catan, .. } = new_club()
     id = ann.send(grouping(round, "Dune", [brass]))
     close_round(round)
     reason = "This round has closed, so its games and want lists can't change."
     expect changes_to(ann, round, id, brass, catan) == List<Text>.filled(5, reason)
     expect ann.send(grouping(round, "New", [catan])) fails e and e.message == reason
+    expect ann.send(ticking_group(azul, id, each(true, false))) fails e and e.message == reason
     expect groups_of(ann, round) == [Group { id, name: "Dune", wanted: [brass] }]
   })
 }
@@ -206,5 +208,168 @@ test "case 7: a round that has groups but no games can be deleted, and they go w
     deleting = Server.rounds.delete(round, Seen.of(RoundDetails { title: "Spring swap" }))
     signed_in("admin").send(deleting)
     expect groups_of(ann, round).is_empty() and groups_of(ann, other).size == 1
+  })
+}
+
+test "a new group starts ticked only where all of its games had ticks that counted" {
+  play(() => {
+    Club { round, ann, cy, azul, brass, catan, .. } = new_club()
+    (agricola, arboretum) = (listed(ann, round, "Agricola"), listed(ann, round, "Arboretum"))
+    for offered in [copy azul, copy agricola, copy arboretum] { ann.send(ticking(offered, brass)) }
+    ann.send(ticking(agricola, catan))
+    retitle(cy, catan, "Catan", "Clue")
+    ann.send(ticking(azul, catan, revision: 2))
+    id = ann.send(Server.groups.add(round, "Heavy", [choice(brass), choice(catan, revision: 2)]))
+    expect ann.send(Server.wants.mine(round)) == [
+      WantList { game_id: azul, group_ids: [id] },
+      WantList { game_id: agricola },
+      WantList { game_id: arboretum },
+    ]
+  })
+}
+
+// ## Closing
+
+// Ann has Azul and Brass. Bo would give his Dune for Azul, and Cy his for Brass.
+pub data Dunes { round: Text, azul: Text, brass: Text, bos: Text, cys: Text }
+
+pub fn two_dunes(admin: TestClient, ann: TestClient, bo: TestClient, cy: TestClient) -> Dunes {
+  round = admin.send(Server.rounds.start(RoundDetails { title: "Spring swap" }))
+  (azul, brass) = (listed(ann, round, "Azul"), listed(ann, round, "Brass"))
+  (bos, cys) = (listed(bo, round, "Dune"), listed(cy, round, "DUNE"))
+  bo.send(ticking(bos, azul))
+  cy.send(ticking(cys, brass))
+  for offered in [copy azul, copy brass] {
+    for wanted in [copy bos, copy cys] { ann.send(ticking(offered, wanted)) }
+  }
+
+  Dunes { round, azul, brass, bos, cys }
+}
+
+test "case 1: single ticks bring both copies, and a group brings either one" {
+  set_time_limit(2m)
+  play(() => {
+    (admin, ann, bo, cy) = (signed_in("admin"), joined("ann"), joined("bo"), joined("cy"))
+    ungrouped = two_dunes(admin, ann, bo, cy)
+    admin.send(closing_of(ungrouped.round))
+    expect moves(ann, ungrouped.round).size == 4
+
+    var outcomes = Set<List<Text>>()
+    for _ in 0..30 {
+      Dunes { round, bos, cys, .. } = two_dunes(admin, ann, bo, cy)
+      _ = ann.send(grouping(round, "Dune", [bos, cys]))
+      admin.send(closing_of(round))
+      outcomes.add(moves(ann, round))
+    }
+
+    expect outcomes.size == 2
+    expect outcomes.has(["Azul: ann to bo", "Dune: bo to ann"])
+    expect outcomes.has(["Brass: ann to cy", "DUNE: cy to ann"])
+  })
+}
+
+test "case 2: a group gives whichever of its games lets the most move" {
+  set_time_limit(2m)
+  play(() => {
+    (admin, ann, bo, cy, di) =
+      (signed_in("admin"), joined("ann"), joined("bo"), joined("cy"), joined("di"))
+    for _ in 0..10 {
+      Dunes { round, brass, bos, cys, .. } = two_dunes(admin, ann, bo, cy)
+      _ = ann.send(grouping(round, "Dune", [bos, cys]))
+      hive = listed(di, round, "Hive")
+      di.send(ticking(hive, brass))
+      ann.send(ticking(brass, hive))
+      admin.send(closing_of(round))
+      expect moves(ann, round).sorted()
+        == ["Azul: ann to bo", "Brass: ann to di", "Dune: bo to ann", "Hive: di to ann"]
+    }
+  })
+}
+
+test "case 3: a group isn't counted as a game, or shown in a loop" {
+  play(() => {
+    (Club { round, ann, bo, cy, azul, brass, catan }, di) = (new_club(), joined("di"))
+    dune = listed(di, round, "Dune")
+    ann.send(ticking_group(azul, ann.send(grouping(round, "Just Brass", [brass]))))
+    bo.send(ticking_group(brass, bo.send(grouping(round, "Just Azul", [azul]))))
+    ann.send(ticking(azul, catan))
+    cy.send(ticking(catan, dune))
+    di.send(ticking(dune, azul))
+    close_round(round)
+    expect moves(ann, round) == ["Azul: ann to di", "Dune: di to cy", "Catan: cy to ann"]
+    outcome = ann.send(Server.trades.outcome(round))
+    expect outcome.loops.size == 1 and outcome.trader_count == 3
+  })
+}
+
+test "case 4: a list that had only some of a new group's games loses them" {
+  play(() => {
+    (ann, bo, cy) = (joined("ann"), joined("bo"), joined("cy"))
+    Dunes { round, azul, brass, bos, cys } = two_dunes(signed_in("admin"), ann, bo, cy)
+    bo.send(unticking(bos, azul))
+    ann.send(unticking(brass, cys))
+    id = ann.send(grouping(round, "Dune", [bos, cys]))
+    expect ann.send(Server.wants.mine(round))
+      == [WantList { game_id: azul, group_ids: [id] }, WantList { game_id: brass }]
+    expect ann.send(ticking(brass, bos)) fails e and e.message.contains("in your group Dune")
+    expect ann.send(grouping(round, "Second", [bos])) fails e
+      and e.message == "Dune is already in your group Dune."
+
+    if each(true, false) {
+      close_round(round)
+      expect moves(ann, round).is_empty()
+    } else {
+      ann.send(Server.groups.delete(round, id, Seen.of("Dune")))
+      expect ann.send(Server.wants.mine(round))
+        == [WantList { game_id: azul }, WantList { game_id: brass }]
+    }
+  })
+}
+
+// Ann's group had Bo's Dune and Cy's Hive. Since then Bo has edited his notes, Cy has taken Hive
+// out and Di has listed Dune. Bo and Di would each give theirs for Azul.
+pub data Changed { round: Text, ann: TestClient, id: Int, bos: Text, dis: Text }
+
+pub fn changed_games() -> Changed {
+  (round, ann, bo, cy, di) =
+    (started_round(), joined("ann"), joined("bo"), joined("cy"), joined("di"))
+  (azul, bos, hive) =
+    (listed(ann, round, "Azul"), listed(bo, round, "Dune"), listed(cy, round, "Hive"))
+  id = ann.send(grouping(round, "Either", [bos, hive]))
+  ann.send(ticking_group(azul, id))
+  bo.send(ticking(bos, azul))
+  cy.send(ticking(hive, azul))
+
+  details = GameDetails { title: "Dune" }
+  _ = bo.send(Server.games.update(bos, Edit.of(details, GameDetails {
+    ..details,
+    notes: "No lid",
+  })))
+
+  games.take_out(cy, hive, "Hive")
+  dis = listed(di, round, "Dune")
+  di.send(ticking(dis, azul))
+  Changed { round, ann, id, bos, dis }
+}
+
+test "case 5: neither an edited game nor a later copy trades until it's chosen" {
+  play(() => {
+    Changed { round, ann, id, bos, dis } = changed_games()
+    expect groups_of(ann, round) == [Group { id, name: "Either", outdated: [bos] }]
+    var expected = List<Text>()
+    match each("nothing", "accept", "put in") {
+      "accept" => {
+        ann.send(Server.groups.accept(round, id, choice(bos, revision: 2)))
+        expected = ["Azul: ann to bo", "Dune: bo to ann"]
+      }
+      "put in" => {
+        ann.send(Server.groups.put_in(round, id, choice(dis)))
+        expected = ["Azul: ann to di", "Dune: di to ann"]
+      }
+      else => {}
+    }
+
+    close_round(round)
+    expect moves(ann, round) == expected
   })
 }

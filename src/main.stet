@@ -30,6 +30,7 @@ import ./wants
 claim never uses secrets.Secrets.stored_want_lists except [
   wants.mine,
   wants.set,
+  wants.set_group,
   groups.add,
   groups.put_in,
   closing.close,
@@ -45,8 +46,12 @@ claim never uses secrets.Secrets.stored_groups except [
   groups.put_in,
   groups.accept,
   groups.take_out,
+  wants.mine,
   wants.set,
+  wants.set_group,
+  closing.close,
   state.State.rules,
+  state.State.invariants,
 ]
 
 claim never uses secrets.Secrets.stored_addresses except [
@@ -60,7 +65,10 @@ claim never uses secrets.Secrets.stored_addresses except [
 claim never uses private_rows.read_as except [
   access.own,
   access.destination,
-  closing.accepted_for,
+  closing.ticked_games,
+  closing.ticked_groups,
+  closing.grouped_games,
+  closing.games_in_group,
   rules.groups_in,
   rules.is_wanted,
   rules.ticks_are_on_listed_games,

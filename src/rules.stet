@@ -2,7 +2,7 @@
 // it.
 import server/private_rows { Private }
 import ./sameness { key_of }
-import ./state { Groups, State }
+import ./state { Game, Groups, State }
 
 // Namesakes that an earlier release saved may keep their name.
 pub fn new_names_are_free(before: State, after: State) -> Bool {
@@ -153,15 +153,36 @@ pub fn trades_are_wanted(before: State, after: State) -> Bool {
   })
 }
 
-// It has to be someone else's game in the same round, just as it was when it was ticked.
+// It has to be someone else's game in the same round, just as it was when it was chosen.
 fn is_wanted(db: State, given_id: Str, received_id: Str) -> Bool {
   given = db.games.get(given_id) else return false
   received = db.games.get(received_id) else return false
   stored = db.secrets.stored_want_lists().get(given_id) else return false
   list = stored.read(private_rows.read_as(given.owner_id)) else return false
-  list.ticks.get(received_id) == received.revision
-    and received.round_id == given.round_id
-    and received.owner_id != given.owner_id
+  is_chosen = if groups_for(db, given).places.get(received_id) is some(place) {
+    list.group_ids.has(place.group_id) and place.revision == received.revision
+  } else {
+    list.ticks.get(received_id) == received.revision
+  }
+
+  is_chosen and received.round_id == given.round_id and received.owner_id != given.owner_id
+}
+
+pub fn groups_give_one_game(before: State, after: State) -> Bool {
+  after.trades.all_changes(before.trades, (game_id, _, new_row) => {
+    trade = new_row else return true
+    given = after.games.get(game_id) else return true
+    groups = groups_for(after, given)
+    place = groups.places.get(trade.received_id) else return true
+    after.games_of(given.owner_id, given.round_id).all(other_id => {
+      other = after.trades.get(other_id) else return true
+      other_id == game_id or groups.places.get(other.received_id)?.group_id != place.group_id
+    })
+  })
+}
+
+fn groups_for(db: State, game: Game) -> Groups {
+  groups_in(db.secrets.stored_groups().get((game.round_id, game.owner_id)), game.owner_id)
 }
 
 // The index on trades lets no game be received twice. So if each that's received is given up, each

@@ -42,7 +42,8 @@ pub GameIndexes is store.Indexes<Text, Game> {
 }
 
 // The games that would be accepted for one game, each by its id, with the revision that was ticked.
-pub data WantList { ticks: Map<Text, Int> = Map() }
+// `group_ids` has its owner's groups that are ticked for it.
+pub data WantList { ticks: Map<Text, Int> = Map(), group_ids: Set<Int> = Set() }
 
 // Which group a game is in, and the revision that was chosen.
 pub data Place { group_id: Int, revision: Int }
@@ -54,6 +55,9 @@ pub data Groups {
   places: Map<Text, Place> = Map(),
   last_id: Int = 0,
 } where places.all((_, place) => names.has(place.group_id)) and names.all((id, _) => id <= last_id)
+
+// Tells one group from all of the others, whoever's they are.
+pub data GroupKey { round_id: Text, owner_id: Text, id: Int }
 
 // What an owner gets for a game that they give up.
 pub data Trade { received_id: Text }
@@ -320,6 +324,12 @@ pub State is saved_state.Stored {
       rules.trades_are_wanted(before, after),
     )
     proved require kept_wanted
+
+    kept_one_each = checks.keeps_rule(
+      "nobody receives two games from one of their groups",
+      rules.groups_give_one_game(before, after),
+    )
+    proved require kept_one_each
 
     kept_senders = checks.keeps_rule(
       "a game that's received is given up by its owner",

@@ -295,6 +295,37 @@ test "a game is only given up for one on its want list" {
     == "a game is only given up for one on its want list"
 }
 
+fn list_with_group(owner_id: Str) -> Private<WantList> {
+  Private(owner_id, WantList { group_ids: Set.of([1]) })
+}
+
+test "a grouped game is only received for one whose list has its group, and as it was chosen" {
+  rule = "a game is only given up for one on its want list"
+  var before = sample()
+  before.secrets.put_groups("open", "ann", group_of("ann", "brass"))
+  expect refusal("olga", before: before, db => close_with(edit db, swap)) == rule
+
+  before.secrets.put_want_list("azul", list_with_group("ann"))
+  expect refusal("olga", before: before, db => close_with(edit db, swap)) is none
+
+  before.secrets.put_groups("open", "ann", group_of("ann", "brass", revision: 0))
+  expect refusal("olga", before: before, db => close_with(edit db, swap)) == rule
+}
+
+test "nobody receives two games from one of their groups" {
+  var before = sample(), groups = Groups { last_id: 1 }
+  before.games.insert("agricola", game_of("ann"))
+  before.games.insert("bus", game_of("bo"))
+  before.secrets.put_want_list("bus", list_of("bo", "agricola"))
+  for id in ["azul", "agricola"] { before.secrets.put_want_list(id, list_with_group("ann")) }
+  groups.names[1] = "A group"
+  for id in ["brass", "bus"] { groups.places[id] = Place { group_id: 1, revision: 1 } }
+  before.secrets.put_groups("open", "ann", Private("ann", groups))
+  two_swaps = swap + [("agricola", "bus"), ("bus", "agricola")]
+  expect refusal("olga", before: before, db => close_with(edit db, two_swaps))
+    == "nobody receives two games from one of their groups"
+}
+
 test "a game isn't given up for one in another round" {
   var before = sample()
   before.rounds.put("other", open_round)

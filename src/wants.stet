@@ -7,10 +7,13 @@ import ./fairness { accepts }
 import ./state { Groups, State }
 
 // `outdated` has the games that have been edited since they were ticked. Those ticks don't count.
-pub data WantList { key game_id: Text, wanted: List<Text> = [], outdated: List<Text> = [] }
+pub data WantList { key game_id: Text, wanted: List<Text> = [], outdated: List<Text> = [], group_ids: List<Int> = [] }
 
 // The box that says "I'd give the offered game for the wanted one".
 pub data Tick { offered_id: Text, wanted_id: Text }
+
+// The box that says "I'd give the offered game for any one in this group".
+pub data GroupTick { offered_id: Text, group_id: Int }
 
 // Gives a list for each of the user's games in the round.
 export query mine(user: User, db: State, round_id: Text) -> List<WantList> {
@@ -23,17 +26,18 @@ export query mine(user: User, db: State, round_id: Text) -> List<WantList> {
     }
   }
 
-  db.games_of(user.id, round_id).map(id => shown(db, id, access.own_want_list(db, user, id)))
+  groups = access.own_groups(db, user, round_id)
+  db.games_of(user.id, round_id).map(id => shown(db, groups, id, access.own_want_list(db, user, id)))
 }
 
-fn shown(db: State, game_id: Str, saved: state.WantList) -> WantList {
+fn shown(db: State, groups: Groups, game_id: Str, saved: state.WantList) -> WantList {
   claim result.game_id == game_id
   claim every id: Text {
     result.wanted.has(id)
       == (db.games.row(id) is some(game) and saved.ticks.get(id) == game.revision)
   }
 
-  var list = WantList { game_id }
+  var list = WantList { game_id, group_ids: saved.group_ids.keys().filter(id => groups.names.has(id)) }
   for id, revision in saved.ticks {
     game = db.games.get(id) else continue
     if game.revision == revision { list.wanted.push(id) } else { list.outdated.push(id) }
@@ -65,6 +69,18 @@ export mutation set(user: User, edit db: State, tick: Tick, seen_revision: Int, 
     _ = list.ticks.swap_remove(tick.wanted_id)
   }
 
+  db.secrets.put_want_list(tick.offered_id, Private(user.id, list))
+}
+
+// A deleted group's tick stays until this next runs. It accepts nothing, since no id is used again.
+export mutation set_group(user: User, edit db: State, tick: GroupTick, is_ticked: Bool) {
+  offered = access.game(db, user, tick.offered_id, :change)
+  groups = access.own_groups(db, user, offered.round_id)
+  _ = access.group_name(groups, tick.group_id)
+  var list = access.own_want_list(db, user, tick.offered_id)
+  list.ticks.retain((id, _) => db.games.has(id))
+  list.group_ids.retain(id => groups.names.has(id))
+  if is_ticked { list.group_ids.add(tick.group_id) } else { list.group_ids.swap_remove(tick.group_id) }
   db.secrets.put_want_list(tick.offered_id, Private(user.id, list))
 }
 

@@ -37,6 +37,10 @@ pub fn unticking(offered_id: Str, wanted_id: Str) -> ExportCall<()> {
   Server.wants.set(Tick { offered_id, wanted_id }, 1, false)
 }
 
+pub fn ticking_group(offered_id: Str, group_id: Int, is_ticked: Bool = true) -> ExportCall<()> {
+  Server.wants.set_group(GroupTick { offered_id, group_id }, is_ticked)
+}
+
 pub fn first_list(owner: TestClient, round_id: Str) -> WantList {
   copy owner.send(Server.wants.mine(round_id))[0]
 }
