@@ -41,6 +41,15 @@ def wait_for_log(pattern):
     raise TimeoutError(f"the server never logged {pattern}")
 
 
+def join(number):
+    person = Person()
+    account = {"name": f"c{number}", "email": f"c{number}@example.com", "password": PASSWORD}
+    person.call("account/join", **account)
+    code = wait_for_log(rf'to "c{number}@example\.com".*?mail: +(\w+-\w+-\w+)\n')[1]
+    person.call("account/join", **account, code=code)
+    return person
+
+
 @contextlib.contextmanager
 def serving(admin_email):
     settings = {"ADMIN_EMAIL": admin_email, "ADMIN_PASSWORD": PASSWORD, "SMTP": "log"}

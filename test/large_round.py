@@ -8,18 +8,9 @@ import random
 import time
 from concurrent.futures import ThreadPoolExecutor
 
-from built_server import PASSWORD, Person, serving, wait_for_log
+from built_server import PASSWORD, Person, join, serving
 
 COLLECTORS, GAMES, WANTED_GAMES, RANDOM_TICKS = 100, 2000, 1800, 7
-
-
-def join(number):
-    person = Person()
-    account = {"name": f"c{number}", "email": f"c{number}@example.com", "password": PASSWORD}
-    person.call("account/join", **account)
-    code = wait_for_log(rf'to "c{number}@example\.com".*?mail: +(\w+-\w+-\w+)\n')[1]
-    person.call("account/join", **account, code=code)
-    return person
 
 
 def owner(game):
