@@ -25,6 +25,8 @@ h1, h2, h3, p, label, form { overflow-wrap: anywhere }
 .columns > form { align-content: start }
 .empty > .row { justify-content: center; margin-top: 0.75rem }
 .empty dialog { text-align: start }
+.group-dialog { width: 46rem }
+.group-dialog > .stack { grid-template-columns: minmax(0, 1fr) }
 .field-pair { --column-width: 9rem; --gap: 1rem }
 .round-status { --gap: 0.4rem 0.75rem }
 .round-notes { max-width: 48rem; white-space: pre-line }

@@ -202,7 +202,7 @@ fn make_groups(user: TestClient, other: TestClient, round: Str, name: Str) {
   id = user.send(grouping(round, "Group of {name}", [first]))
   _ = user.send(Server.groups.rename(round, id, Edit.of("Group of {name}", "Set of {name}")))
   user.send(ticking_group(listed(user, round, "Spare of {name}"), id))
-  user.send(Server.groups.put_in(round, id, choice(second)))
+  user.send(Server.groups.put_in(round, id, [choice(second)]))
   user.send(Server.groups.accept(round, id, choice(first)))
   user.send(Server.groups.take_out(round, id, second))
 }

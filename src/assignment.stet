@@ -40,7 +40,9 @@ fn cheapest_answer(games: [Int], pairs: [(Int, Int)], take costs: List<u32>) -> 
 pub fn prices(wants: [List<Int>], game_count: Int, receives: [Int]) -> List<Int> {
   pairs = allowed_pairs(wants)
   edges = pairs.map(((game, other)) => (receives[game], other))
-  costs = pairs.map(((game, other)) => i32(cost(game_count, game, other) - cost(game_count, game, receives[game])))
+  costs = pairs.map(
+    ((game, other)) => i32(cost(game_count, game, other) - cost(game_count, game, receives[game]))
+  )
   network = Network.from_edges(wants.size, edges) else panic("only listed games are wanted")
   games: List<Int> = List.filled_by(wants.size, game => game)
   paths = network.bellman_ford(games, costs) catch _ { panic("more games could have moved") }
@@ -49,10 +51,16 @@ pub fn prices(wants: [List<Int>], game_count: Int, receives: [Int]) -> List<Int>
 
 // Picks by chance among the answers that are as good as `receives`. Shuffling what `solve` is given
 // wouldn't do that, since there are best answers that it reaches in no order.
-pub fn draw_lots(wants: [List<Int>], game_count: Int, receives: [Int], price_of: [Int]) -> List<Int> {
+pub fn draw_lots(
+  wants: [List<Int>],
+  game_count: Int,
+  receives: [Int],
+  price_of: [Int],
+) -> List<Int> {
   // In a best answer, everyone has one of their cheapest choices.
   var pairs = allowed_pairs(wants).filter(((game, other)) => {
-    cost(game_count, game, other) + price_of[other] == cost(game_count, game, receives[game]) + price_of[receives[game]]
+    cost(game_count, game, other) + price_of[other]
+      == cost(game_count, game, receives[game]) + price_of[receives[game]]
   })
 
   // An owner can only switch to another if a ring of others switch too. Leaving out the rest keeps

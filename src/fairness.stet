@@ -80,7 +80,9 @@ spec fn has_two_recipients(db: State, game_id: Str) -> Bool {
 spec fn shares_its_group(db: State, given_id: Str, received_id: Str) -> Bool {
   group = group_of(db, given_id, received_id) else return false
   any id: Text {
-    id != given_id and db.trades.row(id) is some(trade) and group_of(db, id, trade.received_id) == group
+    id != given_id
+      and db.trades.row(id) is some(trade)
+      and group_of(db, id, trade.received_id) == group
   }
 }
 

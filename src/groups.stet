@@ -52,18 +52,11 @@ export mutation add(
 
   id = groups.last_id + 1
   check_name_is_free(groups, id, name)
-  if games.is_empty() {
-    fail calls.invalid("Choose at least one game for the group.")
-  }
-
-  for game in games { check_can_put_in(db, user, round_id, groups, game) }
+  check_can_put_in(db, user, round_id, groups, games)
 
   groups.last_id = id
   groups.names[id] = name
-  for game in games {
-    groups.places[game.game_id] = Place { group_id: id, revision: game.seen_revision }
-  }
-
+  place_all(edit groups, id, games)
   replace_single_ticks(edit db, user, round_id, groups, games, new_group_id: id)
   save(edit db, user, round_id, groups)
   id
@@ -92,12 +85,12 @@ export mutation delete(user: User, edit db: State, round_id: Text, id: Int, seen
   save(edit db, user, round_id, groups)
 }
 
-export mutation put_in(user: User, edit db: State, round_id: Text, id: Int, game: Choice) {
+export mutation put_in(user: User, edit db: State, round_id: Text, id: Int, games: List<Choice>) {
   var groups = access.groups_to_change(db, user, round_id)
   _ = access.group_name(groups, id)
-  check_can_put_in(db, user, round_id, groups, game)
-  groups.places[game.game_id] = Place { group_id: id, revision: game.seen_revision }
-  replace_single_ticks(edit db, user, round_id, groups, [game], new_group_id: none)
+  check_can_put_in(db, user, round_id, groups, games)
+  place_all(edit groups, id, games)
+  replace_single_ticks(edit db, user, round_id, groups, games, new_group_id: none)
   save(edit db, user, round_id, groups)
 }
 
@@ -132,10 +125,16 @@ fn check_is_in(groups: Groups, id: Int, game_id: Str) {
   }
 }
 
-fn check_can_put_in(db: State, user: User, round_id: Str, groups: Groups, game: Choice) {
-  title = wanted_game(db, user, round_id, game).details.title
-  if groups.places.get(game.game_id) is some(place) {
-    fail calls.invalid("{title} is already in your group {groups.names[place.group_id]}.")
+fn check_can_put_in(db: State, user: User, round_id: Str, groups: Groups, games: [Choice]) {
+  if games.is_empty() {
+    fail calls.invalid("Choose at least one game for the group.")
+  }
+
+  for game in games {
+    title = wanted_game(db, user, round_id, game).details.title
+    if groups.places.get(game.game_id) is some(place) {
+      fail calls.invalid("{title} is already in your group {groups.names[place.group_id]}.")
+    }
   }
 }
 
@@ -149,6 +148,14 @@ fn wanted_game(db: State, user: User, round_id: Str, choice: Choice) -> state.Ga
   }
 
   game
+}
+
+fn place_all(edit groups: Groups, id: Int, games: [Choice]) {
+  require groups.names.has(id)
+
+  for game in games {
+    groups.places[game.game_id] = Place { group_id: id, revision: game.seen_revision }
+  }
 }
 
 // Takes these games off the user's lists. If they make up a new group, that's ticked wherever all

@@ -1,6 +1,7 @@
 import calls { ExportCall }
 import tasks
-import server/scenarios { TestClient, stored_rows }
+import test_tabs { css }
+import server/scenarios { TestClient, becomes_true, stored_rows }
 import ../share/details { GameDetails, RoundDetails }
 import ./account { joined, signed_in }
 import ./closing { close_round, closing_of, moves }
@@ -28,7 +29,7 @@ pub fn groups_of(owner: TestClient, round_id: Str) -> List<Group> {
 pub fn changes_to(owner: TestClient, round: Str, id: Int, held: Str, other: Str) -> List<Text> {
   [
     refusal(() => owner.send(Server.groups.rename(round, id, Edit.of("Dune", "Arrakis")))),
-    refusal(() => owner.send(Server.groups.put_in(round, id, choice(other)))),
+    refusal(() => owner.send(Server.groups.put_in(round, id, [choice(other)]))),
     refusal(() => owner.send(Server.groups.accept(round, id, choice(held)))),
     refusal(() => owner.send(Server.groups.take_out(round, id, held))),
     refusal(() => owner.send(Server.groups.delete(round, id, Seen.of("Dune")))),
@@ -45,7 +46,7 @@ test "a collector makes, renames, changes and deletes a group" {
     Club { round, ann, brass, catan, .. } = new_club()
     id = ann.send(grouping(round, "Heavy", [brass]))
     _ = ann.send(Server.groups.rename(round, id, Edit.of("Heavy", "HEAVY")))
-    ann.send(Server.groups.put_in(round, id, choice(catan)))
+    ann.send(Server.groups.put_in(round, id, [choice(catan)]))
     expect groups_of(ann, round) == [Group { id, name: "HEAVY", wanted: [brass, catan] }]
 
     for game in [copy brass, copy catan] { ann.send(Server.groups.take_out(round, id, game)) }
@@ -70,7 +71,7 @@ test "putting a game in a group removes its single ticks, and it can't be ticked
     for wanted in [copy brass, copy catan, copy bus] { ann.send(ticking(azul, wanted)) }
     retitle(bo, bus, "Bus", "Bohnanza")
     id = ann.send(grouping(round, "Heavy", [brass, listed(bo, round, "Barrage")]))
-    ann.send(Server.groups.put_in(round, id, choice(bus, revision: 2)))
+    ann.send(Server.groups.put_in(round, id, [choice(bus, revision: 2)]))
     expect first_list(ann, round) == WantList { game_id: azul, wanted: [catan] }
     expect ann.send(each(ticking(azul, brass), unticking(azul, brass))) fails e
       and e.message == "That game is in your group Heavy, so it has no box of its own."
@@ -89,7 +90,7 @@ test "an edit voids a game's place until it's accepted as it is now" {
     retitle(cy, catan, "Catan", "Clue")
     for call in [
       Server.groups.accept(round, id, choice(brass)),
-      Server.groups.put_in(round, id, choice(catan)),
+      Server.groups.put_in(round, id, [choice(catan)]),
     ] {
       expect ann.send(call) fails e and e.message.contains("has just edited")
     }
@@ -106,7 +107,7 @@ test "a game that's taken out leaves its group, and doesn't pile up in the saved
     id = ann.send(grouping(round, "Heavy", [brass]))
     games.take_out(bo, brass, "Brass")
     expect groups_of(ann, round) == [Group { id, name: "Heavy" }]
-    ann.send(Server.groups.put_in(round, id, choice(catan)))
+    ann.send(Server.groups.put_in(round, id, [choice(catan)]))
     saved = copy stored_rows("groups")[0].value
     expect saved.contains(catan) and not saved.contains(brass)
   })
@@ -363,7 +364,7 @@ test "case 5: neither an edited game nor a later copy trades until it's chosen" 
         expected = ["Azul: ann to bo", "Dune: bo to ann"]
       }
       "put in" => {
-        ann.send(Server.groups.put_in(round, id, choice(dis)))
+        ann.send(Server.groups.put_in(round, id, [choice(dis)]))
         expected = ["Azul: ann to di", "Dune: di to ann"]
       }
       else => {}
@@ -371,5 +372,115 @@ test "case 5: neither an edited game nor a later copy trades until it's chosen" 
 
     close_round(round)
     expect moves(ann, round) == expected
+  })
+}
+
+// ## Through the page
+
+test "a collector makes a group of every copy, changes it and deletes it" with test_tabs {
+  play(() => {
+    Club { round, ann, bo, cy, .. } = new_club()
+    _ = (listed(ann, round, "Dune"), listed(bo, round, "Dune"), listed(cy, round, " DÚNE"))
+    tab = ann.open_tab("/rounds/{round}")
+    tab.click("Your groups")
+    expect tab.is_visible("You have no groups in this round")
+    tab.click("New group")
+    tab.type("Group name", "Sand")
+    tab.click("Save group")
+    expect tab.is_visible("Choose at least one game for the group.")
+    tab.click("Choose all 2 copies, like bo's Dune")
+    tab.click("Save group")
+    expect tab.texts(css(".group-games .row > :first-child")) == ["bo's Dune", "cy's DÚNE"]
+    expect tab.is_visible("Not ticked on any list")
+
+    tab.click("New group")
+    expect tab.texts(css("dialog td strong")) == ["Brass", "Catan"]
+      and tab.value("Group name") == ""
+    tab.click("Choose bo's Brass")
+    tab.type("Group name", "SAND")
+    tab.click("Save group")
+    expect tab.is_visible("You already have a group with that name in this round.")
+    tab.click("Cancel")
+
+    tab.click("Rename Sand")
+    tab.type("Group name", "Spice")
+    tab.click("Save")
+    tab.click("Take out bo's Dune")
+    expect tab.is_visible("In none of your groups: bo's Dune.")
+    tab.click("Delete Spice")
+    tab.click("Delete")
+    expect tab.is_visible("You have no groups in this round")
+  })
+}
+
+test "case 4: the page names each list that will lose or gain a game" with test_tabs {
+  play(() => {
+    (ann, bo, cy) = (joined("ann"), joined("bo"), joined("cy"))
+    Dunes { round, azul, brass, cys, .. } = two_dunes(signed_in("admin"), ann, bo, cy)
+    (hive, bus) = (listed(bo, round, "Hive"), listed(bo, round, "Bus"))
+    for call in [unticking(brass, cys), ticking(brass, hive), ticking(azul, bus)] { ann.send(call) }
+    (tab, changes) = (ann.open_tab("/rounds/{round}/groups"), css(".list-changes p"))
+    tab.click("New group")
+    tab.click("Choose bo's Dune")
+    expect tab.count(changes) == 0
+    tab.click("Choose cy's DUNE")
+    expect tab.texts(changes) == ["The list for Brass will lose bo's Dune."]
+    tab.type("Group name", "Dune")
+    tab.click("Save group")
+    expect tab.is_visible("Ticked for Azul")
+
+    _ = ann.send(Server.games.add(round, GameDetails { title: "Brass", condition: :sealed }))
+    expect becomes_true(5s, () => tab.is_visible("7 games from 3 collectors"))
+    tab.click("Put games in Dune")
+    tab.click("Choose bo's Hive")
+    tab.click("Choose bo's Bus")
+    expect tab.texts(changes) == [
+      "The list for Azul will gain bo's Hive.",
+      "The list for Brass (Good) will lose bo's Hive.",
+    ]
+    tab.click("Save group")
+    expect groups_of(ann, round)[0].wanted.size == 4
+  })
+}
+
+test "case 5: the page marks an edited game, and points out a later copy" with test_tabs {
+  play(() => {
+    Changed { round, ann, id, bos, dis } = changed_games()
+    tab = ann.open_tab("/rounds/{round}/groups")
+    expect tab.texts(css(".group-games span")) == ["bo's Dune", "Good", "Edited since you chose it"]
+    expect tab.is_visible("No lid") and tab.is_visible("In none of your groups: di's Dune.")
+    tab.click("Accept bo's Dune again")
+    tab.click("Review the copies for Either")
+    expect tab.is_visible("The list for Azul will gain di's Dune.")
+    tab.click("Save group")
+    expect groups_of(ann, round) == [Group { id, name: "Either", wanted: [bos, dis] }]
+    expect tab.count(css(".loose-copies")) == 0 and not tab.is_visible("Edited since you chose it")
+  })
+}
+
+test "a game that's edited while it's being chosen has to be chosen again" with test_tabs {
+  play(() => {
+    Club { round, ann, bo, brass, .. } = new_club()
+    tab = ann.open_tab("/rounds/{round}/groups")
+    tab.click("New group")
+    tab.type("Group name", "Heavy")
+    tab.click("Choose bo's Brass")
+    retitle(bo, brass, "Brass", "Uno")
+    expect becomes_true(5s, () => tab.is_visible("Leave out bo's Uno"))
+    tab.click("Save group")
+    expect tab.is_visible("Its owner has just edited Uno. Read it again before you choose it.")
+    tab.click("Choose bo's Uno")
+    tab.click("Save group")
+    expect groups_of(ann, round).map(group => copy group.wanted) == [[brass]]
+  })
+}
+
+test "a closed round's groups are shown, with nothing to press" with test_tabs {
+  play(() => {
+    Changed { round, ann, .. } = changed_games()
+    close_round(round)
+    tab = ann.open_tab("/rounds/{round}/groups")
+    expect tab.is_visible("Ticked for Azul") and tab.is_visible("bo's Dune")
+    expect tab.count(css("[role=tabpanel] button")) == 0 and tab.count(css(".loose-copies")) == 0
   })
 }

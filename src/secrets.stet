@@ -1,13 +1,13 @@
 // The want lists, the groups and the addresses. Even whether a game has a list is a secret, so no
-// other module can reach these tables but by the three methods that return them, and main.stet lists
-// who may call those. Add nothing here that tells its caller anything else about them.
+// other module can reach these tables but by the three methods that return them, and main.stet
+// lists who may call those. Add nothing here that tells its caller anything else about them.
 import server/private_rows { Private }
 import server/store
 import ./state { Address, Groups, WantList }
 
 pub type Secrets {
-  addresses: store.Table<Text, Private<Address>> = store.Table(),    // by user id
-  want_lists: store.Table<Text, Private<WantList>> = store.Table(),  // by the offered game's id
+  addresses: store.Table<Text, Private<Address>> = store.Table(),      // by user id
+  want_lists: store.Table<Text, Private<WantList>> = store.Table(),    // by the offered game's id
   groups: store.Table<(Text, Text), Private<Groups>> = store.Table(),  // by round and user id
 }
 

@@ -7,7 +7,12 @@ import ./fairness { accepts }
 import ./state { Groups, State }
 
 // `outdated` has the games that have been edited since they were ticked. Those ticks don't count.
-pub data WantList { key game_id: Text, wanted: List<Text> = [], outdated: List<Text> = [], group_ids: List<Int> = [] }
+pub data WantList {
+  key game_id: Text,
+  wanted: List<Text> = [],
+  outdated: List<Text> = [],
+  group_ids: List<Int> = [],
+}
 
 // The box that says "I'd give the offered game for the wanted one".
 pub data Tick { offered_id: Text, wanted_id: Text }
@@ -27,7 +32,8 @@ export query mine(user: User, db: State, round_id: Text) -> List<WantList> {
   }
 
   groups = access.own_groups(db, user, round_id)
-  db.games_of(user.id, round_id).map(id => shown(db, groups, id, access.own_want_list(db, user, id)))
+  db.games_of(user.id, round_id)
+    .map(id => shown(db, groups, id, access.own_want_list(db, user, id)))
 }
 
 fn shown(db: State, groups: Groups, game_id: Str, saved: state.WantList) -> WantList {
@@ -37,7 +43,11 @@ fn shown(db: State, groups: Groups, game_id: Str, saved: state.WantList) -> Want
       == (db.games.row(id) is some(game) and saved.ticks.get(id) == game.revision)
   }
 
-  var list = WantList { game_id, group_ids: saved.group_ids.keys().filter(id => groups.names.has(id)) }
+  var list = WantList {
+    game_id,
+    group_ids: saved.group_ids.keys().filter(id => groups.names.has(id)),
+  }
+
   for id, revision in saved.ticks {
     game = db.games.get(id) else continue
     if game.revision == revision { list.wanted.push(id) } else { list.outdated.push(id) }
@@ -80,7 +90,12 @@ export mutation set_group(user: User, edit db: State, tick: GroupTick, is_ticked
   var list = access.own_want_list(db, user, tick.offered_id)
   list.ticks.retain((id, _) => db.games.has(id))
   list.group_ids.retain(id => groups.names.has(id))
-  if is_ticked { list.group_ids.add(tick.group_id) } else { list.group_ids.swap_remove(tick.group_id) }
+  if is_ticked {
+    list.group_ids.add(tick.group_id)
+  } else {
+    list.group_ids.swap_remove(tick.group_id)
+  }
+
   db.secrets.put_want_list(tick.offered_id, Private(user.id, list))
 }
 

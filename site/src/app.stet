@@ -5,6 +5,7 @@ import site
 import ./layout { Layout }
 import ./account_screen
 import ./games_screen
+import ./groups_screen
 import ./loops_screen
 import ./my_games_screen
 import ./note_screen

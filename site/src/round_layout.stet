@@ -12,6 +12,7 @@ table Tab | label: Str        | is_result: Bool {
   loops   | "Loops"           | true
   games   | "All games"       | false
   mine    | "Your want lists" | false
+  groups  | "Your groups"     | false
 }
 
 pub view RoundLayout(id: Text, children: view()) at "/rounds/{id}" in Shell {

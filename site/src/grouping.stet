@@ -1,0 +1,92 @@
+// What the screens work out from a collector's groups and want lists.
+import ../../share/details { GroupName, rough_key }
+import ../../src/games { Game }
+import ../../src/groups
+import ../../src/wants { WantList }
+
+// `outdated` has the ids of those of its games that have been edited since they were chosen.
+// `loose_copies` are other people's games that have one of its titles, and are in no group.
+pub data Group {
+  key id: Int,
+  name: GroupName,
+  games: List<Game>,
+  outdated: Set<Text>,
+  loose_copies: List<Game>,
+}
+
+pub fn with_games(saved: [groups.Group], listed: [Game]) -> List<Group> {
+  if saved.is_empty() { return [] }
+  var holders = Map<Text, Int>(), loose = Map<Text, List<Game>>()
+  for at, group in saved {
+    for id in group.wanted + group.outdated { holders[id] = at }
+  }
+
+  var shown = saved.map(group => {
+    Group {
+      id: group.id,
+      name: group.name,
+      games: [],
+      outdated: Set.of(group.outdated),
+      loose_copies: [],
+    }
+  })
+
+  for game in listed {
+    if holders.get(game.id) is some(at) {
+      shown[at].games.push(game)
+    } else if not game.is_mine {
+      loose.get_or_insert(title_key(game), []).push(game)
+    }
+  }
+
+  for edit group in shown {
+    for title in Set.of(group.games.map(title_key)) {
+      if loose.get(title) is some(copies) { group.loose_copies.extend(copies) }
+    }
+  }
+
+  shown
+}
+
+pub fn title_key(game: Game) -> Text { rough_key(game.details.title) }
+
+pub fn whose(game: Game) -> Text { "{game.owner}'s {game.details.title}" }
+
+// Returns the games that can be ticked singly, or put in a group.
+pub fn ungrouped(listed: [Game], groups: [Group]) -> List<Game> {
+  grouped = Set.of(groups.flat_map(group => group.games.map(game => copy game.id)))
+  listed.filter(game => not game.is_mine and not grouped.has(game.id))
+}
+
+// `game_id` is the offered game's.
+pub data ListChange { key game_id: Text, is_gain: Bool, games: List<Game> }
+
+// Returns what putting these games in a group would do to each list that it would change. The
+// group's id is none if it's a new one.
+pub fn list_changes(lists: [WantList], group_id: Int?, chosen: [Game]) -> List<ListChange> {
+  lists.filter_map(list => {
+    ticked = Set.of(list.wanted)
+    has_group = if group_id is some(id) {
+      list.group_ids.has(id)
+    } else {
+      chosen.all(game => ticked.has(game.id))
+    }
+
+    games = chosen.filter(game => ticked.has(game.id) != has_group)
+    if games.is_empty() { return none }
+    some(ListChange { game_id: list.game_id, is_gain: has_group, games })
+  })
+}
+
+// Names one of the collector's own games, with its condition and notes if they have two of it.
+pub fn list_name(listed: [Game], game_id: Str) -> Text {
+  own = listed.filter(game => game.is_mine)
+  game = own.first_where(it => it.id == game_id) else return "a removed game"
+  (title, condition, notes) = (game.details.title, game.details.condition, game.details.notes)
+  if own.count(other => title_key(other) == title_key(game)) == 1 { return title }
+  if notes.is_blank() {
+    "{title} ({condition.label})"
+  } else {
+    "{title} ({condition.label}: {notes})"
+  }
+}
