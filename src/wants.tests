@@ -2,9 +2,11 @@ import calls { ExportCall }
 import tasks
 import test_tabs { css }
 import server/scenarios { TestClient, becomes_true, stored_rows, wait }
-import ../share/details { GameDetails }
+import ../share/details { Condition, GameDetails }
 import ./account { joined, signed_in }
+import ./closing { close_round }
 import ./games { listed, retitle, take_out }
+import ./groups { Changed, changed_games, grouping }
 import ./main { play }
 import ./rounds { started_round }
 
@@ -239,5 +241,119 @@ test "listing a game opens its want list" with test_tabs {
     }
 
     expect tab.is_visible("Nobody else has listed a game yet.")
+  })
+}
+
+const boxes = css("td strong")
+
+test "a group is one box on each list, which the count and Only ticked take in" with test_tabs {
+  play(() => {
+    Club { round, ann, bo, brass, .. } = new_club()
+    _ = listed(ann, round, "Agricola")
+    hive = bo.send(Server.games.add(round, GameDetails {
+      title: "Hive",
+      condition: :worn,
+      notes: "No bag",
+    }))
+
+    _ = ann.send(grouping(round, "Either", [brass, hive]))
+    tab = ann.open_tab("/rounds/{round}/mine")
+    expect tab.texts(boxes) == ["Catan", "Either"] and tab.count(css("td input")) == 2
+    expect tab.texts(css(".group-games :is(span, small)"))
+      == ["bo's Brass", "Good", "bo's Hive", "Worn", "No bag"]
+    tab.click("Accept one from Either")
+    tab.click("Accept Catan from cy")
+    expect tab.texts(css(".game-choice small")) == ["2 ticked", "Nothing ticked"]
+
+    tab.click("Accept Catan from cy")
+    tab.click("Only ticked")
+    expect tab.texts(boxes) == ["Either"]
+    tab.click("Want list for Agricola")
+    expect not tab.is_checked("Accept one from Either")
+    tab.click("Only ticked")
+    expect tab.texts(boxes).is_empty()
+
+    close_round(round)
+    tab.visit("/rounds/{round}/mine")
+    expect tab.texts(boxes) == ["Either"] and tab.is_disabled("Accept one from Either")
+  })
+}
+
+test "a search or a filter finds a group by any of its games" with test_tabs {
+  play(() => {
+    Club { round, ann, bo, cy, brass, .. } = new_club()
+    details = GameDetails { title: "Hive", genre: :two_player, condition: :worn, notes: "No bag" }
+    _ = listed(bo, round, "Bus")
+    _ = ann.send(grouping(round, "Either", [brass, cy.send(Server.games.add(round, details))]))
+    tab = ann.open_tab("/rounds/{round}/mine")
+    for words in ["either", "hive", "brass", "bag", "worn", "cy hive"] {
+      tab.type("Search", words)
+      expect becomes_true(2s, () => tab.texts(boxes) == ["Either"])
+      tab.type("Search", "catan")
+      expect becomes_true(2s, () => tab.texts(boxes) == ["Catan"])
+    }
+
+    tab.type("Search", "")
+    tab.click(css(".want-list button:not(th *)", text: "Condition"))
+    (worn, good) = (css("label", text: "Worn 1"), css("label", text: "Good 3"))
+    tab.click(worn)
+    expect becomes_true(2s, () => tab.texts(boxes) == ["Either"])
+    tab.click(good)
+    tab.click(worn)
+    expect tab.texts(boxes) == ["Bus", "Catan", "Either"]
+  })
+}
+
+test "a grouped game's own dialog ticks its group" with test_tabs {
+  play(() => {
+    Club { round, ann, azul, brass, catan, .. } = new_club()
+    id = ann.send(grouping(round, "Either", [brass, catan]))
+    tab = ann.open_tab("/rounds/{round}")
+    tab.click("Open Catan")
+    expect tab.is_visible("Which of your games would you give for any one of them?")
+    tab.click("Give Azul")
+    tab.click("Done")
+    expect tab.texts(css(".game-card button")) == ["Details", "On 1 list", "On 1 list"]
+    expect first_list(ann, round) == WantList { game_id: azul, group_ids: [id] }
+  })
+}
+
+test "case 4: a tab that was open before can't tick a grouped game singly" with test_tabs {
+  play(() => {
+    Club { round, ann, azul, brass, .. } = new_club()
+    tab = ann.open_tab("/rounds/{round}/mine")
+    tab.set_network(:late_request(5s))
+    tab.click("Accept Brass from bo")
+    _ = ann.send(grouping(round, "Heavy", [brass]))
+    tab.set_network(:ok)
+    wait(7s)
+    expect tab.has_text(css("body"), "That game is in your group Heavy")
+    expect first_list(ann, round) == WantList { game_id: azul }
+  })
+}
+
+test "case 5: a want list says what has changed in a group" with test_tabs {
+  play(() => {
+    Changed { round, ann, .. } = changed_games()
+    tab = ann.open_tab("/rounds/{round}/mine")
+    expect tab.is_visible("1 ticked, 1 edited since")
+    expect tab.is_visible("Your group Either won't bring bo's Dune until you accept the edit.")
+    expect tab.is_visible("Edited since you chose it")
+    expect tab.is_visible("In none of your groups: di's Dune.")
+    tab.click("All games")
+    expect tab.texts(css(".game-card button")) == ["Details", "Want it", "Want it"]
+  })
+}
+
+test "a want list sorts by condition, from the best" with test_tabs {
+  play(() => {
+    Club { round, ann, bo, .. } = new_club()
+    for (title, condition) in [("Hive", Condition.incomplete), ("Uno", :sealed), ("Bus", :worn)] {
+      _ = bo.send(Server.games.add(round, GameDetails { title, condition }))
+    }
+
+    tab = ann.open_tab("/rounds/{round}/mine")
+    tab.click(css("th button", text: "Condition"))
+    expect tab.texts(boxes) == ["Uno", "Brass", "Catan", "Bus", "Hive"]
   })
 }

@@ -4,10 +4,14 @@ import ../../src/games { Game }
 import ../../src/wants { WantList }
 import ./game_forms { GameButtons }
 import ./game_views { ConditionBadge, GameBox, GameSummary }
-import ./tick_box { TickBox }
+import ./group_views { GroupGames }
+import ./grouping { Group }
+import ./tick_box { GroupBox, TickBox }
 
+// `group` is the collector's own that has the game, if any. The boxes are then that group's.
 pub view GameDialog(
   game: Game,
+  group: Group?,
   lists: List<WantList>,
   listed: List<Game>,
   is_open: Bool,
@@ -16,7 +20,9 @@ pub view GameDialog(
   <dialog.Dialog aria-label={game.details.title} on.close={on.close()}>
     <div class="stack">
       <GameSummary details={game.details}><p>"Listed by {game.owner}"</p></GameSummary>
-      if is_open and not game.is_mine { <Offers wanted={game} lists={lists} listed={listed}/> }
+      if is_open and not game.is_mine {
+        <Offers wanted={game} group={group} lists={lists} listed={listed}/>
+      }
       <div class="row">
         <GameButtons game={game}/>
         <button class="primary end" autofocus on.click={on.close()}>"Done"</button>
@@ -25,18 +31,35 @@ pub view GameDialog(
   </dialog.Dialog>
 }
 
-view Offers(wanted: Game, lists: List<WantList>, listed: List<Game>) {
+view Offers(wanted: Game, group: Group?, lists: List<WantList>, listed: List<Game>) {
+  if group is some(holder) {
+    <p>
+      "It's in your group " <strong>{holder.name}</strong> ", which brings at most one of these."
+    </p>
+    <GroupGames group={holder} is_open={true}/>
+  }
   <fieldset>
-    <legend>"Which of your games would you give for it?"</legend>
+    <legend>
+      "Which of your games would you give for {if group is none { "it" } else { "any one of them" }}?"
+    </legend>
     for list in lists {
       offered = listed.first_where(it => it.id == list.game_id) else continue
       <label class="tick-row">
-        <TickBox
-          list={list}
-          wanted={wanted}
-          aria-label="Give {offered.details.title}"
-          aria-describedby="copy-{offered.id}"
-        />
+        if group is some(holder) {
+          <GroupBox
+            list={list}
+            group_id={holder.id}
+            aria-label="Give {offered.details.title}"
+            aria-describedby="copy-{offered.id}"
+          />
+        } else {
+          <TickBox
+            list={list}
+            wanted={wanted}
+            aria-label="Give {offered.details.title}"
+            aria-describedby="copy-{offered.id}"
+          />
+        }
         <GameBox genre={offered.details.genre}/>
         <span>
           <strong>{offered.details.title}</strong>

@@ -4,12 +4,14 @@ import icons { Icon }
 import extra/data_table
 import widgets/toasts
 import ../../src/games { Game }
+import ../../src/groups
 import ../../src/rounds
 import ../../src/wants
 import ./game_columns { game_columns }
 import ./game_dialog { GameDialog }
 import ./game_forms { ListGameButton }
 import ./game_views { GameSummary }
+import ./grouping { group_holding, lists_accepting, with_games }
 import ./layout { Empty }
 import ./round_layout { RoundLayout }
 
@@ -17,6 +19,8 @@ view GamesScreen(id: Text) at "/rounds/{id}" in RoundLayout {
   live round = await Server.rounds.one(id)
   live listed = await Server.games.list(id)
   live lists = await Server.wants.mine(id)
+  live saved_groups = await Server.groups.mine(id)
+  live own_groups = with_games(@saved_groups, @listed)
   live is_open = @round.closed_at is none
   live table =
     data_table.table(@listed, game => game.id, game_columns(), default_sort: "details.title")
@@ -44,7 +48,7 @@ view GamesScreen(id: Text) at "/rounds/{id}" in RoundLayout {
       for row in @table.page key row.id {
         <GameCard
           game={row.record}
-          tick_count={@lists.count(list => list.wanted.has(row.id))}
+          tick_count={lists_accepting(@lists, @own_groups, row.id)}
           is_open={@is_open}
           on.open={@opened_id = row.id}
         />
@@ -55,6 +59,7 @@ view GamesScreen(id: Text) at "/rounds/{id}" in RoundLayout {
   if @listed.first_where(game => game.id == @opened_id) is some(opened) {
     <GameDialog
       game={opened}
+      group={group_holding(@own_groups, opened.id)}
       lists={@lists}
       listed={@listed}
       is_open={@is_open}

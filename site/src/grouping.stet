@@ -58,6 +58,18 @@ pub fn ungrouped(listed: [Game], groups: [Group]) -> List<Game> {
   listed.filter(game => not game.is_mine and not grouped.has(game.id))
 }
 
+pub fn group_holding(groups: [Group], game_id: Str) -> read Group? {
+  from groups
+
+  groups.first_where(group => group.games.any(game => game.id == game_id))
+}
+
+// Returns how many lists accept a game, singly or through its group.
+pub fn lists_accepting(lists: [WantList], groups: [Group], game_id: Str) -> Int {
+  group = group_holding(groups, game_id) else return lists.count(list => list.wanted.has(game_id))
+  if group.outdated.has(game_id) { 0 } else { lists.count(list => list.group_ids.has(group.id)) }
+}
+
 // `game_id` is the offered game's.
 pub data ListChange { key game_id: Text, is_gain: Bool, games: List<Game> }
 

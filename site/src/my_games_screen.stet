@@ -4,16 +4,20 @@ import ../../src/rounds
 import ../../src/wants { WantList }
 import ./game_forms { GameButtons, ListGameButton, RelistMenu }
 import ./game_views { GameBox, GameSummary }
+import ./grouping { Group, with_games }
 import ./layout { Empty }
 import ./profile_form { AddressReminder }
 import ./round_layout { RoundLayout }
 import ./want_table { WantTable }
+import ../../src/groups
 
 // `game` is the chosen one's id, which is kept in the address.
 view MyGamesScreen(id: Text, edit game: Text = "") at "/rounds/{id}/mine" in RoundLayout {
   live round = await Server.rounds.one(id)
   live listed = await Server.games.list(id)
   live lists = await Server.wants.mine(id)
+  live saved_groups = await Server.groups.mine(id)
+  live own_groups = with_games(@saved_groups, @listed)
   live is_open = @round.closed_at is none
   live chosen = @lists.get(@lists.find_where(list => list.game_id == @game) else 0)
 
@@ -25,6 +29,7 @@ view MyGamesScreen(id: Text, edit game: Text = "") at "/rounds/{id}/mine" in Rou
           <GameChoice
             game={own}
             list={choice}
+            groups={@own_groups}
             aria-pressed={own.id == offered.id}
             on.click={@game = own.id}
           />
@@ -38,7 +43,14 @@ view MyGamesScreen(id: Text, edit game: Text = "") at "/rounds/{id}/mine" in Rou
         <GameSummary details={offered.details}>
           <div class="row"><GameButtons game={offered}/></div>
         </GameSummary>
-        <WantTable offered={offered} list={list} lists={@lists} listed={@listed}/>
+        <WantTable
+          round_id={id}
+          offered={offered}
+          list={list}
+          lists={@lists}
+          groups={@own_groups}
+          listed={@listed}
+        />
       </div>
     </div>
   } else {
@@ -58,14 +70,18 @@ view ListingButtons(round_id: Text, on.listed: Text) {
   </div>
 }
 
-view GameChoice(game: Game, list: WantList, ...button) {
+view GameChoice(game: Game, list: WantList, groups: List<Group>, ...button) {
+  live ticked = list.wanted.size + list.group_ids.size
+  live edited = list.outdated.size
+    + groups.sum(group => if list.group_ids.has(group.id) { group.outdated.size } else { 0 })
+
   <button class="plain game-choice" aria-label="Want list for {game.details.title}" ...>
     <GameBox genre={game.details.genre}/>
     <span class="words">
       <strong>{game.details.title}</strong>
-      <small class.warning={list.wanted.is_empty() or not list.outdated.is_empty()}>
-        if list.wanted.is_empty() { "Nothing ticked" } else { "{list.wanted.size} ticked" }
-        if not list.outdated.is_empty() { ", {list.outdated.size} edited since" }
+      <small class.warning={@ticked == 0 or @edited > 0}>
+        if @ticked == 0 { "Nothing ticked" } else { "{@ticked} ticked" }
+        if @edited > 0 { ", {@edited} edited since" }
       </small>
     </span>
   </button>

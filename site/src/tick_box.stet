@@ -1,5 +1,5 @@
 import ../../src/games { Game }
-import ../../src/wants { Tick, WantList }
+import ../../src/wants { GroupTick, Tick, WantList }
 
 // The box that puts `wanted` on a want list. It shows a press at once, and goes back if the server
 // refuses it.
@@ -11,6 +11,20 @@ pub view TickBox(list: WantList, wanted: Game, ...input) {
     type="checkbox"
     checked={@is_ticked}
     on.change={Server.wants.set(@tick, wanted.revision, checked)}
+    ...
+  />
+}
+
+// The same for a group.
+pub view GroupBox(list: WantList, group_id: Int, ...input) {
+  live tick = GroupTick { offered_id: list.game_id, group_id }
+  live is_ticked =
+    Server.wants.set_group.pending_for(@tick)?.is_ticked else list.group_ids.has(group_id)
+
+  <input
+    type="checkbox"
+    checked={@is_ticked}
+    on.change={Server.wants.set_group(@tick, checked)}
     ...
   />
 }

@@ -1,4 +1,5 @@
-// One want list, as a table of other people's games with a box beside each.
+// One want list, as a table of other people's games and this collector's groups, with a box beside
+// each.
 import icons { Icon }
 import locale
 import extra/data_table { DataTable }
@@ -7,15 +8,26 @@ import ../../src/games { Game }
 import ../../src/wants { Tick, WantList }
 import ./game_columns { game_columns }
 import ./game_views { ConditionBadge, GameBox }
-import ./tick_box { TickBox }
+import ./group_views { GroupGames }
+import ./grouping { Group, ungrouped, whose }
+import ./tick_box { GroupBox, TickBox }
+import ./want_rows { game_row, group_row }
 
 // `lists` has all of this collector's want lists, and `listed` all of the round's games.
-pub view WantTable(offered: Game, list: WantList, lists: List<WantList>, listed: List<Game>) {
+pub view WantTable(
+  round_id: Text,
+  offered: Game,
+  list: WantList,
+  lists: List<WantList>,
+  groups: List<Group>,
+  listed: List<Game>,
+) {
   var shows_only_ticked = false
   live shows_all = offered.may_edit and not @shows_only_ticked
-  live rows = listed.filter(game => not game.is_mine and (@shows_all or list.wanted.has(game.id)))
-  live table =
-    data_table.table(@rows, game => game.id, game_columns(), default_sort: "details.title")
+  live singles = ungrouped(listed, groups).filter(game => @shows_all or list.wanted.has(game.id))
+  live shown_groups = groups.filter(group => @shows_all or list.group_ids.has(group.id))
+  live rows = @shown_groups.map(group_row) + @singles.map(game_row)
+  live table = data_table.table(@rows, row => row.id, game_columns(), default_sort: "details.title")
 
   <hgroup>
     <h2>
@@ -27,7 +39,9 @@ pub view WantTable(offered: Game, list: WantList, lists: List<WantList>, listed:
       if offered.may_edit { " You get one game that you tick, or keep yours." }
     </p>
   </hgroup>
-  if offered.may_edit { <Warnings list={list} lists={lists} listed={listed}/> }
+  if offered.may_edit {
+    <Warnings round_id={round_id} list={list} lists={lists} groups={groups} listed={listed}/>
+  }
   <DataTable
     table={@table}
     label="Other people's games"
@@ -40,11 +54,22 @@ pub view WantTable(offered: Game, list: WantList, lists: List<WantList>, listed:
         </label>
       }
     }
-    view cell(game, field) {
-      match field {
-        "details.title" => <WantedGame list={list} game={game} is_frozen={not offered.may_edit}/>
-        "details.condition" => <ConditionBadge condition={game.details.condition}/>
-        else => "{@table.cell_text(game, field)}"
+    view cell(row, field) {
+      if groups.first_where(it => it.id == row.group_id) is some(group) {
+        if field == "details.title" {
+          <WantedGroup
+            round_id={round_id}
+            list={list}
+            group={group}
+            is_frozen={not offered.may_edit}
+          />
+        }
+      } else if listed.first_where(it => it.id == row.id) is some(game) {
+        match field {
+          "details.title" => <WantedGame list={list} game={game} is_frozen={not offered.may_edit}/>
+          "details.condition" => <ConditionBadge condition={game.details.condition}/>
+          else => "{@table.cell_text(row, field)}"
+        }
       }
     }
   </DataTable>
@@ -63,7 +88,31 @@ view WantedGame(list: WantList, game: Game, is_frozen: Bool) {
   </label>
 }
 
-view Warnings(list: WantList, lists: List<WantList>, listed: List<Game>) {
+view WantedGroup(round_id: Text, list: WantList, group: Group, is_frozen: Bool) {
+  <div class="wanted-group">
+    <label class="tick-row">
+      <GroupBox
+        list={list}
+        group_id={group.id}
+        disabled={is_frozen}
+        aria-label="Accept one from {group.name}"
+      />
+      <Icon name={icons.layers}/>
+      <span><strong>{group.name}</strong><small>"Your group: at most one of these"</small></span>
+    </label>
+    <GroupGames group={group} is_open={not is_frozen}>
+      <a href="/rounds/{round_id}/groups">"Review your groups"</a>
+    </GroupGames>
+  </div>
+}
+
+view Warnings(
+  round_id: Text,
+  list: WantList,
+  lists: List<WantList>,
+  groups: List<Group>,
+  listed: List<Game>,
+) {
   live doubled = doubled_titles(list, lists, listed)
 
   for game in listed if list.outdated.has(game.id) {
@@ -79,6 +128,15 @@ view Warnings(list: WantList, lists: List<WantList>, listed: List<Game>) {
       >
         "Forget it"
       </button>
+    </div>
+  }
+  for group in groups if list.group_ids.has(group.id) and not group.outdated.is_empty() {
+    edited = group.games.filter(game => group.outdated.has(game.id)).map(whose)
+    <div class="alert warning row">
+      <p>
+        "Your group {group.name} won't bring {locale.list(edited, :disjunction)} until you accept the edit."
+      </p>
+      <a class="button small end" href="/rounds/{round_id}/groups">"Review your groups"</a>
     </div>
   }
   if not @doubled.is_empty() {
