@@ -413,6 +413,30 @@ test "a collector makes a group of every copy, changes it and deletes it" with t
   })
 }
 
+test "case 1: the warning's button groups both copies, and the warning goes" with test_tabs {
+  play(() => {
+    (ann, bo, cy) = (joined("ann"), joined("bo"), joined("cy"))
+    Dunes { round, azul, bos, cys, .. } = two_dunes(signed_in("admin"), ann, bo, cy)
+    spare = listed(cy, round, "Dune")
+    (tab, warning) = (ann.open_tab("/rounds/{round}/mine"), css(".want-list .alert"))
+    expect tab.has_text(warning, "You could get two copies of DUNE,")
+    tab.click("Ask for just one DUNE")
+    expect tab.value("Group name") == "DUNE" and tab.count(css(".list-changes p")) == 0
+    expect tab.texts(css("dialog td strong")).sorted() == ["DUNE", "Dune"]
+    tab.click("Save group")
+    expect groups_of(ann, round).map(group => copy group.wanted) == [[bos, cys]]
+    for title in ["Brass", "Azul"] {
+      tab.click("Want list for {title}")
+      expect tab.is_checked("Accept one from DUNE") and tab.count(warning) == 0
+    }
+
+    // A copy outside the group brings the warning back, but not its button.
+    ann.send(ticking(azul, spare))
+    expect becomes_true(5s, () => tab.count(warning) == 1)
+    expect tab.count(css(".group-copies")) == 0
+  })
+}
+
 test "case 4: the page names each list that will lose or gain a game" with test_tabs {
   play(() => {
     (ann, bo, cy) = (joined("ann"), joined("bo"), joined("cy"))

@@ -1,13 +1,15 @@
 // Shows each screen on a phone, with the longest titles and names that can be typed.
 import test_tabs { BrowserTab, css }
 import server/scenarios
+import ../share/details { GameDetails }
 import ./account { joined, signed_in }
-import ./closing { closing_of }
+import ./closing { close_round, closing_of }
 import ./games { listed, retitle }
+import ./groups { grouping }
 import ./main { play }
 import ./profile { renaming }
 import ./rounds { started_round }
-import ./wants { ticking }
+import ./wants { ticking, ticking_group }
 
 // Returns `screen` if anything on it spills out of its box, is cut off or has to be scrolled to.
 fn spills(tab: BrowserTab, screen: Str) -> List<Text> {
@@ -64,6 +66,46 @@ test "the longest titles and names fit every screen of a phone" with scenarios, 
     tab.visit(summer)
     tab.click("List one again")
     spilled += spills(tab, "leftovers")
+    expect spilled == []
+  })
+}
+
+test "groups fit a phone too, with the longest names, titles and notes" with scenarios, test_tabs {
+  set_time_limit(5m)
+  play(() => {
+    (title, other_title, name) = ("W".repeat(100), "Q".repeat(100), "G".repeat(100))
+    (ann, bo, round) = (joined("ann"), joined("bo"), started_round())
+    _ = bo.send(renaming("bo", "M".repeat(100)))
+    (first, second) = (listed(ann, round, title), listed(ann, round, title))
+    wordy = bo.send(Server.games.add(round, GameDetails { title, notes: "N".repeat(1_000) }))
+    edited = listed(bo, round, title)
+    ann.send(ticking_group(first, ann.send(grouping(round, name, [wordy, edited]))))
+    retitle(bo, edited, title, other_title)
+
+    // These are pointed out by the group, and bring up the warning with its button.
+    for offered in [first, second] { ann.send(ticking(offered, listed(bo, round, other_title))) }
+    tab = ann.open_tab("/rounds/{round}/mine")
+    tab.resize(390, 800)
+    var spilled = spills(tab, "want-lists")
+    tab.click("Ask for just one {other_title}")
+    expect tab.count(css(".list-changes p")) == 2
+    spilled += spills(tab, "new-group")
+    tab.click("Cancel")
+
+    tab.visit("/rounds/{round}")
+    tab.click(css(".game-card.wanted:has(.notes) button"))
+    spilled += spills(tab, "grouped-game")
+    tab.visit("/rounds/{round}/groups")
+    spilled += spills(tab, "groups")
+    for button in ["Put games in {name}", "Rename {name}", "Delete {name}"] {
+      tab.click(button)
+      spilled += spills(tab, button)
+      tab.click("Cancel")
+    }
+
+    close_round(round)
+    tab.visit("/rounds/{round}/groups")
+    spilled += spills(tab, "closed")
     expect spilled == []
   })
 }

@@ -3,11 +3,12 @@
 import icons { Icon }
 import locale
 import extra/data_table { DataTable }
-import ../../share/details { rough_key }
 import ../../src/games { Game }
 import ../../src/wants { Tick, WantList }
+import ./doubled { doubled_titles }
 import ./game_columns { game_columns }
 import ./game_views { ConditionBadge, GameBox }
+import ./group_forms { GroupDialog, Opening }
 import ./group_views { GroupGames }
 import ./grouping { Group, ungrouped, whose }
 import ./tick_box { GroupBox, TickBox }
@@ -113,7 +114,8 @@ view Warnings(
   groups: List<Group>,
   listed: List<Game>,
 ) {
-  live doubled = doubled_titles(list, lists, listed)
+  live doubles = doubled_titles(list, lists, groups, listed)
+  var opening: Opening? = none
 
   for game in listed if list.outdated.has(game.id) {
     tick = Tick { offered_id: list.game_id, wanted_id: game.id }
@@ -139,30 +141,29 @@ view Warnings(
       <a class="button small end" href="/rounds/{round_id}/groups">"Review your groups"</a>
     </div>
   }
-  if not @doubled.is_empty() {
-    <p class="alert">
-      "You could get two copies of {locale.list(@doubled)}, since you've ticked another copy on another list."
-    </p>
+  if not @doubles.is_empty() {
+    <div class="alert row">
+      <p>
+        "You could get two copies of {locale.list(@doubles.map(it => copy it.title))}, since you've ticked another copy on another list."
+      </p>
+      for double in @doubles if not double.has_grouped_copy {
+        <button
+          class="small group-copies"
+          on.click={@opening = Opening { name: double.title, games: double.copies }}
+        >
+          "Ask for just one {double.title}"
+        </button>
+      }
+    </div>
   }
-}
-
-fn doubled_titles(list: WantList, lists: [WantList], listed: [Game]) -> List<Text> {
-  other_lists = lists.filter(other => other.game_id != list.game_id)
-  other_ids = Set.of(other_lists.flat_map(other => copy other.wanted))
-  var other_copies = Map<Text, List<Text>>()
-  for game in listed {
-    if other_ids.has(game.id) {
-      other_copies.get_or_insert(rough_key(game.details.title), []).push(game.id)
-    }
+  if @opening is some(opening) {
+    <GroupDialog
+      round_id={round_id}
+      opening={opening}
+      groups={groups}
+      lists={lists}
+      listed={listed}
+      on.close={@opening = none}
+    />
   }
-
-  var doubled = Map<Text, Text>()
-  for game in listed {
-    copies = other_copies.get(rough_key(game.details.title)) else continue
-    if list.wanted.has(game.id) and copies.any(id => id != game.id) {
-      doubled[rough_key(game.details.title)] = game.details.title
-    }
-  }
-
-  doubled.values()
 }
