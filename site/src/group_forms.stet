@@ -147,11 +147,11 @@ view GamePicker(candidates: List<Game>, edit revisions: Map<Text, Int>) {
           </label>
           if @copy_counts.get(title_key(game)) is some(count) and count > 1 {
             <button
-              class="small ghost"
+              class="small end"
               aria-label="Choose all {count} copies, like {whose(game)}"
               on.click={choose_every_copy(title_key(game))}
             >
-              "All {count} copies"
+              "Choose all {count}"
             </button>
           }
         </div>

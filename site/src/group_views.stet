@@ -13,7 +13,9 @@ pub view GroupGames(group: Group, is_open: Bool, buttons: view(Game), children: 
           <p class="row">
             <span>{whose(game)}</span>
             <ConditionBadge condition={game.details.condition}/>
+            // The edit may have been to its kind, which is otherwise left out.
             if group.outdated.has(game.id) {
+              <small>{game.details.genre.label}</small>
               <span class="badge warning">"Edited since you chose it"</span>
             }
           </p>
