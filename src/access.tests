@@ -7,7 +7,7 @@ import ./account { joined, signed_in }
 import ./closing { close_round, closing_of, club_in_a_loop }
 import ./deliveries
 import ./games { listed, retitle, take_out }
-import ./groups { choice, grouping }
+import ./groups { changes_to, choice, grouping }
 import ./main { play }
 import ./notes
 import ./people { invited }
@@ -72,6 +72,34 @@ test "a tick that wasn't used stays hidden once the round has closed" with scena
     outsiders = [cy, organizer(), signed_in("admin")]
     _ = worlds.secretly(owner: ann, outsiders: outsiders, () => ann.post_call(ticking(azul, catan)))
     close_round(round)
+    for user in outsiders[..] + [ann] { read_round(user, round) }
+  })
+}
+
+test "case 7: nobody can tell that a collector has a group, even by trying to use it"
+    with scenarios {
+  set_time_limit(5m)
+  two_worlds.run(play, worlds => {
+    Club { round, ann, bo, azul, brass, catan, .. } = new_club()
+    ann.send(ticking(azul, catan))
+    admin = signed_in("admin")
+    outsiders = [copy bo, copy admin, anonymous()]
+    _ = worlds.secretly(
+      owner: ann,
+      outsiders: outsiders,
+      () => ann.post_call(grouping(round, "Dune", [catan])),
+    )
+    for user in outsiders { read_round(user, round) }
+
+    // A collector's first group in a round has the id 1.
+    for user in [copy bo, copy admin] {
+      expect changes_to(user, round, 1, catan, azul)
+        == List<Text>.filled(5, "You have no such group in this round.")
+      for offered in [copy azul, copy brass] { expect user.send(ticking_group(offered, 1)) fails _ }
+    }
+
+    _ = bo.send(grouping(round, "Dune", [catan]))
+    admin.send(closing_of(round))
     for user in outsiders[..] + [ann] { read_round(user, round) }
   })
 }

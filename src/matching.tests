@@ -34,7 +34,7 @@ test "the checks refuse a wrong proposal" {
 }
 
 // Tries every choice for each game from `game` on. It's none if they can't all be given one.
-pub fn most_by_trying(wants: [List<Int>], game: Int, taken: [Int]) -> Int? {
+fn most_by_trying(wants: [List<Int>], game: Int, taken: [Int]) -> Int? {
   if game == wants.size { return 0 }
   var counts = List<Int>()
   for choice in wants[game] + [game] {
