@@ -4,8 +4,9 @@ import calls
 import server/backend { User }
 import server/private_rows { Private }
 import ../share/details { GroupName }
+import ./fairness { has_group_tick, place_of, single_tick }
 import ./roles { Role }
-import ./state { Address, Delivery, Game, Groups, Round, State, WantList }
+import ./state { Address, Delivery, Game, GameTable, Groups, Round, State, WantList }
 
 const has_closed = "This round has closed, so its games and want lists can't change."
 
@@ -20,11 +21,16 @@ pub fn open_round(db: State, id: Str) -> Round {
   saved
 }
 
+// Everyone who is signed in may see every game too.
+pub fn listed_game(games: GameTable, id: Str) -> Game {
+  games.get(id) else fail calls.not_found("That game has been taken out of the round.")
+}
+
 pub type GameAction = read | change | remove
 
 // Returns the game if `user` may do `action` to it.
 pub fn game(db: State, user: User, id: Str, action: GameAction) -> Game {
-  saved = db.games.get(id) else fail calls.not_found("That game has been taken out of the round.")
+  saved = listed_game(db.games, id)
   if game_refusal(db, user, saved, action) is some(reason) { fail calls.forbidden(reason) }
   saved
 }
@@ -64,13 +70,22 @@ pub fn incoming_delivery(db: State, user: User, game_id: Str) -> Delivery {
 
 // Someone else's list looks just like one that has no ticks.
 pub fn own_want_list(db: State, user: User, game_id: Str) -> WantList {
-  claim if db.secrets.stored_want_lists().get(game_id)?.owner != user.id { result.ticks.size == 0 }
+  claim if db.secrets.stored_want_lists().get(game_id)?.owner != user.id {
+    result.ticks.size == 0 and result.group_ids.size == 0
+  }
+
+  claim if db.games.row(game_id)?.owner_id == user.id {
+    every id: Text { result.ticks.get(id) == single_tick(db, game_id, id) }
+      and every id: Int { result.group_ids.has(id) == has_group_tick(db, game_id, id) }
+  }
 
   stored = db.secrets.stored_want_lists().get(game_id) else return WantList {}
   own(user, stored) else WantList {}
 }
 
 pub fn own_groups(db: State, user: User, round_id: Str) -> Groups {
+  claim every id: Text { result.places.get(id) == place_of(db, round_id, user.id, id) }
+
   stored = db.secrets.stored_groups().get((round_id, user.id)) else return Groups {}
   own(user, stored) else Groups {}
 }

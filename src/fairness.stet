@@ -10,15 +10,29 @@ import ./state { GroupKey, Place, State }
 pub spec fn accepts(db: State, given_id: Str, received_id: Str) -> Bool {
   given = db.games.row(given_id) else return false
   received = db.games.row(received_id) else return false
-  stored = db.secrets.stored_want_lists().row(given_id) else return false
-  list = stored.read(private_rows.read_as(given.owner_id)) else return false
   is_chosen = if place_of(db, given.round_id, given.owner_id, received_id) is some(place) {
-    list.group_ids.has(place.group_id) and place.revision == received.revision
+    has_group_tick(db, given_id, place.group_id) and place.revision == received.revision
   } else {
-    list.ticks.get(received_id) == received.revision
+    single_tick(db, given_id, received_id) == received.revision
   }
 
   is_chosen and received.round_id == given.round_id and received.owner_id != given.owner_id
+}
+
+// The revision at which one game is ticked on the other's want list, if it is.
+pub spec fn single_tick(db: State, given_id: Str, received_id: Str) -> Int? {
+  given = try db.games.row(given_id)
+  stored = try db.secrets.stored_want_lists().row(given_id)
+  list = try stored.read(private_rows.read_as(given.owner_id))
+  copy list.ticks.get(received_id)
+}
+
+// Whether a game's want list has a tick on one of its owner's groups.
+pub spec fn has_group_tick(db: State, given_id: Str, group_id: Int) -> Bool {
+  given = db.games.row(given_id) else return false
+  stored = db.secrets.stored_want_lists().row(given_id) else return false
+  list = stored.read(private_rows.read_as(given.owner_id)) else return false
+  list.group_ids.has(group_id)
 }
 
 // Where a collector has put a game among their groups, if anywhere.
@@ -94,6 +108,25 @@ pub spec fn adds_trades(before: State, after: State, plan: Map<Text, Text>) -> B
     } else {
       after.trades.row(id) == before.trades.row(id)
     }
+  }
+}
+
+// Whether no two of the trades that a change makes bring games from the same group.
+pub spec fn takes_one_from_each_group(before: State, after: State) -> Bool {
+  every id: Text {
+    every other_id: Text {
+      group = new_trades_group(before, after, id)
+      id == other_id or group is none or group != new_trades_group(before, after, other_id)
+    }
+  }
+}
+
+spec fn new_trades_group(before: State, after: State, given_id: Str) -> GroupKey? {
+  trade = try after.trades.row(given_id)
+  if before.trades.row(given_id) is none {
+    group_of(after, given_id, trade.received_id)
+  } else {
+    none
   }
 }
 

@@ -1,17 +1,20 @@
-// Proves that the exports which read want lists or addresses give away nobody else's. Each proof
-// makes one call in two worlds, which may differ in any secrets that the user isn't meant to see.
-// Nothing calls this code. main.stet keeps every other export from those tables, apart from
+// Proves that the exports which read want lists, groups or addresses give away nobody else's. Each
+// proof makes one call in two worlds, which may differ in any secrets that the user isn't meant to
+// see. Nothing calls this code. main.stet keeps every other export from those tables, apart from
 // closing.close, whose trades are meant to depend on the lists.
-import calls { Edit }
+import calls { Edit, Seen }
 import server/backend { User }
+import ../share/details { GroupName }
 import ./access
+import ./groups { Choice }
 import ./notes
 import ./profile { Profile }
 import ./state { State }
 import ./trades { Parcel }
-import ./wants { Tick }
+import ./wants { GroupTick, Tick }
 
-// A user may see their own lists, their own address, and that of anyone they have to send a game.
+// A user may see their own lists and groups, their own address, and that of anyone they have to
+// send a game.
 pub spec fn look_alike(db: State, other: State, user_id: Str) -> Bool {
   db.differs_only_in_secrets(other)
     and every game_id: Text {
@@ -20,6 +23,11 @@ pub spec fn look_alike(db: State, other: State, user_id: Str) -> Bool {
         other.secrets.stored_want_lists().row(game_id),
       )
       identical(list, other_list) or (list?.owner != user_id and other_list?.owner != user_id)
+    }
+    and every key: (Text, Text) {
+      (row, other_row) =
+        (db.secrets.stored_groups().row(key), other.secrets.stored_groups().row(key))
+      identical(row, other_row) or (row?.owner != user_id and other_row?.owner != user_id)
     }
     and every id: Text {
       identical(db.secrets.stored_addresses().row(id), other.secrets.stored_addresses().row(id))
@@ -65,6 +73,141 @@ pub fn ticking_a_box(
 
   first = outcome(() => wants.set(user, edit db, tick, revision, is_ticked))
   second = outcome(() => wants.set(user, edit other, tick, revision, is_ticked))
+  proof_only(identical(first, second) and look_alike(db, other, user.id))
+}
+
+pub fn reading_groups(user: User, db: State, other: State, round_id: Text) -> ProofOnly<Bool>
+    fails nothing {
+  proved require look_alike(db, other, user.id)
+  claim result
+
+  first = outcome(() => groups.mine(user, db, round_id))
+  second = outcome(() => groups.mine(user, other, round_id))
+  proof_only(identical(first, second))
+}
+
+pub fn ticking_a_group(
+  user: User,
+  edit db: State,
+  edit other: State,
+  tick: GroupTick,
+  is_ticked: Bool,
+) -> ProofOnly<Bool> fails nothing {
+  proved require look_alike(db, other, user.id)
+  claim result
+
+  first = outcome(() => wants.set_group(user, edit db, tick, is_ticked))
+  second = outcome(() => wants.set_group(user, edit other, tick, is_ticked))
+  proof_only(identical(first, second) and look_alike(db, other, user.id))
+}
+
+// Whether a change to the user's groups has left all that anyone else may see as it was.
+spec fn leaves_no_trace(before: State, after: State, user_id: Str, round_id: Str) -> Bool {
+  owner = before.secrets.stored_groups().row((round_id, user_id))?.owner
+  every onlooker_id: Text {
+    onlooker_id == user_id or owner == onlooker_id or look_alike(before, after, onlooker_id)
+  }
+}
+
+pub fn adding_a_group(
+  user: User,
+  edit db: State,
+  edit other: State,
+  round_id: Text,
+  name: GroupName,
+  games: List<Choice>,
+) -> ProofOnly<Bool> fails nothing {
+  proved require look_alike(db, other, user.id)
+  claim result
+  claim leaves_no_trace(old db, db, user.id, round_id)
+
+  first = outcome(() => groups.add(user, edit db, round_id, name, games))
+  second = outcome(() => groups.add(user, edit other, round_id, name, games))
+  proof_only(identical(first, second) and look_alike(db, other, user.id))
+}
+
+pub fn renaming_a_group(
+  user: User,
+  edit db: State,
+  edit other: State,
+  round_id: Text,
+  id: Int,
+  change: Edit<GroupName>,
+) -> ProofOnly<Bool> fails nothing {
+  proved require look_alike(db, other, user.id)
+  claim result
+  claim leaves_no_trace(old db, db, user.id, round_id)
+
+  first = outcome(() => groups.rename(user, edit db, round_id, id, change))
+  second = outcome(() => groups.rename(user, edit other, round_id, id, change))
+  proof_only(identical(first, second) and look_alike(db, other, user.id))
+}
+
+pub fn deleting_a_group(
+  user: User,
+  edit db: State,
+  edit other: State,
+  round_id: Text,
+  id: Int,
+  seen: Seen<GroupName>,
+) -> ProofOnly<Bool> fails nothing {
+  proved require look_alike(db, other, user.id)
+  claim result
+  claim leaves_no_trace(old db, db, user.id, round_id)
+
+  first = outcome(() => groups.delete(user, edit db, round_id, id, seen))
+  second = outcome(() => groups.delete(user, edit other, round_id, id, seen))
+  proof_only(identical(first, second) and look_alike(db, other, user.id))
+}
+
+pub fn putting_games_in(
+  user: User,
+  edit db: State,
+  edit other: State,
+  round_id: Text,
+  id: Int,
+  games: List<Choice>,
+) -> ProofOnly<Bool> fails nothing {
+  proved require look_alike(db, other, user.id)
+  claim result
+  claim leaves_no_trace(old db, db, user.id, round_id)
+
+  first = outcome(() => groups.put_in(user, edit db, round_id, id, games))
+  second = outcome(() => groups.put_in(user, edit other, round_id, id, games))
+  proof_only(identical(first, second) and look_alike(db, other, user.id))
+}
+
+pub fn accepting_an_edit(
+  user: User,
+  edit db: State,
+  edit other: State,
+  round_id: Text,
+  id: Int,
+  game: Choice,
+) -> ProofOnly<Bool> fails nothing {
+  proved require look_alike(db, other, user.id)
+  claim result
+  claim leaves_no_trace(old db, db, user.id, round_id)
+
+  first = outcome(() => groups.accept(user, edit db, round_id, id, game))
+  second = outcome(() => groups.accept(user, edit other, round_id, id, game))
+  proof_only(identical(first, second) and look_alike(db, other, user.id))
+}
+
+pub fn taking_a_game_out(
+  user: User,
+  edit db: State,
+  edit other: State,
+  round_id: Text,
+  id: Int,
+  game_id: Text,
+) -> ProofOnly<Bool> fails nothing {
+  proved require look_alike(db, other, user.id)
+  claim result
+  claim leaves_no_trace(old db, db, user.id, round_id)
+
+  first = outcome(() => groups.take_out(user, edit db, round_id, id, game_id))
+  second = outcome(() => groups.take_out(user, edit other, round_id, id, game_id))
   proof_only(identical(first, second) and look_alike(db, other, user.id))
 }
 
@@ -131,6 +274,21 @@ pub fn watching_a_tick(
   claim result
 
   _ = outcome(() => wants.set(user, edit db, tick, revision, is_ticked))
+  proof_only(look_alike(old db, db, onlooker_id))
+}
+
+pub fn watching_a_group_tick(
+  user: User,
+  edit db: State,
+  onlooker_id: Str,
+  tick: GroupTick,
+  is_ticked: Bool,
+) -> ProofOnly<Bool> fails nothing {
+  proved require onlooker_id != user.id
+    and db.secrets.stored_want_lists().row(tick.offered_id)?.owner != onlooker_id
+  claim result
+
+  _ = outcome(() => wants.set_group(user, edit db, tick, is_ticked))
   proof_only(look_alike(old db, db, onlooker_id))
 }
 

@@ -1,6 +1,7 @@
 // What each rule in state.stet means. Each compares the State before a change with the one after
 // it.
 import server/private_rows { Private }
+import ./fairness { place_of }
 import ./sameness { key_of }
 import ./state { Game, Groups, State }
 
@@ -168,6 +169,7 @@ fn is_wanted(db: State, given_id: Str, received_id: Str) -> Bool {
   is_chosen and received.round_id == given.round_id and received.owner_id != given.owner_id
 }
 
+// A round's trades are all made at once, so this only compares new ones.
 pub fn groups_give_one_game(before: State, after: State) -> Bool {
   after.trades.all_changes(before.trades, (game_id, _, new_row) => {
     trade = new_row else return true
@@ -176,12 +178,18 @@ pub fn groups_give_one_game(before: State, after: State) -> Bool {
     place = groups.places.get(trade.received_id) else return true
     after.games_of(given.owner_id, given.round_id).all(other_id => {
       other = after.trades.get(other_id) else return true
-      other_id == game_id or groups.places.get(other.received_id)?.group_id != place.group_id
+      other_id == game_id
+        or before.trades.has(other_id)
+        or groups.places.get(other.received_id)?.group_id != place.group_id
     })
   })
 }
 
 fn groups_for(db: State, game: Game) -> Groups {
+  claim every id: Text {
+    result.places.get(id) == place_of(db, game.round_id, game.owner_id, id)
+  }
+
   groups_in(db.secrets.stored_groups().get((game.round_id, game.owner_id)), game.owner_id)
 }
 

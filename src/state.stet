@@ -41,9 +41,21 @@ pub GameIndexes is store.Indexes<Text, Game> {
   }
 }
 
+pub type GameTable = store.Table<Text, Game, store.InMemory, GameIndexes>
+
 // The games that would be accepted for one game, each by its id, with the revision that was ticked.
 // `group_ids` has its owner's groups that are ticked for it.
 pub data WantList { ticks: Map<Text, Int> = Map(), group_ids: Set<Int> = Set() }
+
+pub fn WantList.only_listed(take self, games: GameTable) -> WantList {
+  claim result.ticks.all((id, _) => games.has(id)) and identical(result.group_ids, old @group_ids)
+  claim every id: Text {
+    result.ticks.get(id) == if games.has(id) { (old @ticks).get(id) } else { none }
+  }
+
+  @ticks.retain((id, _) => games.has(id))
+  self
+}
 
 // Which group a game is in, and the revision that was chosen.
 pub data Place { group_id: Int, revision: Int }
@@ -89,6 +101,18 @@ pub State is store.Tables { secrets as store.flat }
 
 pub spec fn State.differs_only_in_secrets(self, other: State) -> Bool {
   identical(other, State { ..self, secrets: other.secrets })
+}
+
+pub spec fn State.differs_only_in_want_lists(self, other: State) -> Bool {
+  @differs_only_in_secrets(other)
+    and identical(@secrets.stored_groups(), other.secrets.stored_groups())
+    and identical(@secrets.stored_addresses(), other.secrets.stored_addresses())
+}
+
+pub spec fn State.differs_only_in_groups(self, other: State) -> Bool {
+  @differs_only_in_secrets(other)
+    and identical(@secrets.stored_want_lists(), other.secrets.stored_want_lists())
+    and identical(@secrets.stored_addresses(), other.secrets.stored_addresses())
 }
 
 pub proof fn a_new_server_is_fair() { claim has_fair_trades(State {}) }

@@ -3,7 +3,7 @@ import calls
 import server/backend { User }
 import server/private_rows { Private }
 import ./access
-import ./fairness { accepts }
+import ./fairness { accepts, group_of, has_group_tick, single_tick }
 import ./state { Groups, State }
 
 // `outdated` has the games that have been edited since they were ticked. Those ticks don't count.
@@ -27,7 +27,13 @@ export query mine(user: User, db: State, round_id: Text) -> List<WantList> {
   // No tick that could cost them a game is hidden from them.
   claim succeeds and every list in result {
     every id: Text {
-      if accepts(db, list.game_id, id) { list.wanted.has(id) }
+      if accepts(db, list.game_id, id) {
+        if group_of(db, list.game_id, id) is some(group) {
+          list.group_ids.has(group.id)
+        } else {
+          list.wanted.has(id)
+        }
+      }
     }
   }
 
@@ -38,6 +44,10 @@ export query mine(user: User, db: State, round_id: Text) -> List<WantList> {
 
 fn shown(db: State, groups: Groups, game_id: Str, saved: state.WantList) -> WantList {
   claim result.game_id == game_id
+  claim every id: Int {
+    result.group_ids.has(id) == (saved.group_ids.has(id) and groups.names.has(id))
+  }
+
   claim every id: Text {
     result.wanted.has(id)
       == (db.games.row(id) is some(game) and saved.ticks.get(id) == game.revision)
@@ -71,7 +81,6 @@ export mutation set(user: User, edit db: State, tick: Tick, seen_revision: Int, 
   offered = access.game(db, user, tick.offered_id, :change)
   check_not_grouped(db, access.own_groups(db, user, offered.round_id), tick.wanted_id)
   var list = access.own_want_list(db, user, tick.offered_id)
-  list.ticks.retain((id, _) => db.games.has(id))
   if is_ticked {
     check_can_want(offered, access.game(db, user, tick.wanted_id, :read), seen_revision)
     list.ticks[tick.wanted_id] = seen_revision
@@ -79,16 +88,28 @@ export mutation set(user: User, edit db: State, tick: Tick, seen_revision: Int, 
     _ = list.ticks.swap_remove(tick.wanted_id)
   }
 
-  db.secrets.put_want_list(tick.offered_id, Private(user.id, list))
+  save(edit db, user, tick.offered_id, list)
 }
 
 // A deleted group's tick stays until this next runs. It accepts nothing, since no id is used again.
 export mutation set_group(user: User, edit db: State, tick: GroupTick, is_ticked: Bool) {
+  claim succeeds == may_set_group(old db, user.id, tick)
+  claim if succeeds {
+    has_group_tick(db, tick.offered_id, tick.group_id) == is_ticked
+  }
+
+  // It changes nothing for another list, or for a game that isn't in the group.
+  claim every other: Tick {
+    (other.offered_id == tick.offered_id
+        and group_of(db, other.offered_id, other.wanted_id)?.id == tick.group_id)
+      or accepts(db, other.offered_id, other.wanted_id)
+        == accepts(old db, other.offered_id, other.wanted_id)
+  }
+
   offered = access.game(db, user, tick.offered_id, :change)
   groups = access.own_groups(db, user, offered.round_id)
   _ = access.group_name(groups, tick.group_id)
   var list = access.own_want_list(db, user, tick.offered_id)
-  list.ticks.retain((id, _) => db.games.has(id))
   list.group_ids.retain(id => groups.names.has(id))
   if is_ticked {
     list.group_ids.add(tick.group_id)
@@ -96,7 +117,24 @@ export mutation set_group(user: User, edit db: State, tick: GroupTick, is_ticked
     list.group_ids.swap_remove(tick.group_id)
   }
 
-  db.secrets.put_want_list(tick.offered_id, Private(user.id, list))
+  save(edit db, user, tick.offered_id, list)
+}
+
+fn save(edit db: State, user: User, game_id: Str, list: state.WantList) {
+  proved require db.games.row(game_id)?.owner_id == user.id
+  claim (old db).differs_only_in_want_lists(db)
+  claim db.secrets.stored_want_lists()
+    .differs_only_at((old db).secrets.stored_want_lists(), game_id)
+  claim identical(
+    db.secrets.stored_want_lists().row(game_id),
+    some(Private(user.id, list.only_listed(db.games))),
+  )
+  claim every id: Int { has_group_tick(db, game_id, id) == list.group_ids.has(id) }
+  claim every id: Text {
+    single_tick(db, game_id, id) == if db.games.has(id) { list.ticks.get(id) } else { none }
+  }
+
+  db.secrets.put_want_list(game_id, Private(user.id, list.only_listed(db.games)))
 }
 
 spec fn may_set(db: State, user_id: Str, tick: Tick, seen_revision: Int, is_ticked: Bool) -> Bool {
@@ -105,7 +143,19 @@ spec fn may_set(db: State, user_id: Str, tick: Tick, seen_revision: Int, is_tick
     and wanted.owner_id != user_id
     and wanted.round_id == offered.round_id
     and wanted.revision == seen_revision
-  offered.owner_id == user_id and db.is_open(offered.round_id) and (may_want or not is_ticked)
+  is_grouped = db.games.row(tick.wanted_id) is not none
+    and group_of(db, tick.offered_id, tick.wanted_id) is not none
+  offered.owner_id == user_id
+    and db.is_open(offered.round_id)
+    and not is_grouped
+    and (may_want or not is_ticked)
+}
+
+spec fn may_set_group(db: State, user_id: Str, tick: GroupTick) -> Bool {
+  offered = db.games.row(tick.offered_id) else return false
+  stored = db.secrets.stored_groups().row((offered.round_id, user_id)) else return false
+  groups = stored.read(private_rows.read_as(user_id)) else return false
+  offered.owner_id == user_id and db.is_open(offered.round_id) and groups.names.has(tick.group_id)
 }
 
 // An untick is refused too, since it wouldn't stop the game from coming through its group.
