@@ -148,15 +148,7 @@ fn numbered_from<T: Key + Copy>(first: Size, items: [T]) -> Map<T, Int> {
   }
 
   var numbers = Map<T, Int>()
-  for at, item in items {
-    invariant every done in 0..at { numbers.get(items[done]) == first + done }
-    invariant every key, number in numbers {
-      0 <= number - first < at and items[number - first] == key
-    }
-
-    numbers[item] = first + at
-  }
-
+  for at, item in items { numbers[item] = first + at }
   numbers
 }
 

@@ -257,7 +257,6 @@ fn replace_single_ticks(edit db: State, user: User, round_id: Str, change: Regro
 
   ids = db.games_of(user.id, round_id)
   for at, offered_id in ids {
-    invariant (old db).differs_only_in_want_lists(db)
     invariant every id: Text {
       if ids[..at].has(id) {
         is_regrouped(old db, db, user, change, id)

@@ -159,6 +159,7 @@ proof fn skips_groups_fairly(
         and source(db, ids, receives, game) == groups[answer[game] - ids.size]
     }
   } by {
+    // A group that someone receives can't also stay, so it takes a game that it holds.
     prove answer[answer[game]] != answer[game]
     prove wants[answer[game]].has(receives[game])
     accepts_through(db, groups[answer[game] - ids.size], ids[game], ids[receives[game]])
