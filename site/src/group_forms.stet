@@ -9,7 +9,7 @@ import ../../src/groups { Choice }
 import ../../src/wants { WantList }
 import ./game_columns { game_columns }
 import ./game_views { ConditionBadge }
-import ./grouping { Group, list_changes, list_name, title_key, ungrouped, whose }
+import ./grouping { Group, count_copies, list_changes, list_names, title_key, ungrouped, whose }
 import ./layout { Field }
 
 // What the dialog opens with. `group` is the one to put games in, or none to make a new one.
@@ -26,6 +26,7 @@ pub view GroupDialog(
   // Each game is sent with the revision that was chosen, so an edit since then is refused.
   var revisions = Map.of(opening.games, game => (copy game.id, game.revision))
   live candidates = ungrouped(listed, groups)
+  live names = list_names(listed)
   live chosen = @candidates.filter(game => @revisions.has(game.id))
   live heading = if opening.group is some(group) {
     "Put games in {group.name}"
@@ -62,8 +63,8 @@ pub view GroupDialog(
         }
         <div class="stack list-changes" role="status">
           for change in list_changes(lists, opening.group?.id, @chosen) {
-            (name, games) =
-              (list_name(listed, change.game_id), locale.list(change.games.map(whose)))
+            name = @names.get(change.game_id) else continue
+            games = locale.list(change.games.map(whose))
             <p class="alert warning">
               "The list for {name} will {if change.is_gain { "gain" } else { "lose" }} {games}."
             </p>
@@ -161,12 +162,6 @@ view GamePicker(candidates: List<Game>, edit revisions: Map<Text, Int>) {
     }
   </data_table.Table>
   <data_table.Footer table={@table}/>
-}
-
-fn count_copies(games: [Game]) -> Map<Text, Int> {
-  var counts = Map<Text, Int>()
-  for game in games { counts.get_or_insert(title_key(game), 0) += 1 }
-  counts
 }
 
 pub view RenameDialog(round_id: Text, group: Group, on.close) {

@@ -90,15 +90,28 @@ pub fn list_changes(lists: [WantList], group_id: Int?, chosen: [Game]) -> List<L
   })
 }
 
-// Names one of the collector's own games, with its condition and notes if they have two of it.
-pub fn list_name(listed: [Game], game_id: Str) -> Text {
+// Names each of the collector's own games, by its id, with its condition and notes if they have two
+// of it.
+pub fn list_names(listed: [Game]) -> Map<Text, Text> {
   own = listed.filter(game => game.is_mine)
-  game = own.first_where(it => it.id == game_id) else return "a removed game"
-  (title, condition, notes) = (game.details.title, game.details.condition, game.details.notes)
-  if own.count(other => title_key(other) == title_key(game)) == 1 { return title }
-  if notes.is_blank() {
-    "{title} ({condition.label})"
-  } else {
-    "{title} ({condition.label}: {notes})"
-  }
+  counts = count_copies(own)
+  Map.of(own, game => {
+    (title, condition, notes) = (game.details.title, game.details.condition, game.details.notes)
+    name: Text = if counts[title_key(game)] == 1 {
+      "{title}"
+    } else if notes.is_blank() {
+      "{title} ({condition.label})"
+    } else {
+      "{title} ({condition.label}: {notes})"
+    }
+
+    (copy game.id, name)
+  })
+}
+
+// The counts are by title_key.
+pub fn count_copies(games: [Game]) -> Map<Text, Int> {
+  var counts = Map<Text, Int>()
+  for game in games { counts.get_or_insert(title_key(game), 0) += 1 }
+  counts
 }

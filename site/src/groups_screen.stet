@@ -9,7 +9,7 @@ import ../../src/rounds
 import ../../src/wants
 import ./group_forms { GroupDialog, Opening, RenameDialog }
 import ./group_views { GroupGames }
-import ./grouping { Group, list_name, whose, with_games }
+import ./grouping { Group, list_names, whose, with_games }
 import ./layout { Empty }
 import ./round_layout { RoundLayout }
 
@@ -19,6 +19,7 @@ view GroupsScreen(id: Text) at "/rounds/{id}/groups" in RoundLayout {
   live lists = await Server.wants.mine(id)
   live saved = await Server.groups.mine(id)
   live shown = with_games(@saved, @listed)
+  live names = list_names(@listed)
   live is_open = @round.closed_at is none
   var opening: Opening? = none
 
@@ -49,7 +50,7 @@ view GroupsScreen(id: Text) at "/rounds/{id}/groups" in RoundLayout {
         <GroupCard
           round_id={id}
           group={group}
-          ticked_for={ticking.map(list => list_name(@listed, list.game_id))}
+          ticked_for={ticking.filter_map(list => copy @names.get(list.game_id))}
           is_open={@is_open}
           on.put_in={@opening = value}
         />
