@@ -47,17 +47,22 @@ test "only organizers can tell what a collector's email address is" with scenari
       () => admin.post_call(Server.people.invite("Ann", "ann@example.com", :collector)),
       () => admin.post_call(Server.people.invite("Ann", "amy@example.com", :collector)),
     )
+
+    // two_worlds can't find arguments for this call by itself.
+    round = started_round()
+    _ = bo.send(grouping(round, "Any", [listed(admin, round, "Azul")]))
   })
 }
 
 test "nobody can tell what's on another's want list, or that it has any ticks" with scenarios {
   set_time_limit(5m)
   two_worlds.run(play, worlds => {
-    Club { round, ann, bo, azul, brass, .. } = new_club()
+    Club { round, ann, bo, azul, brass, catan, .. } = new_club()
     outsiders = [copy bo, organizer(), signed_in("admin"), anonymous()]
     _ = worlds.secretly(owner: ann, outsiders: outsiders, () => ann.post_call(ticking(azul, brass)))
     for user in outsiders { read_round(user, round) }
     bo.send(ticking(brass, azul))
+    _ = bo.send(grouping(round, "Any", [catan]))
     for user in outsiders[..] + [ann] { read_round(user, round) }
 
     retitle(bo, brass, "Brass", "Bus")
@@ -83,7 +88,7 @@ test "case 7: nobody can tell that a collector has a group, even by trying to us
     Club { round, ann, bo, azul, brass, catan, .. } = new_club()
     ann.send(ticking(azul, catan))
     admin = signed_in("admin")
-    outsiders = [copy bo, copy admin, anonymous()]
+    outsiders = [copy bo, organizer(), copy admin, anonymous()]
     _ = worlds.secretly(
       owner: ann,
       outsiders: outsiders,
