@@ -28,6 +28,7 @@ h1, h2, h3, p, label, form { overflow-wrap: anywhere }
 .group-dialog { width: 46rem }
 .group-dialog > .stack { grid-template-columns: minmax(0, 1fr) }
 .field-pair { --column-width: 9rem; --gap: 1rem }
+[role=tablist] { flex-wrap: wrap; row-gap: 0 }
 .round-status { --gap: 0.4rem 0.75rem }
 .round-notes { max-width: 48rem; white-space: pre-line }
 

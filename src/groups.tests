@@ -390,7 +390,7 @@ test "a collector makes a group of every copy, changes it and deletes it" with t
     expect tab.is_visible("Choose at least one game for the group.")
     tab.click("Choose all 2 copies, like bo's Dune")
     tab.click("Save group")
-    expect tab.texts(css(".group-games .row > :first-child")) == ["bo's Dune", "cy's DÚNE"]
+    expect tab.texts(css(".group-games p > :first-child")) == ["bo's Dune", "cy's DÚNE"]
     expect tab.is_visible("Not ticked on any list")
 
     tab.click("New group")

@@ -13,7 +13,7 @@ import ./wants { ticking, ticking_group }
 
 // Returns `screen` if anything on it spills out of its box, is cut off or has to be scrolled to.
 fn spills(tab: BrowserTab, screen: Str) -> List<Text> {
-  boxes = "html, main, dialog, [role=menu], [role=menuitem], table, td, li, p, label, .card"
+  boxes = "html, main, dialog, [role=menu], [role=menuitem], [role=tablist], table, td, li, p, label, .card"
   if tab.overflows_horizontally(css(boxes)) { [screen] } else { [] }
 }
 

@@ -21,7 +21,7 @@ pub view GroupGames(group: Group, is_open: Bool, buttons: view(Game), children: 
           </p>
           if not game.details.notes.is_blank() { <small>{game.details.notes}</small> }
         </div>
-        buttons(game)
+        <div class="row">buttons(game)</div>
       </li>
     }
   </ul>
