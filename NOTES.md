@@ -1,7 +1,7 @@
 # Notes
 
 ## Open questions
-None.
+- Should a tick from a closed round carry to a game that's listed again with another kind, condition or notes? The ticket for copying goes by the title alone. But then I could be sent a copy that now has missing pieces, and I must only receive a game as it was when I chose it. That rule is kept: such a tick counts as one that couldn't be copied, and I can tick the game by hand.
 
 ## Rules that must always hold
 Who may see and do what:
@@ -16,7 +16,8 @@ Trading:
 - I never receive two games from one of my groups.
 - Every traded game has one sender and one recipient, and they're different people.
 - Closing a round moves as many games as the want lists and groups allow, however it comes to close. A group is never counted as a game.
-- I only receive a game as it was when I chose it: never one whose description has changed since, or another that's listed in its place.
+- I only receive a game as it was when I chose it: never one whose description has changed since, or another that's listed in its place. A tick that I copy from a closed round only goes to its owner's new listing of that game, described as it was.
+- Copying a want list never removes a tick, and changes nothing but the list that I copy to.
 - Nothing that I do puts a title of mine into a second open round.
 - Once a round has closed, its games, its want lists, its groups and its trades never change, and it never reopens.
 - Nobody else can list a game in my name, edit my game or change my want lists or groups.
@@ -26,6 +27,7 @@ Trading:
 Privacy:
 - Nobody else can see my want lists, not even an admin, and not even after the round has closed. Organizers get no count of ticks and no preview of the result. What the result implies about a tick is no leak.
 - Nobody else can see my groups, or tell that I have any, on the same terms.
+- Nobody else can copy from or to my want lists, or tell that I have copied one.
 - My address is only shown to someone who has to send me a game, and only until I say that it has arrived.
 
 Upgrades:
@@ -53,6 +55,11 @@ Upgrades:
 - An edit voids a game's place in a group. It stays there, marked as edited, until it's accepted again or taken out. Putting in or accepting a game is refused if it has been edited since it was shown or chosen.
 - A copy never joins a group by itself. While the round is open, the page points out other people's ungrouped copies of the titles that a group's games have now. The group's name plays no part in that.
 - A ticked group counts as one tick, however many games it has. A search finds a group by its name or by any of its games, and a filter by any of its games.
+- A list in an open round can copy from its owner's other lists in that round, which brings their games and groups, or from one in a closed round, which brings single ticks on ungrouped games that didn't trade there and are listed again. It happens once, and links nothing.
+- A voided tick isn't copied, and counts as one that couldn't be. A list that has only those isn't offered. A tick that's copied onto a voided one replaces it, and counts as added. Games that were taken out, and deleted groups, aren't counted at all.
+- A tick from a closed round is copied to one listing at most. Among an owner's copies that are described alike, it goes to one that the list already accepts, or else to the oldest that's in no group.
+- A tick from a closed round was here already if this list accepts its owner's new listing of that title, singly or through a group, however it's described now. Each listing stands for one such tick.
+- Where a collector listed a title twice in a round, each list that's offered for copying gives its copy's number, condition and notes.
 - Ticks aren't ranked. Where several sets of trades move equally many games, chance picks one. Each has a chance, though their odds may differ.
 - The games of a collector whose account is disabled when the round closes don't trade.
 - Everyone else who listed a game is mailed their note, even if nothing of theirs traded. The mail has no addresses. If they listed a title twice, it gives the condition and notes of the copy to send.
