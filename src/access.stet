@@ -9,6 +9,7 @@ import ./roles { Role }
 import ./state { Address, Delivery, Game, GameTable, Groups, Round, State, WantList }
 
 const has_closed = "This round has closed, so its games and want lists can't change."
+const not_yours = "That isn't your game."
 
 // Everyone who is signed in may see every round.
 pub fn round(db: State, id: Str) -> Round {
@@ -26,7 +27,7 @@ pub fn listed_game(games: GameTable, id: Str) -> Game {
   games.get(id) else fail calls.not_found("That game has been taken out of the round.")
 }
 
-pub type GameAction = read | change | remove
+pub type GameAction = read | copy_from | change | remove
 
 // Returns the game if `user` may do `action` to it.
 pub fn game(db: State, user: User, id: Str, action: GameAction) -> Game {
@@ -48,11 +49,13 @@ pub fn game_refusal(db: State, user: User, saved: Game, action: GameAction) -> S
 
 // The first row that matches wins.
 table game_rules(action: GameAction, is_open: Bool, is_owner: Bool, is_organizer: Bool) -> Str? {
-  :read   | _     | _    | _    => none
-  _       | false | _    | _    => has_closed
-  _       | _     | true | _    => none
-  :remove | _     | _    | true => none
-  _       | _     | _    | _    => "That isn't your game."
+  :read      | _     | _    | _    => none
+  :copy_from | _     | true | _    => none
+  :copy_from | _     | _    | _    => not_yours
+  _          | false | _    | _    => has_closed
+  _          | _     | true | _    => none
+  :remove    | _     | _    | true => none
+  _          | _     | _    | _    => not_yours
 }
 
 pub fn outgoing_delivery(db: State, user: User, game_id: Str) -> Delivery {

@@ -5,6 +5,7 @@ import server/two_worlds
 import ../share/details { RoundDetails }
 import ./account { joined, signed_in }
 import ./closing { close_round, closing_of, club_in_a_loop }
+import ./copying { copying_list }
 import ./deliveries
 import ./games { listed, retitle, take_out }
 import ./groups { changes_to, choice, grouping }
@@ -109,6 +110,30 @@ test "case 7: nobody can tell that a collector has a group, even by trying to us
   })
 }
 
+test "case 7: nobody can tell that a collector has copied a list" with scenarios {
+  set_time_limit(5m)
+  two_worlds.run(play, worlds => {
+    Club { round, ann, bo, azul, brass, catan, .. } = new_club()
+    (agricola, bus) = (listed(ann, round, "Agricola"), listed(bo, round, "Bus"))
+    ann.send(ticking(azul, brass))
+    ann.send(ticking_group(azul, ann.send(grouping(round, "Any", [catan]))))
+    outsiders = [copy bo, organizer(), signed_in("admin"), anonymous()]
+    _ = worlds.secretly(
+      owner: ann,
+      outsiders: outsiders,
+      () => ann.post_call(copying_list(azul, agricola)),
+    )
+    for user in outsiders {
+      read_round(user, round)
+      _ = user.post_call(copying_list(agricola, bus))
+      _ = user.post_call(copying_list(bus, agricola))
+    }
+
+    _ = bo.send(copying_list(brass, bus))
+    _ = bo.send(grouping(round, "Any", [catan]))
+  })
+}
+
 test "only someone who has to send a collector a game can tell their address" with scenarios {
   set_time_limit(5m)
   two_worlds.run(play, worlds => {
@@ -205,7 +230,8 @@ fn set_up_users(name: Str) -> Customer {
   run_rounds(admin)
   list_games(user, round, name)
   finish_a_trade(user, leaver, admin, name)
-  _ = want_each_other(user, leaver, round, name)
+  (offered, _) = want_each_other(user, leaver, round, name)
+  _ = user.send(copying_list(offered, listed(user, round, "Twin of {name}")))
   make_groups(user, leaver, round, name)
   Customer {
     people: [user],

@@ -14,6 +14,7 @@ import server/private_rows
 import server/saved_state
 import ./access
 import ./closing
+import ./copying
 import ./groups
 import ./notes
 import ./people
@@ -31,6 +32,7 @@ claim never uses secrets.Secrets.stored_want_lists except [
   wants.mine,
   wants.set,
   wants.set_group,
+  copying.copy_ticks,
   groups.add,
   groups.put_in,
   closing.close,
@@ -49,6 +51,7 @@ claim never uses secrets.Secrets.stored_groups except [
   wants.mine,
   wants.set,
   wants.set_group,
+  copying.copy_ticks,
   closing.close,
   state.State.rules,
   state.State.invariants,

@@ -4,6 +4,7 @@ import server/http
 import ./account
 import ./account_mail
 import ./closing
+import ./copying
 import ./deliveries
 import ./games
 import ./groups
@@ -29,6 +30,7 @@ pub fn config() -> http.Config {
 pub fn add(edit router: backend.Router) {
   account.add_routes(edit router)
   closing.add_routes(edit router)
+  copying.add_routes(edit router)
   deliveries.add_routes(edit router)
   games.add_routes(edit router)
   groups.add_routes(edit router)

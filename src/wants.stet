@@ -42,7 +42,7 @@ export query mine(user: User, db: State, round_id: Text) -> List<WantList> {
     .map(id => shown(db, groups, id, access.own_want_list(db, user, id)))
 }
 
-fn shown(db: State, groups: Groups, game_id: Str, saved: state.WantList) -> WantList {
+pub fn shown(db: State, groups: Groups, game_id: Str, saved: state.WantList) -> WantList {
   claim result.game_id == game_id
   claim every id: Int {
     result.group_ids.has(id) == (saved.group_ids.has(id) and groups.names.has(id))
@@ -120,7 +120,7 @@ export mutation set_group(user: User, edit db: State, tick: GroupTick, is_ticked
   save(edit db, user, tick.offered_id, list)
 }
 
-fn save(edit db: State, user: User, game_id: Str, list: state.WantList) {
+pub fn save(edit db: State, user: User, game_id: Str, list: state.WantList) {
   proved require db.games.row(game_id)?.owner_id == user.id
   claim (old db).differs_only_in_want_lists(db)
   claim db.secrets.stored_want_lists()
