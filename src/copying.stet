@@ -2,8 +2,10 @@
 // else's.
 import calls
 import server/backend { User }
+import ../share/details { Condition, GameDetails, Genre }
 import ./access
-import ./state { State }
+import ./sameness { key_of }
+import ./state { Game, GameTable, Groups, State }
 import ./wants { WantList }
 
 // A tick that was on the list already counts as neither.
@@ -12,20 +14,21 @@ pub data Tally { added: Int, not_copied: Int }
 export mutation copy_ticks(user: User, edit db: State, from_id: Text, to_id: Text) -> Tally {
   round_id = access.game(db, user, to_id, :change).round_id
   from_round_id = access.game(db, user, from_id, :copy_from).round_id
-  if from_round_id != round_id { fail calls.invalid("That list is in another round.") }
+  if from_round_id != round_id and db.is_open(from_round_id) {
+    fail calls.invalid("That list is in another round that's still open.")
+  }
 
   (there, here) = (shown(db, user, from_round_id, from_id), shown(db, user, round_id, to_id))
-  additions = from_same_round(there, here)
-  wants.save(
-    edit db,
-    user,
-    to_id,
-    additions.added_to(access.own_want_list(db, user, to_id), db.games),
-  )
-  Tally {
-    added: additions.game_ids.size + additions.group_ids.size,
-    not_copied: additions.not_copied,
+  additions = if from_round_id == round_id {
+    from_same_round(there, here)
+  } else {
+    from_closed_round(db, round_id, access.own_groups(db, user, round_id), there, here)
   }
+
+  list = additions.added_to(access.own_want_list(db, user, to_id), db.games)
+  wants.save(edit db, user, to_id, list)
+  added = additions.game_ids.size + additions.group_ids.size
+  Tally { added, not_copied: additions.not_copied }
 }
 
 fn shown(db: State, user: User, round_id: Str, game_id: Str) -> WantList {
@@ -36,7 +39,7 @@ fn shown(db: State, user: User, round_id: Str, game_id: Str) -> WantList {
 // The boxes that a copy ticks, none of which was ticked before.
 data Additions { game_ids: List<Text>, group_ids: List<Int> = [], not_copied: Int }
 
-fn Additions.added_to(self, take list: state.WantList, listed: state.GameTable) -> state.WantList {
+fn Additions.added_to(self, take list: state.WantList, listed: GameTable) -> state.WantList {
   for id in @game_ids { list.ticks[id] = listed_game(listed, id).revision }
   list.group_ids.extend(@group_ids)
   list
@@ -52,6 +55,66 @@ fn from_same_round(there: WantList, here: WantList) -> Additions {
   }
 }
 
-fn listed_game(listed: state.GameTable, id: Str) -> state.Game {
+// Each old tick goes to one new listing at most, and to one that's accepted already if there is
+// one.
+fn from_closed_round(
+  db: State,
+  round_id: Str,
+  groups: Groups,
+  there: WantList,
+  here: WantList,
+) -> Additions {
+  accepted = here.wanted + accepted_through_groups(db.games, groups, here)
+  is_accepted = Set.of(accepted)
+  free = db.games_in(round_id).filter(id => not is_accepted.has(id) and not groups.places.has(id))
+  untraded = there.wanted.filter(id => not db.trades.has(id))
+  game_ids = paired(accepted + free, untraded, id => likeness(listed_game(db.games, id)))
+    .filter(id => not is_accepted.has(id))
+
+  // A game that was ticked here by hand isn't missing, however it's described now.
+  old_ticks = there.wanted + there.outdated
+  here_now = paired(
+    old_ticks.filter(id => not db.trades.has(id)),
+    accepted + game_ids,
+    id => owner_and_title(listed_game(db.games, id)),
+  )
+
+  Additions { game_ids, not_copied: old_ticks.size - here_now.size + there.group_ids.size }
+}
+
+fn accepted_through_groups(listed: GameTable, groups: Groups, list: WantList) -> List<Text> {
+  groups.places.keys().filter(id => {
+    place = groups.places[id]
+    list.group_ids.has(place.group_id) and listed.get(id)?.revision == place.revision
+  })
+}
+
+// Returns those of `ids` that find a partner with the same key. Each partner goes to the first that
+// asks for it.
+fn paired<K: Key + Copy>(ids: [Text], partners: [Text], key: fn(Str) -> K) -> List<Text> {
+  var waiting = Map<K, Int>(), found = List<Text>()
+  for id in partners { waiting.get_or_insert(key(id), 0) += 1 }
+  for id in ids {
+    if edit waiting.get(key(id)) is some(count) and count > 0 {
+      count -= 1
+      found.push(id)
+    }
+  }
+
+  found
+}
+
+fn owner_and_title(game: Game) -> (Text, Text) { (copy game.owner_id, key_of(game.details.title)) }
+
+// A title alone isn't enough to carry a tick, since the game may have lost pieces since it was
+// chosen.
+data Likeness { owner_and_title: (Text, Text), genre: Genre, condition: Condition, notes: Text }
+
+fn likeness(game: Game) -> Likeness {
+  GameDetails { title: _, genre, condition, notes } = game.details
+  Likeness { owner_and_title: owner_and_title(game), genre, condition, notes }
+}
+
+fn listed_game(listed: GameTable, id: Str) -> Game {
   listed.get(id) else panic("a list only shows games that are listed")
 }

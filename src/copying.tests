@@ -1,10 +1,14 @@
 import calls { ExportCall, Seen }
 import tasks
+import server/backend
+import server/private_rows { Private }
 import server/scenarios { TestClient, stored_rows }
+import ../share/details { RoundDetails }
 import ./account { joined, signed_in }
 import ./closing { close_round, moves }
 import ./games { listed, retitle, take_out }
 import ./groups { grouping, groups_of }
+import ./leftovers
 import ./main { play }
 import ./rounds { started_round }
 import ./wants { Club, new_club, ticking, ticking_group, unticking }
@@ -129,6 +133,115 @@ test "copies and ticks that are made at the same time are all kept, and counted 
   })
 }
 
+// ## From a closed round
+
+// Closes Spring, and starts Summer.
+fn summer_after(spring: Str) -> Text {
+  close_round(spring)
+  started_round("Summer swap")
+}
+
+// Does what "List one again" does with the first game that it offers.
+fn listed_again(owner: TestClient, round_id: Str) -> Text {
+  owner.send(Server.games.add(round_id, owner.send(Server.leftovers.mine())[0]))
+}
+
+test "case 4: a tick carries to a game that didn't trade, once its own owner lists it again" {
+  play(() => {
+    Club { round: spring, ann, bo, cy, azul, brass, catan } = new_club()
+    (di, ed) = (joined("di"), joined("ed"))
+    (dune, hive) = (listed(di, spring, "Dune"), listed(ed, spring, "Hive"))
+    for wanted in [copy brass, copy catan, copy dune] { ann.send(ticking(azul, wanted)) }
+    di.send(ticking(dune, hive))
+    ed.send(ticking(hive, dune))
+    summer = summer_after(spring)
+    (new_azul, new_brass) = (listed_again(ann, summer), listed_again(bo, summer))
+    _ = (listed(ed, summer, "Dune"), listed(ed, summer, "Catan"))
+    expect ann.send(copying_list(azul, new_azul)) == Tally { added: 1, not_copied: 2 }
+
+    new_catan = listed_again(cy, summer)
+    expect list_of(ann, summer, new_azul).wanted == [new_brass]
+
+    // Di's Dune has traded, so one that she lists now is another.
+    _ = listed(di, summer, "Dune")
+    expect ann.send(copying_list(azul, new_azul)) == Tally { added: 1, not_copied: 1 }
+    expect list_of(ann, summer, new_azul).wanted == [new_brass, new_catan]
+    expect list_of(ann, spring, azul) == WantList { game_id: azul, wanted: [brass, catan, dune] }
+  })
+}
+
+test "case 5: groups don't carry between rounds, and a game that's now in one is left alone" {
+  play(() => {
+    Club { round: spring, ann, bo, cy, azul, brass, catan } = new_club()
+    ann.send(ticking(azul, brass))
+    ann.send(ticking_group(azul, ann.send(grouping(spring, "Light", [catan]))))
+    summer = summer_after(spring)
+    (new_azul, new_brass, _) =
+      (listed_again(ann, summer), listed_again(bo, summer), listed_again(cy, summer))
+    heavy = ann.send(grouping(summer, "Heavy", [new_brass]))
+    groups = stored_rows("groups")
+    expect ann.send(copying_list(azul, new_azul)) == Tally { added: 0, not_copied: 2 }
+    expect list_of(ann, summer, new_azul) == WantList { game_id: new_azul }
+    expect stored_rows("groups") == groups
+
+    ann.send(ticking_group(new_azul, heavy))
+    expect ann.send(copying_list(azul, new_azul)) == Tally { added: 0, not_copied: 1 }
+  })
+}
+
+test "a tick doesn't carry to a game that's now described differently" {
+  play(() => {
+    Club { round: spring, ann, bo, azul, brass, .. } = new_club()
+    ann.send(ticking(azul, brass))
+    summer = summer_after(spring)
+    new_azul = listed_again(ann, summer)
+    changed = bo.send(
+      Server.games.add(
+        summer,
+        each(
+          GameDetails { title: "Brass", condition: :incomplete },
+          GameDetails { title: "Brass", notes: "In German" },
+          GameDetails { title: "Brass", genre: :party },
+        ),
+      )
+    )
+
+    expect ann.send(copying_list(azul, new_azul)) == Tally { added: 0, not_copied: 1 }
+    expect list_of(ann, summer, new_azul) == WantList { game_id: new_azul }
+    ann.send(ticking(new_azul, changed))
+    expect ann.send(copying_list(azul, new_azul)) == Tally { added: 0, not_copied: 0 }
+  })
+}
+
+test "a tick that was voided before its round closed doesn't carry" {
+  play(() => {
+    Club { round: spring, ann, bo, azul, brass, .. } = new_club()
+    ann.send(ticking(azul, brass))
+    retitle(bo, brass, "Brass", "Uno")
+    summer = summer_after(spring)
+    (new_azul, _) = (listed_again(ann, summer), listed_again(bo, summer))
+    expect ann.send(copying_list(azul, new_azul)) == Tally { added: 0, not_copied: 1 }
+  })
+}
+
+test "one old tick goes to one of an owner's copies, however the title is spelled now" {
+  play(() => {
+    Club { round: spring, ann, bo, azul, brass, .. } = new_club()
+    ann.send(ticking(azul, brass))
+    summer = summer_after(spring)
+    (new_azul, agricola) = (listed_again(ann, summer), listed(ann, summer, "Agricola"))
+    _ = bo.send(Server.games.add(summer, GameDetails { title: "Brass", condition: :worn }))
+    (first, second) = (listed(bo, summer, " BRÁSS "), listed(bo, summer, "Brass"))
+    for added in [1, 0] {
+      expect ann.send(copying_list(azul, new_azul)) == Tally { added, not_copied: 0 }
+      expect list_of(ann, summer, new_azul).wanted == [first]
+    }
+
+    ann.send(ticking(agricola, second))
+    expect ann.send(copying_list(azul, agricola)) == Tally { added: 0, not_copied: 0 }
+  })
+}
+
 // ## Refusals
 
 // Returns why a copy is refused, having checked that it changed no list.
@@ -171,4 +284,132 @@ test "case 7: nobody else can copy from or to a list, or tell by trying whether 
       }
     }
   })
+}
+
+test "case 6: a list in another open round is refused, and someone else's in a closed one" {
+  play(() => {
+    Club { round: autumn, ann, bo, azul, brass, .. } = new_club()
+    ann.send(ticking(azul, brass))
+    summer = started_round("Summer swap")
+    (agricola, bus) = (listed(ann, summer, "Agricola"), listed(bo, summer, "Bus"))
+    expect refusal(ann, azul, agricola) == "That list is in another round that's still open."
+    close_round(autumn)
+    expect refusal(bo, azul, bus) == "That isn't your game."
+  })
+}
+
+// ## Against a plain model
+
+table Spelling | title: Str | is_go: Bool {
+  go           | "Go"       | true
+  loud_go      | " GÓ "     | true
+  azul         | "Azul"     | false
+}
+
+// How a game stands on one of Ann's lists. A grouped one has a group to itself.
+type Mark = blank | ticked | voided | in_blank_group | in_ticked_group
+
+data Drawn { is_bos: Bool, spelling: Spelling, is_worn: Bool, mark: Mark }
+
+fn Drawn.has_title_of(self, other: Drawn) -> Bool {
+  @is_bos == other.is_bos and @spelling.is_go == other.spelling.is_go
+}
+
+fn Drawn.is_like(self, other: Drawn) -> Bool { @has_title_of(other) and @is_worn == other.is_worn }
+
+fn Drawn.is_accepted(self) -> Bool { @mark is :ticked | :in_ticked_group }
+
+fn id_in(round_id: Str, at: Int) -> Text { "{round_id} {at.zero_pad(9)}" }
+
+// Saves a round with these games, and one of Ann's that has the round's own id.
+fn add_round(edit db: State, round_id: Str, closed_at: Moment?, games: [Drawn]) {
+  db.rounds.insert(round_id, state.Round { details: RoundDetails { title: "Swap" }, closed_at })
+  db.games.insert(round_id, Game {
+    round_id,
+    owner_id: "ann",
+    details: GameDetails { title: "Go" },
+  })
+
+  var list = state.WantList {}, groups = Groups { last_id: games.size }
+  for at, game in games {
+    (id, revision) = (id_in(round_id, at), at + 2)
+    details = GameDetails {
+      title: game.spelling.title,
+      condition: if game.is_worn { :worn } else { :good },
+    }
+
+    db.games.insert(id, Game {
+      round_id,
+      owner_id: if game.is_bos { "bo" } else { "cy" },
+      details,
+      revision,
+    })
+
+    match game.mark {
+      :blank => {}
+      :ticked => list.ticks[id] = revision
+      :voided => list.ticks[id] = revision - 1
+      :in_blank_group | :in_ticked_group => {
+        groups.names[at] = "Group"
+        groups.places[id] = state.Place { group_id: at, revision }
+        if game.mark is :in_ticked_group { list.group_ids.add(at) }
+      }
+    }
+  }
+
+  db.secrets.put_want_list(round_id, Private("ann", list))
+  db.secrets.put_groups(round_id, "ann", Private("ann", groups))
+}
+
+// Gives an old tick the first new listing that suits it and has no other, and returns which.
+fn hand_out(edit taken: Set<Int>, summer: [Drawn], suits: fn(Drawn) -> Bool) -> Int? {
+  for at, game in summer {
+    if suits(game) and taken.add(at) { return at }
+  }
+
+  none
+}
+
+test "a closed round's ticks carry just as they would one at a time" (
+  spring: List<(Drawn, Bool)>,
+  summer: List<Drawn>,
+) {
+  var db = state.empty(), expected = copy summer, taken = Set<Int>()
+  add_round(edit db, "spring", Moment.epoch(), spring.map(it => it.0))
+  add_round(edit db, "summer", none, summer)
+  for at, (game, has_traded) in spring {
+    id = id_in("spring", at)
+    if has_traded {
+      db.trades.insert(id, state.Trade { received_id: "for {id}" })
+    }
+
+    if has_traded or game.mark is not :ticked { continue }
+    if hand_out(edit taken, summer, it => it.is_like(game) and it.is_accepted()) is not none {
+      continue
+    }
+
+    free = hand_out(edit taken, summer, it => it.is_like(game) and it.mark is :blank | :voided)
+    expected[free else continue].mark = :ticked
+  }
+
+  added = expected.count(it => it.is_accepted()) - summer.count(it => it.is_accepted())
+  var not_copied = 0
+  taken = Set()
+  for (game, has_traded) in spring {
+    if game.mark is :blank | :in_blank_group { continue }
+    is_here = game.mark is :ticked | :voided
+      and not has_traded
+      and hand_out(edit taken, expected, it => it.has_title_of(game) and it.is_accepted())
+        is not none
+    if not is_here { not_copied += 1 }
+  }
+
+  var expected_db = state.empty()
+  add_round(edit expected_db, "summer", none, expected)
+  ann = backend.fake_user("ann")
+  for tally in [Tally { added, not_copied }, Tally { added: 0, not_copied }] {
+    expect copy_ticks(ann, edit db, "spring", "summer") == tally
+    expect access.own_want_list(db, ann, "summer")
+      == access.own_want_list(expected_db, ann, "summer")
+  }
 }
