@@ -21,7 +21,7 @@
 .cards.roomy { --card-width: 20rem; gap: 1rem }
 
 /* A title or a name may have 100 letters and no space. */
-h1, h2, h3, p, label, form { overflow-wrap: anywhere }
+h1, h2, h3, p, label, form, .toast { overflow-wrap: anywhere }
 .columns > form { align-content: start }
 .empty > .row { justify-content: center; margin-top: 0.75rem }
 .empty dialog { text-align: start }

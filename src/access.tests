@@ -203,6 +203,7 @@ fn read_round(user: TestClient, round: Str) {
   _ = user.post_call(Server.games.list(round))
   _ = user.post_call(Server.wants.mine(round))
   _ = user.post_call(Server.groups.mine(round))
+  _ = user.post_call(Server.copying.sources(round))
   _ = user.post_call(Server.notes.mine(round))
   _ = user.post_call(Server.trades.outcome(round))
 }

@@ -4,9 +4,54 @@ import calls
 import server/backend { User }
 import ../share/details { Condition, GameDetails, Genre }
 import ./access
+import ./leftovers
 import ./sameness { key_of }
-import ./state { Game, GameTable, Groups, State }
+import ./state { Game, GameTable, Groups, Round, State }
 import ./wants { WantList }
+
+// A list that can be copied. `closed_at` is its round's. `copy_number` counts from 1, in the order
+// of listing, and is none unless the user has that title twice in that round.
+pub data Source {
+  key game_id: Text,
+  details: GameDetails,
+  copy_number: Int?,
+  round_title: Text,
+  closed_at: Moment?,
+}
+
+// Gives the user's lists that have ticks: this round's, and then the closed rounds', latest first.
+export query sources(user: User, db: State, round_id: Text) -> List<Source> {
+  closed = leftovers.in_closing_order(db).filter(id => id != round_id and not db.is_open(id))
+  sources_in(db, user, round_id) + closed.reversed().flat_map(id => sources_in(db, user, id))
+}
+
+fn sources_in(db: State, user: User, round_id: Str) -> List<Source> {
+  groups = access.own_groups(db, user, round_id)
+  named_lists(db.games, db.games_of(user.id, round_id), access.round(db, round_id))
+    .filter(it => has_ticks(db.games, groups, access.own_want_list(db, user, it.game_id)))
+}
+
+fn named_lists(listed: GameTable, ids: [Text], round: Round) -> List<Source> {
+  titles = ids.map(id => key_of(listed_game(listed, id).details.title))
+  var lists = List<Source>()
+  for at, game_id in ids {
+    is_repeated = titles.count(it => it == titles[at]) > 1
+    lists.push(Source {
+      game_id,
+      details: listed_game(listed, game_id).details,
+      copy_number: if is_repeated { titles[..=at].count(it => it == titles[at]) } else { none },
+      round_title: round.details.title,
+      closed_at: round.closed_at,
+    })
+  }
+
+  lists
+}
+
+fn has_ticks(listed: GameTable, groups: Groups, list: state.WantList) -> Bool {
+  list.ticks.any((id, revision) => listed.get(id)?.revision == revision)
+    or list.group_ids.keys().any(id => groups.names.has(id))
+}
 
 // A tick that was on the list already counts as neither.
 pub data Tally { added: Int, not_copied: Int }

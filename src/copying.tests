@@ -1,11 +1,12 @@
 import calls { ExportCall, Seen }
 import tasks
+import test_tabs { css }
 import server/backend
 import server/private_rows { Private }
-import server/scenarios { TestClient, stored_rows }
+import server/scenarios { TestClient, becomes_true, stored_rows, wait }
 import ../share/details { RoundDetails }
 import ./account { joined, signed_in }
-import ./closing { close_round, moves }
+import ./closing { close_round, closing_of, moves }
 import ./games { listed, retitle, take_out }
 import ./groups { grouping, groups_of }
 import ./leftovers
@@ -295,6 +296,129 @@ test "case 6: a list in another open round is refused, and someone else's in a c
     expect refusal(ann, azul, agricola) == "That list is in another round that's still open."
     close_round(autumn)
     expect refusal(bo, azul, bus) == "That isn't your game."
+  })
+}
+
+// ## Through the page
+
+const copy_button = "Copy ticks from…"
+const offered_games = css(".source strong")
+
+test "case 1: the page says what was added, and shows it" with test_tabs {
+  play(() => {
+    Shelves { round, ann, brass, .. } = shelves()
+    tab = ann.open_tab("/rounds/{round}/mine?game={brass}")
+    for added in [2, 0] {
+      tab.click(copy_button)
+      expect tab.texts(offered_games) == ["Azul"]
+      tab.click(offered_games)
+      expect tab.is_visible("Added {added} ticks to the list for Brass. 0 couldn't be copied.")
+      expect tab.count(css("dialog[open]")) == 0
+      expect tab.texts(css(".game-choice small")) == ["2 ticked", "3 ticked"]
+      expect tab.is_checked("Accept Catan from bo") and tab.is_checked("Accept one from Dune")
+    }
+
+    close_round(round)
+    tab.reload()
+    expect not tab.is_visible(copy_button)
+  })
+}
+
+test "the page says how many couldn't be copied, even if the first reply is lost" with test_tabs {
+  play(() => {
+    Club { round: spring, ann, bo, azul, brass, catan, .. } = new_club()
+    for wanted in [brass, catan, listed(bo, spring, "Bus")] { ann.send(ticking(azul, wanted)) }
+    summer = summer_after(spring)
+    _ = (listed_again(ann, summer), listed_again(bo, summer))
+    tab = ann.open_tab("/rounds/{summer}/mine")
+    tab.click(copy_button)
+    tab.set_network(each(:ok, :lost_reply(1)))
+    tab.click(offered_games)
+    message = "Added 1 tick to the list for Azul. 2 couldn't be copied."
+    expect becomes_true(45s, () => tab.is_visible(message))
+  })
+}
+
+test "case 6: this round's other lists are offered, and then the latest closed" with test_tabs {
+  play(() => {
+    (ann, bo, admin) = (joined("ann"), joined("bo"), signed_in("admin"))
+    (winter, spring) = (started_round("Winter"), started_round("Spring"))
+    (summer, autumn) = (started_round("Summer"), started_round("Autumn"))
+    var last = ""
+    for (round, title) in [
+      (spring, "Go"),
+      (winter, "Hive"),
+      (autumn, "Uno"),
+      (summer, "Azul"),
+      (summer, "Catan"),
+    ] {
+      last = listed(ann, round, title)
+      prize = listed(bo, round, "Prize for {title}")
+      ann.send(ticking(last, prize))
+      bo.send(ticking(prize, last))
+    }
+
+    _ = listed(ann, summer, "Brass")
+    admin.send(closing_of(spring, "Spring"))
+    wait(24h)
+    admin.send(closing_of(winter, "Winter"))
+    tab = ann.open_tab("/rounds/{summer}/mine?game={last}")
+    tab.click(copy_button)
+    expect tab.texts(offered_games) == ["Azul", "Hive", "Go"]
+    expect tab.texts(css(".source small"))
+      == ["Summer", "Winter, closed Mar 2, 2027", "Spring, closed Mar 1, 2027"]
+  })
+}
+
+test "a list is offered just while it has a tick that counts, or a ticked group" with test_tabs {
+  play(() => {
+    Shelves { round, ann, bo, cy, catan, hive, dunes, .. } = shelves()
+    tab = ann.open_tab("/rounds/{round}/mine?game={listed(ann, round, "Agricola")}")
+    tab.click(copy_button)
+    expect tab.texts(offered_games) == ["Azul", "Brass"]
+    take_out(bo, catan, "Catan")
+    retitle(cy, hive, "Hive", "Uno")
+    expect becomes_true(5s, () => tab.texts(offered_games) == ["Azul"])
+    ann.send(Server.groups.delete(round, dunes, Seen.of("Dune")))
+    expect becomes_true(5s, () => tab.is_visible("You have no other list with ticks to copy."))
+    expect tab.count(offered_games) == 0
+  })
+}
+
+test "two copies of a title can be told apart, even if they're described alike" with test_tabs {
+  play(() => {
+    Club { round, ann, brass, catan, .. } = new_club()
+    worn = GameDetails { title: "AZUL", condition: :worn, notes: "No lid" }
+    ann.send(ticking(ann.send(Server.games.add(round, worn)), brass))
+    for wanted in [brass, catan] { ann.send(ticking(listed(ann, round, "Azul"), wanted)) }
+    tab = ann.open_tab("/rounds/{round}/mine")
+    tab.click(copy_button)
+    expect tab.texts(css(".source .which"))
+      == ["Your copy 2, Worn: No lid", "Your copy 3, Good", "Your copy 4, Good"]
+    tab.click(css(".source .which", text: "Your copy 4, Good"))
+    expect tab.is_checked("Accept Catan from cy") and not tab.is_checked("Accept Brass from bo")
+  })
+}
+
+test "case 7: a tab that's out of date is told why its copy is refused" with test_tabs {
+  play(() => {
+    Shelves { round, ann, azul, brass, hive, .. } = shelves()
+    tab = ann.open_tab("/rounds/{round}/mine?game={brass}")
+    tab.click(copy_button)
+    tab.set_network(:late_request(5s))
+    tab.click(offered_games)
+    tab.set_network(:ok)
+    reason = if each(true, false) {
+      take_out(ann, azul, "Azul")
+      "That game has been taken out of the round."
+    } else {
+      close_round(round)
+      "This round has closed, so its games and want lists can't change."
+    }
+
+    wait(7s)
+    expect tab.has_text(css("body"), reason)
+    expect list_of(ann, round, brass) == WantList { game_id: brass, wanted: [hive] }
   })
 }
 

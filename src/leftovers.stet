@@ -35,7 +35,7 @@ export query mine(user: User, db: State) -> List<GameDetails> {
 }
 
 // Returns the ids of all the rounds, with the open ones last.
-fn in_closing_order(db: State) -> List<Text> {
+pub fn in_closing_order(db: State) -> List<Text> {
   db.rounds.all()
     .to_list()
     .sorted_by(((_, round)) => (round.closed_at is none, round.closed_at else Moment.epoch()))

@@ -32,6 +32,7 @@ claim never uses secrets.Secrets.stored_want_lists except [
   wants.mine,
   wants.set,
   wants.set_group,
+  copying.sources,
   copying.copy_ticks,
   groups.add,
   groups.put_in,
@@ -51,6 +52,7 @@ claim never uses secrets.Secrets.stored_groups except [
   wants.mine,
   wants.set,
   wants.set_group,
+  copying.sources,
   copying.copy_ticks,
   closing.close,
   state.State.rules,

@@ -109,3 +109,25 @@ test "groups fit a phone too, with the longest names, titles and notes" with sce
     expect spilled == []
   })
 }
+
+test "copying a list fits a phone, with the longest titles and notes" with scenarios, test_tabs {
+  set_time_limit(5m)
+  play(() => {
+    (title, round_title) = ("W".repeat(100), "R".repeat(100))
+    (ann, bo, spring) = (joined("ann"), joined("bo"), started_round(round_title))
+    wordy = ann.send(Server.games.add(spring, GameDetails { title, notes: "N".repeat(1_000) }))
+    _ = listed(ann, spring, title)
+    ann.send(ticking(wordy, listed(bo, spring, "Brass")))
+    signed_in("admin").send(closing_of(spring, round_title))
+    summer = started_round("Summer swap")
+    _ = listed(ann, summer, title)
+    tab = ann.open_tab("/rounds/{summer}/mine")
+    tab.resize(390, 800)
+    tab.click("Copy ticks from…")
+    var spilled = spills(tab, "sources")
+    tab.click(css(".source strong"))
+    expect tab.count(css(".toast")) == 1 and not tab.overflows_horizontally(css(".toasts, .toast"))
+    spilled += spills(tab, "copied")
+    expect spilled == []
+  })
+}

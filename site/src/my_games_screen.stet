@@ -2,6 +2,7 @@
 import ../../src/games { Game }
 import ../../src/rounds
 import ../../src/wants { WantList }
+import ./copy_dialog { CopyButton }
 import ./game_forms { GameButtons, ListGameButton, RelistMenu }
 import ./game_views { GameBox, GameSummary }
 import ./grouping { Group, with_games }
@@ -41,7 +42,10 @@ view MyGamesScreen(id: Text, edit game: Text = "") at "/rounds/{id}/mine" in Rou
       </aside>
       <div class="stack want-list" key={offered.id}>
         <GameSummary details={offered.details}>
-          <div class="row"><GameButtons game={offered}/></div>
+          <div class="row">
+            <GameButtons game={offered}/>
+            if offered.may_edit { <CopyButton round_id={id} offered={offered}/> }
+          </div>
         </GameSummary>
         <WantTable
           round_id={id}
