@@ -1,12 +1,15 @@
 // Copying the ticks on one of a collector's own want lists to another. Nothing here reads anyone
 // else's.
+part proofs/copying
+
 import calls
 import server/backend { User }
 import ../share/details { Condition, GameDetails, Genre }
 import ./access
+import ./fairness { accepts, group_of, has_group_tick, single_tick }
 import ./leftovers
 import ./sameness { key_of }
-import ./state { Game, GameTable, Groups, Round, State }
+import ./state { Game, GameTable, Groups, State }
 import ./wants { WantList }
 
 // A list that can be copied. `closed_at` is its round's. `copy_number` counts from 1, in the order
@@ -21,24 +24,28 @@ pub data Source {
 
 // Gives the user's lists that have ticks: this round's, and then the closed rounds', latest first.
 export query sources(user: User, db: State, round_id: Text) -> List<Source> {
+  lists = own_lists(db, user.id, round_id)
+
+  // privacy.stet can follow a secret through `map`, but not through `filter`.
+  present(lists.map(list => if has_ticks(db, user, list.game_id) { some(copy list) } else { none }))
+}
+
+fn present(lists: [Source?]) -> List<Source> { lists.filter_map(list => copy list) }
+
+fn own_lists(db: State, user_id: Str, round_id: Str) -> List<Source> {
   closed = leftovers.in_closing_order(db).filter(id => id != round_id and not db.is_open(id))
-  sources_in(db, user, round_id) + closed.reversed().flat_map(id => sources_in(db, user, id))
+  lists_in(db, user_id, round_id) + closed.reversed().flat_map(id => lists_in(db, user_id, id))
 }
 
-fn sources_in(db: State, user: User, round_id: Str) -> List<Source> {
-  groups = access.own_groups(db, user, round_id)
-  named_lists(db.games, db.games_of(user.id, round_id), access.round(db, round_id))
-    .filter(it => has_ticks(db.games, groups, access.own_want_list(db, user, it.game_id)))
-}
-
-fn named_lists(listed: GameTable, ids: [Text], round: Round) -> List<Source> {
-  titles = ids.map(id => key_of(listed_game(listed, id).details.title))
+fn lists_in(db: State, user_id: Str, round_id: Str) -> List<Source> {
+  (round, ids) = (access.round(db, round_id), db.games_of(user_id, round_id))
+  titles = ids.map(id => key_of(listed_game(db.games, id).details.title))
   var lists = List<Source>()
   for at, game_id in ids {
     is_repeated = titles.count(it => it == titles[at]) > 1
     lists.push(Source {
       game_id,
-      details: listed_game(listed, game_id).details,
+      details: listed_game(db.games, game_id).details,
       copy_number: if is_repeated { titles[..=at].count(it => it == titles[at]) } else { none },
       round_title: round.details.title,
       closed_at: round.closed_at,
@@ -48,15 +55,45 @@ fn named_lists(listed: GameTable, ids: [Text], round: Round) -> List<Source> {
   lists
 }
 
-fn has_ticks(listed: GameTable, groups: Groups, list: state.WantList) -> Bool {
-  list.ticks.any((id, revision) => listed.get(id)?.revision == revision)
-    or list.group_ids.keys().any(id => groups.names.has(id))
+fn has_ticks(db: State, user: User, game_id: Str) -> Bool {
+  list = access.own_want_list(db, user, game_id)
+  if list.ticks.any((id, revision) => db.games.get(id)?.revision == revision) { return true }
+  groups = access.own_groups(db, user, listed_game(db.games, game_id).round_id)
+  list.group_ids.keys().any(id => groups.names.has(id))
 }
 
 // A tick that was on the list already counts as neither.
 pub data Tally { added: Int, not_copied: Int }
 
 export mutation copy_ticks(user: User, edit db: State, from_id: Text, to_id: Text) -> Tally {
+  claim succeeds == may_copy(old db, user.id, from_id, to_id)
+  claim if fails { identical(db, old db) }
+  claim changes_only_list(old db, db, to_id)
+  claim keeps_every_tick(old db, db, to_id)
+  claim if succeeds and db.games.row(from_id)?.round_id == db.games.row(to_id)?.round_id {
+    every id: Text {
+      accepts(db, to_id, id) == (accepts(old db, to_id, id) or accepts(old db, from_id, id))
+    }
+  }
+
+  // From a closed round, it only comes to accept a game as it was chosen there.
+  claim if db.games.row(from_id)?.round_id != db.games.row(to_id)?.round_id {
+    every id: Int {
+      has_group_tick(db, to_id, id) == has_group_tick(old db, to_id, id)
+    }
+      and every id: Text {
+        if accepts(db, to_id, id) and not accepts(old db, to_id, id) {
+          any old_id: Text {
+            may_carry(old db, from_id, old_id) and is_described_alike(db.games, old_id, id)
+          }
+        }
+      }
+  }
+
+  claim if succeeds and db.games.row(from_id)?.round_id != db.games.row(to_id)?.round_id {
+    carries_all_it_can(old db, db, from_id, to_id)
+  }
+
   round_id = access.game(db, user, to_id, :change).round_id
   from_round_id = access.game(db, user, from_id, :copy_from).round_id
   if from_round_id != round_id and db.is_open(from_round_id) {
@@ -77,6 +114,17 @@ export mutation copy_ticks(user: User, edit db: State, from_id: Text, to_id: Tex
 }
 
 fn shown(db: State, user: User, round_id: Str, game_id: Str) -> WantList {
+  proved require db.games.row(game_id)?.owner_id == user.id
+  claim every id: Text {
+    result.wanted.has(id)
+      == (db.games.row(id) is some(game) and single_tick(db, game_id, id) == game.revision)
+  }
+
+  claim every id: Int {
+    result.group_ids.has(id)
+      == (has_group_tick(db, game_id, id) and access.own_groups(db, user, round_id).names.has(id))
+  }
+
   groups = access.own_groups(db, user, round_id)
   wants.shown(db, groups, game_id, access.own_want_list(db, user, game_id))
 }
@@ -85,6 +133,19 @@ fn shown(db: State, user: User, round_id: Str, game_id: Str) -> WantList {
 data Additions { game_ids: List<Text>, group_ids: List<Int> = [], not_copied: Int }
 
 fn Additions.added_to(self, take list: state.WantList, listed: GameTable) -> state.WantList {
+  claim every id: Text {
+    result.ticks.get(id)
+      == if @game_ids.has(id) { listed.row(id)?.revision } else { (old list).ticks.get(id) }
+  }
+
+  claim every id: Text {
+    if @game_ids.has(id) { listed.has(id) }
+  }
+
+  claim every id: Int {
+    result.group_ids.has(id) == ((old list).group_ids.has(id) or @group_ids.has(id))
+  }
+
   for id in @game_ids { list.ticks[id] = listed_game(listed, id).revision }
   list.group_ids.extend(@group_ids)
   list
@@ -92,6 +153,14 @@ fn Additions.added_to(self, take list: state.WantList, listed: GameTable) -> sta
 
 // A voided tick isn't copied, since that would accept an edit unread.
 fn from_same_round(there: WantList, here: WantList) -> Additions {
+  claim every id: Text {
+    result.game_ids.has(id) == (there.wanted.has(id) and not here.wanted.has(id))
+  }
+
+  claim every id: Int {
+    result.group_ids.has(id) == (there.group_ids.has(id) and not here.group_ids.has(id))
+  }
+
   ticked = Set.of(here.wanted)
   Additions {
     game_ids: there.wanted.filter(id => not ticked.has(id)),
@@ -109,44 +178,142 @@ fn from_closed_round(
   there: WantList,
   here: WantList,
 ) -> Additions {
+  proved require there.wanted.all(id => db.games.has(id))
+    and here.wanted.all(id => db.games.has(id))
+  claim result.group_ids.is_empty()
+  claim every id in result.game_ids {
+    db.games.row(id)?.round_id == round_id and not groups.places.has(id)
+  }
+
+  claim every id in result.game_ids {
+    any old_id in there.wanted {
+      db.trades.row(old_id) is none and is_described_alike(db.games, old_id, id)
+    }
+  }
+
+  claim every old_id in there.wanted {
+    every id: Text {
+      if db.trades.row(old_id) is none
+          and is_described_alike(db.games, old_id, id)
+          and db.games.row(id)?.round_id == round_id
+          and not groups.places.has(id) {
+        any new_id: Text {
+          is_described_alike(db.games, old_id, new_id)
+            and (result.game_ids.has(new_id)
+              or here.wanted.has(new_id)
+              or is_in_ticked_group(db.games, groups, here, new_id))
+        }
+      }
+    }
+  }
+
   accepted = here.wanted + accepted_through_groups(db.games, groups, here)
   is_accepted = Set.of(accepted)
   free = db.games_in(round_id).filter(id => not is_accepted.has(id) and not groups.places.has(id))
   untraded = there.wanted.filter(id => not db.trades.has(id))
-  game_ids = paired(accepted + free, untraded, id => likeness(listed_game(db.games, id)))
-    .filter(id => not is_accepted.has(id))
+  candidates = accepted + free
+  carried = paired_alike(db.games, candidates, untraded)
+  game_ids = carried.filter(id => not is_accepted.has(id))
+  prove every id: Text {
+    if db.games.row(id)?.round_id == round_id and not groups.places.has(id) { candidates.has(id) }
+  }
+
+  prove every id in carried {
+    game_ids.has(id) or here.wanted.has(id) or is_in_ticked_group(db.games, groups, here, id)
+  }
+
+  prove every old_id in there.wanted {
+    every id: Text {
+      if db.trades.row(old_id) is none
+          and candidates.has(id)
+          and is_described_alike(db.games, old_id, id) {
+        any it in carried { is_described_alike(db.games, old_id, it) }
+      }
+    }
+  }
 
   // A game that was ticked here by hand isn't missing, however it's described now.
   old_ticks = there.wanted + there.outdated
   here_now = paired(
-    old_ticks.filter(id => not db.trades.has(id)),
-    accepted + game_ids,
-    id => owner_and_title(listed_game(db.games, id)),
+    titles_of(db.games, old_ticks.filter(id => not db.trades.has(id))),
+    titles_of(db.games, accepted + game_ids),
   )
 
   Additions { game_ids, not_copied: old_ticks.size - here_now.size + there.group_ids.size }
 }
 
 fn accepted_through_groups(listed: GameTable, groups: Groups, list: WantList) -> List<Text> {
+  claim every id: Text {
+    result.has(id) == is_in_ticked_group(listed, groups, list, id)
+  }
+
   groups.places.keys().filter(id => {
     place = groups.places[id]
     list.group_ids.has(place.group_id) and listed.get(id)?.revision == place.revision
   })
 }
 
-// Returns those of `ids` that find a partner with the same key. Each partner goes to the first that
+fn paired_alike(listed: GameTable, ids: [Text], old_ids: [Text]) -> List<Text> {
+  proved require ids.all(id => listed.has(id)) and old_ids.all(id => listed.has(id))
+  claim every id in result {
+    ids.has(id) and any old_id in old_ids { is_described_alike(listed, old_id, id) }
+  }
+
+  claim every old_id in old_ids {
+    every id in ids {
+      if is_described_alike(listed, old_id, id) {
+        any it in result { is_described_alike(listed, old_id, it) }
+      }
+    }
+  }
+
+  keys = ids.map(id => likeness(listed_game(listed, id)))
+  old_keys = old_ids.map(id => likeness(listed_game(listed, id)))
+  prove every at in 0..ids.size {
+    every old_at in 0..old_ids.size {
+      (keys[at] == old_keys[old_at]) == is_described_alike(listed, old_ids[old_at], ids[at])
+    }
+  }
+
+  paired(keys, old_keys).map(at => copy ids[at])
+}
+
+// Returns the positions of the keys that find an equal partner. Each partner goes to the first that
 // asks for it.
-fn paired<K: Key + Copy>(ids: [Text], partners: [Text], key: fn(Str) -> K) -> List<Text> {
-  var waiting = Map<K, Int>(), found = List<Text>()
-  for id in partners { waiting.get_or_insert(key(id), 0) += 1 }
-  for id in ids {
-    if edit waiting.get(key(id)) is some(count) and count > 0 {
+fn paired<K: Key + Copy>(keys: [K], partners: [K]) -> List<Int> {
+  claim every at in result { 0 <= at < keys.size and partners.has(keys[at]) }
+  claim every key in keys {
+    if partners.has(key) {
+      any at in result { keys[at] == key }
+    }
+  }
+
+  var waiting = Map<K, Int>(), found = List<Int>()
+  for at, partner in partners {
+    invariant every key: K { waiting.has(key) == partners[..at].has(key) }
+    invariant every _, count in waiting { count > 0 }
+
+    waiting.get_or_insert(partner, 0) += 1
+  }
+
+  for at, key in keys {
+    invariant every other: K { waiting.has(other) == partners.has(other) }
+    invariant every done in found { 0 <= done < at and waiting.has(keys[done]) }
+    invariant every other, count in waiting {
+      found.any(done => keys[done] == other) or (count > 0 and not keys[..at].has(other))
+    }
+
+    if edit waiting.get(key) is some(count) and count > 0 {
       count -= 1
-      found.push(id)
+      found.push(at)
     }
   }
 
   found
+}
+
+fn titles_of(listed: GameTable, ids: [Text]) -> List<(Text, Text)> {
+  ids.map(id => owner_and_title(listed_game(listed, id)))
 }
 
 fn owner_and_title(game: Game) -> (Text, Text) { (copy game.owner_id, key_of(game.details.title)) }
@@ -161,5 +328,7 @@ fn likeness(game: Game) -> Likeness {
 }
 
 fn listed_game(listed: GameTable, id: Str) -> Game {
+  claim listed.row(id) == result
+
   listed.get(id) else panic("a list only shows games that are listed")
 }

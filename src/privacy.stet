@@ -6,6 +6,7 @@ import calls { Edit, Seen }
 import server/backend { User }
 import ../share/details { GroupName }
 import ./access
+import ./copying
 import ./groups { Choice }
 import ./notes
 import ./profile { Profile }
@@ -98,6 +99,31 @@ pub fn ticking_a_group(
 
   first = outcome(() => wants.set_group(user, edit db, tick, is_ticked))
   second = outcome(() => wants.set_group(user, edit other, tick, is_ticked))
+  proof_only(identical(first, second) and look_alike(db, other, user.id))
+}
+
+pub fn reading_lists_to_copy(user: User, db: State, other: State, round_id: Text) -> ProofOnly<Bool>
+    fails nothing {
+  proved require look_alike(db, other, user.id)
+  claim result
+
+  first = outcome(() => copying.sources(user, db, round_id))
+  second = outcome(() => copying.sources(user, other, round_id))
+  proof_only(identical(first, second))
+}
+
+pub fn copying_a_list(
+  user: User,
+  edit db: State,
+  edit other: State,
+  from_id: Text,
+  to_id: Text,
+) -> ProofOnly<Bool> fails nothing {
+  proved require look_alike(db, other, user.id)
+  claim result
+
+  first = outcome(() => copying.copy_ticks(user, edit db, from_id, to_id))
+  second = outcome(() => copying.copy_ticks(user, edit other, from_id, to_id))
   proof_only(identical(first, second) and look_alike(db, other, user.id))
 }
 
@@ -289,6 +315,21 @@ pub fn watching_a_group_tick(
   claim result
 
   _ = outcome(() => wants.set_group(user, edit db, tick, is_ticked))
+  proof_only(look_alike(old db, db, onlooker_id))
+}
+
+pub fn watching_a_copy(
+  user: User,
+  edit db: State,
+  onlooker_id: Str,
+  from_id: Text,
+  to_id: Text,
+) -> ProofOnly<Bool> fails nothing {
+  proved require onlooker_id != user.id
+    and db.secrets.stored_want_lists().row(to_id)?.owner != onlooker_id
+  claim result
+
+  _ = outcome(() => copying.copy_ticks(user, edit db, from_id, to_id))
   proof_only(look_alike(old db, db, onlooker_id))
 }
 
