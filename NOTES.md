@@ -55,7 +55,7 @@ Upgrades:
 - An edit voids a game's place in a group. It stays there, marked as edited, until it's accepted again or taken out. Putting in or accepting a game is refused if it has been edited since it was shown or chosen.
 - A copy never joins a group by itself. While the round is open, the page points out other people's ungrouped copies of the titles that a group's games have now. The group's name plays no part in that.
 - A ticked group counts as one tick, however many games it has. A search finds a group by its name or by any of its games, and a filter by any of its games.
-- A list in an open round can copy from its owner's other lists in that round, which brings their games and groups, or from one in a closed round, which brings single ticks on ungrouped games that didn't trade there and are listed again. It happens once, and links nothing.
+- A list in an open round can copy from its owner's other lists in that round, which brings their games and groups, or from one in a closed round, which brings single ticks on ungrouped games that didn't trade there and are listed again. It happens once, and links nothing. Only a trade in that closed round counts, and not one in a round since.
 - A voided tick isn't copied, and counts as one that couldn't be. A list that has only those isn't offered. A tick that's copied onto a voided one replaces it, and counts as added. Games that were taken out, and deleted groups, aren't counted at all.
 - A tick from a closed round is copied to one listing at most. Among an owner's copies that are described alike, it goes to one that the list already accepts, or else to the oldest that's in no group.
 - A tick from a closed round was here already if this list accepts its owner's new listing of that title, singly or through a group, however it's described now. Each listing stands for one such tick.

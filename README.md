@@ -16,6 +16,14 @@ Ticking two copies of Dune, on two lists, may bring you both. A group means "at 
 - **It only holds what you chose.** An edited game doesn't count until you accept it again, and a later copy is pointed out but not added. A game that you take out is left unticked.
 - **Closing** gives you at most one game from each group, and within that moves as many games as it can.
 
+## Copying a want list
+In an open round, press "Copy ticks from…" on one of your lists, and choose another. It offers those that have ticks: this round's, and then those of closed rounds, latest first. Nobody else can tell that you did.
+
+- **From this round,** it ticks every game and group that you ticked there.
+- **From a closed round,** it ticks each game that you ticked singly, that didn't trade, and that its owner has listed again under the same title. Groups don't carry, and a game that's now in one of your groups is left as it is.
+- **It never accepts a change for you.** It leaves out a game that has been edited since you ticked it, or that's listed again with another kind, condition or notes. Read it, and tick it by hand.
+- **It happens once, and only adds.** The page says how many ticks it added, and how many couldn't be copied. Copy again to pick up games that are listed later.
+
 ## How sure each rule is
 The proofs are about calls that return, so they don't rule out a panic, which fails the request and saves nothing. They trust Stet's store, and its sign-in to say who is calling.
 
@@ -43,21 +51,23 @@ These are also checked on each save. The proofs don't cover rows that another re
 - A valid tick or untick is accepted, and changes just that box. A grouped game's own box is refused. A valid tick on a group is accepted too, and changes what you accept only on that list and among that group's games. Your lists show every tick that could count (src/wants.stet), and your groups every game that could (src/groups.stet).
 - A new group is saved just when the round is open, you have fewer than 100, its name is free, and it has games that may all go in. A list that accepted all of them still does, and any other loses them.
 - Making a group, putting games in and accepting an edit only succeed with each game just as you were shown it. No change to a group alters what you accept of any other game. That a game which leaves a group is left unticked, that renaming refuses a name in use, and that the other valid changes succeed, are only tested.
+- Copying is accepted just when both games are yours and still listed, the round that you copy to is open, and the other list is in that round or a closed one. It never removes a tick on a listed game or a group, and changes nothing but the list that you copy to. A refusal changes nothing (src/copying.stet).
+- After a copy within a round, the list accepts just what either list did. A copy from a closed round ticks no group, and only accepts a game with the same owner, title, kind, condition and notes as one that had a single tick that counted, and didn't trade. If such a game is listed outside your groups, the list then has it or one just like it. That an old tick goes to just one of several such copies, the two counts, and which lists are offered, are only tested.
 - Once a round has closed, your note has each of your games in it once, and says just what the saved trades do: what to send to whom, what to expect from whom, and what you keep (src/notes.stet).
 - The loops have each of the round's traded games once, and each goes to the sender of the next (src/trades.stet). The order of the loops and the count of traders are only tested.
 - A sender's or a recipient's mark is accepted, and leaves the other's alone (src/deliveries.stet).
 - A sender is given their own recipient's address, until the game has arrived (src/access.stet).
 
 **Privacy**
-- The compiler lets only 14 exports read the want lists, the groups or the addresses, even to count them (src/main.stet). That covers an export, a job or a method of State that's added later. The store's rules read them too.
-- It doesn't cover a new method inside src/secrets.stet, which holds the three tables. Only tests would catch that: src/access.tests plays scenes with and without a tick or a group, and compares what every query, even a new one, tells other people. They'd miss a leak that needs something which no scene has.
-- Thirteen of them are proved to give the same reply or refusal whatever other people's lists, groups and addresses hold, even to an admin. The exception is the address of someone you have to send a game. Ticking a box, changing a group or giving an address is proved to leave no trace in the app's other tables (src/privacy.stet).
+- The compiler lets only 16 exports read the want lists, the groups or the addresses, even to count them (src/main.stet). That covers an export, a job or a method of State that's added later. The store's rules read them too.
+- It doesn't cover a new method inside src/secrets.stet, which holds the three tables. Only tests would catch that: src/access.tests plays scenes with and without a tick, a group or a copy, and compares what every query, even a new one, tells other people. They'd miss a leak that needs something which no scene has.
+- Fifteen of them are proved to give the same reply or refusal whatever other people's lists, groups and addresses hold, even to an admin. The exception is the address of someone you have to send a game. Ticking a box, copying a list, changing a group or giving an address is proved to leave no trace in the app's other tables (src/privacy.stet).
 - The other is closing, whose trades depend on the lists and groups by design (see NOTES.md). That it shows no unused tick or group is only tested, by playing scenes with and without the secret. So is that only organizers can tell an email address.
 - Nothing checks what a reply's timing gives away, or that of the signal which makes open pages refresh.
 
 **Only checked on each save:** that nobody but you or an organizer sets your name.
 
-**Only tested:** that every best set of trades has a chance, the mail's wording and who gets it, accounts and roles, the diagrams and everything else on the page, including its warnings and what it says a list will lose or gain, the other rules in NOTES.md, and races, lost replies and crashes. src/fairness.tests plays generated rounds, with groups, against a plain model. src/leftovers.tests does the same for "List one again", and site/src/doubled.tests for the warning about two copies. src/phone.tests shows each screen 390 px wide, with the longest titles and names. test/large_round.py closes a round of 2,000 games on the built server, and checks every note and loop, and test/large_groups.py checks the notes of one with 4,000 groups. test/earlier_data.py starts it on an earlier release's namesakes and double listings, and closes those rounds.
+**Only tested:** that every best set of trades has a chance, the mail's wording and who gets it, accounts and roles, the diagrams and everything else on the page, including its warnings and what it says a list will lose or gain, the other rules in NOTES.md, and races, lost replies and crashes. src/fairness.tests plays generated rounds, with groups, against a plain model. src/leftovers.tests does the same for "List one again", src/copying.tests for copying from a closed round, and site/src/doubled.tests for the warning about two copies. src/phone.tests shows each screen 390 px wide, with the longest titles and names. test/large_round.py closes a round of 2,000 games on the built server, and checks every note and loop, and test/large_groups.py checks the notes of one with 4,000 groups. test/large_copy.py copies a list of 1,900 ticks, within its round and on to the next. test/earlier_data.py starts it on an earlier release's namesakes and double listings, and closes those rounds.
 
 ## How large a round can be
 Closing is one request, so it has 10 s of CPU time and 256 MiB. Past either, nothing is saved and the round stays open. These were measured by hand, on the built server:
@@ -69,7 +79,7 @@ Closing is one request, so it has 10 s of CPU time and 256 MiB. Past either, not
 | 5,000 | 450,000, each for a dearer game, which is the slowest shape found | 1.5 s |
 | 10,000 | 950,000, likewise | 9 s |
 
-So about 20 accounts that tick every box of 2,000 games can stop a round from closing, until an organizer disables them.
+So about 20 accounts that tick every box of 2,000 games can stop a round from closing, until an organizer disables them. With copying, each needs to tick just one list of its 100.
 
 These rounds had groups, and no single ticks:
 
@@ -82,6 +92,8 @@ These rounds had groups, and no single ticks:
 | 10,000 | 500 | 40 of 5 games, the popular ones more often, each ticked on 10 lists | 1.4 s |
 | 10,000 | 500 | the same, but nearly all of dearer games, which is the slowest shape found | 7 s |
 
+Copying a list of 9,900 ticks takes 0.03 s within a round, and 0.3 s from a closed one.
+
 ## Reading the code
 Start at src/state.stet for the data, src/access.stet for who may do what, and src/closing.stet for how want lists and groups become trades. src/fairness.stet says what a fair trade is, and src/proofs/ has lemmas that you can skip. The page starts at site/src/app.stet, and share/ has the types that both sides use.
 
@@ -89,6 +101,8 @@ The page uses Stet's look, data_table, zoomable, tabs, dialog, menus, toasts, av
 - combobox's MultiSelect, since choosing a game means reading its condition and notes, which a table shows and a chip doesn't.
 - sortable, since want lists aren't ranked.
 - panes, since the want list screen scrolls as one page, and stacks on a phone.
+
+"Copy ticks from…" opens a dialog and not a menu, since it has to explain what carries, and only asks for its choices once it's open.
 
 ## Putting it online
 Stet's pages are experimental, and `stet doc KNOWN.pages` lists their known bugs.
