@@ -422,6 +422,25 @@ test "case 7: a tab that's out of date is told why its copy is refused" with tes
   })
 }
 
+test "case 8: one choice copies 1,900 ticks, in a round of 2,000 games" with test_tabs {
+  set_time_limit(5m)
+  play(() => {
+    (round, ann) = (started_round(), joined("ann"))
+    (azul, brass) = (listed(ann, round, "Azul"), listed(ann, round, "Brass"))
+    others = List.filled_by(20, number => joined("c{number}"))
+    for number in 0..1_998 {
+      id = listed(others[number % others.size], round, "Game {number}")
+      if number < 1_900 { ann.send(ticking(azul, id)) }
+    }
+
+    tab = ann.open_tab("/rounds/{round}/mine?game={brass}")
+    tab.click(copy_button)
+    tab.click(offered_games)
+    expect tab.is_visible("Added 1,900 ticks to the list for Brass. 0 couldn't be copied.")
+    expect tab.texts(css(".game-choice small")) == ["1900 ticked", "1900 ticked"]
+  })
+}
+
 // ## Against a plain model
 
 table Spelling | title: Str | is_go: Bool {
