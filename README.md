@@ -25,49 +25,71 @@ In an open round, press "Copy ticks from…" on one of your lists, and choose an
 - **It happens once, and only adds.** The page says how many ticks it added, and how many couldn't be copied. Copy again to pick up games that are listed later.
 
 ## How sure each rule is
-The proofs are about calls that return, so they don't rule out a panic, which fails the request and saves nothing. They trust Stet's store, and its sign-in to say who is calling.
+The proofs share these limits:
+- They're about the server. The page is only tested, even that it shows your lists and your note as the server gave them.
+- They don't rule out a panic, which fails the request and saves nothing.
+- They trust Stet's store, and its sign-in to say who is calling and in what role.
+- Which spellings count as the same name or title is only tested (src/sameness.stet). Look-alike letters from two alphabets count as different, and so does a name with an invisible character added.
 
-**Proved for every mutation** (src/state.stet, src/rules.stet and src/fairness.stet)
-- A game is only given up for someone else's in the same round, which was accepted for it, singly or through a ticked group, and hasn't been edited since it was chosen.
+**Proved for every change, and checked again as it's saved** (src/state.stet, src/rules.stet and src/fairness.stet)
+- You only give up a game for one that you accepted for it, singly or through a ticked group. That's someone else's game in the same round, and it hasn't been edited since you chose it.
 - Every traded game has one sender and one recipient.
 - Nobody receives two games from one of their groups.
-- Each new game's id sorts after that of every game listed before it, so a removed game's id, and the ticks on it, never come back. That the store's ids do rise is checked on every listing, which panics otherwise. Earlier releases didn't record the last id, so this doesn't cover the first listing after an upgrade from one.
 - Trades are only made as their round closes, and are never edited or removed.
 - A closed round never reopens, and its games, want lists and groups never change.
-- Nothing puts a title of yours into a second open round. The app goes by titles alone: it refuses a second copy that you really own, and can't notice one copy under two titles, or one that you've already traded away.
-- Nobody takes a name that another account has. Which spellings count as the same name or title is only tested (src/sameness.stet). Letters from two alphabets that look alike count as different, and so does an invisible character.
-- Only an organizer starts, edits, closes or deletes a round, and one that has games isn't deleted.
-- Nobody else can list or edit your games, or change your want lists, your groups or your address. An organizer can only take a game out, with its list, or delete a round that has no games, with its groups.
+- A tick on a game that was taken out never passes to a game that's listed later. This rests on each new game's id being higher than the last, which is checked on every listing.
 - A want list is only saved with ticks on games that are still listed.
-- A game only enters a group, or is accepted there again, as it is at that moment, and only if it's someone else's in that round. It has one place among your groups, so it can't be in two.
+- A game only enters your group, or is accepted there again, as it's described at that moment. It has to be someone else's in that round, and can't be in two of your groups.
+- Nothing puts a title of yours into a second open round. The app goes by titles alone, so it refuses a second copy that you really own. It can't notice one copy under two titles, or one that you've already traded away.
+- Nobody takes a name that another account has.
+- Only an organizer starts, edits, closes or deletes a round, and one that has games isn't deleted.
+- Nobody else can list or edit your games, or change your want lists, your groups or your address. But an organizer can take a game out, and its list goes too, or delete a round that has no games, and its groups go too.
 - Only a game's sender marks it as sent, and only its recipient as arrived.
 
-These are also checked on each save. The proofs don't cover rows that another release saved, and only the first three rules are checked of those, when a release starts.
+The proofs don't cover what an earlier release saved. The first three rules are checked of that when the server starts. If that release didn't record the last game's id, the first new listing can't be checked against it.
 
-**Proved for every mutation, but not checked on saving**
-- Whatever closes a round saves as many trades as any fair plan could, going by the saved want lists and groups. Only games are counted. Every game in the round takes part, unless its owner's account is disabled (src/fairness.stet and src/closing.stet). This rests on a proved check of the solver's answer, which runs at every closing and panics on a bad one (src/matching.stet). That the solver always passes it, and that closing succeeds, are only tested. So is that editing a round leaves it open: no rule stops a new mutation from closing one early with all of its trades, or without its mail.
+**Proved about closing** (src/fairness.stet, src/closing.stet and src/matching.stet)
+- Closing moves as many games as the want lists and groups allow. Every game in the round takes part, unless its owner's account is disabled. This holds for any way of closing that's added later, too.
+- The solver itself isn't proved. Its answer is checked at every closing, and that check is proved. A bad answer would panic, and leave the round open.
+- It's only tested that closing succeeds, and a very large round does fail (see the next section). It's also only tested that editing a round leaves it open. No rule stops new code from closing a round early, or without its mail.
 
-**Proved about what a call does**
-- A valid tick or untick is accepted, and changes just that box. A grouped game's own box is refused. A valid tick on a group is accepted too, and changes what you accept only on that list and among that group's games. Your lists show every tick that could count (src/wants.stet), and your groups every game that could (src/groups.stet).
-- A new group is saved just when the round is open, you have fewer than 100, its name is free, and it has games that may all go in. A list that accepted all of them still does, and any other loses them.
-- Making a group, putting games in and accepting an edit only succeed with each game just as you were shown it. No change to a group alters what you accept of any other game. That a game which leaves a group is left unticked, that renaming refuses a name in use, and that the other valid changes succeed, are only tested.
-- Copying is accepted just when both games are yours and still listed, the round that you copy to is open, and the other list is in that round or a closed one. It never removes a tick on a listed game or a group, and changes nothing but the list that you copy to. A refusal changes nothing (src/copying.stet).
-- After a copy within a round, the list accepts just what either list did. A copy from a closed round ticks no group, and only accepts a game with the same owner, title, kind, condition and notes as one that had a single tick that counted, and didn't trade. If such a game is listed outside your groups, the list then has it or one just like it. That an old tick goes to just one of several such copies, the two counts, and which lists are offered, are only tested.
-- Once a round has closed, your note has each of your games in it once, and says just what the saved trades do: what to send to whom, what to expect from whom, and what you keep (src/notes.stet).
-- The loops have each of the round's traded games once, and each goes to the sender of the next (src/trades.stet). The order of the loops and the count of traders are only tested.
-- A sender's or a recipient's mark is accepted, and leaves the other's alone (src/deliveries.stet).
-- A sender is given their own recipient's address, until the game has arrived (src/access.stet).
+**Proved about ticks and groups** (src/wants.stet and src/groups.stet)
+- A valid tick or untick is accepted, on a game or on a group. It only changes whether that one list accepts that game, or that group's games. A game in one of your groups can't be ticked or unticked singly.
+- Your lists show every tick that could bring you a game, and your groups every game that they could bring.
+- A new group is saved just when the round is open, you have fewer than 100, its name is free, and it has games that may all go in. A list that accepted all of those games still does, and any other list loses them.
+- Making a group, putting games in and accepting an edit only succeed if each game is still as you were shown it.
+- No change to a group alters what you accept of any other game.
+- Only tested: that the other games stay in their groups, that a game which leaves a group is left unticked, that renaming refuses a name in use, and that valid changes to an existing group succeed.
 
-**Privacy**
-- The compiler lets only 16 exports read the want lists, the groups or the addresses, even to count them (src/main.stet). That covers an export, a job or a method of State that's added later. The store's rules read them too.
-- It doesn't cover a new method inside src/secrets.stet, which holds the three tables. Only tests would catch that: src/access.tests plays scenes with and without a tick, a group or a copy, and compares what every query, even a new one, tells other people. They'd miss a leak that needs something which no scene has.
-- Fifteen of them are proved to give the same reply or refusal whatever other people's lists, groups and addresses hold, even to an admin. The exception is the address of someone you have to send a game. Ticking a box, copying a list, changing a group or giving an address is proved to leave no trace in the app's other tables (src/privacy.stet).
-- The other is closing, whose trades depend on the lists and groups by design (see NOTES.md). That it shows no unused tick or group is only tested, by playing scenes with and without the secret. So is that only organizers can tell an email address.
-- Nothing checks what a reply's timing gives away, or that of the signal which makes open pages refresh.
+**Proved about copying** (src/copying.stet)
+- A copy is accepted just when both games are yours and still listed, the round that you copy to is open, and the other list is in that round or a closed one. A refusal changes nothing.
+- It changes only the list that you copy to, and never removes a tick on a listed game or a group.
+- After a copy within a round, the list accepts just what either list did.
+- A copy from a closed round ticks no group. It only adds a game that matches one which you ticked singly there, which wasn't edited afterwards and didn't trade. To match, it needs the same owner, title, kind, condition and notes.
+- If a matching game is listed outside your groups, the list then has it or one just like it.
+- Only tested: that an old tick goes to just one of several matching copies, the two counts, and which lists are offered.
+
+**Proved about notes and deliveries** (src/notes.stet, src/trades.stet, src/deliveries.stet and src/access.stet)
+- Your note has each of your games in the round once, and says just what the trades do: what to send to whom, what to expect from whom, and what you keep. The mailed copy's wording is only tested.
+- The loops have each of the round's traded games once, and each goes to the sender of the next. The order of the loops and the count of traders are only tested.
+- A sender's or a recipient's mark is accepted, and leaves the other's alone.
+- A sender is given their own recipient's address, until the game has arrived.
+
+**Privacy** (src/main.stet and src/privacy.stet)
+- The want lists, groups and addresses can only be read, or even counted, through 16 of the server's calls and the store's own rules. The compiler enforces that.
+- Fifteen of those calls are proved to give the same reply or refusal whatever other people's lists, groups and addresses hold, even to an admin. The exception is the address of someone to whom you have to send a game.
+- Ticking a box, copying a list, changing a group or giving an address is proved to leave no trace in the app's other tables.
+- The sixteenth call is closing, whose trades depend on the lists and groups by design. It's only tested that it gives away no unused tick or group.
+- The compiler wouldn't stop two kinds of new code. One is a method in src/secrets.stet, which holds the three tables. The other uses one of the 16 to read its caller's own secrets, and then saves them where others can look. Only src/access.tests could catch those. It compares what every query tells other people with and without a tick, a group or a copy, so it would miss a leak that needs anything else.
+- It's only tested that nobody but an organizer can see an email address.
+- Nothing checks what the timing of a reply gives away, or that of the signal which makes open pages refresh.
 
 **Only checked on each save:** that nobody but you or an organizer sets your name.
 
-**Only tested:** that every best set of trades has a chance, the mail's wording and who gets it, accounts and roles, the diagrams and everything else on the page, including its warnings and what it says a list will lose or gain, the other rules in NOTES.md, and races, lost replies and crashes. src/fairness.tests plays generated rounds, with groups, against a plain model. src/leftovers.tests does the same for "List one again", src/copying.tests for copying from a closed round, and site/src/doubled.tests for the warning about two copies. src/phone.tests shows each screen 390 px wide, with the longest titles and names. test/large_round.py closes a round of 2,000 games on the built server, and checks every note and loop, and test/large_groups.py checks the notes of one with 4,000 groups. test/large_copy.py copies a list of 1,900 ticks, within its round and on to the next. test/earlier_data.py starts it on an earlier release's namesakes and double listings, and closes those rounds.
+**Also only tested:** that every best set of trades has a chance, who gets mail, accounts and roles, the other rules in NOTES.md, and races, lost replies and crashes.
+- Generated cases are compared with a plain model: rounds with groups in src/fairness.tests, "List one again" in src/leftovers.tests, copying from a closed round in src/copying.tests, and the warning about two copies in site/src/doubled.tests.
+- src/phone.tests shows each screen 390 px wide, with the longest titles and names.
+- On the built server, test/large_round.py closes a round of 2,000 games and checks every note and loop, and test/large_groups.py checks the notes of one with 4,000 groups. test/large_copy.py copies a list of 1,900 ticks, within its round and on to the next. test/earlier_data.py closes rounds that have an earlier release's namesakes and double listings.
 
 ## How large a round can be
 Closing is one request, so it has 10 s of CPU time and 256 MiB. Past either, nothing is saved and the round stays open. These were measured by hand, on the built server:
@@ -75,11 +97,12 @@ Closing is one request, so it has 10 s of CPU time and 256 MiB. Past either, not
 | Games | Ticks | Closing |
 |-|-|-|
 | 2,000 | 1.9 million | 2 s |
-| 2,000 | 3.8 million | out of memory |
+| 2,000 | 2.2 million | out of memory |
 | 5,000 | 450,000, each for a dearer game, which is the slowest shape found | 1.5 s |
 | 10,000 | 950,000, likewise | 9 s |
+| 5,000 | 2.15 million, or 430 on each list | out of memory |
 
-So about 20 accounts that tick every box of 2,000 games can stop a round from closing, until an organizer disables them. With copying, each needs to tick just one list of its 100.
+Memory runs out at about 2.1 million ticks. So 12 accounts that tick every box of 2,000 games can stop a round from closing, until an organizer disables them. With copying, each needs to tick just one list of its 100.
 
 These rounds had groups, and no single ticks:
 
