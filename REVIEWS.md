@@ -32,3 +32,32 @@ README.md or NOTES.md names each of the first four, so I don't count them as bug
 - The admin's open page during someone's tick and copy. It was sent nothing.
 - Names in ten or so alphabets, odd dates and notes, and misuse of invitations and of ADMIN_EMAIL.
 - The claims, in a scratch copy. `stet prove` didn't pass two slips that I planted in copying. It did pass a new export that reads its caller's own lists by calling `wants.mine`, which README.md had ruled out.
+
+## 2027-01-08, a second look, of 7e17511
+I looked where the review above didn't, and found one small bug. The code hasn't changed since that review, so its bug and its points still stand.
+
+### Bug: on a slow connection, "List one again" drops a choice without saying so
+- **Input.** Cy's Hive, Root and Xia didn't trade in Spring. In Autumn, with Chromium's latency set to 2 s, he presses "List one again" and Hive. Before that's answered, he opens the menu again and presses Root.
+- **Right answer.** Both are listed, or else the page shows that Root couldn't be chosen or wasn't listed. They're different games, so this is no double press. Ticks that are pressed as quickly are all saved.
+- **What it did.** The menu opened with every item enabled, and nothing showed that it was busy. Only Hive was listed, and there was no message. Root stays on offer, so he can try again if he notices before the round closes.
+
+### For the owner to decide
+I saw each of these happen. They follow NOTES.md, or an owner could fairly accept them, so I don't count them as bugs.
+1. **"List one again" can list a copy with missing pieces as sealed.** This is the one most worth a ticket.
+   - Bo's two copies of Dune didn't trade: first one with missing pieces, and then a sealed one. He lists the sealed one again, and edits its notes to "2019 edition".
+   - The menu now offers just "Dune", with no condition, which he'd take for his other copy. Pressing it lists a second sealed Dune, which he doesn't own.
+   - If the edited copy trades, it's still on offer after that round, and the copy that he kept isn't. Both follow NOTES.md's last rule ("or else the oldest").
+2. **A note doesn't say that the other collector has been disabled since closing.** Ann is still told to send Azul to Bo's address, and to expect his Dune, though he can't sign in to see where to send it. If he was disabled for cheating, she loses a game.
+3. **A name in a mailed note can pass to someone else at once.** After Ann is mailed "Send Azul to Bo.", Bo becomes Robert, and Cy takes the name Bo. Her page rightly says Robert, but doesn't say that he was Bo.
+4. **After going back a release, coming forward is refused too.** With one trade made through a group, I went back to 5df1a47 as README.md says. Today's release then wouldn't start on that data, since "the saved rows break its invariant". Adding a second `skip-invariants:` line, from its log, got it going with nothing more lost. README.md doesn't mention that step, and NOTES.md says that everything an earlier release saved still opens.
+5. **The server's log shows who copied a list or made a group,** as in `POST /_calls/copying/copy_ticks caller m0664…`. Those lines name no game. NOTES.md says that nobody else can tell, which leaves out an admin who also runs the server.
+6. **Two small things.** Eve is invited, and then tries "Create an account" as Eve, with the invited address. She's told "Someone already has that name", and only learns of her invitation after choosing another name and bringing a code. And a loop's diagram cuts off a wide title at its edge, so "WAR OF THE RING: WARRIORS" begins "AR OF THE RING".
+
+### What I tried
+- Upgrading data that 5ae0392 saved, with open and closed rounds, voided ticks and removed games. Everyone read the same afterwards, and the open rounds closed.
+- A second server on the same data, and a journal that was cut in half, altered or missing. Each refused to start. I couldn't try out/backup, since `stet deploy docker` doesn't run here.
+- In Chromium: a game edited or taken out under its open form, double presses, Back under a dialog, bad addresses, a half-typed date and far time zones. Also quick ticks on a slow connection, leaving with unticks unsent, and an edit during "New group".
+- A shared browser: signing out and going Back, a second tab, and someone else signing in over an ended session. Nothing private was left. Calls from another origin's page saved nothing.
+- Mail through my own relay, with control characters, 1,000 emoji and international addresses. It all arrived. 23 pairs of similar names were told apart, or not, sensibly.
+- 600 three-way ties, half of them with a group. Each collector won about a third.
+- Closing 2,000 games with nested lists in three orders, and with the longest notes and a million ticks, each in 1.5 s or less. Pages with 1,000 loops, and with 5,000 games that have the longest notes, each loaded in about 1 s.
