@@ -1,10 +1,11 @@
+import calls { Edit }
 import test_tabs { css }
 import server/backend
-import server/scenarios { TestClient }
+import server/scenarios { TestClient, kill, start }
 import ../share/details { Condition, RoundDetails }
 import ./account { joined, signed_in }
 import ./closing { close_round, closing_of, club_in_a_loop }
-import ./games { listed }
+import ./games { listed, retitle, take_out }
 import ./main { play }
 import ./rounds { started_round }
 import ./state
@@ -86,6 +87,81 @@ test "a copy whose title is in another open round is refused, with the reason"
     tab.click("List one again")
     tab.click("Go")
     expect tab.has_text(css("body"), "You've already listed that title in Summer swap")
+  })
+}
+
+// ## Editing a new listing
+
+// Closes a round in which Ann and the owner have ticked each other's game.
+fn close_with_a_trade(owner: TestClient, round_id: Str, game_id: Str, revision: Int) {
+  ann = joined("ann")
+  azul = listed(ann, round_id, "Azul")
+  ann.send(ticking(azul, game_id, revision))
+  owner.send(ticking(game_id, azul))
+  close_round(round_id)
+}
+
+test "a copy stays used up when its listing is retitled, until that's taken out" with scenarios {
+  play(() => {
+    (bo, spring, retitled) = (joined("bo"), started_round(), "Catan (5th ed.)")
+    _ = listed(bo, spring, "Catan")
+    close_round(spring)
+    (summer, _) = (started_round(), started_round("Autumn swap"))
+    catan = listed(bo, summer, "Catan")
+    retitle(bo, catan, "Catan", retitled)
+    expect offers(bo) == []
+    kill()
+    start([])
+    expect offers(bo) == []
+
+    match each("trades", "stays", "is taken out") {
+      "trades" => {
+        close_with_a_trade(bo, summer, catan, revision: 2)
+        expect offers(bo) == []
+      }
+      "stays" => {
+        close_round(summer)
+        expect offers(bo) == ["Catan (5th ed.) (Good)"]
+      }
+      else => {
+        take_out(bo, catan, retitled)
+        expect offers(bo) == ["Catan (Good)"]
+      }
+    }
+  })
+}
+
+test "editing a listing's notes doesn't swap its copy for another" with scenarios {
+  play(() => {
+    (bo, spring) = (joined("bo"), started_round())
+    _ = (listed_as(bo, spring, "Dune", :incomplete), listed_as(bo, spring, "Dune", :sealed))
+    close_round(spring)
+    (summer, sealed) = (started_round(), GameDetails { title: "Dune", condition: :sealed })
+    dune = bo.send(Server.games.add(summer, sealed))
+    change = Edit.of(sealed, GameDetails { ..sealed, notes: "2019 edition" })
+    _ = bo.send(Server.games.update(dune, change))
+    expect offers(bo) == ["Dune (Missing pieces)"]
+    close_with_a_trade(bo, summer, dune, revision: 2)
+    expect offers(bo) == ["Dune (Missing pieces)"]
+  })
+}
+
+test "a listing uses up one copy of each title that it's given" with scenarios {
+  play(() => {
+    (bo, spring) = (joined("bo"), started_round())
+    _ = (listed(bo, spring, "Go"), listed_as(bo, spring, "Go", :worn), listed(bo, spring, "Hive"))
+    close_round(spring)
+    game = listed(bo, started_round(), "Hvie")
+    expect offers(bo) == ["Go (Good)", "Go (Worn)", "Hive (Good)"]
+    retitle(bo, game, "Hvie", "Hive")
+    expect offers(bo) == ["Go (Good)", "Go (Worn)"]
+    for (from, to) in [("Hive", "Go"), ("Go", "Hive"), ("Hive", "Go")] {
+      retitle(bo, game, from, to)
+      expect offers(bo) == ["Go (Worn)"]
+    }
+
+    take_out(bo, game, "Go")
+    expect offers(bo) == ["Go (Good)", "Go (Worn)", "Hive (Good)"]
   })
 }
 
