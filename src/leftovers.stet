@@ -1,18 +1,25 @@
 // The games that a collector didn't trade in earlier rounds, so that they needn't type them again.
 import server/backend { User }
 import ../share/details { GameDetails }
-import ./access
 import ./sameness { key_of }
 import ./state { State }
 
 data Listing { id: Text, title_key: Text, details: GameDetails }
 
-// Gives each copy that didn't trade and hasn't been listed again since, oldest first.
 export query mine(user: User, db: State) -> List<GameDetails> {
+  on_offer(db, user.id).map(it => copy it.details)
+}
+
+pub fn ids_on_offer(db: State, owner_id: Str) -> Set<Text> {
+  Set.of(on_offer(db, owner_id).map(it => copy it.id))
+}
+
+// Returns each copy that didn't trade and hasn't been listed again since, oldest first.
+fn on_offer(db: State, owner_id: Str) -> List<Listing> {
   var by_title = Map<Text, List<Listing>>()
   for round_id in in_closing_order(db) {
-    listings = db.games_of(user.id, round_id).map(id => {
-      details = access.game(db, user, id, :read).details
+    listings = db.games_of(owner_id, round_id).map(id => {
+      details = db.games.get(id)?.details else panic("the index has only listed games")
       Listing { id, title_key: key_of(details.title), details }
     })
 
@@ -31,7 +38,7 @@ export query mine(user: User, db: State) -> List<GameDetails> {
   }
 
   leftovers = by_title.values().flat_map(copies => copy copies)
-  leftovers.sorted_by(it => it.id[..]).map(it => copy it.details)
+  leftovers.sorted_by(it => it.id[..])
 }
 
 // Returns the ids of all the rounds, with the open ones last.

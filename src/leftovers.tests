@@ -1,6 +1,7 @@
-import calls { Edit }
+import calls { Edit, Seen }
 import test_tabs { css }
 import server/backend
+import server/saved_state
 import server/scenarios { TestClient, kill, start }
 import ../share/details { Condition, RoundDetails }
 import ./account { joined, signed_in }
@@ -236,4 +237,106 @@ test "the offers are those of a shelf that's kept up as each round closes" (
   }
 
   expect mine(backend.fake_user("bo"), db) == shelf.sorted().map(at => listings[at].1.details())
+}
+
+// ## Step by step
+
+type Pick = Int where 0 <= it < 4
+
+// A Pick chooses among the listings in open rounds. The Bool chooses one of the two open rounds.
+type Step = add(Bool, Drawn) | change(Pick, Drawn) | take_out(Pick) | close(Bool)
+
+// `used` has the copies that it has used up.
+data ModelListing { id: Text, round_id: Text, drawn: Drawn, used: List<ModelListing> = [] }
+
+// A listing takes a copy off the shelf when it's typed, and nothing is worked out again later.
+// `askers` has the id of each that has looked for one, in order, and whether that was for Go.
+data Shelf {
+  copies: List<ModelListing> = [],
+  listings: List<ModelListing> = [],
+  askers: List<(Text, Bool)> = [],
+}
+
+fn Shelf.describe(edit self, at: Int, drawn: Drawn) {
+  @listings[at].drawn = drawn
+  if @listings[at].used.any(it => it.drawn.spelling.is_go == drawn.spelling.is_go) { return }
+  same_title =
+    @copies.filter(it => it.drawn.spelling.is_go == drawn.spelling.is_go).sorted_by(it => it.id[..])
+  alike = same_title.first_where(it => {
+    (it.drawn.is_worn, it.drawn.has_notes) == (drawn.is_worn, drawn.has_notes)
+  })
+
+  used = alike else (same_title.first() else return)
+  @copies.retain(it => it.id != used.id)
+  @listings[at].used.push(used)
+}
+
+// Whether a later listing could use up a copy that this one gave back. The model above covers that.
+fn Shelf.has_successor(self, listing: ModelListing) -> Bool {
+  listing.used.any(used => {
+    @askers.last_where(((_, is_go)) => is_go == used.drawn.spelling.is_go)?.0 != listing.id
+  })
+}
+
+fn Shelf.offers(self) -> List<GameDetails> {
+  @copies.sorted_by(it => it.id[..]).map(it => it.drawn.details())
+}
+
+// The first games are those of a round that has closed.
+test "only closing a round or taking a listing out puts a copy on offer" (
+  first_games: [Drawn; 4],
+  steps: List<Step>,
+) {
+  bo = backend.fake_user("bo")
+  var db = state.empty(), tx = saved_state.fake_tx("bo", Moment.epoch()), shelf = Shelf {}
+  var open_rounds = [new_round(edit db), new_round(edit db)]
+  first_steps: List<Step> = first_games.map(drawn => Step.add(false, drawn)) + [Step.close(false)]
+  for minute, step in first_steps + steps {
+    match step {
+      :add(is_second, drawn) => {
+        round_id = open_rounds[Int(is_second)]
+        id = games.add(edit db, edit tx, round_id, drawn.details()) catch _ { continue }
+        shelf.listings.push(ModelListing { id, round_id, drawn })
+        shelf.describe(shelf.listings.size - 1, drawn)
+      }
+      :change(pick, drawn) if not shelf.listings.is_empty() => {
+        at = pick % shelf.listings.size
+        change = Edit.of(shelf.listings[at].drawn.details(), drawn.details())
+        _ = games.update(bo, edit db, shelf.listings[at].id, change) catch _ { continue }
+        shelf.describe(at, drawn)
+      }
+      :take_out(pick) if not shelf.listings.is_empty() => {
+        at = pick % shelf.listings.size
+        if shelf.has_successor(shelf.listings[at]) { continue }
+        gone = shelf.listings.remove(at)
+        shelf.askers.retain(((id, _)) => id != gone.id)
+        games.remove(bo, edit db, gone.id, Seen.of(gone.drawn.details()))
+        shelf.copies.append(gone.used)
+      }
+      :close(is_second) => {
+        round_id = copy open_rounds[Int(is_second)]
+        _ = db.rounds.update(round_id, it => { it.closed_at = Moment.epoch() + 1m * minute })
+        for listing in shelf.listings {
+          if listing.round_id != round_id { continue }
+          if listing.drawn.will_trade {
+            db.trades.insert(listing.id, state.Trade { received_id: "ann's {listing.id}" })
+          } else {
+            shelf.copies.push(listing)
+          }
+        }
+
+        shelf.listings.retain(it => it.round_id != round_id)
+        open_rounds[Int(is_second)] = new_round(edit db)
+      }
+      else => {}
+    }
+
+    expect mine(bo, db) == shelf.offers()
+  }
+}
+
+fn new_round(edit db: State) -> Text {
+  id: Text = "{db.rounds.size()}"
+  db.rounds.insert(id, state.Round { details: RoundDetails { title: "Swap" } })
+  id
 }

@@ -2,6 +2,7 @@
 // it.
 import server/private_rows { Private }
 import ./fairness { place_of }
+import ./leftovers { ids_on_offer }
 import ./sameness { key_of }
 import ./state { Game, Groups, State }
 
@@ -75,6 +76,16 @@ pub fn titles_enter_one_open_round(before: State, after: State) -> Bool {
       and earlier.round_id == game.round_id
       and key_of(earlier.details.title) == key_of(game.details.title)
     was_there or after.other_open_round_with(game) is none
+  })
+}
+
+pub fn edits_offer_no_copy(before: State, after: State) -> Bool {
+  after.games.all_changes(before.games, (_, old_row, new_row) => {
+    if old_row is some(game) and new_row is not none {
+      ids_on_offer(after, game.owner_id).difference(ids_on_offer(before, game.owner_id)).is_empty()
+    } else {
+      true
+    }
   })
 }
 

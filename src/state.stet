@@ -282,6 +282,8 @@ pub State is saved_state.Stored {
     )
     proved require kept_titles
 
+    tx.guard_rule("an edit puts no copy back on offer", rules.edits_offer_no_copy(before, after))
+
     kept_lists = tx.keeps_rule(
       "want lists only change in an open round",
       rules.want_lists_change_while_open(before, after),

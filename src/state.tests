@@ -186,6 +186,23 @@ test "a collector's title doesn't enter a second open round" {
   expect refusal("ann", before: before, db => list_game(edit db, "new", again)) == rule
 }
 
+// Ann's listing in the open round uses up this copy.
+fn sample_with_a_leftover() -> State {
+  var db = sample()
+  db.games.insert("attika", game_of("ann", "closed"))
+  db
+}
+
+test "an edit puts no copy back on offer" {
+  before = sample_with_a_leftover()
+  edited = Game { ..game_of("ann", revision: 2), details: GameDetails { title: "Uno" } }
+  expect refusal("ann", before: before, db => db.games.put("azul", edited))
+    == "an edit puts no copy back on offer"
+  expect refusal("ann", before: before, db => db.games.put("azul", game_of("ann", revision: 2)))
+    is none
+  expect refusal("ann", before: before, db => db.games.remove("azul")) is none
+}
+
 test "want lists only change in an open round" {
   rule = "want lists only change in an open round"
   expect refusal("ann", db => db.secrets.put_want_list("azul", Private("ann", WantList {}))) is none
