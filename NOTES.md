@@ -1,7 +1,7 @@
 # Notes
 
 ## Open questions
-- Should a tick from a closed round carry to a game that's listed again with another kind, condition or notes? The ticket for copying goes by the title alone. But then I could be sent a copy that now has missing pieces, and I must only receive a game as it was when I chose it. That rule is kept: such a tick counts as one that couldn't be copied, and I can tick the game by hand.
+None.
 
 ## Rules that must always hold
 Who may see and do what:
@@ -19,6 +19,7 @@ Trading:
 - I only receive a game as it was when I chose it: never one whose description has changed since, or another that's listed in its place. A tick that I copy from a closed round only goes to its owner's new listing of that game, described as it was.
 - Copying a want list never removes a tick, and changes nothing but the list that I copy to.
 - Nothing that I do puts a title of mine into a second open round.
+- Editing a listing never puts a copy back on offer.
 - Once a round has closed, its games, its want lists, its groups and its trades never change, and it never reopens.
 - Nobody else can list a game in my name, edit my game or change my want lists or groups.
 - Nothing that anyone types can add a line to my mailed note.
@@ -57,6 +58,7 @@ Upgrades:
 - A ticked group counts as one tick, however many games it has. A search finds a group by its name or by any of its games, and a filter by any of its games.
 - A list in an open round can copy from its owner's other lists in that round, which brings their games and groups, or from one in a closed round, which brings single ticks on ungrouped games that didn't trade there and are listed again. It happens once, and links nothing. Only a trade in that closed round counts, and not one in a round since.
 - A voided tick isn't copied, and counts as one that couldn't be. A list that has only those isn't offered. A tick that's copied onto a voided one replaces it, and counts as added. Games that were taken out, and deleted groups, aren't counted at all.
+- A tick from a closed round doesn't carry to a game that's listed again with another kind, condition or notes, and counts as one that couldn't be copied.
 - A tick from a closed round is copied to one listing at most. Among an owner's copies that are described alike, it goes to one that the list already accepts, or else to the oldest that's in no group.
 - A tick from a closed round was here already if this list accepts its owner's new listing of that title, singly or through a group, however it's described now. Each listing stands for one such tick.
 - Where a collector listed a title twice in a round, each list that's offered for copying gives its copy's number, condition and notes.
@@ -65,4 +67,6 @@ Upgrades:
 - Everyone else who listed a game is mailed their note, even if nothing of theirs traded. The mail has no addresses. If they listed a title twice, it gives the condition and notes of the copy to send.
 - An address is optional, and collectors who have games are reminded to give one.
 - A mark of sent or arrived can be taken back. Everyone who is signed in can see how far each game has got.
-- Every copy that didn't trade is offered for listing again, oldest first, with its condition and notes where a title repeats among the offers. Each listing of that title by its owner, in a round that's still open or closed later, uses up one such copy: the oldest with the same condition and notes, or else the oldest. Taking that listing out brings the copy back.
+- Every copy that didn't trade is offered for listing again, oldest first, with its condition and notes where a title repeats among the offers. Each listing of that title by its owner, in a round that's still open or closed later, uses up one such copy: the oldest with the same condition and notes, or else the oldest. Taking that listing out brings the copy back, and no edit does, or swaps it for another.
+- Retitling a listing uses up a copy of its new title too, by the same rule, but a listing never uses up two of one title. One that an earlier release saved counts as that release left it.
+- When a listing is taken out, its owner's other listings of that title are matched with the copies afresh. One keeps the copy that it has if a listing of that title has been edited since it took it.

@@ -5,6 +5,7 @@ import server/backend { Tx, User }
 import ../share/details { GameDetails }
 import ./access
 import ./account
+import ./leftovers
 import ./sameness { key_of }
 import ./state { State }
 
@@ -67,7 +68,11 @@ export mutation update(
   if key_of(details.title) != key_of(saved.details.title) { check_not_listed_elsewhere(db, edited) }
 
   // A new revision voids everyone's ticks, so saving the form as it was mustn't make one.
-  if details != saved.details { db.games.put(id, edited) }
+  if details != saved.details {
+    leftovers.keep_used_up(edit db, saved, details.title)
+    db.games.put(id, edited)
+  }
+
   details
 }
 

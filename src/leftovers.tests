@@ -166,6 +166,30 @@ test "a listing uses up one copy of each title that it's given" with scenarios {
   })
 }
 
+test "a listing keeps its copy when an older one is given the same title" with scenarios {
+  play(() => {
+    (bo, spring) = (joined("bo"), started_round())
+    _ = listed(bo, spring, "Go")
+    close_round(spring)
+    summer = started_round()
+    (older, go) = (listed(bo, summer, "Hive"), listed(bo, summer, "Go"))
+    retitle(bo, older, "Hive", "Go")
+    retitle(bo, go, "Go", "Weiqi")
+    take_out(bo, older, "Go")
+    expect offers(bo) == []
+  })
+}
+
+test "a title that a listing no longer has doesn't use up a later copy" with scenarios {
+  play(() => {
+    (bo, summer, autumn) = (joined("bo"), started_round(), started_round())
+    retitle(bo, listed(bo, summer, "Hive"), "Hive", "Go")
+    _ = listed(bo, autumn, "Hive")
+    close_round(autumn)
+    expect offers(bo) == ["Hive (Good)"]
+  })
+}
+
 // ## Against a plain model
 
 table Spelling | title: Str | is_go: Bool {

@@ -92,6 +92,10 @@ pub type State {
   pub games: store.Table<Text, Game, store.InMemory, GameIndexes> = store.Table(),
   pub last_game_id: Text = "",  // of the latest to be listed, even if it has been taken out
 
+  // By the id of a game that didn't trade, the later listing that has used it up. A row is only
+  // saved once an edit could hide that, and counts until that listing is taken out.
+  pub used_copies: store.Table<Text, Text> = store.Table(),
+
   // Both are by the id of the game that's given up.
   pub trades: store.Table<Text, Trade, store.InMemory, TradeIndexes> = store.Table(),
   pub deliveries: store.Table<Text, Delivery> = store.Table(),
@@ -167,6 +171,11 @@ spec fn State.is_double_listing(self, game: Game, other: Game) -> Bool {
     and @is_open(other.round_id)
 }
 
+pub fn State.listing_that_used(self, copy_id: Str) -> Text? {
+  id = try @used_copies.get(copy_id)
+  if @games.has(id) { id } else { none }
+}
+
 // Returns the id of the game that's given up in return for this one, if it's traded. The delivery
 // rule shares this and the next three with the mutations, so their claims read the rows themselves.
 pub fn State.given_for(self, game_id: Str) -> Text? {
@@ -224,7 +233,17 @@ pub State is saved_state.Stored {
   // This runs after every change, whichever mutation, job or sign-up made it. If a rule is broken,
   // nothing is saved. Each `proved require` also has the prover show that no change breaks it.
   fn rules(before: State, after: State, edit tx: saved_state.Tx) {
-    State { names, secrets: _, rounds, games: _, last_game_id: _, trades, deliveries: _ } = after
+    State {
+      names,
+      secrets: _,
+      rounds,
+      games: _,
+      last_game_id: _,
+      used_copies,
+      trades,
+      deliveries: _,
+    } = after
+
     is_organizer = tx.role >= Role.organizer.rank()
 
     only_own_name = names.all_changes(before.names, (user_id, _, _) => user_id == tx.user_id)
@@ -283,6 +302,10 @@ pub State is saved_state.Stored {
     proved require kept_titles
 
     tx.guard_rule("an edit puts no copy back on offer", rules.edits_offer_no_copy(before, after))
+    tx.guard_rule(
+      "a copy stays used up until its listing is taken out",
+      used_copies.all_old_rows(before.used_copies, listing_id => not after.games.has(listing_id)),
+    )
 
     kept_lists = tx.keeps_rule(
       "want lists only change in an open round",

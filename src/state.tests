@@ -203,6 +203,16 @@ test "an edit puts no copy back on offer" {
   expect refusal("ann", before: before, db => db.games.remove("azul")) is none
 }
 
+test "a copy stays used up until its listing is taken out" {
+  rule = "a copy stays used up until its listing is taken out"
+  var before = sample_with_a_leftover()
+  before.used_copies.put("attika", "azul")
+  expect refusal("ann", before: before, db => db.used_copies.remove("attika")) == rule
+  expect refusal("ann", before: before, db => db.used_copies.put("attika", "other")) == rule
+  before.games.remove("azul")
+  expect refusal("ann", before: before, db => db.used_copies.put("attika", "other")) is none
+}
+
 test "want lists only change in an open round" {
   rule = "want lists only change in an open round"
   expect refusal("ann", db => db.secrets.put_want_list("azul", Private("ann", WantList {}))) is none
