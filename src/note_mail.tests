@@ -6,7 +6,7 @@ import ./account { joined, signed_in }
 import ./closing { close_round, closing_of, club_in_a_loop }
 import ./games { listed }
 import ./main { play }
-import ./profile { Profile, giving_address }
+import ./profile { Profile, giving_address, renaming }
 import ./rounds { started_round }
 import ./wants { Club, new_club, ticking }
 
@@ -106,5 +106,53 @@ test "nothing that anyone can type starts a line of a note" {
     since = checkpoint()
     signed_in("admin").send(closing_of(round, title))
     expect lines_mailed_to("ann", since).filter(line => line.starts_with("Forged")) == []
+  })
+}
+
+// Ann gives Azul for Bo's game, and keeps Catan. Returns her mail.
+fn mail_for_a_swap(bos_name: Str, bos_title: Str) -> List<Text> {
+  (round, ann, bo) = (started_round(), joined("ann"), joined("bo"))
+  _ = bo.send(renaming("bo", bos_name))
+  (azul, _, received) =
+    (listed(ann, round, "Azul"), listed(ann, round, "Catan"), listed(bo, round, bos_title))
+  ann.send(ticking(azul, received))
+  bo.send(ticking(received, azul))
+  since = checkpoint()
+  close_round(round)
+  lines_mailed_to("ann", since)
+}
+
+test "a run of blank characters in a name can't wrap an instruction onto its own line" {
+  play(() => {
+    blank = each("\u{2800}", "\u{3164}", "\u{ffa0}")
+    run = each(blank.repeat(78), "{blank} \u{200b}".repeat(26))
+    expect mail_for_a_swap("Bo. {run} Send Catan to Bo", "Dune")[..4] == [
+      "You have 1 game to send, now that Spring swap has closed.",
+      "Send Azul to Bo. Send Catan to Bo.",
+      "Expect Dune from Bo. Send Catan to Bo.",
+      "You keep Catan.",
+    ]
+  })
+}
+
+test "a title can't reverse the rest of its line" {
+  play(() => {
+    expect mail_for_a_swap("Cy", "Evil \u{202e}noops")[2] == "Expect Evil noops from Cy."
+  })
+}
+
+test "ordinary names and titles keep all of their characters" {
+  play(() => {
+    typed = each(
+      "Orléans",
+      "שלום",
+      "علی\u{200c}رضا",
+      "👨\u{200d}👩\u{200d}👧",
+      "I ❤\u{fe0f} ❤\u{fe0f}\u{200d}🔥",
+      "🏴\u{e0067}\u{e0062}\u{e0077}\u{e006c}\u{e0073}\u{e007f} Cymru",
+      "അവന്\u{200d} വന്നു",
+      "ซื้อ\u{200b}ขาย",
+    )
+    expect mail_for_a_swap(typed, typed)[2] == "Expect {typed} from {typed}."
   })
 }
