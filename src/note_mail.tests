@@ -156,3 +156,79 @@ test "ordinary names and titles keep all of their characters" {
     expect mail_for_a_swap(typed, typed)[2] == "Expect {typed} from {typed}."
   })
 }
+
+// ## Whatever is typed
+
+const wide_blanks: List<Char> = [
+  ' ', '\t', '\n', '\u{1c}', '\u{85}', '\u{a0}', '\u{115f}', '\u{1160}', '\u{2003}', '\u{2028}',
+  '\u{2800}', '\u{3000}', '\u{3164}', '\u{ffa0}', '\u{fffc}', '\u{13441}', '\u{1d159}',
+]
+
+// Some readers draw one of these as a blank, or count it when they wrap a line.
+const narrow_blanks: List<Char> = [
+  '\u{7f}', '\u{ad}', '\u{34f}', '\u{180e}', '\u{200b}', '\u{200c}', '\u{200d}', '\u{200f}',
+  '\u{2060}', '\u{fe0f}', '\u{feff}', '\u{fff9}', '\u{e0020}',
+]
+
+// Each sets the direction of all that follows it (Unicode's annex 9).
+const turns: List<Char> = [
+  '\u{202a}', '\u{202b}', '\u{202c}', '\u{202d}', '\u{202e}', '\u{2066}', '\u{2067}', '\u{2068}',
+  '\u{2069}',
+]
+
+const letters: List<Char> = ['x', 'é', '.', 'ש', 'ع', '山', '\u{2801}']
+
+table Kind | chars: List<Char> {
+  wide     | wide_blanks
+  narrow   | narrow_blanks
+  turn     | turns
+  letter   | letters
+}
+
+data Run { kind: Kind, pick: u8, is_long: Bool }
+
+fn Run.text(self) -> Text {
+  "{@kind.chars[Int(@pick) % @kind.chars.size]}".repeat(if @is_long { 20 } else { 1 })
+}
+
+fn is_drawn(c: Char) -> Bool { not (wide_blanks + narrow_blanks + turns).has(c) }
+
+fn drawn_part(text: Str) -> Text { unicode.split_where(text, c => not is_drawn(c)).join("") }
+
+type Runs = List<Run> where it.size <= 5
+
+test "a mail has just its own lines, each from left to right and with no wide gap" (runs: Runs) {
+  set_time_limit(2m)
+  play(() => {
+    typed = runs.map(run => run.text()).join("")
+    (title, name) = (Title.of(typed) else "Uno", state.UserName.of(typed) else "bo")
+    (round, ann, bo) = (started_round(title), joined("ann"), joined("bo"))
+    _ = bo.send(renaming("bo", name))
+    listing = Server.games.add(round, GameDetails { title, notes: typed })
+    (given, _, received) = (ann.send(listing), ann.send(listing), bo.send(listing))
+    ann.send(ticking(given, received))
+    bo.send(ticking(received, given))
+    since = checkpoint()
+    signed_in("admin").send(closing_of(round, title))
+    lines = lines_mailed_to("ann", since)
+
+    for line in lines {
+      // A reader takes a line's direction from its first letter.
+      expect line[0] is 'A'..='Z'
+      expect not line.chars.any(c => turns.has(c))
+      for gap in unicode.split_where(line, is_drawn) {
+        expect unicode.split_where(gap, c => wide_blanks.has(c)).size <= 2 and gap.char_count() < 10
+      }
+    }
+
+    expected: List<Text> = [
+      "You have 1 game to send, now that {title} has closed.",
+      "Send {title} to {name}.",
+      "Which copy: Good. {typed}",
+      "Expect {title} from {name}.",
+      "You keep {title}.",
+      "Addresses and loops: https://app.example/rounds/{round}/note",
+    ]
+    expect lines.map(line => drawn_part(line)) == expected.map(line => drawn_part(line))
+  })
+}
