@@ -22,7 +22,7 @@ Trading:
 - Editing a listing never puts a copy back on offer.
 - Once a round has closed, its games, its want lists, its groups and its trades never change, and it never reopens.
 - Nobody else can list a game in my name, edit my game or change my want lists or groups.
-- Nothing that anyone types can add a line to my mailed note.
+- Nothing that anyone types can add a line to my mailed note, or reverse the app's own words in it.
 - Only a game's sender can say that it was sent, and only its recipient that it arrived.
 
 Privacy:
@@ -65,6 +65,7 @@ Upgrades:
 - Ticks aren't ranked. Where several sets of trades move equally many games, chance picks one. Each has a chance, though their odds may differ.
 - The games of a collector whose account is disabled when the round closes don't trade.
 - Everyone else who listed a game is mailed their note, even if nothing of theirs traded. The mail has no addresses. If they listed a title twice, it gives the condition and notes of the copy to send.
+- The mail begins by saying how many games there are to send, even if that's 0. A run of blank characters shows there as one space at most, and direction controls are left out. The page shows what was typed.
 - An address is optional, and collectors who have games are reminded to give one.
 - A mark of sent or arrived can be taken back. Everyone who is signed in can see how far each game has got.
 - Every copy that didn't trade is offered for listing again, oldest first, with its condition and notes where a title repeats among the offers. Each listing of that title by its owner, in a round that's still open or closed later, uses up one such copy: the oldest with the same condition and notes, or else the oldest. Taking that listing out brings the copy back, and no edit does, or swaps it for another.

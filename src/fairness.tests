@@ -326,6 +326,7 @@ test "a round ends as a plain model says it should" (
       if model.games.any(game => game.owner == owner and not game.is_out) {
         lines = lines_mailed_to(name, since)
         expect lines[1..lines.size - 1] == model.mail_to(owner, receives)
+        expect lines[0].starts_with("You have {lines.count(it => it.starts_with("Send "))} game")
       } else {
         expect since.outgoing_calls("MAIL {name}@example.com").is_empty()
       }

@@ -3,10 +3,10 @@
 import error
 import json { Json }
 import smtp
-import unicode
 import server/backend { Tx }
 import server/jobs
 import server/mail
+import ./mail_line
 import ./mail_settings
 import ./notes { Note }
 import ./sameness { key_of }
@@ -43,7 +43,14 @@ fn send(owner_id: Str, round_id: Str) {
   round = database.state().rounds.get(round_id) else panic("a closed round is never deleted")
   note = notes.note_for(database.state(), owner_id, round_id)
   link: Href = "{mail_settings.site_url()}/rounds/{round_id}/note"
-  var lines: List<Text> = ["{round.details.title} has closed.", ""]
+
+  // The count comes before anything that was typed, so that a name which reads like an instruction
+  // doesn't add up.
+  to_send = note.swaps.size.with_noun("game", "games")
+  var lines: List<Text> = [
+    "You have {to_send} to send, now that {round.details.title} has closed.",
+    "",
+  ]
   lines.append(instructions(note))
   lines.push("Addresses and loops: {link}")
   mailer = mail_settings.mailer()
@@ -57,11 +64,9 @@ fn send(owner_id: Str, round_id: Str) {
   with mail.Transport = mailer.relay { jobs.require_sent(mail.try_send("", message)) }
 }
 
-// Titles and names may have Unicode's line breaks, or a run of spaces that wraps like one. Either
-// could forge an instruction, so each line is squeezed back into one.
-fn body(lines: [Text]) -> Text {
-  lines.map(line => "{unicode.words(line).join(" ")}\n").join("")
-}
+// Titles and names could forge an instruction, so each line is squeezed back into one. Begin each
+// with the app's own words, since a reader takes its direction from its first letter.
+fn body(lines: [Text]) -> Text { lines.map(line => "{mail_line.squeezed(line)}\n").join("") }
 
 fn instructions(note: Note) -> List<Text> {
   own_titles =

@@ -36,14 +36,17 @@ test "each collector is mailed their own note, even after a restart" {
     }
 
     expect lines_mailed_to("ann", since) == [
-      "Spring swap has closed.",
+      "You have 1 game to send, now that Spring swap has closed.",
       "Send Azul to cy.",
       "Expect Brass from bo.",
       "You keep Agricola.",
       "Addresses and loops: https://app.example/rounds/{round}/note",
     ]
-    expect lines_mailed_to("di", since)[1..3]
-      == ["None of your games found a loop this time.", "You keep Dune."]
+    expect lines_mailed_to("di", since)[..3] == [
+      "You have 0 games to send, now that Spring swap has closed.",
+      "None of your games found a loop this time.",
+      "You keep Dune.",
+    ]
     wait(1m)
     expect since.outgoing_calls("MAIL ed@example.com").is_empty()
   })
