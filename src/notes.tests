@@ -1,11 +1,13 @@
-import test_tabs { css }
-import server/scenarios { becomes_true, checkpoint }
+import test_tabs { BrowserTab, css }
+import server/scenarios { becomes_true, checkpoint, wait }
 import ../share/details { Condition, GameDetails }
-import ./account { joined }
+import ./account { joined, signed_in }
 import ./closing { close_round, club_in_a_loop }
+import ./deliveries
 import ./games { listed }
 import ./main { play }
 import ./note_mail { lines_mailed_to }
+import ./people { disabling }
 import ./profile { renaming }
 import ./rounds { started_round }
 import ./wants { Club, new_club, ticking }
@@ -94,5 +96,42 @@ test "on a phone, a note shows all of the longest titles and names" {
     ] {
       expect not tab.overflows_horizontally(css(part))
     }
+  })
+}
+
+// ## Disabled collectors
+
+// Ann sends Azul to Bo, Bo sends Brass to Cy, and Cy sends Catan to Ann.
+fn club_that_has_traded() -> Club {
+  club = new_club()
+  club.ann.send(ticking(club.azul, club.catan))
+  club.bo.send(ticking(club.brass, club.azul))
+  club.cy.send(ticking(club.catan, club.brass))
+  close_round(club.round)
+  club
+}
+
+fn warnings(tab: BrowserTab) -> List<Text> {
+  tab.texts(css(".swap .alert, .direction:has(.badge)"))
+}
+
+test "a note warns of a disabled collector, until the game arrives or they're enabled" {
+  play(() => {
+    (Club { round, ann, cy, .. }, admin) = (club_that_has_traded(), signed_in("admin"))
+    (anns, cys) = (ann.open_tab("/rounds/{round}/note"), cy.open_tab("/rounds/{round}/note"))
+    expect warnings(anns) == [] and warnings(cys) == []
+    admin.send(disabling("bo"))
+    wait(5s)
+    for_ann: List<Text> = ["Ask an organizer before you send Azul.", "Send to bo Account disabled"]
+    expect warnings(anns) == for_ann
+    expect warnings(cys)
+      == ["Ask an organizer before you send Catan.", "Expect from bo Account disabled"]
+
+    cys.click("Brass has arrived")
+    expect warnings(cys) == []
+    wait(5s)
+    expect warnings(anns) == for_ann
+    admin.send(disabling("bo", is_disabled: false))
+    expect becomes_true(5s, () => warnings(anns).is_empty())
   })
 }

@@ -1,3 +1,4 @@
+import calls { ExportCall }
 import test_tabs { open_tab }
 import server/scenarios { TestClient, anonymous, checkpoint, start }
 import ./account { joined, mailed_code, name_is_taken, signed_in }
@@ -18,6 +19,10 @@ pub fn invited(name: Str, role: Role = :collector) -> (TestClient, Text) {
 fn id_of(staff: TestClient, name: Str) -> Text {
   everyone = staff.send(Server.people.list())
   copy (everyone.first_where(it => it.email == "{name}@example.com") else panic("not listed")).id
+}
+
+pub fn disabling(name: Str, is_disabled: Bool = true) -> ExportCall<()> {
+  Server.people.set_disabled(id_of(signed_in("admin"), name), is_disabled)
 }
 
 test "an admin invites someone as an organizer, demotes them, and disables them"
