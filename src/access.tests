@@ -11,7 +11,7 @@ import ./games { listed, retitle, take_out }
 import ./groups { changes_to, choice, grouping }
 import ./main { play }
 import ./notes
-import ./people { invited }
+import ./people { disabling, invited }
 import ./profile { giving_address }
 import ./rounds { started_round }
 import ./trades
@@ -192,6 +192,26 @@ test "a sender can't tell their recipient's address once the game has arrived" w
     _ = ann.post_call(Server.deliveries.set_arrived(azul, false))
     for user in outsiders { read_round(user, round) }
   })
+}
+
+test "a collector can't tell that another is disabled, unless a game between them is still due"
+    with scenarios {
+  set_time_limit(5m)
+  two_worlds.run(
+    play,
+    worlds => {
+      Club { round, ann, cy, brass, .. } = club_in_a_loop()
+      ((di, _), admin) = (invited("di"), signed_in("admin"))
+      _ = di.send(grouping(round, "Any", [brass]))
+      _ = listed(di, round, "Dune")
+      close_round(round)
+      ann.send(Server.deliveries.set_arrived(brass, true))
+      (outsiders, call) = ([di, ann, anonymous()], disabling("bo"))
+      _ = worlds.secretly(owner: admin, outsiders: outsiders, () => admin.post_call(call))
+      for user in outsiders[..] + [cy] { read_round(user, round) }
+    },
+    except: ["POST /_calls/account/sign_in"],
+  )  // The test knows Bo's password.
 }
 
 fn organizer() -> TestClient { invited("olga", :organizer).0 }

@@ -135,3 +135,30 @@ test "a note warns of a disabled collector, until the game arrives or they're en
     expect becomes_true(5s, () => warnings(anns).is_empty())
   })
 }
+
+test "a note warns of just the games that a disabled collector has still to send or receive" {
+  set_time_limit(2m)
+  play(() => {
+    (Club { round, ann, bo, azul, catan, .. }, admin) = (club_that_has_traded(), signed_in("admin"))
+    (is_sent, azul_arrived, catan_arrived) =
+      (each(false, true), each(false, true), each(false, true))
+    ann.send(Server.deliveries.set_sent(azul, is_sent))
+    bo.send(Server.deliveries.set_arrived(azul, azul_arrived))
+    ann.send(Server.deliveries.set_arrived(catan, catan_arrived))
+
+    for (bo_is_disabled, cy_is_disabled) in [
+      (true, false), (false, true), (true, true), (false, false),
+    ] {
+      admin.send(disabling("bo", bo_is_disabled))
+      admin.send(disabling("cy", cy_is_disabled))
+      var expected = List<Text>()
+      if bo_is_disabled and not azul_arrived { expected.push("Send to bo Account disabled") }
+      if cy_is_disabled and not catan_arrived { expected.push("Expect from cy Account disabled") }
+      if not expected.is_empty() and not is_sent and not azul_arrived {
+        expected.insert(0, "Ask an organizer before you send Azul.")
+      }
+
+      expect warnings(ann.open_tab("/rounds/{round}/note")) == expected
+    }
+  })
+}
