@@ -30,6 +30,7 @@ Privacy:
 - Nobody else can see my groups, or tell that I have any, on the same terms.
 - Nobody else can copy from or to my want lists, or tell that I have copied one.
 - My address is only shown to someone who has to send me a game, and only until I say that it has arrived.
+- A collector is only told that an account is disabled while a game that they have to send it, or expect from it, hasn't arrived.
 
 Upgrades:
 - Everything that an earlier release saved still opens, and its open rounds can still close.
@@ -66,6 +67,7 @@ Upgrades:
 - The games of a collector whose account is disabled when the round closes don't trade.
 - Everyone else who listed a game is mailed their note, even if nothing of theirs traded. The mail has no addresses. If they listed a title twice, it gives the condition and notes of the copy to send.
 - The mail begins by saying how many games there are to send, even if that's 0. A run of blank characters shows there as one space at most, and direction controls are left out. The page shows what was typed.
+- On the page, a note marks each sender or recipient whose account is disabled now, until that game has arrived. It also says to ask an organizer first, unless my side of that swap is marked as sent or arrived. Disabling someone after closing changes no trade, address, mark or mail.
 - An address is optional, and collectors who have games are reminded to give one.
 - A mark of sent or arrived can be taken back. Everyone who is signed in can see how far each game has got.
 - Every copy that didn't trade is offered for listing again, oldest first, with its condition and notes where a title repeats among the offers. Each listing of that title by its owner, in a round that's still open or closed later, uses up one such copy: the oldest with the same condition and notes, or else the oldest. Taking that listing out brings the copy back, and no edit does, or swaps it for another.

@@ -4,7 +4,7 @@ import calls
 import server/backend { User }
 import server/private_rows { Private }
 import ../share/details { GroupName }
-import ./fairness { has_group_tick, place_of, single_tick }
+import ./fairness { has_fair_trades, has_group_tick, place_of, single_tick }
 import ./roles { Role }
 import ./state { Address, Delivery, Game, GameTable, Groups, Round, State, WantList }
 
@@ -125,6 +125,49 @@ pub fn destination(db: State, user: User, game_id: Str) -> Address? {
   recipient_id = try db.recipient_of(game_id)
   stored = try db.secrets.stored_addresses().get(recipient_id)
   copy stored.read(private_rows.read_as(recipient_id))
+}
+
+// A game that hasn't arrived, and whom the user has to send it to or expects it from.
+pub data Due { game_id: Text, partner_id: Text }
+
+// A collector may only be told whether an account is disabled if it's one of these partners'.
+pub fn games_due(db: State, user: User, round_id: Str) -> List<Due> {
+  claim every due in result {
+    db.deliveries.row(due.game_id)?.has_arrived != true
+      and (passes(db, due.game_id, user.id, due.partner_id)
+        or passes(db, due.game_id, due.partner_id, user.id))
+  }
+
+  // It leaves out neither side of any of the user's trades.
+  claim every id in db.games_of(user.id, round_id) {
+    if db.trades.row(id) is some(trade) and has_fair_trades(db) {
+      is_listed_if_due(db, result, id) and is_listed_if_due(db, result, trade.received_id)
+    }
+  }
+
+  var dues = List<Due>()
+  for given_id in db.games_of(user.id, round_id) {
+    received_id = db.trades.get(given_id)?.received_id else continue
+    if not db.delivery(given_id).has_arrived and db.recipient_of(given_id) is some(partner_id) {
+      dues.push(Due { game_id: given_id, partner_id })
+    }
+
+    if not db.delivery(received_id).has_arrived and db.sender_of(received_id) is some(partner_id) {
+      dues.push(Due { game_id: received_id, partner_id })
+    }
+  }
+
+  dues
+}
+
+spec fn is_listed_if_due(db: State, dues: [Due], game_id: Str) -> Bool {
+  db.deliveries.row(game_id)?.has_arrived == true or dues.any(due => due.game_id == game_id)
+}
+
+spec fn passes(db: State, game_id: Str, sender_id: Str, recipient_id: Str) -> Bool {
+  db.games.row(game_id)?.owner_id == sender_id and any id: Text {
+    db.trades.row(id)?.received_id == game_id and db.games.row(id)?.owner_id == recipient_id
+  }
 }
 
 pub spec fn has_to_send(db: State, user_id: Str, game_id: Str) -> Bool {

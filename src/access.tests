@@ -28,6 +28,7 @@ test "each route keeps users apart" with scenarios {
     :shared("/_calls/rounds/one"),
     :shared("/_calls/games/list"),
     :shared("/_calls/trades/outcome"),
+    :shared("/_calls/notes/at_risk"),  // It only gives games' ids. A test below checks which.
     :shared_input("/_calls/games/add", "round_id"),
     :shared_input("/_calls/wants/set", "wanted_id"),
     :shared_input("/_calls/groups/add", "round_id"),
@@ -225,6 +226,7 @@ fn read_round(user: TestClient, round: Str) {
   _ = user.post_call(Server.groups.mine(round))
   _ = user.post_call(Server.copying.sources(round))
   _ = user.post_call(Server.notes.mine(round))
+  _ = user.post_call(Server.notes.at_risk(round))
   _ = user.post_call(Server.trades.outcome(round))
 }
 

@@ -2,7 +2,7 @@
 import server/backend { User }
 import ./access
 import ./fairness { accepts, has_fair_trades }
-import ./state { State }
+import ./state { database, State }
 import ./trades { Parcel, parcel }
 
 // `address` is where the outgoing game has to go.
@@ -48,6 +48,16 @@ export query mine(user: User, db: State, round_id: Text) -> Note? {
   }
 
   note
+}
+
+// Gives the ids of the games on the user's note that haven't arrived, and that they have to send to
+// a disabled account or expect from one. It's apart from the note, since a query that takes `db`
+// can't read the accounts.
+export query at_risk(user: User, round_id: Text) -> List<Text> {
+  (db, accounts) = (database.state(), database.members())
+  access.games_due(db, user, round_id)
+    .filter(due => accounts.get(due.partner_id)?.disabled == true)
+    .map(due => copy due.game_id)
 }
 
 // This has no addresses, so it only says what anyone can see in the loops.

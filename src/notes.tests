@@ -86,13 +86,15 @@ test "on a phone, a note shows all of the longest titles and names" {
     ann.send(ticking(given, received))
     bo.send(ticking(received, given))
     close_round(round)
+    signed_in("admin").send(disabling("bo"))
 
     tab = ann.open_tab("/rounds/{round}/note")
     tab.resize(390, 800)
     expect tab.texts(css(".checkoff label, .kept"))
       == ["I've sent {title}", "{title} has arrived", "You keep {title}."]
     for part in [
-      "html", ".swap", ".direction", ".swap h3", ".address", ".checkoff label", ".kept",
+      "html", ".swap", ".swap .alert", ".direction", ".swap h3", ".address", ".checkoff label",
+      ".kept",
     ] {
       expect not tab.overflows_horizontally(css(part))
     }

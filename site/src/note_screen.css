@@ -1,5 +1,6 @@
 .swap { display: grid; gap: 1.25rem 2rem; break-inside: avoid }
 .swap p { margin: 0 }
+.swap > .alert { grid-column: 1 / -1 }
 .half { display: flex; flex-direction: column; gap: 1rem }
 .checkoff { justify-content: space-between; margin-top: auto; padding-top: 0.75rem; border-top: 1px solid var(--border) }
 .direction { font-size: 1.05rem; color: var(--muted-foreground) }
