@@ -1,0 +1,9 @@
+#!/bin/sh
+# Runs test/every_tick.py with all 20 collectors ticking, which takes too long for the gate. Run
+# `stet build` first.
+set -e
+project=$(cd "$(dirname "$0")/.." && pwd)
+folder=$(mktemp -d)
+trap 'rm -rf "$folder"' EXIT
+cd "$folder"
+PROGRAM="$project/tmp/main" PORT="${PORT:-8090}" "$project/test/every_tick.py" 20
