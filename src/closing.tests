@@ -2,7 +2,9 @@ import calls { Edit, ExportCall }
 import tasks
 import test_tabs { css }
 import time
+import server/private_rows { Private }
 import server/scenarios { TestClient, wait }
+import ../share/details { GameDetails }
 import ./account { joined, signed_in }
 import ./games { listed, retitle, take_out }
 import ./main { play }
@@ -241,4 +243,66 @@ test "a tick that arrives after the organizer's press is refused, and goes back"
     expect not tab.is_visible("Edit game") and not tab.is_visible("List a game")
     expect moves(ann, round) == whole_loop
   })
+}
+
+// ## The largest rounds, to scale
+
+// A tenth of 2,000 games, with a tenth of each collector's 100 groups, can have a hundredth of the
+// ticks and of the groups. So that has to close in a hundredth of a request's memory.
+const scaled_games = 200
+const scaled_memory = (256 << 20) / 100
+
+fn game_id(number: Int) -> Text { number.zero_pad(32) }
+
+// Each collector accepts the games that `wants` allows, through groups unless `group_count` is 0.
+fn scaled_round(games_each: Int, group_count: Int, wants: fn(Int, Int) -> Bool) -> State {
+  var db = state.empty()
+  round_id = "r".repeat(32)
+  for owner in 0..scaled_games / games_each {
+    owner_id: Text = "m{game_id(owner)}"
+    var list = state.WantList {}, groups = state.Groups { last_id: group_count }
+    for id in 1..=group_count {
+      groups.names[id] = "A group"
+      _ = list.group_ids.add(id)
+    }
+
+    for other in 0..scaled_games {
+      if other / games_each == owner or not wants(owner, other / games_each) { continue }
+      if group_count == 0 {
+        list.ticks[game_id(other)] = 1
+      } else {
+        groups.places[game_id(other)] = Place { group_id: other % group_count + 1, revision: 1 }
+      }
+    }
+
+    db.secrets.put_groups(round_id, owner_id, Private(owner_id, groups))
+    for number in owner * games_each..(owner + 1) * games_each {
+      db.games.insert(game_id(number), Game {
+        round_id,
+        owner_id,
+        details: GameDetails { title: "Go" },
+      })
+
+      db.secrets.put_want_list(game_id(number), Private(owner_id, list))
+    }
+  }
+
+  db
+}
+
+test "whatever is ticked, the trades are chosen within a request's memory" {
+  set_time_limit(2m)
+  (games_each, group_count) = (each(1, 10), each(0, 1, 10))
+
+  // If each collector only wants later ones' games, only the last can start a loop.
+  is_one_way = each(false, true)
+  last = scaled_games / games_each - 1
+  db = scaled_round(games_each, group_count, (owner, other) => {
+    not is_one_way or other > owner or (owner == last and other == 0)
+  })
+
+  ids = List.filled_by(scaled_games, number => game_id(number))
+  limits = tasks.Limits { memory: scaled_memory }
+  moved = tasks.isolated(limits: limits, () => choose_trades(db, ids).size)
+  expect moved == if group_count == 1 { last + 1 } else { scaled_games }
 }
