@@ -40,26 +40,29 @@ fn is_direction_control(c: Char) -> Bool { c is '\u{202a}'..='\u{202e}' | '\u{20
 
 fn is_blank(c: Char) -> Bool {
   is_layout_mark = c is '\u{fff9}'..='\u{fffb}' | '\u{13430}'..='\u{13440}'
-  is_spacer(c) or is_layout_mark or unicode.is_default_ignorable(c) or unicode.category(c) is :control
+  is_spacer(c)
+    or is_layout_mark
+    or unicode.is_default_ignorable(c)
+    or unicode.category(c) is :control
 }
 
 // Whether it's drawn blank, and takes up room or ends a line.
 table is_spacer(c: Char) -> Bool {
-  '\u{1c}'..='\u{1f}' => true  // ASCII's separators
+  '\u{1c}'..='\u{1f}'        => true                            // ASCII's separators
   '\u{115f}' or '\u{1160}' or '\u{3164}' or '\u{ffa0}' => true  // Hangul fillers
-  '\u{2800}' => true  // Braille with no dots
-  '\u{fffc}' => true  // the place of an object
-  '\u{13441}' or '\u{13442}' => true  // blank hieroglyphs
-  '\u{16fe4}' or '\u{1d159}' => true  // a Khitan filler, a null notehead
-  else => c.is_space()
+  '\u{2800}'                 => true                            // Braille with no dots
+  '\u{fffc}'                 => true                            // the place of an object
+  '\u{13441}' or '\u{13442}' => true                            // blank hieroglyphs
+  '\u{16fe4}' or '\u{1d159}' => true                            // a Khitan filler, a null notehead
+  else                       => c.is_space()
 }
 
 // Whether it has no width, but changes how the character before it is drawn.
 table is_shaper(c: Char) -> Bool {
-  '\u{200c}' or '\u{200d}' => true  // joiners
-  '\u{61c}' or '\u{200e}' or '\u{200f}' => true  // marks that place punctuation
-  '\u{180b}'..='\u{180d}' or '\u{180f}' => true  // Mongolian variations
+  '\u{200c}' or '\u{200d}'              => true                 // joiners
+  '\u{61c}' or '\u{200e}' or '\u{200f}' => true                 // marks that place punctuation
+  '\u{180b}'..='\u{180d}' or '\u{180f}' => true                 // Mongolian variations
   '\u{fe00}'..='\u{fe0f}' or '\u{e0100}'..='\u{e01ef}' => true  // other variations
-  '\u{e0020}'..='\u{e007f}' => true  // tags
-  else => false
+  '\u{e0020}'..='\u{e007f}'             => true                 // tags
+  else                                  => false
 }

@@ -84,7 +84,9 @@ view Incoming(parcel: Parcel, is_disabled: Bool) {
     else (parcel.progress == :arrived)
 
   <div class="half">
-    <p class="direction">"Expect from " <Partner name={parcel.sender} is_disabled={is_disabled}/></p>
+    <p class="direction">
+      "Expect from " <Partner name={parcel.sender} is_disabled={is_disabled}/>
+    </p>
     <GameSummary details={parcel.game}/>
     <Checkoff
       label="{parcel.game.title} has arrived"
