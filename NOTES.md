@@ -16,6 +16,7 @@ Trading:
 - I never receive two games from one of my groups.
 - Every traded game has one sender and one recipient, and they're different people.
 - Closing a round moves as many games as the want lists and groups allow, however it comes to close. A group is never counted as a game.
+- A round of up to 2,000 games closes, whatever is ticked.
 - I only receive a game as it was when I chose it: never one whose description has changed since, or another that's listed in its place. A tick that I copy from a closed round only goes to its owner's new listing of that game, described as it was.
 - Copying a want list never removes a tick, and changes nothing but the list that I copy to.
 - Nothing that I do puts a title of mine into a second open round.

@@ -3,91 +3,182 @@
 //
 // Games are numbered from 0, and `wants[game]` has the games that would be accepted for it. Those
 // from `game_count` on stand for groups, as matching.stet explains.
-import graph { Graph, Network }
+//
+// There may be millions of wants, and the graph library's flows need over 100 bytes for each. This
+// needs a few.
+import graph { Graph }
 import random
 
-// Returns the game that's received for each one, which is itself if it stays. Only a real game's
-// staying has a cost, so the cheapest answer moves the most games.
-pub fn solve(wants: [List<Int>], game_count: Int) -> List<Int> {
-  pairs = allowed_pairs(wants)
-  costs = pairs.map(((game, received)) => u32(cost(game_count, game, received)))
-  cheapest_answer(List.filled_by(wants.size, game => game), pairs, costs)
-}
-
-// One unit flows from the source through each game as it's given up, and on through the game that's
-// received for it. Games and pairs are tried in the order that they're listed.
-fn cheapest_answer(games: [Int], pairs: [(Int, Int)], take costs: List<u32>) -> List<Int> {
-  count = games.size
-  (source, sink) = (2 * count, 2 * count + 1)
-  var edges = pairs.map(((game, received)) => (game, count + received))
-  for game in games {
-    edges.extend([(source, game), (count + game, sink)])
-    costs.grow_by(2, 0)
-  }
-
-  network = Network.from_edges(sink + 1, edges) else panic("only listed games are wanted")
-  flow = network.min_cost_flow(source, sink, List.filled(edges.size, u32(1)), costs, count)
-  var receives = List.filled(count, 0)
-  for edge, (game, received) in pairs {
-    if flow.edge_flows[edge] > 0 { receives[game] = received }
-  }
-
-  receives
-}
-
-// Returns a price for each game, at which `receives` is everyone's cheapest choice. An edge here is
-// what it would cost an owner to take another game instead, and the prices are minus the distances.
-pub fn prices(wants: [List<Int>], game_count: Int, receives: [Int]) -> List<Int> {
-  pairs = allowed_pairs(wants)
-  edges = pairs.map(((game, other)) => (receives[game], other))
-  costs = pairs.map(
-    ((game, other)) => i32(cost(game_count, game, other) - cost(game_count, game, receives[game]))
-  )
-  network = Network.from_edges(wants.size, edges) else panic("only listed games are wanted")
+// Returns the game that's received for each one, which is itself if it stays, and a price for each
+// at which that's everyone's cheapest choice. This is the Hungarian method.
+pub fn solve(wants: [List<Int>], game_count: Int) -> (List<Int>, List<Int>) {
+  var market = Market { wants, game_count, prices: List.filled(wants.size, 0) }
+  var pairing = Pairing(wants.size)
+  for group in game_count..wants.size { pairing.give(group, group) }
   games: List<Int> = List.filled_by(wants.size, game => game)
-  paths = network.bellman_ford(games, costs) catch _ { panic("more games could have moved") }
-  games.map(game => -(paths.cost(game) else panic("every game is a start")))
+  loop {
+    choices = Graph.filled_by(wants.size, (edges, game) => edges.add_all(market.cheapest(game)))
+    pairing.serve_most(games, choices)
+    if pairing.waiting(games).is_empty() { return (pairing.answer(), market.prices) }
+    market.raise_prices(pairing, pairing.waiting(games))
+  }
 }
 
-// Picks by chance among the answers that are as good as `receives`. Shuffling what `solve` is given
-// wouldn't do that, since there are best answers that it reaches in no order.
-pub fn draw_lots(
-  wants: [List<Int>],
-  game_count: Int,
-  receives: [Int],
-  price_of: [Int],
-) -> List<Int> {
-  // In a best answer, everyone has one of their cheapest choices.
-  var pairs = allowed_pairs(wants).filter(((game, other)) => {
-    cost(game_count, game, other) + price_of[other]
-      == cost(game_count, game, receives[game]) + price_of[receives[game]]
-  })
+// Picks by chance among the answers that are as good as `receives`, which are those where everyone
+// has one of their cheapest choices. Any of them is picked if it has everyone's first in the
+// shuffle.
+pub fn draw_lots(wants: [List<Int>], game_count: Int, receives: [Int], prices: [Int]) -> List<Int> {
+  market = Market { wants, game_count, prices }
+  var holders = List.filled(wants.size, 0)
+  for game, received in receives { holders[received] = game }
 
   // An owner can only switch to another if a ring of others switch too. Leaving out the rest keeps
   // a tick that's in no best answer from changing anyone's odds.
-  switches = Graph.from_edges(wants.size, pairs.map(((game, other)) => (receives[game], other)))
-    else panic("only listed games are wanted")
+  rings = Graph
+    .of(holders, (edges, holder) => edges.add_all(market.cheapest(holder)))
+    .strongly_connected_components()
 
-  rings = switches.strongly_connected_components()
-  pairs.retain(((game, other)) => rings.labels[other] == rings.labels[receives[game]])
-
-  var games: List<Int> = List.filled_by(wants.size, game => game)
   var lot = random.new(u64(Random.below(Int.max_value())))
+  choices = Graph.filled_by(wants.size, (edges, game) => {
+    var possible = market.cheapest(game)
+    possible.retain(other => rings.labels[other] == rings.labels[receives[game]])
+    lot.shuffle(edit possible)
+    edges.add_all(possible)
+  })
+
+  var games: List<Int> = List.filled_by(wants.size, game => game), pairing = Pairing(wants.size)
   lot.shuffle(edit games)
-  lot.shuffle(edit pairs)
-  cheapest_answer(games, pairs, List.filled(pairs.size, u32(0)))
+  pairing.serve_most(games, choices)
+  pairing.answer()
 }
 
-fn cost(game_count: Int, game: Int, received: Int) -> Int {
-  if received == game and game < game_count { 1 } else { 0 }
+// ## Prices
+
+type Market { wants: [List<Int>], game_count: Int, prices: List<Int> }
+
+// Only a real game's staying costs more than its price, so the cheapest answer moves the most
+// games.
+fn Market.cost(self, game: Int, received: Int) -> Int {
+  @prices[received] + Int(received == game and game < @game_count)
 }
 
-fn allowed_pairs(wants: [List<Int>]) -> List<(Int, Int)> {
-  var pairs = List<(Int, Int)>()
-  for game, wanted in wants {
-    pairs.push((game, game))
-    for other in wanted { pairs.push((game, other)) }
+fn Market.least_cost(self, game: Int) -> Int {
+  var least = @cost(game, game)
+  for other in @wants[game] { least = min(least, @cost(game, other)) }
+  least
+}
+
+fn Market.cheapest(self, game: Int) -> List<Int> {
+  least = @least_cost(game)
+  var choices = @wants[game].filter(other => @cost(game, other) == least)
+  if @cost(game, game) == least { choices.push(game) }
+  choices
+}
+
+// Raises the prices of the games that are fought over, until one of those who are fighting would as
+// soon have a game that nobody holds. Everyone's game is still one of their cheapest choices.
+fn Market.raise_prices(edit self, pairing: Pairing, take bidders: List<Int>) {
+  // For each game, how far the first prices have to rise before it's fought over too.
+  var thresholds = List.filled(@wants.size, Int.max_value()), contested = List<Int>(), rise = 0
+  loop {
+    if contested.pop() is some(game) {
+      bidders.push(pairing.holders[game] else break)
+    } else if bidders.pop() is some(bidder) {
+      least = @least_cost(bidder)
+      for game in @wants[bidder] + [bidder] {
+        threshold = rise + @cost(bidder, game) - least
+        if threshold >= thresholds[game] { continue }
+        thresholds[game] = threshold
+        if threshold == rise { contested.push(game) }
+      }
+    } else {
+      rise += 1
+      for game, threshold in thresholds {
+        if threshold == rise { contested.push(game) }
+      }
+    }
   }
 
-  pairs
+  for game, threshold in thresholds {
+    if threshold < rise { @prices[game] += rise - threshold }
+  }
+}
+
+// ## Who has what
+
+// `holders` is the inverse of `receives`.
+type Pairing { receives: List<Int?>, holders: List<Int?> }
+
+fn Pairing.new(count: Size) -> Pairing {
+  Pairing { receives: List<Int?>.filled(count, none), holders: List<Int?>.filled(count, none) }
+}
+
+fn Pairing.give(edit self, game: Int, received: Int) {
+  @receives[game] = received
+  @holders[received] = game
+}
+
+fn Pairing.waiting(self, games: [Int]) -> List<Int> {
+  games.filter(game => @receives[game] is none)
+}
+
+fn Pairing.answer(self) -> List<Int> {
+  @receives.map(received => received else panic("everyone has been served"))
+}
+
+// Gives as many games as it can one of their choices, by Hopcroft and Karp's method. Games and
+// choices are tried in the order that they're listed.
+fn Pairing.serve_most(edit self, games: [Int], choices: Graph) {
+  loop {
+    waiting = @waiting(games)
+    depths = @depths_from(waiting, choices)
+    var tried = List.filled(games.size, 0), has_served = false
+    for game in waiting {
+      if @serve(game, choices, depths, edit tried) { has_served = true }
+    }
+
+    if not has_served { return }
+  }
+}
+
+// Returns how many holders have to be displaced, at the least, to get from `waiting` to each game.
+fn Pairing.depths_from(self, waiting: [Int], choices: Graph) -> List<Int?> {
+  var depths = List<Int?>.filled(@holders.size, none), queue = Deque<(Int, Int)>()
+  for game in waiting {
+    depths[game] = 0
+    queue.push_back((game, 0))
+  }
+
+  while queue.pop_front() is some((game, depth)) {
+    for choice in choices.successors(game) {
+      holder = @holders[choice] else continue
+      if depths[holder] is not none { continue }
+      depths[holder] = depth + 1
+      queue.push_back((holder, depth + 1))
+    }
+  }
+
+  depths
+}
+
+// Looks for a chain in which each takes what the next one holds, and the last takes a game that
+// nobody does. `tried` counts each game's choices that have been looked at, so none is twice.
+fn Pairing.serve(edit self, first: Int, choices: Graph, depths: [Int?], edit tried: [Int]) -> Bool {
+  var chain: List<Int> = [first]
+  while chain.last() is some(game) {
+    choice = choices.successors(game).get(tried[game]) else {
+      _ = chain.pop()
+      continue
+    }
+
+    tried[game] += 1
+    holder = @holders[choice] else {
+      for link in chain { @give(link, choices.successors(link)[tried[link] - 1]) }
+      return true
+    }
+
+    if depths[holder] == chain.size { chain.push(holder) }
+  }
+
+  false
 }

@@ -193,12 +193,18 @@ fn ticked_games(db: State, game_id: Str) -> List<Text> {
   list = stored.read(private_rows.read_as(offered.owner_id)) else return []
   grouped = grouped_games(db, offered)
   list.ticks.keys().filter(id => {
-    wanted = db.games.get(id) else return false
-    wanted.revision == list.ticks.get(id)
-      and wanted.round_id == offered.round_id
-      and wanted.owner_id != offered.owner_id
+    list.ticks.get(id) is some(revision)
+      and is_as_chosen(db, id, revision, offered.round_id, offered.owner_id)
       and not grouped.has(id)
   })
+}
+
+// Whether it's someone else's game in the round, and still at that revision. This runs for every
+// tick, so it uses `read`, which doesn't copy the game's notes.
+fn is_as_chosen(db: State, id: Str, revision: Int, round_id: Str, chooser_id: Str) -> Bool {
+  db.games.read(id, game => {
+    game.revision == revision and game.round_id == round_id and game.owner_id != chooser_id
+  }) else false
 }
 
 fn grouped_games(db: State, offered: Game) -> Map<Text, Place> {
@@ -235,10 +241,7 @@ fn games_in_group(db: State, group: GroupKey) -> List<Text> {
     groups.places
       .filter((id, place) => {
         place.group_id == group.id
-          and db.games.get(id) is some(wanted)
-          and wanted.revision == place.revision
-          and wanted.round_id == group.round_id
-          and wanted.owner_id != group.owner_id
+          and is_as_chosen(db, id, place.revision, group.round_id, group.owner_id)
       })
       .keys()
   }) else []

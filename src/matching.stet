@@ -21,8 +21,7 @@ pub fn best_trades(wants: [List<Int>], game_count: Int) -> List<Int> {
     every b in 0..a { result[a] != result[b] }
   }
 
-  first_answer = assignment.solve(wants, game_count)
-  prices = assignment.prices(wants, game_count, first_answer)
+  (first_answer, prices) = assignment.solve(wants, game_count)
   receives = assignment.draw_lots(wants, game_count, first_answer, prices)
   if not follows_wants(wants, receives) { panic("the proposed trades aren't fair") }
   if not is_best_at(prices, wants, game_count, receives) {

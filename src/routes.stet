@@ -26,10 +26,14 @@ pub fn config() -> http.Config {
   }
 }
 
+// The fullest rounds of 2,000 games take a quarter of this, which leaves room for a slower machine.
+// It's still less than the 30 seconds for which the page waits.
+const closing_limits = http.Options { cpu: 20s }
+
 // A file's add_routes serves its queries and mutations.
 pub fn add(edit router: backend.Router) {
   account.add_routes(edit router)
-  closing.add_routes(edit router)
+  router.with(closing_limits, group => closing.add_routes(edit group))
   copying.add_routes(edit router)
   deliveries.add_routes(edit router)
   games.add_routes(edit router)
