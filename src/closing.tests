@@ -1,13 +1,16 @@
 import calls { Edit, ExportCall }
+import sim
 import tasks
 import test_tabs { css }
 import time
+import server/http
 import server/private_rows { Private }
 import server/scenarios { TestClient, wait }
 import ../share/details { GameDetails }
 import ./account { joined, signed_in }
+import ./copying { copying_list }
 import ./games { listed, retitle, take_out }
-import ./main { play }
+import ./main { play, play_within }
 import ./notes
 import ./people { invited }
 import ./rounds { started_round }
@@ -242,6 +245,27 @@ test "a tick that arrives after the organizer's press is refused, and goes back"
     expect tab.is_checked("Accept Brass from bo") and tab.is_disabled("Accept Brass from bo")
     expect not tab.is_visible("Edit game") and not tab.is_visible("List a game")
     expect moves(ann, round) == whole_loop
+  })
+}
+
+test "the organizer is told plainly if a round is too large to close, and it stays open"
+    with test_tabs {
+  set_time_limit(2m)
+  sim.allow_panics(1)
+  play_within(each(http.Options { memory: 256 << 10 }, http.Options { cpu: 1ms }), () => {
+    (round, ann, bo) = (started_round(), joined("ann"), joined("bo"))
+    anns = List.filled_by(100, _ => listed(ann, round, "Azul"))
+    bos = List.filled_by(100, _ => listed(bo, round, "Brass"))
+    for (owner, own, wanted) in [(copy ann, copy anns, copy bos), (bo, bos, anns)] {
+      for id in wanted { owner.send(ticking(own[0], id)) }
+      for id in own[1..] { _ = owner.send(copying_list(own[0], id)) }
+    }
+
+    office = signed_in("admin").open_tab("/rounds/{round}/note")
+    office.click("Close round")
+    office.click("Close and trade")
+    expect office.has_text(css("body"), "This round is too large to close, so it's still open.")
+    expect ann.send(Server.rounds.one(round)).closed_at is none
   })
 }
 

@@ -79,7 +79,9 @@ claim never uses private_rows.read_as except [
   rules.ticks_are_on_listed_games,
 ]
 
-fn main() {
+fn main() { serve(routes.closing_limits) }
+
+fn serve(closing_limits: http.Options) {
   system.private_file_modes()  // so that this machine's other users can't read what it saves
   host = settings.host("HOST") else "127.0.0.1"
   port = settings.port("PORT") else 8080
@@ -101,7 +103,7 @@ fn main() {
         backend.error_response,
         store: database.upkeep(),
         router => {
-          routes.add(edit router)
+          routes.add(edit router, closing_limits)
 
           router.public_page("GET /*", page)
           router.health("/healthz", () => true)

@@ -28,12 +28,12 @@ pub fn config() -> http.Config {
 
 // The fullest rounds of 2,000 games take a quarter of this, which leaves room for a slower machine.
 // It's still less than the 30 seconds for which the page waits.
-const closing_limits = http.Options { cpu: 20s }
+pub const closing_limits = http.Options { cpu: 20s }
 
 // A file's add_routes serves its queries and mutations.
-pub fn add(edit router: backend.Router) {
+pub fn add(edit router: backend.Router, for_closing: http.Options) {
   account.add_routes(edit router)
-  router.with(closing_limits, group => closing.add_routes(edit group))
+  router.with(for_closing, group => closing.add_routes(edit group))
   copying.add_routes(edit router)
   deliveries.add_routes(edit router)
   games.add_routes(edit router)
