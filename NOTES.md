@@ -40,6 +40,7 @@ Upgrades:
 - Anyone with an email address may join, and calls aren't rate limited. Organizers disable those they don't trust. A disabled account's games stay on show, and can be ticked, until an organizer takes each out.
 - Moving the most games comes first, so one collector may trade several games while another trades none. Someone who accepts two copies of a game, on different lists, may get both, unless they're in one group. Each list where that could happen has a warning.
 - A round's closing day is a plan. The round stays open until an organizer closes it, which they may do early.
+- If a round runs out of memory or time as it closes, the organizer is told that it's too large and still open, with no count of ticks. Ticks have no limit.
 - A round can't be planned to close on a day that has passed.
 - A round's title and notes can be edited after it closes. It can only be deleted while it's open and has no games, and everyone's groups in it go too.
 - Several rounds can be open at once.

@@ -4,7 +4,6 @@
 import cores
 import settings
 import system
-import server/backend
 import server/built_page
 import server/compression
 import server/config
@@ -100,7 +99,7 @@ fn serve(closing_limits: http.Options) {
         port,
         routes.config(),
         routes.identify,
-        backend.error_response,
+        routes.error_response,
         store: database.upkeep(),
         router => {
           routes.add(edit router, closing_limits)

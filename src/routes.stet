@@ -1,4 +1,5 @@
 // The server's routes.
+import error
 import server/backend
 import server/http
 import ./account
@@ -55,4 +56,15 @@ pub fn add(edit router: backend.Router, for_closing: http.Options) {
 // Says who sent each request.
 pub fn identify(request: backend.Credentials) -> backend.Identity {
   backend.identify(request, database.members())
+}
+
+// A request that runs out of memory or CPU time can't catch that, so closing's is reworded here.
+pub fn error_response(request: backend.Request, failure: error.Error) -> http.Response {
+  ran_out = failure.cause is :no_memory or (failure.cause is :stuck and failure.status is 413 | 422)
+  if request.route() == "/_calls/closing/close" and ran_out and failure.had_no_effect() {
+    too_large = error.new(422, "This round is too large to close, so it's still open.")
+    return backend.error_response(request, too_large)
+  }
+
+  backend.error_response(request, failure)
 }
