@@ -1,8 +1,8 @@
 import calls { Edit, Seen }
-import test_tabs { css }
+import test_tabs { BrowserTab, css }
 import server/backend
 import server/saved_state
-import server/scenarios { TestClient, kill, start }
+import server/scenarios { TestClient, kill, start, wait }
 import ../share/details { Condition, RoundDetails }
 import ./account { joined, signed_in }
 import ./closing { close_round, closing_of, club_in_a_loop }
@@ -88,6 +88,54 @@ test "a copy whose title is in another open round is refused, with the reason"
     tab.click("List one again")
     tab.click("Go")
     expect tab.has_text(css("body"), "You've already listed that title in Summer swap")
+  })
+}
+
+// ## On a slow connection
+
+// Opens a new round for someone whose games with these titles didn't trade.
+fn tab_with_leftovers(owner: TestClient, titles: [Str]) -> (BrowserTab, Text) {
+  spring = started_round()
+  for title in titles { _ = listed(owner, spring, title) }
+  close_round(spring)
+  autumn = started_round()
+  (owner.open_tab("/rounds/{autumn}/mine"), autumn)
+}
+
+fn press(tab: BrowserTab, title: Str) {
+  tab.click("List one again")
+  tab.click(css("[role=menuitem] .title", text: title))
+}
+
+fn own_titles(tab: BrowserTab) -> List<Text> { tab.texts(css(".game-choice strong")) }
+
+test "a second copy that's pressed before the first is answered is listed too"
+    with scenarios, test_tabs {
+  play(() => {
+    cy = joined("cy")
+    (tab, _) = tab_with_leftovers(cy, ["Hive", "Root", "Xia"])
+    tab.set_network(:late_reply(2s))
+    for title in ["Hive", "Root"] { press(tab, title) }
+    wait(5s)
+    expect own_titles(tab) == ["Hive", "Root"] and offers(cy) == ["Xia (Good)"]
+
+    tab.set_network(:late_reply(2s))
+    for _ in 0..2 { press(tab, "Xia") }
+    wait(5s)
+    expect own_titles(tab) == ["Hive", "Root", "Xia"]
+  })
+}
+
+test "the page says which copy wasn't listed, if the round has just closed"
+    with scenarios, test_tabs {
+  play(() => {
+    (tab, autumn) = tab_with_leftovers(joined("cy"), ["Hive", "Root", "Xia"])
+    tab.set_network(:late_reply(2s))
+    for title in ["Hive", "Root"] { press(tab, title) }
+    close_round(autumn)
+    wait(1m)
+    expect own_titles(tab) == ["Hive"]
+    expect tab.has_text(css("body"), "Root wasn't listed. This round has closed")
   })
 }
 
