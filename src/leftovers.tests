@@ -139,6 +139,52 @@ test "the page says which copy wasn't listed, if the round has just closed"
   })
 }
 
+fn press_item(tab: BrowserTab, at: Int) {
+  tab.click("List one again")
+  tab.click(css("[role=menuitem]:nth-child({at + 1})"))
+}
+
+type MenuItem = Int where 0 <= it < 5
+
+// Two of the copies are alike, and Root is refused, since Cy has another in a round that's open.
+test "however quickly copies are pressed, each is listed once or said not to be" (
+  items: [MenuItem; 4],
+) with scenarios, test_tabs {
+  set_time_limit(2m)
+  play(() => {
+    (cy, titles) = (joined("cy"), ["Hive", "Go", "Go", "Root", "Xia"])
+    (tab, autumn) = tab_with_leftovers(cy, ["Root"] + titles)
+    _ = listed(cy, started_round("Summer swap"), "Root")
+
+    // The screen draws another menu once it has a game.
+    earlier: List<Text> = if each(false, true) { ["Azul"] } else { [] }
+    for title in earlier { _ = listed(cy, autumn, title) }
+    tab.reload()
+    tab.set_network(:late_request(2s))
+    for item in items { press_item(tab, item) }
+    wait(1m)
+
+    pressed = Set.of(items).map(item => Text(titles[item]))
+    expect own_titles(tab) == earlier + pressed.filter(title => title != "Root")
+    expect tab.has_text(css("body"), "Root wasn't listed.") == pressed.has("Root")
+  })
+}
+
+test "two copies that are alike are listed twice at most, though one is answered between presses"
+    with scenarios, test_tabs {
+  play(() => {
+    (tab, _) = tab_with_leftovers(joined("cy"), ["Go", "Go"])
+    first = each(0, 1)
+    tab.set_network(:late_reply(1s))
+    for item in [first, 1 - first] { press_item(tab, item) }
+    tab.set_network(:late_reply(1900ms))
+    wait(1500ms)
+    press_item(tab, 0)
+    wait(1m)
+    expect own_titles(tab) == ["Go", "Go"]
+  })
+}
+
 // ## Editing a new listing
 
 // Closes a round in which Ann and the owner have ticked each other's game.
