@@ -73,5 +73,6 @@ Upgrades:
 - An address is optional, and collectors who have games are reminded to give one.
 - A mark of sent or arrived can be taken back. Everyone who is signed in can see how far each game has got.
 - Every copy that didn't trade is offered for listing again, oldest first, with its condition and notes where a title repeats among the offers. Each listing of that title by its owner, in a round that's still open or closed later, uses up one such copy: the oldest with the same condition and notes, or else the oldest. Taking that listing out brings the copy back, and no edit does, or swaps it for another.
+- Each different copy that's pressed in "List one again" is listed, even before the last is answered, or else a message names it and stays until it's dismissed. A copy that's on its way is shown as busy, and pressing it again does nothing.
 - Retitling a listing uses up a copy of its new title too, by the same rule, but a listing never uses up two of one title. One that an earlier release saved counts as that release left it.
 - When a listing is taken out, its owner's other listings of that title are matched with the copies afresh. One keeps the copy that it has if a listing of that title has been edited since it took it.

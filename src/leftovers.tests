@@ -136,6 +136,7 @@ test "the page says which copy wasn't listed, if the round has just closed"
     wait(1m)
     expect own_titles(tab) == ["Hive"]
     expect tab.has_text(css("body"), "Root wasn't listed. This round has closed")
+    expect tab.screen().split_text("This round has closed").list().size == 2
   })
 }
 
@@ -144,15 +145,12 @@ fn press_item(tab: BrowserTab, at: Int) {
   tab.click(css("[role=menuitem]:nth-child({at + 1})"))
 }
 
-type MenuItem = Int where 0 <= it < 5
-
 // Two of the copies are alike, and Root is refused, since Cy has another in a round that's open.
-test "however quickly copies are pressed, each is listed once or said not to be" (
-  items: [MenuItem; 4],
-) with scenarios, test_tabs {
+test "however quickly copies are pressed, each is listed once or said not to be"
+    with scenarios, test_tabs {
   set_time_limit(2m)
   play(() => {
-    (cy, titles) = (joined("cy"), ["Hive", "Go", "Go", "Root", "Xia"])
+    (cy, titles) = (joined("cy"), ["Hive", "Go", "Go", "Root"])
     (tab, autumn) = tab_with_leftovers(cy, ["Root"] + titles)
     _ = listed(cy, started_round("Summer swap"), "Root")
 
@@ -161,6 +159,8 @@ test "however quickly copies are pressed, each is listed once or said not to be"
     for title in earlier { _ = listed(cy, autumn, title) }
     tab.reload()
     tab.set_network(:late_request(2s))
+    (first, second) = (each(0..titles.size), each(0..titles.size))
+    items = [first, second, first]
     for item in items { press_item(tab, item) }
     wait(1m)
 

@@ -8,7 +8,10 @@ pub fn play(scene: fn()) { scenarios.run(main, settings: scene_settings(), scene
 
 // The same, on a server that gives closing these limits.
 pub fn play_within(closing_limits: http.Options, scene: fn()) {
-  scenarios.run(() => { serve(closing_limits); 0 }, settings: scene_settings(), scene)
+  scenarios.run(() => {
+    serve(closing_limits)
+    0
+  }, settings: scene_settings(), scene)
 }
 
 // Put any settings that the server needs here, as in "LIMIT=5".

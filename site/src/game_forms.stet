@@ -3,10 +3,8 @@ import calls
 import editing { Draft }
 import icons { Icon }
 import widgets/dialog
-import widgets/menus
-import ../../share/details { Condition, GameDetails, Genre, rough_key }
+import ../../share/details { Condition, GameDetails, Genre }
 import ../../src/games { Game }
-import ../../src/leftovers
 import ./layout { Field }
 
 // `on.listed` gets the new game's id.
@@ -26,53 +24,6 @@ pub view ListGameButton(round_id: Text, on.listed: Text) {
       on.close={@is_listing = false}
     />
   }
-}
-
-// Offers the games that didn't trade in earlier rounds, if there are any.
-pub view RelistMenu(round_id: Text, on.listed: Text) {
-  live untraded = Server.leftovers.mine()
-
-  action relist(details: GameDetails) {
-    skip if running
-
-    id = await Server.games.add(round_id, details)
-    await on.listed(id)
-  }
-
-  if @untraded is some(untraded) and not untraded.is_empty() {
-    <menus.Menu>
-      view label() { <Icon name={icons.rotate_ccw}/>"List one again" }
-      repeated = repeated_titles(untraded)
-      for index, details in untraded key index {
-        <menus.MenuItem on.click={relist(details)}>
-          <Leftover details={details} is_repeated={repeated.has(rough_key(details.title))}/>
-        </menus.MenuItem>
-      }
-    </menus.Menu>
-  }
-}
-
-// Returns the keys of the titles that come more than once.
-fn repeated_titles(games: [GameDetails]) -> Set<Text> {
-  var seen = Set<Text>(), repeated = Set<Text>()
-  for game in games {
-    title = rough_key(game.title)
-    if seen.has(title) { repeated.add(title) } else { seen.add(title) }
-  }
-
-  repeated
-}
-
-view Leftover(details: GameDetails, is_repeated: Bool) {
-  <span class="leftover">
-    <span class="title">{details.title}</span>
-    if is_repeated {
-      <small>
-        {details.condition.label}
-        if not details.notes.is_blank() { ": {details.notes}" }
-      </small>
-    }
-  </span>
 }
 
 view NewGameDialog(round_id: Text, on.listed: Text, on.close) {

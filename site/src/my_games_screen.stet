@@ -3,11 +3,12 @@ import ../../src/games { Game }
 import ../../src/rounds
 import ../../src/wants { WantList }
 import ./copy_dialog { CopyButton }
-import ./game_forms { GameButtons, ListGameButton, RelistMenu }
+import ./game_forms { GameButtons, ListGameButton }
 import ./game_views { GameBox, GameSummary }
 import ./grouping { Group, with_games }
 import ./layout { Empty }
 import ./profile_form { AddressReminder }
+import ./relist_menu { Press, RelistMenu, list_again }
 import ./round_layout { RoundLayout }
 import ./want_table { WantTable }
 import ../../src/groups
@@ -21,6 +22,12 @@ view MyGamesScreen(id: Text, edit game: Text = "") at "/rounds/{id}/mine" in Rou
   live own_groups = with_games(@saved_groups, @listed)
   live is_open = @round.closed_at is none
   live chosen = @lists.get(@lists.find_where(list => list.game_id == @game) else 0)
+
+  action relist(press: Press) {
+    overlap if running
+
+    if await list_again(id, press) is some(new_id) { @game = new_id }
+  }
 
   if @chosen is some(list) and @listed.first_where(it => it.id == list.game_id) is some(offered) {
     <div class="my-games">
@@ -36,7 +43,7 @@ view MyGamesScreen(id: Text, edit game: Text = "") at "/rounds/{id}/mine" in Rou
           />
         }
         if @is_open {
-          <ListingButtons round_id={id} on.listed={@game = value}/>
+          <ListingButtons round_id={id} on.listed={@game = value} on.relist={relist(value)}/>
           <AddressReminder/>
         }
       </aside>
@@ -61,16 +68,16 @@ view MyGamesScreen(id: Text, edit game: Text = "") at "/rounds/{id}/mine" in Rou
     <Empty title="You have no games in this round">
       if @is_open {
         <p>"List one, and then tick what you'd take for it."</p>
-        <ListingButtons round_id={id} on.listed={@game = value}/>
+        <ListingButtons round_id={id} on.listed={@game = value} on.relist={relist(value)}/>
       }
     </Empty>
   }
 }
 
-view ListingButtons(round_id: Text, on.listed: Text) {
+view ListingButtons(round_id: Text, on.listed: Text, on.relist: Press) {
   <div class="row">
     <ListGameButton round_id={round_id} on.listed={on.listed(value)}/>
-    <RelistMenu round_id={round_id} on.listed={on.listed(value)}/>
+    <RelistMenu on.press={on.relist(value)}/>
   </div>
 }
 
