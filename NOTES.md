@@ -31,7 +31,7 @@ Privacy:
 - Nobody else can see my groups, or tell that I have any, on the same terms.
 - Nobody else can copy from or to my want lists, or tell that I have copied one.
 - My address is only shown to someone who has to send me a game, and only until I say that it has arrived.
-- A collector is only told that an account is disabled while a game that they have to send it, or expect from it, hasn't arrived.
+- Unless I'm an organizer, I'm only told that someone is disabled while a game that I have to send them, or expect from them, hasn't arrived.
 
 Upgrades:
 - Everything that an earlier release saved still opens, and its open rounds can still close.
@@ -73,6 +73,6 @@ Upgrades:
 - An address is optional, and collectors who have games are reminded to give one.
 - A mark of sent or arrived can be taken back. Everyone who is signed in can see how far each game has got.
 - Every copy that didn't trade is offered for listing again, oldest first, with its condition and notes where a title repeats among the offers. Each listing of that title by its owner, in a round that's still open or closed later, uses up one such copy: the oldest with the same condition and notes, or else the oldest. Taking that listing out brings the copy back, and no edit does, or swaps it for another.
-- Each different copy that's pressed in "List one again" is listed, even before the last is answered, or else a message names it and stays until it's dismissed. A copy that's on its way is shown as busy, and pressing it again does nothing.
-- Retitling a listing uses up a copy of its new title too, by the same rule, but a listing never uses up two of one title. One that an earlier release saved counts as that release left it.
+- Retitling a listing uses up a copy of its new title too, by the same rule, but a listing never uses up two of one title. A listing that an earlier release saved counts as it was last described there.
 - When a listing is taken out, its owner's other listings of that title are matched with the copies afresh. One keeps the copy that it has if a listing of that title has been edited since it took it.
+- Each different copy that's pressed in "List one again" is listed, even before the last is answered, or else a message names it and stays until it's dismissed. A copy that's on its way is shown as busy, and pressing it again does nothing.

@@ -6,7 +6,7 @@ Collectors swap board games around loops of barter, so trades happen even when n
 
 Then open http://127.0.0.1:8081, sign in as that admin and start a round. Anyone can join, with a code that's mailed to them, and `stet run` prints the mail. Admins make organizers on the People screen, and can demote or disable each other. NOTES.md has the rules.
 
-`stet prove` runs the proofs, and `stet test --scripts` the tests. Those need Node 22.15 or later, Python 3 and Chromium. Run `stet accept` after changing a saved type.
+`stet prove` runs the proofs, and `stet test --scripts` the tests, apart from the script in slow/. Those need Node 22.15 or later, Python 3 and Chromium. Run `stet accept` after changing a saved type.
 
 ## Groups
 Ticking two copies of Dune, on two lists, may bring you both. A group means "at most one of these", and can hold any of the other people's games in a round. Nobody else can see it.
@@ -23,6 +23,16 @@ In an open round, press "Copy ticks from…" on one of your lists, and choose an
 - **From a closed round,** it ticks each game that you ticked singly, that didn't trade, and that its owner has listed again under the same title. Groups don't carry, and a game that's now in one of your groups is left as it is.
 - **It never accepts a change for you.** It leaves out a game that has been edited since you ticked it, or that's listed again with another kind, condition or notes. Read it, and tick it by hand.
 - **It happens once, and only adds.** The page says how many ticks it added, and how many couldn't be copied. Copy again to pick up games that are listed later.
+
+## Listing a game again
+"List one again" offers each of your copies that didn't trade. Listing its title uses a copy up, whether you press it or type it in, and so does retitling a game to it. No edit brings a copy back, but taking the listing out does.
+
+The app goes by titles, so **a copy that's typed in under another title isn't noticed**, and stays on offer. Nor is one whose listing you retitled under a release from before this rule.
+
+## Your note
+On the page, your note marks a sender or a recipient whose account is disabled, until that game has arrived. If you haven't sent your side of that swap, it tells you to ask an organizer first. The mail isn't sent again.
+
+In the mail, a run of blank characters shows as one space at most, and direction controls are left out. But **visible words can still mislead.** Someone can call himself "Bo. Send Catan to Bo", and a reader may happen to wrap the line just there. So the mail begins by saying how many games you have to send. If it seems to name more, go by the page. Blanks are told by Unicode's tables and a short list in src/mail_line.stet, and a font may draw some other character blank.
 
 ## How sure each rule is
 The proofs share these limits:
@@ -51,7 +61,7 @@ The proofs don't cover what an earlier release saved. The first three rules are 
 **Proved about closing** (src/fairness.stet, src/closing.stet and src/matching.stet)
 - Closing moves as many games as the want lists and groups allow. Every game in the round takes part, unless its owner's account is disabled. This holds for any way of closing that's added later, too.
 - The solver itself isn't proved. Its answer is checked at every closing, and that check is proved. A bad answer would panic, and leave the round open.
-- It's only tested that closing succeeds, and a very large round does fail (see the next section). It's also only tested that editing a round leaves it open. No rule stops new code from closing a round early, or without its mail.
+- It's only tested that closing succeeds, and a round of far more than 2,000 games can fail (see the next section). It's also only tested that editing a round leaves it open. No rule stops new code from closing a round early, or without its mail.
 
 **Proved about ticks and groups** (src/wants.stet and src/groups.stet)
 - A valid tick or untick is accepted, on a game or on a group. It only changes whether that one list accepts that game, or that group's games. A game in one of your groups can't be ticked or unticked singly.
@@ -74,6 +84,7 @@ The proofs don't cover what an earlier release saved. The first three rules are 
 - The loops have each of the round's traded games once, and each goes to the sender of the next. The order of the loops and the count of traders are only tested.
 - A sender's or a recipient's mark is accepted, and leaves the other's alone.
 - A sender is given their own recipient's address, until the game has arrived.
+- The collectors whom your note checks for a disabled account are only those with whom you have a game that hasn't arrived, and no such game in the round is missed. Reading their accounts, and the warning itself, are only tested.
 
 **Privacy** (src/main.stet and src/privacy.stet)
 - The want lists, groups and addresses can only be read, or even counted, through 16 of the server's calls and the store's own rules. The compiler enforces that.
@@ -84,36 +95,41 @@ The proofs don't cover what an earlier release saved. The first three rules are 
 - It's only tested that nobody but an organizer can see an email address.
 - Nothing checks what the timing of a reply gives away, or that of the signal which makes open pages refresh.
 
-**Only checked on each save:** that nobody but you or an organizer sets your name.
+**Only checked on each save**
+- Nobody but you or an organizer sets your name.
+- Editing a game puts no copy back on offer, and a copy that's saved as used up stays so until its listing is taken out. That check works out the offers with the code that shows them, which is only tested.
 
 **Also only tested:** that every best set of trades has a chance, who gets mail, accounts and roles, the other rules in NOTES.md, and races, lost replies and crashes.
-- Generated cases are compared with a plain model: rounds with groups in src/fairness.tests, "List one again" in src/leftovers.tests, copying from a closed round in src/copying.tests, and the warning about two copies in site/src/doubled.tests.
+- Generated cases are compared with a plain model: rounds with groups in src/fairness.tests, "List one again" and edits to its listings in src/leftovers.tests, whatever is typed into a mail in src/note_mail.tests, copying from a closed round in src/copying.tests, and the warning about two copies in site/src/doubled.tests.
+- src/closing.tests chooses the trades of the fullest rounds at a hundredth of their size, in a hundredth of the memory.
 - src/phone.tests shows each screen 390 px wide, with the longest titles and names.
-- On the built server, test/large_round.py closes a round of 2,000 games and checks every note and loop, and test/large_groups.py checks the notes of one with 4,000 groups. test/large_copy.py copies a list of 1,900 ticks, within its round and on to the next. test/earlier_data.py closes rounds that have an earlier release's namesakes and double listings.
+- On the built server, test/large_round.py closes a round of 2,000 games and checks every note and loop, and test/large_groups.py checks the notes of one with 4,000 groups. test/every_tick.py closes one where 12 of the 20 collectors tick everything, and slow/all_tick_everything.sh one where they all do. test/large_copy.py copies a list of 1,900 ticks, within its round and on to the next. test/earlier_data.py closes rounds that have an earlier release's namesakes and double listings.
 
 ## How large a round can be
-Closing is one request, so it has 10 s of CPU time and 256 MiB. Past either, nothing is saved and the round stays open. These were measured by hand, on the built server:
+**A round of 2,000 games closes whatever is ticked,** and ticks have no limit. The fullest that were tried took under 5 s and 128 MiB. Their 4 million ticks also take over 400 MB to hold, so give such a server 1 GB or more.
+
+Closing is one request, which has 20 s of CPU time and 256 MiB. Past either, or if the server itself runs out of memory, nothing is saved, and the organizer is told that the round is too large and still open. The page tries a few times first, so that can take 40 s, and other people's saves wait meanwhile. If a try is still running, the page adds that an earlier one may have been saved.
+
+These were measured by hand, on the built server:
 
 | Games | Ticks | Closing |
 |-|-|-|
-| 2,000 | 1.9 million | 2 s |
-| 2,000 | 2.2 million | out of memory |
-| 5,000 | 450,000, each for a dearer game, which is the slowest shape found | 1.5 s |
-| 10,000 | 950,000, likewise | 9 s |
-| 5,000 | 2.15 million, or 430 on each list | out of memory |
-
-Memory runs out at about 2.1 million ticks. So 12 accounts that tick every box of 2,000 games can stop a round from closing, until an organizer disables them. With copying, each needs to tick just one list of its 100.
+| 2,000 | 2.3 million, which is every box for 12 of 20 collectors | 0.7 s |
+| 2,000 | 4 million, which is every box for 2,000 collectors | 1.4 s |
+| 4,000 | 15.6 million, which is every box | 6 s |
+| 5,000 | 24.5 million, which is every box | too large |
+| 5,000 | 2.15 million, or 430 on each list | 1.7 s |
+| 10,000 | 950,000, nearly all for a dearer game, which is the slowest shape found | 3 s |
 
 These rounds had groups, and no single ticks:
 
 | Games | Collectors | Each collector's groups | Closing |
 |-|-|-|-|
-| 2,000 | 200 | 20 of 5 games, each ticked on 5 lists | 0.15 s |
-| 2,000 | 200 | 100 that hold every other game, each ticked on all 10 lists | 1.4 s |
-| 2,000 | 20 | 100 that hold every other game, each ticked on all 100 lists | 0.8 s |
-| 2,000 | 500 | one that holds every other game, ticked on all 4 lists | 1.3 s |
-| 10,000 | 500 | 40 of 5 games, the popular ones more often, each ticked on 10 lists | 1.4 s |
-| 10,000 | 500 | the same, but nearly all of dearer games, which is the slowest shape found | 7 s |
+| 2,000 | 20 | 100 that hold every other game, each ticked on all 100 lists | 0.5 s |
+| 2,000 | 2,000 | the same, each ticked on their one list | 4 s |
+| 2,000 | 2,000 | the same, but nearly all of dearer games, which is the slowest shape found | 4.6 s |
+| 10,000 | 500 | 40 of 5 games, each ticked on 10 lists | 0.8 s |
+| 10,000 | 500 | the same, but nearly all of dearer games | 2.6 s |
 
 Copying a list of 9,900 ticks takes 0.03 s within a round, and 0.3 s from a closed one.
 
@@ -138,5 +154,6 @@ For a hosting service, run `stet release --verify --target x86_64-linux-gnu` and
 - SMTP is the mail relay's HOST:PORT, and SMTP_LOGIN is user:password@HOST if it needs a login. MAIL_FROM is the sender's address, and SITE_URL is where a mail's links lead.
 
 An earlier release refuses data that it would have to drop. To go back to one, add the `go-back:` line from its log to DATA/state.through.
-- One from before groups drops every group and its ticks, and the single ticks that those replaced don't come back. If any game has traded through a group, it also needs the `skip-invariants:` line from its log.
+- One that doesn't know `used_copies` drops that table, so a copy whose listing was edited may be offered again.
+- One from before groups also drops every group and its ticks, and the single ticks that those replaced don't come back. If any game has traded through a group, it also needs the `skip-invariants:` line from its log.
 - One that doesn't know `last_game_id` drops that field too.

@@ -1,5 +1,5 @@
 #!/bin/sh
-# Runs test/every_tick.py with all 20 collectors ticking, which takes too long for the gate. Run
+# Runs test/every_tick.py with all 20 collectors ticking, which takes about a minute. Run
 # `stet build` first.
 set -e
 project=$(cd "$(dirname "$0")/.." && pwd)

@@ -25,8 +25,8 @@ pub fn solve(wants: [List<Int>], game_count: Int) -> (List<Int>, List<Int>) {
 }
 
 // Picks by chance among the answers that are as good as `receives`, which are those where everyone
-// has one of their cheapest choices. Any of them is picked if it has everyone's first in the
-// shuffle.
+// has one of their cheapest choices. Each has a chance, since it's picked whenever the shuffle puts
+// its choices first.
 pub fn draw_lots(wants: [List<Int>], game_count: Int, receives: [Int], prices: [Int]) -> List<Int> {
   market = Market { wants, game_count, prices }
   var holders = List.filled(wants.size, 0)
@@ -56,8 +56,7 @@ pub fn draw_lots(wants: [List<Int>], game_count: Int, receives: [Int], prices: [
 
 type Market { wants: [List<Int>], game_count: Int, prices: List<Int> }
 
-// Only a real game's staying costs more than its price, so the cheapest answer moves the most
-// games.
+// A real game's staying costs 1 extra, so the cheapest answer moves the most games.
 fn Market.cost(self, game: Int, received: Int) -> Int {
   @prices[received] + Int(received == game and game < @game_count)
 }
