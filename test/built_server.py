@@ -1,5 +1,6 @@
 """Starts the built server and calls it, for the scripts in this folder."""
 import contextlib
+import fcntl
 import http.client
 import json
 import os
@@ -50,8 +51,14 @@ def join(number):
     return person
 
 
+def keep_apart_from_play():
+    """Holds a shared lock on this folder until the script ends, so that play.sh runs alone."""
+    fcntl.flock(os.open(os.path.dirname(__file__), os.O_RDONLY), fcntl.LOCK_SH)
+
+
 @contextlib.contextmanager
 def serving(admin_email):
+    keep_apart_from_play()
     settings = {"ADMIN_EMAIL": admin_email, "ADMIN_PASSWORD": PASSWORD, "SMTP": "log"}
     with open("server.log", "w") as log:
         server = subprocess.Popen(
