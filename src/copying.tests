@@ -108,6 +108,17 @@ test "a voided tick isn't copied, and doesn't spoil one that counts" {
   })
 }
 
+test "a list that's copied to itself stays as it was, and its voided tick is counted" {
+  play(() => {
+    Club { round, ann, cy, azul, brass, catan, .. } = new_club()
+    for wanted in [copy brass, copy catan] { ann.send(ticking(azul, wanted)) }
+    retitle(cy, catan, "Catan", "Clue")
+    expect ann.send(copying_list(azul, azul)) == Tally { added: 0, not_copied: 1 }
+    expect list_of(ann, round, azul)
+      == WantList { game_id: azul, wanted: [brass], outdated: [catan] }
+  })
+}
+
 test "a game that was taken out, or a deleted group, is neither copied nor counted" {
   play(() => {
     Shelves { round, ann, bo, azul, brass, catan, hive, dunes, .. } = shelves()
@@ -222,6 +233,24 @@ test "a tick that was voided before its round closed doesn't carry" {
     summer = summer_after(spring)
     (new_azul, _) = (listed_again(ann, summer), listed_again(bo, summer))
     expect ann.send(copying_list(azul, new_azul)) == Tally { added: 0, not_copied: 1 }
+  })
+}
+
+test "a tick still carries if its game has traded in a round since, and another is listed" {
+  play(() => {
+    Club { round: spring, ann, bo, cy, azul, brass, .. } = new_club()
+    ann.send(ticking(azul, brass))
+    summer = summer_after(spring)
+    (new_brass, new_catan) = (listed_again(bo, summer), listed_again(cy, summer))
+    bo.send(ticking(new_brass, new_catan))
+    cy.send(ticking(new_catan, new_brass))
+    signed_in("admin").send(closing_of(summer, "Summer swap"))
+    expect moves(ann, summer) == ["Brass: bo to cy", "Catan: cy to bo"]
+
+    autumn = started_round("Autumn swap")
+    (new_azul, other_brass) = (listed(ann, autumn, "Azul"), listed(bo, autumn, "Brass"))
+    expect ann.send(copying_list(azul, new_azul)) == Tally { added: 1, not_copied: 0 }
+    expect list_of(ann, autumn, new_azul).wanted == [other_brass]
   })
 }
 

@@ -482,6 +482,26 @@ test "case 5: the page marks an edited game, and points out a later copy" with t
   })
 }
 
+test "a group tells its lists' copies apart, and points out copies by title and not by its name"
+    with test_tabs {
+  play(() => {
+    (round, ann, bo, cy) = (started_round(), joined("ann"), joined("bo"), joined("cy"))
+    worn = GameDetails { title: "AZÚL", condition: :worn, notes: "No lid" }
+    own = [
+      listed(ann, round, "Azul"),
+      ann.send(Server.games.add(round, worn)),
+      listed(ann, round, "Go"),
+    ]
+    id = ann.send(grouping(round, "Hive", [listed(bo, round, "Dune")]))
+    for offered in own { ann.send(ticking_group(offered, id)) }
+    _ = (listed(cy, round, "Hive"), listed(cy, round, "DUNE"))
+    tab = ann.open_tab("/rounds/{round}/groups")
+    expect tab.texts(css(".group-card hgroup p"))
+      == ["Ticked for Azul (Good), AZÚL (Worn: No lid), and Go"]
+    expect tab.texts(css(".loose-copies p")) == ["In none of your groups: cy's DUNE."]
+  })
+}
+
 test "a game that's edited while it's being chosen has to be chosen again" with test_tabs {
   play(() => {
     Club { round, ann, bo, brass, .. } = new_club()

@@ -274,6 +274,27 @@ test "a listing keeps its copy when an older one is given the same title" with s
   })
 }
 
+test "taking a listing out matches the others afresh, unless one of that title was edited"
+    with scenarios {
+  play(() => {
+    (bo, spring) = (joined("bo"), started_round())
+    _ = (listed_as(bo, spring, "Go", :good), listed_as(bo, spring, "Go", :worn))
+    close_round(spring)
+    (summer, sealed) = (started_round(), GameDetails { title: "Go", condition: :sealed })
+    (sealed_id, _) = (bo.send(Server.games.add(summer, sealed)), listed(bo, summer, "Go"))
+    expect offers(bo) == []
+
+    (notes, offer) = each(("", "Go (Worn)"), ("Still wrapped", "Go (Good)"))
+    last = GameDetails { ..sealed, notes }
+    if last != sealed {
+      _ = bo.send(Server.games.update(sealed_id, Edit.of(sealed, last)))
+    }
+
+    bo.send(Server.games.remove(sealed_id, Seen.of(last)))
+    expect offers(bo) == [offer]
+  })
+}
+
 test "a title that a listing no longer has doesn't use up a later copy" with scenarios {
   play(() => {
     (bo, summer, autumn) = (joined("bo"), started_round(), started_round())

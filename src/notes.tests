@@ -2,7 +2,7 @@ import test_tabs { BrowserTab, css }
 import server/scenarios { becomes_true, checkpoint, wait }
 import ../share/details { Condition, GameDetails }
 import ./account { joined, signed_in }
-import ./closing { close_round, club_in_a_loop }
+import ./closing { close_round, club_in_a_loop, moves }
 import ./deliveries
 import ./games { listed }
 import ./main { play }
@@ -135,6 +135,49 @@ test "a note warns of a disabled collector, until the game arrives or they're en
     expect warnings(anns) == for_ann
     admin.send(disabling("bo", is_disabled: false))
     expect becomes_true(5s, () => warnings(anns).is_empty())
+  })
+}
+
+test "a collector who is disabled at closing keeps their game, and is never mailed" {
+  play(() => {
+    (round, ann, bo, admin) = (started_round(), joined("ann"), joined("bo"), signed_in("admin"))
+    (azul, brass) = (listed(ann, round, "Azul"), listed(bo, round, "Brass"))
+    bo.send(ticking(brass, azul))
+    admin.send(disabling("bo"))
+    ann.send(ticking(azul, brass))
+    since = checkpoint()
+    close_round(round)
+    expect moves(ann, round).is_empty() and lines_mailed_to("ann", since).has("You keep Azul.")
+    anns = ann.open_tab("/rounds/{round}/note")
+    expect anns.texts(css(".kept")) == ["You keep Azul."]
+      and anns.count(css(".alert, .danger")) == 0
+
+    wait(1m)
+    admin.send(disabling("bo", is_disabled: false))
+    bos = signed_in("bo").open_tab("/rounds/{round}/note")
+    expect bos.texts(css(".kept")) == ["You keep Brass."]
+    bos.visit("/rounds/{started_round("Summer swap")}/mine")
+    bos.click("List one again")
+    expect bos.texts(css("[role=menuitem]")) == ["Brass"]
+    wait(15m)
+    expect since.outgoing_calls("MAIL").size == 1
+  })
+}
+
+test "in a direct swap, a disabled collector is marked on each side until that game arrives" {
+  play(() => {
+    Club { round, ann, bo, azul, brass, .. } = new_club()
+    ann.send(ticking(azul, brass))
+    bo.send(ticking(brass, azul))
+    close_round(round)
+    signed_in("admin").send(disabling("bo"))
+    (tab, marked) = (ann.open_tab("/rounds/{round}/note"), css(".direction:has(.badge)"))
+    both: List<Text> = ["Send to bo Account disabled", "Expect from bo Account disabled"]
+    expect tab.texts(marked) == both
+    tab.click("Brass has arrived")
+    expect tab.texts(marked) == ["Send to bo Account disabled"]
+    tab.click("Brass has arrived")
+    expect tab.texts(marked) == both
   })
 }
 

@@ -1,8 +1,11 @@
 import test_tabs { css, open_tab }
-import server/scenarios { anonymous, wait }
+import server/scenarios { anonymous, checkpoint, wait }
 import ./account { join_by_form, joined, signed_in }
+import ./closing { close_round, moves }
 import ./games { listed }
 import ./main { play }
+import ./people { invited }
+import ./wants { Club, new_club, ticking }
 
 with scenarios
 
@@ -83,5 +86,35 @@ test "a round can't be deleted once someone has listed a game" {
     _ = listed(joined("ann"), id, "Azul")
     deleting = Server.rounds.delete(id, Seen.of(RoundDetails { title: "Spring swap" }))
     expect signed_in("admin").send(deleting) fails e and e.message.contains("has listed a game")
+  })
+}
+
+test "a closed round can be edited, which changes no trade and sends no mail, but not deleted"
+    with test_tabs {
+  play(() => {
+    (Club { round, ann, bo, azul, brass, .. }, (olga, _)) =
+      (new_club(), invited("olga", :organizer))
+    ann.send(ticking(azul, brass))
+    bo.send(ticking(brass, azul))
+    close_round(round)
+    wait(1m)
+    (closed_at, since) = (ann.send(Server.rounds.one(round)).closed_at, checkpoint())
+    edited = RoundDetails { title: "March swap", notes: "Hand over on Friday." }
+    change = Edit.of(RoundDetails { title: "Spring swap" }, edited)
+    _ = olga.send(Server.rounds.update(round, change))
+    wait(15m)
+    shown = ann.send(Server.rounds.one(round))
+    expect shown.details == edited and shown.closed_at is not none and shown.closed_at == closed_at
+    expect moves(ann, round) == ["Azul: ann to bo", "Brass: bo to ann"]
+    expect since.outgoing_calls("MAIL").is_empty()
+
+    summer = started_round("Summer swap")
+    _ = listed(ann, summer, "Agricola")
+    tab = ann.open_tab("/rounds/{summer}/mine")
+    tab.click("Copy ticks from…")
+    expect tab.texts(css(".source :is(strong, small)"))
+      == ["Azul", "March swap, closed Mar 1, 2027"]
+    expect olga.send(Server.rounds.delete(round, Seen.of(edited))) fails e
+      and e.message == "This round has closed, so its games and want lists can't change."
   })
 }
