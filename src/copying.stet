@@ -7,7 +7,6 @@ import server/backend { User }
 import ../share/details { Condition, GameDetails, Genre }
 import ./access
 import ./fairness { accepts, group_of, has_group_tick, single_tick }
-import ./leftovers
 import ./sameness { key_of }
 import ./state { Game, GameTable, Groups, State }
 import ./wants { WantList }
@@ -33,7 +32,7 @@ export query sources(user: User, db: State, round_id: Text) -> List<Source> {
 fn present(lists: [Source?]) -> List<Source> { lists.filter_map(list => copy list) }
 
 fn own_lists(db: State, user_id: Str, round_id: Str) -> List<Source> {
-  closed = leftovers.in_closing_order(db).filter(id => id != round_id and not db.is_open(id))
+  closed = db.rounds_in_closing_order().filter(id => id != round_id and not db.is_open(id))
   lists_in(db, user_id, round_id) + closed.reversed().flat_map(id => lists_in(db, user_id, id))
 }
 

@@ -69,7 +69,7 @@ export mutation update(
 
   // A new revision voids everyone's ticks, so saving the form as it was mustn't make one.
   if details != saved.details {
-    leftovers.keep_used_up(edit db, saved, details.title)
+    leftovers.save_uses_before_edit(edit db, saved, details.title)
     db.games.put(id, edited)
   }
 

@@ -92,8 +92,8 @@ pub type State {
   pub games: store.Table<Text, Game, store.InMemory, GameIndexes> = store.Table(),
   pub last_game_id: Text = "",  // of the latest to be listed, even if it has been taken out
 
-  // By the id of a game that didn't trade, the later listing that has used it up. A row is only
-  // saved once an edit could hide that, and counts until that listing is taken out.
+  // By the id of a game that didn't trade, the later listing that has used it up. This has only the
+  // uses that an edit could have disturbed, as leftovers.stet explains.
   pub used_copies: store.Table<Text, Text> = store.Table(),
 
   // Both are by the id of the game that's given up.
@@ -126,6 +126,14 @@ pub fn State.is_open(self, round_id: Str) -> Bool {
   claim result == (@rounds.has(round_id) and @rounds.get(round_id)?.closed_at is none)
 
   @rounds.get(round_id) is some(round) and round.closed_at is none
+}
+
+// Returns the ids of all the rounds, with the open ones last.
+pub fn State.rounds_in_closing_order(self) -> List<Text> {
+  @rounds.all()
+    .to_list()
+    .sorted_by(((_, round)) => (round.closed_at is none, round.closed_at else Moment.epoch()))
+    .map(((id, _)) => copy id)
 }
 
 // Returns the ids of a round's games, oldest first.
@@ -169,11 +177,6 @@ spec fn State.is_double_listing(self, game: Game, other: Game) -> Bool {
     and key_of(other.details.title) == key_of(game.details.title)
     and other.round_id != game.round_id
     and @is_open(other.round_id)
-}
-
-pub fn State.listing_that_used(self, copy_id: Str) -> Text? {
-  id = try @used_copies.get(copy_id)
-  if @games.has(id) { id } else { none }
 }
 
 // Returns the id of the game that's given up in return for this one, if it's traded. The delivery
