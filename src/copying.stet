@@ -4,7 +4,8 @@ part proofs/copying
 
 import calls
 import server/backend { User }
-import ../share/details { Condition, GameDetails, Genre }
+import ../share/copies { Description, copy_numbers, description }
+import ../share/details { GameDetails }
 import ./access
 import ./fairness { accepts, group_of, has_group_tick, single_tick }
 import ./sameness { key_of }
@@ -38,14 +39,13 @@ fn own_lists(db: State, user_id: Str, round_id: Str) -> List<Source> {
 
 fn lists_in(db: State, user_id: Str, round_id: Str) -> List<Source> {
   (round, ids) = (access.round(db, round_id), db.games_of(user_id, round_id))
-  titles = ids.map(id => key_of(listed_game(db.games, id).details.title))
+  numbers = copy_numbers(ids.map(id => key_of(listed_game(db.games, id).details.title)))
   var lists = List<Source>()
   for at, game_id in ids {
-    is_repeated = titles.count(it => it == titles[at]) > 1
     lists.push(Source {
       game_id,
       details: listed_game(db.games, game_id).details,
-      copy_number: if is_repeated { titles[..=at].count(it => it == titles[at]) } else { none },
+      copy_number: numbers[at],
       round_title: round.details.title,
       closed_at: round.closed_at,
     })
@@ -266,8 +266,8 @@ fn paired_alike(listed: GameTable, ids: [Text], old_ids: [Text]) -> List<Text> {
     }
   }
 
-  keys = ids.map(id => likeness(listed_game(listed, id)))
-  old_keys = old_ids.map(id => likeness(listed_game(listed, id)))
+  keys = ids.map(id => owner_and_description(listed_game(listed, id)))
+  old_keys = old_ids.map(id => owner_and_description(listed_game(listed, id)))
   prove every at in 0..ids.size {
     every old_at in 0..old_ids.size {
       (keys[at] == old_keys[old_at]) == is_described_alike(listed, old_ids[old_at], ids[at])
@@ -319,11 +319,8 @@ fn owner_and_title(game: Game) -> (Text, Text) { (copy game.owner_id, key_of(gam
 
 // A title alone isn't enough to carry a tick, since the game may have lost pieces since it was
 // chosen.
-data Likeness { owner_and_title: (Text, Text), genre: Genre, condition: Condition, notes: Text }
-
-fn likeness(game: Game) -> Likeness {
-  GameDetails { title: _, genre, condition, notes } = game.details
-  Likeness { owner_and_title: owner_and_title(game), genre, condition, notes }
+fn owner_and_description(game: Game) -> (Text, Description) {
+  (copy game.owner_id, description(game.details, key_of(game.details.title)))
 }
 
 fn listed_game(listed: GameTable, id: Str) -> Game {

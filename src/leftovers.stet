@@ -9,6 +9,7 @@
 //   offer or swap it for another. So the uses that an edit could disturb are first saved in
 //   `State.used_copies`. A saved use takes the place of a match, until its listing is taken out.
 import server/backend { User }
+import ../share/copies { are_alike }
 import ../share/details { GameDetails }
 import ./sameness { key_of }
 import ./state { Game, State }
@@ -113,12 +114,9 @@ fn matched_uses(entries: [Entry], saved: [Use]) -> List<Use> {
   uses
 }
 
-// Removes the oldest leftover that has the listing's condition and notes, or else the oldest.
+// Removes the oldest leftover that's like the listing, or else the oldest.
 fn take_best(edit leftovers: List<Leftover>, listing: Listing) -> Leftover? {
   leftovers.sort_by(leftover => leftover.id)
-  alike = leftovers.find_where(it => {
-    it.details.condition == listing.details.condition and it.details.notes == listing.details.notes
-  })
-
+  alike = leftovers.find_where(leftover => are_alike(leftover.details, listing.details))
   if leftovers.is_empty() { none } else { leftovers.remove(alike else 0) }
 }

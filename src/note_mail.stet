@@ -6,6 +6,7 @@ import smtp
 import server/backend { Tx }
 import server/jobs
 import server/mail
+import ../share/copies { count_copies }
 import ./mail_line
 import ./mail_settings
 import ./notes { Note }
@@ -71,6 +72,7 @@ fn body(lines: [Text]) -> Text { lines.map(line => "{mail_line.squeezed(line)}\n
 fn instructions(note: Note) -> List<Text> {
   own_titles =
     note.swaps.map(swap => key_of(swap.outgoing.game.title)) + note.kept.map(title => key_of(title))
+  counts = count_copies(own_titles)
   var lines = List<Text>()
   if note.swaps.is_empty() {
     lines.append(["None of your games found a loop this time.", ""])
@@ -79,8 +81,7 @@ fn instructions(note: Note) -> List<Text> {
   for swap in note.swaps {
     game = swap.outgoing.game
     lines.push("Send {game.title} to {swap.outgoing.recipient}.")
-    title = key_of(game.title)
-    if own_titles.count(it => it == title) > 1 {
+    if counts[key_of(game.title)] > 1 {
       lines.push("Which copy: {game.condition.label}. {game.notes}")
     }
 

@@ -3,6 +3,7 @@ import icons { Icon }
 import locale
 import widgets/dialog
 import widgets/toasts
+import ../../share/copies { condition_and_notes }
 import ../../src/copying { Source }
 import ../../src/games { Game }
 import ./game_views { GameBox }
@@ -64,10 +65,7 @@ view SourceButton(source: Source, ...button) {
     <span class="words">
       <strong>{source.details.title}</strong>
       if source.copy_number is some(number) {
-        <small class="which">
-          "Your copy {number}, {source.details.condition.label}"
-          if not source.details.notes.is_blank() { ": {source.details.notes}" }
-        </small>
+        <small class="which">"Your copy {number}, {condition_and_notes(source.details)}"</small>
       }
       <small>
         {source.round_title}

@@ -1,7 +1,8 @@
 // Finds the titles of which a collector could get two copies.
 import ../../src/games { Game }
 import ../../src/wants { WantList }
-import ./grouping { Group, title_key }
+import ./game_names { title_key }
+import ./grouping { Group }
 
 // `copies` has each one that they accept on any list, and `title` is as one on this list spells it.
 pub data Doubled { key title: Text, copies: List<Game>, has_grouped_copy: Bool }

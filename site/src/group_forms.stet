@@ -3,13 +3,15 @@ import editing { Draft }
 import locale
 import extra/data_table { Query }
 import widgets/dialog
+import ../../share/copies { count_copies }
 import ../../share/details { GroupName }
 import ../../src/games { Game }
 import ../../src/groups { Choice }
 import ../../src/wants { WantList }
 import ./game_columns { game_columns }
+import ./game_names { list_names, title_key, whose }
 import ./game_views { ConditionBadge }
-import ./grouping { Group, count_copies, list_changes, list_names, title_key, ungrouped, whose }
+import ./grouping { Group, list_changes, ungrouped }
 import ./layout { Field }
 
 // What the dialog opens with. `group` is the one to put games in, or none to make a new one.
@@ -84,7 +86,7 @@ pub view GroupDialog(
 view GamePicker(candidates: List<Game>, edit revisions: Map<Text, Int>) {
   var shows_only_chosen = @revisions.size > 0
   var query = Query { page_size: 10 }
-  live copy_counts = count_copies(candidates)
+  live copy_counts = count_copies(candidates.map(title_key))
   live rows = candidates.filter(game => not @shows_only_chosen or @revisions.has(game.id))
   live table = data_table.table(
     @rows,

@@ -1,8 +1,9 @@
 // How a group looks, wherever it's shown.
 import locale
 import ../../src/games { Game }
+import ./game_names { whose }
 import ./game_views { ConditionBadge }
-import ./grouping { Group, whose }
+import ./grouping { Group }
 
 // `buttons` goes beside each game, and `children` beside the note about copies in no group.
 pub view GroupGames(group: Group, is_open: Bool, buttons: view(Game), children: view()) {

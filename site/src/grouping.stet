@@ -1,8 +1,9 @@
 // What the screens work out from a collector's groups and want lists.
-import ../../share/details { GroupName, rough_key }
+import ../../share/details { GroupName }
 import ../../src/games { Game }
 import ../../src/groups
 import ../../src/wants { WantList }
+import ./game_names { title_key }
 
 // `outdated` has the ids of those of its games that have been edited since they were chosen.
 // `loose_copies` are other people's games that have one of its titles, and are in no group.
@@ -48,10 +49,6 @@ pub fn with_games(saved: [groups.Group], listed: [Game]) -> List<Group> {
   shown
 }
 
-pub fn title_key(game: Game) -> Text { rough_key(game.details.title) }
-
-pub fn whose(game: Game) -> Text { "{game.owner}'s {game.details.title}" }
-
 // Returns the games that can be ticked singly, or put in a group.
 pub fn ungrouped(listed: [Game], groups: [Group]) -> List<Game> {
   grouped = Set.of(groups.flat_map(group => group.games.map(game => copy game.id)))
@@ -88,30 +85,4 @@ pub fn list_changes(lists: [WantList], group_id: Int?, chosen: [Game]) -> List<L
     if games.is_empty() { return none }
     some(ListChange { game_id: list.game_id, is_gain: has_group, games })
   })
-}
-
-// Names each of the collector's own games, by its id, with its condition and notes if they have two
-// of it.
-pub fn list_names(listed: [Game]) -> Map<Text, Text> {
-  own = listed.filter(game => game.is_mine)
-  counts = count_copies(own)
-  Map.of(own, game => {
-    (title, condition, notes) = (game.details.title, game.details.condition, game.details.notes)
-    name: Text = if counts[title_key(game)] == 1 {
-      "{title}"
-    } else if notes.is_blank() {
-      "{title} ({condition.label})"
-    } else {
-      "{title} ({condition.label}: {notes})"
-    }
-
-    (copy game.id, name)
-  })
-}
-
-// The counts are by title_key.
-pub fn count_copies(games: [Game]) -> Map<Text, Int> {
-  var counts = Map<Text, Int>()
-  for game in games { counts.get_or_insert(title_key(game), 0) += 1 }
-  counts
 }

@@ -7,9 +7,10 @@ import ../../src/games
 import ../../src/groups { Choice }
 import ../../src/rounds
 import ../../src/wants
+import ./game_names { list_names, whose }
 import ./group_forms { GroupDialog, Opening, RenameDialog }
 import ./group_views { GroupGames }
-import ./grouping { Group, list_names, whose, with_games }
+import ./grouping { Group, with_games }
 import ./layout { Empty }
 import ./round_layout { RoundLayout }
 

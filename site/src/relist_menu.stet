@@ -2,6 +2,7 @@
 import icons { Icon }
 import widgets/menus
 import widgets/toasts
+import ../../share/copies { are_alike, condition_and_notes, count_copies }
 import ../../share/details { GameDetails, rough_key }
 import ../../src/games
 import ../../src/leftovers
@@ -19,14 +20,14 @@ pub view RelistMenu(on.press: Press) {
   if @untraded is some(untraded) and not untraded.is_empty() {
     <menus.Menu>
       view label() { <Icon name={icons.rotate_ccw}/>"List one again" }
-      repeated = repeated_titles(untraded)
+      counts = count_copies(untraded.map(details => rough_key(details.title)))
       for index, details in untraded key index {
         is_busy = is_being_listed(@unanswered, untraded, index)
         <menus.MenuItem
           aria-busy={is_busy}
           on.click={if not is_busy { on.press(press_on(untraded, index)) }}
         >
-          <Leftover details={details} is_repeated={repeated.has(rough_key(details.title))}/>
+          <Leftover details={details} is_repeated={counts[rough_key(details.title)] > 1}/>
         </menus.MenuItem>
       }
     </menus.Menu>
@@ -50,40 +51,27 @@ pub fn list_again(round_id: Text, press: Press) -> Text? {
 
 fn press_on(offers: [GameDetails], index: Int) -> Press {
   details = offers[index]
-  Press { details, newer_count: offers[index + 1..].count(other => are_alike(other, details)) }
+  Press {
+    details,
+    newer_count: offers[index + 1..].count(other => are_interchangeable(other, details)),
+  }
 }
 
 // Whether this copy has been pressed, or as many as there are like it.
 fn is_being_listed(presses: [Press], offers: [GameDetails], index: Int) -> Bool {
-  alike = presses.filter(press => are_alike(press.details, offers[index]))
+  alike = presses.filter(press => are_interchangeable(press.details, offers[index]))
   if alike.is_empty() { return false }
   alike.has(press_on(offers, index))
-    or alike.size >= offers.count(other => are_alike(other, offers[index]))
+    or alike.size >= offers.count(other => are_interchangeable(other, offers[index]))
 }
 
-fn are_alike(a: GameDetails, b: GameDetails) -> Bool {
-  a.condition == b.condition and a.notes == b.notes and rough_key(a.title) == rough_key(b.title)
-}
-
-// Returns the keys of the titles that come more than once.
-fn repeated_titles(games: [GameDetails]) -> Set<Text> {
-  var seen = Set<Text>(), repeated = Set<Text>()
-  for game in games {
-    title = rough_key(game.title)
-    if seen.has(title) { repeated.add(title) } else { seen.add(title) }
-  }
-
-  repeated
+fn are_interchangeable(a: GameDetails, b: GameDetails) -> Bool {
+  are_alike(a, b) and rough_key(a.title) == rough_key(b.title)
 }
 
 view Leftover(details: GameDetails, is_repeated: Bool) {
   <span class="leftover">
     <span class="title">{details.title}</span>
-    if is_repeated {
-      <small>
-        {details.condition.label}
-        if not details.notes.is_blank() { ": {details.notes}" }
-      </small>
-    }
+    if is_repeated { <small>{condition_and_notes(details)}</small> }
   </span>
 }

@@ -7,10 +7,11 @@ import ../../src/games { Game }
 import ../../src/wants { Tick, WantList }
 import ./doubled { doubled_titles }
 import ./game_columns { game_columns }
+import ./game_names { whose }
 import ./game_views { ConditionBadge, GameBox }
 import ./group_forms { GroupDialog, Opening }
 import ./group_views { GroupGames }
-import ./grouping { Group, ungrouped, whose }
+import ./grouping { Group, ungrouped }
 import ./tick_box { GroupBox, TickBox }
 import ./want_rows { game_row, group_row }
 
