@@ -9,8 +9,8 @@ import ../share/details { GameDetails }
 import ./access
 import ./fairness { accepts, group_of, has_group_tick, single_tick }
 import ./sameness { key_of }
-import ./state { Game, GameTable, Groups, State }
-import ./wants { WantList }
+import ./state { Game, GameTable, Groups, State, WantList }
+import ./wants { ShownList }
 
 // A list that can be copied. `closed_at` is its round's. `copy_number` counts from 1, in the order
 // of listing, and is none unless the user has that title twice in that round.
@@ -112,7 +112,7 @@ export mutation copy_ticks(user: User, edit db: State, from_id: Text, to_id: Tex
   Tally { added, not_copied: additions.not_copied }
 }
 
-fn shown(db: State, user: User, round_id: Str, game_id: Str) -> WantList {
+fn shown(db: State, user: User, round_id: Str, game_id: Str) -> ShownList {
   proved require db.games.row(game_id)?.owner_id == user.id
   claim every id: Text {
     result.wanted.has(id)
@@ -131,7 +131,7 @@ fn shown(db: State, user: User, round_id: Str, game_id: Str) -> WantList {
 // The boxes that a copy ticks, none of which was ticked before.
 data Additions { game_ids: List<Text>, group_ids: List<Int> = [], not_copied: Int }
 
-fn Additions.added_to(self, take list: state.WantList, listed: GameTable) -> state.WantList {
+fn Additions.added_to(self, take list: WantList, listed: GameTable) -> WantList {
   claim every id: Text {
     result.ticks.get(id)
       == if @game_ids.has(id) { listed.row(id)?.revision } else { (old list).ticks.get(id) }
@@ -151,7 +151,7 @@ fn Additions.added_to(self, take list: state.WantList, listed: GameTable) -> sta
 }
 
 // A voided tick isn't copied, since that would accept an edit unread.
-fn from_same_round(there: WantList, here: WantList) -> Additions {
+fn from_same_round(there: ShownList, here: ShownList) -> Additions {
   claim every id: Text {
     result.game_ids.has(id) == (there.wanted.has(id) and not here.wanted.has(id))
   }
@@ -174,8 +174,8 @@ fn from_closed_round(
   db: State,
   round_id: Str,
   groups: Groups,
-  there: WantList,
-  here: WantList,
+  there: ShownList,
+  here: ShownList,
 ) -> Additions {
   proved require there.wanted.all(id => db.games.has(id))
     and here.wanted.all(id => db.games.has(id))
@@ -241,7 +241,7 @@ fn from_closed_round(
   Additions { game_ids, not_copied: old_ticks.size - here_now.size + there.group_ids.size }
 }
 
-fn accepted_through_groups(listed: GameTable, groups: Groups, list: WantList) -> List<Text> {
+fn accepted_through_groups(listed: GameTable, groups: Groups, list: ShownList) -> List<Text> {
   claim every id: Text {
     result.has(id) == is_in_ticked_group(listed, groups, list, id)
   }

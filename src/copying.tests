@@ -20,7 +20,7 @@ pub fn copying_list(from_id: Str, to_id: Str) -> ExportCall<Tally> {
   Server.copying.copy_ticks(from_id, to_id)
 }
 
-fn list_of(owner: TestClient, round_id: Str, game_id: Str) -> WantList {
+fn list_of(owner: TestClient, round_id: Str, game_id: Str) -> ShownList {
   lists = owner.send(Server.wants.mine(round_id))
   copy lists.first_where(list => list.game_id == game_id) else panic("it's one of their games")
 }
@@ -61,8 +61,8 @@ test "case 1: copying adds a list's games and groups, and a second time adds not
     for added in [2, 0] {
       expect ann.send(copying_list(azul, brass)) == Tally { added, not_copied: 0 }
       expect ann.send(Server.wants.mine(round)) == [
-        WantList { game_id: azul, wanted: [catan], group_ids: [dunes] },
-        WantList { game_id: brass, wanted: [hive, catan], group_ids: [dunes] },
+        ShownList { game_id: azul, wanted: [catan], group_ids: [dunes] },
+        ShownList { game_id: brass, wanted: [hive, catan], group_ids: [dunes] },
       ]
     }
   })
@@ -115,7 +115,7 @@ test "a list that's copied to itself stays as it was, and its voided tick is cou
     retitle(cy, catan, "Catan", "Clue")
     expect ann.send(copying_list(azul, azul)) == Tally { added: 0, not_copied: 1 }
     expect list_of(ann, round, azul)
-      == WantList { game_id: azul, wanted: [brass], outdated: [catan] }
+      == ShownList { game_id: azul, wanted: [brass], outdated: [catan] }
   })
 }
 
@@ -125,7 +125,7 @@ test "a game that was taken out, or a deleted group, is neither copied nor count
     take_out(bo, catan, "Catan")
     ann.send(Server.groups.delete(round, dunes, Seen.of("Dune")))
     expect ann.send(copying_list(azul, brass)) == Tally { added: 0, not_copied: 0 }
-    expect list_of(ann, round, brass) == WantList { game_id: brass, wanted: [hive] }
+    expect list_of(ann, round, brass) == ShownList { game_id: brass, wanted: [hive] }
   })
 }
 
@@ -178,7 +178,7 @@ test "case 4: a tick carries to a game that didn't trade, once its own owner lis
     _ = listed(di, summer, "Dune")
     expect ann.send(copying_list(azul, new_azul)) == Tally { added: 1, not_copied: 1 }
     expect list_of(ann, summer, new_azul).wanted == [new_brass, new_catan]
-    expect list_of(ann, spring, azul) == WantList { game_id: azul, wanted: [brass, catan, dune] }
+    expect list_of(ann, spring, azul) == ShownList { game_id: azul, wanted: [brass, catan, dune] }
   })
 }
 
@@ -193,7 +193,7 @@ test "case 5: groups don't carry between rounds, and a game that's now in one is
     heavy = ann.send(grouping(summer, "Heavy", [new_brass]))
     groups = stored_rows("groups")
     expect ann.send(copying_list(azul, new_azul)) == Tally { added: 0, not_copied: 2 }
-    expect list_of(ann, summer, new_azul) == WantList { game_id: new_azul }
+    expect list_of(ann, summer, new_azul) == ShownList { game_id: new_azul }
     expect stored_rows("groups") == groups
 
     ann.send(ticking_group(new_azul, heavy))
@@ -219,7 +219,7 @@ test "a tick doesn't carry to a game that's now described differently" {
     )
 
     expect ann.send(copying_list(azul, new_azul)) == Tally { added: 0, not_copied: 1 }
-    expect list_of(ann, summer, new_azul) == WantList { game_id: new_azul }
+    expect list_of(ann, summer, new_azul) == ShownList { game_id: new_azul }
     ann.send(ticking(new_azul, changed))
     expect ann.send(copying_list(azul, new_azul)) == Tally { added: 0, not_copied: 0 }
   })
@@ -447,7 +447,7 @@ test "case 7: a tab that's out of date is told why its copy is refused" with tes
 
     wait(7s)
     expect tab.has_text(css("body"), reason)
-    expect list_of(ann, round, brass) == WantList { game_id: brass, wanted: [hive] }
+    expect list_of(ann, round, brass) == ShownList { game_id: brass, wanted: [hive] }
   })
 }
 
@@ -502,7 +502,7 @@ fn add_round(edit db: State, round_id: Str, closed_at: Moment?, games: [Drawn]) 
     details: GameDetails { title: "Go" },
   })
 
-  var list = state.WantList {}, groups = Groups { last_id: games.size }
+  var list = WantList {}, groups = Groups { last_id: games.size }
   for at, game in games {
     (id, revision) = (id_in(round_id, at), at + 2)
     details = GameDetails {

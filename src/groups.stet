@@ -9,7 +9,7 @@ import ../share/details { GroupName }
 import ./access
 import ./fairness { accepts, has_group_tick, place_of, single_tick }
 import ./sameness { key_of }
-import ./state { GameTable, Groups, Place, State }
+import ./state { GameTable, Groups, Place, State, WantList }
 
 const max_groups_each = 100
 
@@ -284,7 +284,7 @@ fn regroup_list(edit db: State, user: User, offered_id: Str, change: Regrouping)
 data Regrouping { games: List<Choice>, new_group_id: Int? }
 
 // Takes the games off a list, and ticks a new group there if all of them had ticks that counted.
-fn Regrouping.applied_to(self, take list: state.WantList, listed: GameTable) -> state.WantList {
+fn Regrouping.applied_to(self, take list: WantList, listed: GameTable) -> WantList {
   claim result.ticks.all((id, _) => listed.has(id))
   claim every id: Text {
     result.ticks.get(id)

@@ -9,7 +9,7 @@ import ./games { listed, retitle }
 import ./main { play }
 import ./rounds { started_round }
 import ./trades
-import ./wants { Club, WantList, first_list, new_club, ticking, ticking_group, unticking }
+import ./wants { Club, ShownList, first_list, new_club, ticking, ticking_group, unticking }
 
 with scenarios
 
@@ -72,7 +72,7 @@ test "putting a game in a group removes its single ticks, and it can't be ticked
     retitle(bo, bus, "Bus", "Bohnanza")
     id = ann.send(grouping(round, "Heavy", [brass, listed(bo, round, "Barrage")]))
     ann.send(Server.groups.put_in(round, id, [choice(bus, revision: 2)]))
-    expect first_list(ann, round) == WantList { game_id: azul, wanted: [catan] }
+    expect first_list(ann, round) == ShownList { game_id: azul, wanted: [catan] }
     expect ann.send(each(ticking(azul, brass), unticking(azul, brass))) fails e
       and e.message == "That game is in your group Heavy, so it has no box of its own."
 
@@ -222,9 +222,9 @@ test "a new group starts ticked only where all of its games had ticks that count
     ann.send(ticking(azul, catan, revision: 2))
     id = ann.send(Server.groups.add(round, "Heavy", [choice(brass), choice(catan, revision: 2)]))
     expect ann.send(Server.wants.mine(round)) == [
-      WantList { game_id: azul, group_ids: [id] },
-      WantList { game_id: agricola },
-      WantList { game_id: arboretum },
+      ShownList { game_id: azul, group_ids: [id] },
+      ShownList { game_id: agricola },
+      ShownList { game_id: arboretum },
     ]
   })
 }
@@ -311,7 +311,7 @@ test "case 4: a list that had only some of a new group's games loses them" {
     ann.send(unticking(brass, cys))
     id = ann.send(grouping(round, "Dune", [bos, cys]))
     expect ann.send(Server.wants.mine(round))
-      == [WantList { game_id: azul, group_ids: [id] }, WantList { game_id: brass }]
+      == [ShownList { game_id: azul, group_ids: [id] }, ShownList { game_id: brass }]
     expect ann.send(ticking(brass, bos)) fails e and e.message.contains("in your group Dune")
     expect ann.send(grouping(round, "Second", [bos])) fails e
       and e.message == "Dune is already in your group Dune."
@@ -322,7 +322,7 @@ test "case 4: a list that had only some of a new group's games loses them" {
     } else {
       ann.send(Server.groups.delete(round, id, Seen.of("Dune")))
       expect ann.send(Server.wants.mine(round))
-        == [WantList { game_id: azul }, WantList { game_id: brass }]
+        == [ShownList { game_id: azul }, ShownList { game_id: brass }]
     }
   })
 }

@@ -4,10 +4,11 @@ import server/backend { User }
 import server/private_rows { Private }
 import ./access
 import ./fairness { accepts, group_of, has_group_tick, single_tick }
-import ./state { Groups, State }
+import ./state { Groups, State, WantList }
 
-// `outdated` has the games that have been edited since they were ticked. Those ticks don't count.
-pub data WantList {
+// A saved WantList, as its owner sees it. `outdated` has the games that have been edited since they
+// were ticked. Those ticks don't count.
+pub data ShownList {
   key game_id: Text,
   wanted: List<Text> = [],
   outdated: List<Text> = [],
@@ -21,7 +22,7 @@ pub data Tick { offered_id: Text, wanted_id: Text }
 pub data GroupTick { offered_id: Text, group_id: Int }
 
 // Gives a list for each of the user's games in the round.
-export query mine(user: User, db: State, round_id: Text) -> List<WantList> {
+export query mine(user: User, db: State, round_id: Text) -> List<ShownList> {
   claim succeeds and result.map(list => list.game_id) == db.games_of(user.id, round_id)
 
   // No tick that could cost them a game is hidden from them.
@@ -42,7 +43,7 @@ export query mine(user: User, db: State, round_id: Text) -> List<WantList> {
     .map(id => shown(db, groups, id, access.own_want_list(db, user, id)))
 }
 
-pub fn shown(db: State, groups: Groups, game_id: Str, saved: state.WantList) -> WantList {
+pub fn shown(db: State, groups: Groups, game_id: Str, saved: WantList) -> ShownList {
   claim result.game_id == game_id
   claim every id: Int {
     result.group_ids.has(id) == (saved.group_ids.has(id) and groups.names.has(id))
@@ -53,7 +54,7 @@ pub fn shown(db: State, groups: Groups, game_id: Str, saved: state.WantList) -> 
       == (db.games.row(id) is some(game) and saved.ticks.get(id) == game.revision)
   }
 
-  var list = WantList {
+  var list = ShownList {
     game_id,
     group_ids: saved.group_ids.keys().filter(id => groups.names.has(id)),
   }
@@ -120,7 +121,7 @@ export mutation set_group(user: User, edit db: State, tick: GroupTick, is_ticked
   save(edit db, user, tick.offered_id, list)
 }
 
-pub fn save(edit db: State, user: User, game_id: Str, list: state.WantList) {
+pub fn save(edit db: State, user: User, game_id: Str, list: WantList) {
   proved require db.games.row(game_id)?.owner_id == user.id
   claim (old db).differs_only_in_want_lists(db)
   claim db.secrets.stored_want_lists()

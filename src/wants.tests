@@ -43,7 +43,7 @@ pub fn ticking_group(offered_id: Str, group_id: Int, is_ticked: Bool = true) -> 
   Server.wants.set_group(GroupTick { offered_id, group_id }, is_ticked)
 }
 
-pub fn first_list(owner: TestClient, round_id: Str) -> WantList {
+pub fn first_list(owner: TestClient, round_id: Str) -> ShownList {
   copy owner.send(Server.wants.mine(round_id))[0]
 }
 
@@ -63,8 +63,8 @@ test "each game has a want list of its own" {
 
     lists = ann.send(Server.wants.mine(round))
     expect lists == [
-      WantList { game_id: azul, wanted: [brass] },
-      WantList { game_id: agricola, wanted: [catan] },
+      ShownList { game_id: azul, wanted: [brass] },
+      ShownList { game_id: agricola, wanted: [catan] },
     ]
   })
 }
@@ -100,12 +100,12 @@ test "a tick stops counting when its game is edited, until it's ticked again" {
     expect first_list(ann, round).wanted == [brass]
 
     retitle(bo, brass, "Brass", "Uno")
-    expect first_list(ann, round) == WantList { game_id: azul, outdated: [brass] }
+    expect first_list(ann, round) == ShownList { game_id: azul, outdated: [brass] }
     ann.send(unticking(azul, catan))
     expect first_list(ann, round).outdated == [brass]
     expect ann.send(ticking(azul, brass)) fails e and e.message.contains("just edited")
     ann.send(ticking(azul, brass, revision: 2))
-    expect first_list(ann, round) == WantList { game_id: azul, wanted: [brass] }
+    expect first_list(ann, round) == ShownList { game_id: azul, wanted: [brass] }
   })
 }
 
@@ -115,7 +115,7 @@ test "a game that's taken out leaves everyone's lists, and takes its own with it
     ann.send(ticking(azul, brass))
     bo.send(ticking(brass, azul))
     take_out(signed_in("admin"), brass, "Brass")
-    expect first_list(ann, round) == WantList { game_id: azul }
+    expect first_list(ann, round) == ShownList { game_id: azul }
     expect bo.send(Server.wants.mine(round)).is_empty()
   })
 }
@@ -314,7 +314,7 @@ test "a grouped game's own dialog ticks its group" with test_tabs {
     tab.click("Give Azul")
     tab.click("Done")
     expect tab.texts(css(".game-card button")) == ["Details", "On 1 list", "On 1 list"]
-    expect first_list(ann, round) == WantList { game_id: azul, group_ids: [id] }
+    expect first_list(ann, round) == ShownList { game_id: azul, group_ids: [id] }
   })
 }
 
@@ -328,7 +328,7 @@ test "case 4: a tab that was open before can't tick a grouped game singly" with 
     tab.set_network(:ok)
     wait(7s)
     expect tab.has_text(css("body"), "That game is in your group Heavy")
-    expect first_list(ann, round) == WantList { game_id: azul }
+    expect first_list(ann, round) == ShownList { game_id: azul }
   })
 }
 

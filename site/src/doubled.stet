@@ -1,6 +1,6 @@
 // Finds the titles of which a collector could get two copies.
 import ../../src/games { Game }
-import ../../src/wants { WantList }
+import ../../src/wants { ShownList }
 import ./game_names { title_key }
 import ./grouping { Group }
 
@@ -12,8 +12,8 @@ type TickedBox = single(Text) | group(Int)
 
 // Returns the titles of which this list could bring one copy, and another list a second.
 pub fn doubled_titles(
-  list: WantList,
-  lists: [WantList],
+  list: ShownList,
+  lists: [ShownList],
   groups: [Group],
   listed: [Game],
 ) -> List<Doubled> {
@@ -36,7 +36,7 @@ pub fn doubled_titles(
 }
 
 // Returns each game that any of these lists accepts, by its id, with the box that accepts it.
-fn accepted_through(lists: [WantList], groups: [Group]) -> Map<Text, TickedBox> {
+fn accepted_through(lists: [ShownList], groups: [Group]) -> Map<Text, TickedBox> {
   var boxes = Map<Text, TickedBox>()
   for list in lists {
     for id in list.wanted { boxes[id] = :single(id) }

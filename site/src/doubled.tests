@@ -31,7 +31,7 @@ test "a list is warned just when it and another could bring two copies" (
     Group { id, name: "Group {id}", games: held.map(game), outdated, loose_copies: [] }
   })
 
-  lists = [0, 1, 2].map(list => WantList {
+  lists = [0, 1, 2].map(list => ShownList {
     game_id: "own {list}",
     wanted: numbers
       .filter(it => games[it].group is none and accepts(games[it], group_ticks, list))

@@ -1,7 +1,7 @@
 // One game in full, with a box for each of this collector's games that they could give for it.
 import widgets/dialog
 import ../../src/games { Game }
-import ../../src/wants { WantList }
+import ../../src/wants { ShownList }
 import ./game_forms { GameButtons }
 import ./game_views { ConditionBadge, GameBox, GameSummary }
 import ./group_views { GroupGames }
@@ -12,7 +12,7 @@ import ./tick_box { GroupBox, TickBox }
 pub view GameDialog(
   game: Game,
   group: Group?,
-  lists: List<WantList>,
+  lists: List<ShownList>,
   listed: List<Game>,
   is_open: Bool,
   on.close,
@@ -31,7 +31,7 @@ pub view GameDialog(
   </dialog.Dialog>
 }
 
-view Offers(wanted: Game, group: Group?, lists: List<WantList>, listed: List<Game>) {
+view Offers(wanted: Game, group: Group?, lists: List<ShownList>, listed: List<Game>) {
   if group is some(holder) {
     <p>
       "It's in your group " <strong>{holder.name}</strong> ", which brings at most one of these."

@@ -7,7 +7,7 @@ import ../../share/copies { count_copies }
 import ../../share/details { GroupName }
 import ../../src/games { Game }
 import ../../src/groups { Choice }
-import ../../src/wants { WantList }
+import ../../src/wants { ShownList }
 import ./game_columns { game_columns }
 import ./game_names { list_names, title_key, whose }
 import ./game_views { ConditionBadge }
@@ -21,7 +21,7 @@ pub view GroupDialog(
   round_id: Text,
   opening: Opening,
   groups: List<Group>,
-  lists: List<WantList>,
+  lists: List<ShownList>,
   listed: List<Game>,
   on.close,
 ) {

@@ -2,7 +2,7 @@
 import ../../share/details { GroupName }
 import ../../src/games { Game }
 import ../../src/groups
-import ../../src/wants { WantList }
+import ../../src/wants { ShownList }
 import ./game_names { title_key }
 
 // `outdated` has the ids of those of its games that have been edited since they were chosen.
@@ -62,7 +62,7 @@ pub fn group_holding(groups: [Group], game_id: Str) -> read Group? {
 }
 
 // Returns how many lists accept a game, singly or through its group.
-pub fn lists_accepting(lists: [WantList], groups: [Group], game_id: Str) -> Int {
+pub fn lists_accepting(lists: [ShownList], groups: [Group], game_id: Str) -> Int {
   group = group_holding(groups, game_id) else return lists.count(list => list.wanted.has(game_id))
   if group.outdated.has(game_id) { 0 } else { lists.count(list => list.group_ids.has(group.id)) }
 }
@@ -72,7 +72,7 @@ pub data ListChange { key game_id: Text, is_gain: Bool, games: List<Game> }
 
 // Returns what putting these games in a group would do to each list that it would change. The
 // group's id is none if it's a new one.
-pub fn list_changes(lists: [WantList], group_id: Int?, chosen: [Game]) -> List<ListChange> {
+pub fn list_changes(lists: [ShownList], group_id: Int?, chosen: [Game]) -> List<ListChange> {
   lists.filter_map(list => {
     ticked = Set.of(list.wanted)
     has_group = if group_id is some(id) {

@@ -1,7 +1,7 @@
 // A collector's own games in a round, and the want list of the one that's chosen.
 import ../../src/games { Game }
 import ../../src/rounds
-import ../../src/wants { WantList }
+import ../../src/wants { ShownList }
 import ./copy_dialog { CopyButton }
 import ./game_forms { GameButtons, ListGameButton }
 import ./game_views { GameBox, GameSummary }
@@ -81,7 +81,7 @@ view ListingButtons(round_id: Text, on.listed: Text, on.relist: Press) {
   </div>
 }
 
-view GameChoice(game: Game, list: WantList, groups: List<Group>, ...button) {
+view GameChoice(game: Game, list: ShownList, groups: List<Group>, ...button) {
   live ticked = list.wanted.size + list.group_ids.size
   live edited = list.outdated.size
     + groups.sum(group => if list.group_ids.has(group.id) { group.outdated.size } else { 0 })

@@ -4,7 +4,7 @@ import icons { Icon }
 import locale
 import extra/data_table { DataTable }
 import ../../src/games { Game }
-import ../../src/wants { Tick, WantList }
+import ../../src/wants { Tick, ShownList }
 import ./doubled { doubled_titles }
 import ./game_columns { game_columns }
 import ./game_names { whose }
@@ -19,8 +19,8 @@ import ./want_rows { game_row, group_row }
 pub view WantTable(
   round_id: Text,
   offered: Game,
-  list: WantList,
-  lists: List<WantList>,
+  list: ShownList,
+  lists: List<ShownList>,
   groups: List<Group>,
   listed: List<Game>,
 ) {
@@ -77,7 +77,7 @@ pub view WantTable(
   </DataTable>
 }
 
-view WantedGame(list: WantList, game: Game, is_frozen: Bool) {
+view WantedGame(list: ShownList, game: Game, is_frozen: Bool) {
   <label class="tick-row">
     <TickBox
       list={list}
@@ -90,7 +90,7 @@ view WantedGame(list: WantList, game: Game, is_frozen: Bool) {
   </label>
 }
 
-view WantedGroup(round_id: Text, list: WantList, group: Group, is_frozen: Bool) {
+view WantedGroup(round_id: Text, list: ShownList, group: Group, is_frozen: Bool) {
   <div class="wanted-group">
     <label class="tick-row">
       <GroupBox
@@ -110,8 +110,8 @@ view WantedGroup(round_id: Text, list: WantList, group: Group, is_frozen: Bool) 
 
 view Warnings(
   round_id: Text,
-  list: WantList,
-  lists: List<WantList>,
+  list: ShownList,
+  lists: List<ShownList>,
   groups: List<Group>,
   listed: List<Game>,
 ) {

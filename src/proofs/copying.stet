@@ -69,7 +69,7 @@ spec fn is_ticked(db: State, list_id: Str, id: Str) -> Bool {
       and place.revision == game.revision)
 }
 
-spec fn is_in_ticked_group(listed: GameTable, groups: Groups, list: WantList, id: Str) -> Bool {
+spec fn is_in_ticked_group(listed: GameTable, groups: Groups, list: ShownList, id: Str) -> Bool {
   place = groups.places.get(id) else return false
   list.group_ids.has(place.group_id) and listed.row(id)?.revision == place.revision
 }
