@@ -4,61 +4,18 @@ part proofs/copying
 
 import calls
 import server/backend { User }
-import ../share/copies { Description, copy_numbers, description }
+import ../share/copies { Description, description }
 import ../share/details { GameDetails }
 import ./access
+import ./copy_sources { Source }
 import ./fairness { accepts, group_of, has_group_tick, single_tick }
 import ./sameness { key_of }
-import ./state { Game, GameTable, Groups, State, WantList }
+import ./state { Game, GameTable, Groups, State, WantList, known_game }
 import ./wants { ShownList }
-
-// A list that can be copied. `closed_at` is its round's. `copy_number` counts from 1, in the order
-// of listing, and is none unless the user has that title twice in that round.
-pub data Source {
-  key game_id: Text,
-  details: GameDetails,
-  copy_number: Int?,
-  round_title: Text,
-  closed_at: Moment?,
-}
 
 // Gives the user's lists that have ticks: this round's, and then the closed rounds', latest first.
 export query sources(user: User, db: State, round_id: Text) -> List<Source> {
-  lists = own_lists(db, user.id, round_id)
-
-  // privacy.stet can follow a secret through `map`, but not through `filter`.
-  present(lists.map(list => if has_ticks(db, user, list.game_id) { some(copy list) } else { none }))
-}
-
-fn present(lists: [Source?]) -> List<Source> { lists.filter_map(list => copy list) }
-
-fn own_lists(db: State, user_id: Str, round_id: Str) -> List<Source> {
-  closed = db.rounds_in_closing_order().filter(id => id != round_id and not db.is_open(id))
-  lists_in(db, user_id, round_id) + closed.reversed().flat_map(id => lists_in(db, user_id, id))
-}
-
-fn lists_in(db: State, user_id: Str, round_id: Str) -> List<Source> {
-  (round, ids) = (access.round(db, round_id), db.games_of(user_id, round_id))
-  numbers = copy_numbers(ids.map(id => key_of(listed_game(db.games, id).details.title)))
-  var lists = List<Source>()
-  for at, game_id in ids {
-    lists.push(Source {
-      game_id,
-      details: listed_game(db.games, game_id).details,
-      copy_number: numbers[at],
-      round_title: round.details.title,
-      closed_at: round.closed_at,
-    })
-  }
-
-  lists
-}
-
-fn has_ticks(db: State, user: User, game_id: Str) -> Bool {
-  list = access.own_want_list(db, user, game_id)
-  if list.ticks.any((id, revision) => db.games.get(id)?.revision == revision) { return true }
-  groups = access.own_groups(db, user, listed_game(db.games, game_id).round_id)
-  list.group_ids.keys().any(id => groups.names.has(id))
+  copy_sources.with_ticks(db, user, round_id)
 }
 
 // A tick that was on the list already counts as neither.
@@ -145,7 +102,7 @@ fn Additions.added_to(self, take list: WantList, listed: GameTable) -> WantList 
     result.group_ids.has(id) == ((old list).group_ids.has(id) or @group_ids.has(id))
   }
 
-  for id in @game_ids { list.ticks[id] = listed_game(listed, id).revision }
+  for id in @game_ids { list.ticks[id] = known_game(listed, id).revision }
   list.group_ids.extend(@group_ids)
   list
 }
@@ -266,8 +223,8 @@ fn paired_alike(listed: GameTable, ids: [Text], old_ids: [Text]) -> List<Text> {
     }
   }
 
-  keys = ids.map(id => owner_and_description(listed_game(listed, id)))
-  old_keys = old_ids.map(id => owner_and_description(listed_game(listed, id)))
+  keys = ids.map(id => owner_and_description(known_game(listed, id)))
+  old_keys = old_ids.map(id => owner_and_description(known_game(listed, id)))
   prove every at in 0..ids.size {
     every old_at in 0..old_ids.size {
       (keys[at] == old_keys[old_at]) == is_described_alike(listed, old_ids[old_at], ids[at])
@@ -312,7 +269,7 @@ fn paired<K: Key + Copy>(keys: [K], partners: [K]) -> List<Int> {
 }
 
 fn titles_of(listed: GameTable, ids: [Text]) -> List<(Text, Text)> {
-  ids.map(id => owner_and_title(listed_game(listed, id)))
+  ids.map(id => owner_and_title(known_game(listed, id)))
 }
 
 fn owner_and_title(game: Game) -> (Text, Text) { (copy game.owner_id, key_of(game.details.title)) }
@@ -321,10 +278,4 @@ fn owner_and_title(game: Game) -> (Text, Text) { (copy game.owner_id, key_of(gam
 // chosen.
 fn owner_and_description(game: Game) -> (Text, Description) {
   (copy game.owner_id, description(game.details, key_of(game.details.title)))
-}
-
-fn listed_game(listed: GameTable, id: Str) -> Game {
-  claim listed.row(id) == result
-
-  listed.get(id) else panic("a list only shows games that are listed")
 }

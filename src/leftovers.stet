@@ -12,7 +12,7 @@ import server/backend { User }
 import ../share/copies { are_alike }
 import ../share/details { GameDetails }
 import ./sameness { key_of }
-import ./state { Game, State }
+import ./state { Game, State, known_game }
 
 data Listing { id: Text, title_key: Text, details: GameDetails, is_left_over: Bool }
 data Leftover { id: Str, title_key: Str, details: read GameDetails }
@@ -56,7 +56,7 @@ fn entries_of(db: State, owner_id: Str) -> List<Entry> {
   db.rounds_in_closing_order().map(round_id => {
     has_closed = not db.is_open(round_id)
     listings = db.games_of(owner_id, round_id).map(id => {
-      details = db.games.get(id)?.details else panic("the index has only listed games")
+      details = known_game(db.games, id).details
       is_left_over = has_closed and not db.trades.has(id)
       Listing { id, title_key: key_of(details.title), details, is_left_over }
     })

@@ -43,6 +43,14 @@ pub GameIndexes is store.Indexes<Text, Game> {
 
 pub type GameTable = store.Table<Text, Game, store.InMemory, GameIndexes>
 
+// This is for an id that the server has just found among the games. One that a caller sent goes to
+// `access.listed_game`, which refuses the call if the game has gone.
+pub fn known_game(games: GameTable, id: Str) -> Game {
+  claim games.row(id) == result
+
+  games.get(id) else panic("that id was found among the listed games")
+}
+
 // The games that would be accepted for one game, each by its id, with the revision that was ticked.
 // `group_ids` has its owner's groups that are ticked for it.
 pub data WantList { ticks: Map<Text, Int> = Map(), group_ids: Set<Int> = Set() }

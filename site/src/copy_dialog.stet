@@ -4,7 +4,8 @@ import locale
 import widgets/dialog
 import widgets/toasts
 import ../../share/copies { condition_and_notes }
-import ../../src/copying { Source }
+import ../../src/copy_sources { Source }
+import ../../src/copying
 import ../../src/games { Game }
 import ./game_views { GameBox }
 
