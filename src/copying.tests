@@ -4,7 +4,7 @@ import test_tabs { css }
 import server/backend
 import server/private_rows { Private }
 import server/scenarios { TestClient, becomes_true, stored_rows, wait }
-import ../share/details { RoundDetails }
+import ../share/details { GameDetails, RoundDetails }
 import ./account { joined, signed_in }
 import ./closing { close_round, closing_of, moves }
 import ./games { listed, retitle, take_out }
@@ -496,7 +496,7 @@ fn id_in(round_id: Str, at: Int) -> Text { "{round_id} {at.zero_pad(9)}" }
 // Saves a round with these games, and one of Ann's that has the round's own id.
 fn add_round(edit db: State, round_id: Str, closed_at: Moment?, games: [Drawn]) {
   db.rounds.insert(round_id, state.Round { details: RoundDetails { title: "Swap" }, closed_at })
-  db.games.insert(round_id, Game {
+  db.games.insert(round_id, state.Game {
     round_id,
     owner_id: "ann",
     details: GameDetails { title: "Go" },
@@ -510,7 +510,7 @@ fn add_round(edit db: State, round_id: Str, closed_at: Moment?, games: [Drawn]) 
       condition: if game.is_worn { :worn } else { :good },
     }
 
-    db.games.insert(id, Game {
+    db.games.insert(id, state.Game {
       round_id,
       owner_id: if game.is_bos { "bo" } else { "cy" },
       details,

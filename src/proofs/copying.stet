@@ -35,14 +35,6 @@ spec fn may_carry(db: State, list_id: Str, id: Str) -> Bool {
   single_tick(db, list_id, id) == game.revision and db.trades.row(id) is none
 }
 
-spec fn is_described_alike(listed: GameTable, id: Str, other_id: Str) -> Bool {
-  game = listed.row(id) else return false
-  other = listed.row(other_id) else return false
-  game.owner_id == other.owner_id
-    and key_of(game.details.title) == key_of(other.details.title)
-    and game.details == GameDetails { ..other.details, title: game.details.title }
-}
-
 // Whether each old tick that has a new listing to go to, outside the groups, now has one like it.
 spec fn carries_all_it_can(before: State, after: State, from_id: Str, to_id: Str) -> Bool {
   every old_id: Text {
@@ -67,9 +59,4 @@ spec fn is_ticked(db: State, list_id: Str, id: Str) -> Bool {
     or (fairness.place_of(db, offered.round_id, offered.owner_id, id) is some(place)
       and has_group_tick(db, list_id, place.group_id)
       and place.revision == game.revision)
-}
-
-spec fn is_in_ticked_group(listed: GameTable, groups: Groups, list: ShownList, id: Str) -> Bool {
-  place = groups.places.get(id) else return false
-  list.group_ids.has(place.group_id) and listed.row(id)?.revision == place.revision
 }
