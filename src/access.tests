@@ -3,19 +3,21 @@ import server/access_test { Customer }
 import server/scenarios { TestClient, anonymous }
 import server/two_worlds
 import ../share/details { RoundDetails }
-import ./account { joined, signed_in }
-import ./closing { close_round, closing_of, club_in_a_loop }
-import ./copying { copying_list }
+import ./copying
 import ./deliveries
-import ./games { listed, retitle, take_out }
-import ./groups { changes_to, choice, grouping }
+import ./games
+import ./groups
+import ./helpers {
+  Club, changes_to, choice, close_round, closing_of, club_in_a_loop, copying_list, disabling,
+  giving_address, grouping, invited, joined, listed, new_club, retitle, signed_in, started_round,
+  take_out, ticking, ticking_group,
+}
 import ./main { play }
 import ./notes
-import ./people { disabling, invited }
-import ./profile { giving_address }
-import ./rounds { started_round }
+import ./people
+import ./rounds
 import ./trades
-import ./wants { Club, new_club, ticking, ticking_group }
+import ./wants
 
 // This fails if a collector can see or change what's another's, or use what's only for organizers.
 // It finds each export by itself, and what the app is meant to share is listed here.

@@ -7,40 +7,18 @@ import server/http
 import server/private_rows { Private }
 import server/scenarios { TestClient, wait }
 import ../share/details { GameDetails }
-import ./account { joined, signed_in }
-import ./copying { copying_list }
-import ./games { listed, retitle, take_out }
+import ./helpers {
+  Club, close_round, closing_of, club_in_a_loop, copying_list, first_list, invited, joined, listed,
+  moves, new_club, retitle, signed_in, started_round, take_out, ticking, unticking,
+}
 import ./main { play, play_within }
 import ./notes
-import ./people { invited }
-import ./rounds { started_round }
-import ./trades
-import ./wants { Club, first_list, new_club, ticking, unticking }
+import ./people
+import ./rounds
 
 with scenarios
 
-pub fn closing_of(round_id: Str, title: Str = "Spring swap") -> ExportCall<()> {
-  Server.closing.close(round_id, Seen.of(RoundDetails { title }))
-}
-
-pub fn close_round(round_id: Str) { signed_in("admin").send(closing_of(round_id)) }
-
-// Ann wants Bo's game, Bo wants Cy's, and Cy wants Ann's.
-pub fn club_in_a_loop() -> Club {
-  club = new_club()
-  club.ann.send(ticking(club.azul, club.brass))
-  club.bo.send(ticking(club.brass, club.catan))
-  club.cy.send(ticking(club.catan, club.azul))
-  club
-}
-
 const whole_loop: List<Text> = ["Azul: ann to cy", "Catan: cy to bo", "Brass: bo to ann"]
-
-pub fn moves(user: TestClient, round_id: Str) -> List<Text> {
-  user.send(Server.trades.outcome(round_id)).loops.flat_map(parcels => {
-    parcels.map(it => "{it.game.title}: {it.sender} to {it.recipient}")
-  })
-}
 
 test "games go round a loop, in place of a swap that would move fewer" {
   play(() => {

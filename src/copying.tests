@@ -5,20 +5,16 @@ import server/backend
 import server/private_rows { Private }
 import server/scenarios { TestClient, becomes_true, stored_rows, wait }
 import ../share/details { GameDetails, RoundDetails }
-import ./account { joined, signed_in }
-import ./closing { close_round, closing_of, moves }
-import ./games { listed, retitle, take_out }
-import ./groups { grouping, groups_of }
+import ./games
+import ./groups
+import ./helpers {
+  Club, close_round, closing_of, copying_list, grouping, joined, listed, moves, new_club, retitle,
+  signed_in, started_round, take_out, ticking, ticking_group, unticking,
+}
 import ./leftovers
 import ./main { play }
-import ./rounds { started_round }
-import ./wants { Club, new_club, ticking, ticking_group, unticking }
 
 with scenarios
-
-pub fn copying_list(from_id: Str, to_id: Str) -> ExportCall<Tally> {
-  Server.copying.copy_ticks(from_id, to_id)
-}
 
 fn list_of(owner: TestClient, round_id: Str, game_id: Str) -> ShownList {
   lists = owner.send(Server.wants.mine(round_id))

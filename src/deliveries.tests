@@ -1,9 +1,7 @@
 import test_tabs { css }
 import server/scenarios { becomes_true }
-import ./account { signed_in }
-import ./closing { close_round, club_in_a_loop }
+import ./helpers { Club, close_round, club_in_a_loop, signed_in }
 import ./main { play }
-import ./wants { Club }
 
 with scenarios
 

@@ -2,15 +2,14 @@
 // panics, of the mail, or of what an edit does to earlier ticks, and this covers those too.
 import calls { Seen }
 import server/scenarios { TestClient, checkpoint, wait }
-import ./account { joined }
-import ./closing { close_round, moves }
-import ./games { listed, retitle, take_out }
-import ./groups { Choice, groups_of }
+import ./groups { Choice }
+import ./helpers {
+  close_round, groups_of, joined, lines_mailed_to, listed, moves, retitle, started_round, take_out,
+  ticking, ticking_group, unticking,
+}
 import ./main { play }
-import ./note_mail { lines_mailed_to }
 import ./notes
-import ./rounds { started_round }
-import ./wants { ticking, ticking_group, unticking }
+import ./wants
 
 // Games are numbered, and each collector has two.
 const names: List<Text> = ["ann", "bo", "cy"]

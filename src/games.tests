@@ -1,27 +1,12 @@
 import tasks
 import test_tabs { css }
 import server/scenarios { TestClient, anonymous, becomes_true, kill, move_clock, power_loss, start }
-import ./account { joined, signed_in }
-import ./closing { close_round }
+import ./helpers {
+  close_round, first_list, joined, listed, retitle, signed_in, started_round, take_out, ticking,
+}
 import ./main { play }
-import ./rounds { started_round }
-import ./wants { first_list, ticking }
 
 with scenarios
-
-// Lists a game, and returns its id.
-pub fn listed(owner: TestClient, round_id: Str, title: Str) -> Text {
-  owner.send(Server.games.add(round_id, GameDetails { title }))
-}
-
-pub fn retitle(owner: TestClient, id: Str, from: Str, to: Str) {
-  change = Edit.of(GameDetails { title: from }, GameDetails { title: to })
-  _ = owner.send(Server.games.update(id, change))
-}
-
-pub fn take_out(user: TestClient, id: Str, title: Str) {
-  user.send(Server.games.remove(id, Seen.of(GameDetails { title })))
-}
 
 fn titles(user: TestClient, round_id: Str) -> List<Text> {
   user.send(Server.games.list(round_id)).map(game => Text(game.details.title))

@@ -3,43 +3,18 @@ import tasks
 import test_tabs { css }
 import server/scenarios { TestClient, becomes_true, stored_rows }
 import ../share/details { GameDetails, RoundDetails }
-import ./account { joined, signed_in }
-import ./closing { close_round, closing_of, moves }
-import ./games { listed, retitle }
+import ./games
+import ./helpers {
+  Changed, Club, changed_games, changes_to, choice, close_round, closing_of, first_list, grouping,
+  groups_of, joined, listed, moves, new_club, retitle, signed_in, started_round, take_out, ticking,
+  ticking_group, unticking,
+}
 import ./main { play }
-import ./rounds { started_round }
+import ./rounds
 import ./trades
-import ./wants { Club, ShownList, first_list, new_club, ticking, ticking_group, unticking }
+import ./wants { ShownList }
 
 with scenarios
-
-pub fn choice(game_id: Str, revision: Int = 1) -> Choice {
-  Choice { game_id, seen_revision: revision }
-}
-
-pub fn grouping(round_id: Str, name: Str, game_ids: [Str]) -> ExportCall<Int> {
-  Server.groups.add(round_id, name, game_ids.map(id => choice(id)))
-}
-
-pub fn groups_of(owner: TestClient, round_id: Str) -> List<Group> {
-  owner.send(Server.groups.mine(round_id))
-}
-
-// Every change that can be made to a group called Dune, which holds one game and not the other.
-pub fn changes_to(owner: TestClient, round: Str, id: Int, held: Str, other: Str) -> List<Text> {
-  [
-    refusal(() => owner.send(Server.groups.rename(round, id, Edit.of("Dune", "Arrakis")))),
-    refusal(() => owner.send(Server.groups.put_in(round, id, [choice(other)]))),
-    refusal(() => owner.send(Server.groups.accept(round, id, choice(held)))),
-    refusal(() => owner.send(Server.groups.take_out(round, id, held))),
-    refusal(() => owner.send(Server.groups.delete(round, id, Seen.of("Dune")))),
-  ]
-}
-
-fn refusal<T>(call: fn() -> T fails calls.CallError) -> Text {
-  _ = call() catch e { return "{e.message}" }
-  "not refused"
-}
 
 test "a collector makes, renames, changes and deletes a group" {
   play(() => {
@@ -105,7 +80,7 @@ test "a game that's taken out leaves its group, and doesn't pile up in the saved
   play(() => {
     Club { round, ann, bo, brass, catan, .. } = new_club()
     id = ann.send(grouping(round, "Heavy", [brass]))
-    games.take_out(bo, brass, "Brass")
+    take_out(bo, brass, "Brass")
     expect groups_of(ann, round) == [Group { id, name: "Heavy" }]
     ann.send(Server.groups.put_in(round, id, [choice(catan)]))
     saved = copy stored_rows("groups")[0].value
@@ -205,7 +180,7 @@ test "case 7: a round that has groups but no games can be deleted, and they go w
     dune = listed(bo, round, "Dune")
     _ = ann.send(grouping(round, "Dune", [dune]))
     _ = ann.send(grouping(other, "Hive", [listed(bo, other, "Hive")]))
-    games.take_out(bo, dune, "Dune")
+    take_out(bo, dune, "Dune")
     deleting = Server.rounds.delete(round, Seen.of(RoundDetails { title: "Spring swap" }))
     signed_in("admin").send(deleting)
     expect groups_of(ann, round).is_empty() and groups_of(ann, other).size == 1
@@ -232,9 +207,9 @@ test "a new group starts ticked only where all of its games had ticks that count
 // ## Closing
 
 // Ann has Azul and Brass. Bo would give his Dune for Azul, and Cy his for Brass.
-pub data Dunes { round: Text, azul: Text, brass: Text, bos: Text, cys: Text }
+data Dunes { round: Text, azul: Text, brass: Text, bos: Text, cys: Text }
 
-pub fn two_dunes(admin: TestClient, ann: TestClient, bo: TestClient, cy: TestClient) -> Dunes {
+fn two_dunes(admin: TestClient, ann: TestClient, bo: TestClient, cy: TestClient) -> Dunes {
   round = admin.send(Server.rounds.start(RoundDetails { title: "Spring swap" }))
   (azul, brass) = (listed(ann, round, "Azul"), listed(ann, round, "Brass"))
   (bos, cys) = (listed(bo, round, "Dune"), listed(cy, round, "DUNE"))
@@ -325,32 +300,6 @@ test "case 4: a list that had only some of a new group's games loses them" {
         == [ShownList { game_id: azul }, ShownList { game_id: brass }]
     }
   })
-}
-
-// Ann's group had Bo's Dune and Cy's Hive. Since then Bo has edited his notes, Cy has taken Hive
-// out and Di has listed Dune. Bo and Di would each give theirs for Azul.
-pub data Changed { round: Text, ann: TestClient, id: Int, bos: Text, dis: Text }
-
-pub fn changed_games() -> Changed {
-  (round, ann, bo, cy, di) =
-    (started_round(), joined("ann"), joined("bo"), joined("cy"), joined("di"))
-  (azul, bos, hive) =
-    (listed(ann, round, "Azul"), listed(bo, round, "Dune"), listed(cy, round, "Hive"))
-  id = ann.send(grouping(round, "Either", [bos, hive]))
-  ann.send(ticking_group(azul, id))
-  bo.send(ticking(bos, azul))
-  cy.send(ticking(hive, azul))
-
-  details = GameDetails { title: "Dune" }
-  _ = bo.send(Server.games.update(bos, Edit.of(details, GameDetails {
-    ..details,
-    notes: "No lid",
-  })))
-
-  games.take_out(cy, hive, "Hive")
-  dis = listed(di, round, "Dune")
-  di.send(ticking(dis, azul))
-  Changed { round, ann, id, bos, dis }
 }
 
 test "case 5: neither an edited game nor a later copy trades until it's chosen" {

@@ -4,13 +4,13 @@ import server/backend
 import server/saved_state
 import server/scenarios { TestClient, kill, start, wait }
 import ../share/details { Condition, RoundDetails }
-import ./account { joined, signed_in }
-import ./closing { close_round, closing_of, club_in_a_loop }
-import ./games { listed, retitle, take_out }
+import ./games
+import ./helpers {
+  Club, close_round, closing_of, club_in_a_loop, joined, listed, retitle, signed_in, started_round,
+  take_out, ticking,
+}
 import ./main { play }
-import ./rounds { started_round }
 import ./state
-import ./wants { Club, ticking }
 
 test "a collector lists again a game that didn't trade" with scenarios, test_tabs {
   play(() => {

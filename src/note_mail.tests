@@ -2,26 +2,15 @@ import calls { Edit }
 import unicode
 import server/scenarios { Checkpoint, becomes_true, checkpoint, kill, last_as_reply, start, wait }
 import ../share/details { GameDetails, Title }
-import ./account { joined, signed_in }
-import ./closing { close_round, closing_of, club_in_a_loop }
-import ./games { listed }
+import ./games
+import ./helpers {
+  Club, close_round, closing_of, club_in_a_loop, giving_address, joined, line_breaks,
+  lines_mailed_to, listed, new_club, renaming, signed_in, started_round, ticking,
+}
 import ./main { play }
-import ./profile { Profile, giving_address, renaming }
-import ./rounds { started_round }
-import ./wants { Club, new_club, ticking }
+import ./profile { Profile }
 
 with scenarios
-
-// A mail reader may start a new line at any of these (Unicode's annex 14).
-const line_breaks: List<Char> = ['\n', '\u{b}', '\u{c}', '\r', '\u{85}', '\u{2028}', '\u{2029}']
-
-pub fn lines_mailed_to(name: Str, since: Checkpoint) -> List<Text> {
-  to_them: Text = "MAIL {name}@example.com"
-  expect becomes_true(15m, () => not since.outgoing_calls(to_them).is_empty())
-  body = copy last_as_reply(since.outgoing_calls(to_them)).body
-  lines = unicode.split_where(body, letter => line_breaks.has(letter))
-  lines.filter(line => not line.is_blank()).map(line => Text(line))
-}
 
 test "each collector is mailed their own note, even after a restart" {
   play(() => {

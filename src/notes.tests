@@ -1,16 +1,13 @@
 import test_tabs { BrowserTab, css }
 import server/scenarios { becomes_true, checkpoint, wait }
 import ../share/details { Condition, GameDetails }
-import ./account { joined, signed_in }
-import ./closing { close_round, club_in_a_loop, moves }
 import ./deliveries
-import ./games { listed }
+import ./games
+import ./helpers {
+  Club, close_round, club_in_a_loop, disabling, joined, lines_mailed_to, listed, moves, new_club,
+  renaming, signed_in, started_round, ticking,
+}
 import ./main { play }
-import ./note_mail { lines_mailed_to }
-import ./people { disabling }
-import ./profile { renaming }
-import ./rounds { started_round }
-import ./wants { Club, new_club, ticking }
 
 with scenarios, test_tabs
 

@@ -1,29 +1,9 @@
 import calls { ExportCall }
 import test_tabs { open_tab }
 import server/scenarios { TestClient, anonymous, checkpoint, start }
-import ./account { joined, mailed_code, name_is_taken, signed_in }
+import ./helpers { id_of, invited, joined, mailed_code, name_is_taken, renaming, signed_in }
 import ./main { play }
-import ./people
-import ./profile { renaming }
 import ./reset
-import ./roles { Role }
-
-// Returns someone whom the admin has invited, and their account's id.
-pub fn invited(name: Str, role: Role = :collector) -> (TestClient, Text) {
-  (admin, since) = (signed_in("admin"), checkpoint())
-  admin.send(Server.people.invite(name, "{name}@example.com", role))
-  anonymous().send(Server.reset.set_password(mailed_code(name, since), "a-password"))
-  (signed_in(name), id_of(admin, name))
-}
-
-fn id_of(staff: TestClient, name: Str) -> Text {
-  everyone = staff.send(Server.people.list())
-  copy (everyone.first_where(it => it.email == "{name}@example.com") else panic("not listed")).id
-}
-
-pub fn disabling(name: Str, is_disabled: Bool = true) -> ExportCall<()> {
-  Server.people.set_disabled(id_of(signed_in("admin"), name), is_disabled)
-}
 
 test "an admin invites someone as an organizer, demotes them, and disables them"
     with scenarios, test_tabs {

@@ -2,14 +2,12 @@
 import test_tabs { BrowserTab, css }
 import server/scenarios
 import ../share/details { GameDetails }
-import ./account { joined, signed_in }
-import ./closing { close_round, closing_of }
-import ./games { listed, retitle }
-import ./groups { grouping }
+import ./games
+import ./helpers {
+  close_round, closing_of, grouping, joined, listed, renaming, retitle, signed_in, started_round,
+  ticking, ticking_group,
+}
 import ./main { play }
-import ./profile { renaming }
-import ./rounds { started_round }
-import ./wants { ticking, ticking_group }
 
 // Returns `screen` if anything on it spills out of its box, is cut off or has to be scrolled to.
 fn spills(tab: BrowserTab, screen: Str) -> List<Text> {

@@ -1,21 +1,10 @@
 import calls { ExportCall }
 import test_tabs { css }
 import server/scenarios { becomes_true }
-import ./closing { close_round, club_in_a_loop }
 import ./deliveries
+import ./helpers { Club, close_round, club_in_a_loop, giving_address }
 import ./main { play }
 import ./notes
-import ./wants { Club }
-
-pub fn giving_address(name: Str, address: Str) -> ExportCall<Profile> {
-  Server.profile.update(Edit.of(Profile { name, address: "" }, Profile { name, address }))
-}
-
-pub fn renaming(from: Str, to: Str) -> ExportCall<Profile> {
-  Server.profile.update(
-    Edit.of(Profile { name: from, address: "" }, Profile { name: to, address: "" })
-  )
-}
 
 test "a sender sees their recipient's address, until the game arrives" with scenarios, test_tabs {
   play(() => {

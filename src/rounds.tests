@@ -1,18 +1,12 @@
 import test_tabs { css, open_tab }
 import server/scenarios { anonymous, checkpoint, wait }
-import ./account { join_by_form, joined, signed_in }
-import ./closing { close_round, moves }
-import ./games { listed }
+import ./helpers {
+  Club, close_round, invited, join_by_form, joined, listed, moves, new_club, signed_in,
+  started_round, ticking,
+}
 import ./main { play }
-import ./people { invited }
-import ./wants { Club, new_club, ticking }
 
 with scenarios
-
-// Has the admin start a round, and returns its id.
-pub fn started_round(title: Str = "Spring swap") -> Text {
-  signed_in("admin").send(Server.rounds.start(RoundDetails { title }))
-}
 
 test "an organizer starts rounds, and a newcomer sees the newest first" with test_tabs {
   play(() => {

@@ -1,10 +1,7 @@
 import test_tabs { BrowserTab, css }
 import server/scenarios
-import ./account { joined }
-import ./closing { close_round, club_in_a_loop }
-import ./games { listed }
+import ./helpers { Club, close_round, club_in_a_loop, joined, listed, new_club, ticking }
 import ./main { play }
-import ./wants { Club, new_club, ticking }
 
 with scenarios, test_tabs
 

@@ -3,49 +3,14 @@ import tasks
 import test_tabs { css }
 import server/scenarios { TestClient, becomes_true, stored_rows, wait }
 import ../share/details { Condition, GameDetails }
-import ./account { joined, signed_in }
-import ./closing { close_round }
-import ./games { listed, retitle, take_out }
-import ./groups { Changed, changed_games, grouping }
+import ./games
+import ./helpers {
+  Changed, Club, changed_games, close_round, first_list, grouping, joined, listed, new_club,
+  retitle, signed_in, started_round, take_out, ticking, unticking,
+}
 import ./main { play }
-import ./rounds { started_round }
 
 with scenarios
-
-// A round in which Ann has listed Azul, Bo has listed Brass, and Cy has listed Catan.
-pub data Club {
-  round: Text,
-  ann: TestClient,
-  bo: TestClient,
-  cy: TestClient,
-  azul: Text,
-  brass: Text,
-  catan: Text,
-}
-
-pub fn new_club() -> Club {
-  (round, ann, bo, cy) = (started_round(), joined("ann"), joined("bo"), joined("cy"))
-  azul = listed(ann, round, "Azul")
-  brass = listed(bo, round, "Brass")
-  catan = listed(cy, round, "Catan")
-  Club { round, ann, bo, cy, azul, brass, catan }
-}
-
-pub fn ticking(offered_id: Str, wanted_id: Str, revision: Int = 1) -> ExportCall<()> {
-  Server.wants.set(Tick { offered_id, wanted_id }, revision, true)
-}
-
-pub fn unticking(offered_id: Str, wanted_id: Str) -> ExportCall<()> {
-  Server.wants.set(Tick { offered_id, wanted_id }, 1, false)
-}
-
-pub fn ticking_group(offered_id: Str, group_id: Int, is_ticked: Bool = true) -> ExportCall<()> {
-  Server.wants.set_group(GroupTick { offered_id, group_id }, is_ticked)
-}
-
-pub fn first_list(owner: TestClient, round_id: Str) -> ShownList {
-  copy owner.send(Server.wants.mine(round_id))[0]
-}
 
 test "each game has a want list of its own" {
   play(() => {
