@@ -8,8 +8,8 @@ import ../share/details { GameDetails, RoundDetails }
 import ./games
 import ./groups
 import ./helpers {
-  Club, close_round, closing_of, copying_list, grouping, joined, listed, moves, new_club, retitle,
-  signed_in, started_round, take_out, ticking, ticking_group, unticking,
+  Club, Spelling, close_round, closing_of, copying_list, grouping, joined, listed, moves, new_club,
+  refusal, retitle, signed_in, started_round, take_out, ticking, ticking_group, unticking,
 }
 import ./leftovers
 import ./main { play }
@@ -256,7 +256,7 @@ test "one old tick goes to one of an owner's copies, however the title is spelle
     ann.send(ticking(azul, brass))
     summer = summer_after(spring)
     (new_azul, agricola) = (listed_again(ann, summer), listed(ann, summer, "Agricola"))
-    _ = bo.send(Server.games.add(summer, GameDetails { title: "Brass", condition: :worn }))
+    _ = listed(bo, summer, "Brass", condition: :worn)
     (first, second) = (listed(bo, summer, " BRÁSS "), listed(bo, summer, "Brass"))
     for added in [1, 0] {
       expect ann.send(copying_list(azul, new_azul)) == Tally { added, not_copied: 0 }
@@ -271,14 +271,11 @@ test "one old tick goes to one of an owner's copies, however the title is spelle
 // ## Refusals
 
 // Returns why a copy is refused, having checked that it changed no list.
-fn refusal(user: TestClient, from_id: Str, to_id: Str) -> Text {
+fn why_not_copied(user: TestClient, from_id: Str, to_id: Str) -> Text {
   before = stored_rows("want_lists")
-  _ = user.send(copying_list(from_id, to_id)) catch e {
-    expect stored_rows("want_lists") == before
-    return "{e.message}"
-  }
-
-  "not refused"
+  reason = refusal(() => user.send(copying_list(from_id, to_id)))
+  expect stored_rows("want_lists") == before
+  reason
 }
 
 test "case 7: copying is refused once either game is taken out, or the round has closed" {
@@ -286,11 +283,11 @@ test "case 7: copying is refused once either game is taken out, or the round has
     Shelves { round, ann, azul, brass, .. } = shelves()
     if each(true, false) {
       take_out(ann, azul, "Azul")
-      expect refusal(ann, azul, brass) == "That game has been taken out of the round."
-      expect refusal(ann, brass, azul) == "That game has been taken out of the round."
+      expect why_not_copied(ann, azul, brass) == "That game has been taken out of the round."
+      expect why_not_copied(ann, brass, azul) == "That game has been taken out of the round."
     } else {
       close_round(round)
-      expect refusal(ann, azul, brass)
+      expect why_not_copied(ann, azul, brass)
         == "This round has closed, so its games and want lists can't change."
     }
   })
@@ -305,7 +302,7 @@ test "case 7: nobody else can copy from or to a list, or tell by trying whether 
       other.send(ticking(own, brass))
       for hers in [copy azul, copy unticked] {
         for (from_id, to_id) in [(hers, own), (own, hers), (hers, brass)] {
-          expect refusal(other, from_id, to_id) == "That isn't your game."
+          expect why_not_copied(other, from_id, to_id) == "That isn't your game."
         }
       }
     }
@@ -318,9 +315,9 @@ test "case 6: a list in another open round is refused, and someone else's in a c
     ann.send(ticking(azul, brass))
     summer = started_round("Summer swap")
     (agricola, bus) = (listed(ann, summer, "Agricola"), listed(bo, summer, "Bus"))
-    expect refusal(ann, azul, agricola) == "That list is in another round that's still open."
+    expect why_not_copied(ann, azul, agricola) == "That list is in another round that's still open."
     close_round(autumn)
-    expect refusal(bo, azul, bus) == "That isn't your game."
+    expect why_not_copied(bo, azul, bus) == "That isn't your game."
   })
 }
 
@@ -413,8 +410,8 @@ test "a list is offered just while it has a tick that counts, or a ticked group"
 test "two copies of a title can be told apart, even if they're described alike" with test_tabs {
   play(() => {
     Club { round, ann, brass, catan, .. } = new_club()
-    worn = GameDetails { title: "AZUL", condition: :worn, notes: "No lid" }
-    ann.send(ticking(ann.send(Server.games.add(round, worn)), brass))
+    worn = listed(ann, round, "AZUL", condition: :worn, notes: "No lid")
+    ann.send(ticking(worn, brass))
     for wanted in [brass, catan] { ann.send(ticking(listed(ann, round, "Azul"), wanted)) }
     tab = ann.open_tab("/rounds/{round}/mine")
     tab.click(copy_button)
@@ -467,12 +464,6 @@ test "case 8: one choice copies 1,900 ticks, in a round of 2,000 games" with tes
 }
 
 // ## Against a plain model
-
-table Spelling | title: Str | is_go: Bool {
-  go           | "Go"       | true
-  loud_go      | " GÓ "     | true
-  azul         | "Azul"     | false
-}
 
 // How a game stands on one of Ann's lists. A grouped one has a group to itself.
 type Mark = blank | ticked | voided | in_blank_group | in_ticked_group

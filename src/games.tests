@@ -187,7 +187,7 @@ test "a round's games are counted, sorted by title, and can be searched" with te
 test "games can be filtered by their kind and their condition" with test_tabs {
   play(() => {
     (ann, round) = (joined("ann"), started_round())
-    _ = ann.send(Server.games.add(round, GameDetails { title: "Brass", condition: :like_new }))
+    _ = listed(ann, round, "Brass", condition: :like_new)
     _ = ann.send(Server.games.add(round, GameDetails { title: "Jaipur", genre: :two_player }))
     (filter, choice, title) =
       each(("Kind", "Two-player", "Jaipur"), ("Condition", "Like new", "Brass"))

@@ -3,7 +3,6 @@ import tasks
 import test_tabs { css }
 import server/scenarios { TestClient, becomes_true, stored_rows }
 import ../share/details { GameDetails, RoundDetails }
-import ./games
 import ./helpers {
   Changed, Club, changed_games, changes_to, choice, close_round, closing_of, first_list, grouping,
   groups_of, joined, listed, moves, new_club, retitle, signed_in, started_round, take_out, ticking,
@@ -402,7 +401,7 @@ test "case 4: the page names each list that will lose or gain a game" with test_
     tab.click("Save group")
     expect tab.is_visible("Ticked for Azul")
 
-    _ = ann.send(Server.games.add(round, GameDetails { title: "Brass", condition: :sealed }))
+    _ = listed(ann, round, "Brass", condition: :sealed)
     expect becomes_true(5s, () => tab.is_visible("7 games from 3 collectors"))
     tab.click("Put games in Dune")
     tab.click("Choose bo's Hive")
@@ -435,10 +434,9 @@ test "a group tells its lists' copies apart, and points out copies by title and 
     with test_tabs {
   play(() => {
     (round, ann, bo, cy) = (started_round(), joined("ann"), joined("bo"), joined("cy"))
-    worn = GameDetails { title: "AZÚL", condition: :worn, notes: "No lid" }
     own = [
       listed(ann, round, "Azul"),
-      ann.send(Server.games.add(round, worn)),
+      listed(ann, round, "AZÚL", condition: :worn, notes: "No lid"),
       listed(ann, round, "Go"),
     ]
     id = ann.send(grouping(round, "Hive", [listed(bo, round, "Dune")]))

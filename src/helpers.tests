@@ -8,7 +8,7 @@ import unicode
 import server/scenarios {
   Checkpoint, Reply, TestClient, anonymous, as_user, becomes_true, checkpoint, last_as_reply,
 }
-import ../share/details { GameDetails, RoundDetails }
+import ../share/details { Condition, GameDetails, RoundDetails }
 import ../share/joining { anyone_may_join }
 import ./account
 import ./closing
@@ -22,6 +22,12 @@ import ./roles { Role }
 import ./rounds
 import ./trades
 import ./wants { GroupTick, ShownList, Tick }
+
+// Returns the message that a call is refused with.
+pub fn refusal<T>(call: fn() -> T fails calls.CallError) -> Text {
+  _ = call() catch e { return "{e.message}" }
+  "not refused"
+}
 
 // ## People
 
@@ -135,8 +141,14 @@ pub fn moves(user: TestClient, round_id: Str) -> List<Text> {
 }
 
 // Lists a game, and returns its id.
-pub fn listed(owner: TestClient, round_id: Str, title: Str) -> Text {
-  owner.send(Server.games.add(round_id, GameDetails { title }))
+pub fn listed(
+  owner: TestClient,
+  round_id: Str,
+  title: Str,
+  condition: Condition = :good,
+  notes: Str = "",
+) -> Text {
+  owner.send(Server.games.add(round_id, GameDetails { title, condition, notes }))
 }
 
 pub fn retitle(owner: TestClient, id: Str, from: Str, to: Str) {
@@ -193,11 +205,6 @@ pub fn changes_to(owner: TestClient, round: Str, id: Int, held: Str, other: Str)
   ]
 }
 
-fn refusal<T>(call: fn() -> T fails calls.CallError) -> Text {
-  _ = call() catch e { return "{e.message}" }
-  "not refused"
-}
-
 // ## Small rounds to start from
 
 // A round in which Ann has listed Azul, Bo has listed Brass, and Cy has listed Catan.
@@ -252,4 +259,13 @@ pub fn changed_games() -> Changed {
   dis = listed(di, round, "Dune")
   di.send(ticking(dis, azul))
   Changed { round, ann, id, bos, dis }
+}
+
+// ## For generated cases
+
+// Two of these are the same title. `is_go` lets a model tell that without the code's own keys.
+pub table Spelling | title: Str | is_go: Bool {
+  go               | "Go"       | true
+  loud_go          | " GÓ "     | true
+  azul             | "Azul"     | false
 }

@@ -3,11 +3,11 @@ import test_tabs { BrowserTab, css }
 import server/backend
 import server/saved_state
 import server/scenarios { TestClient, kill, start, wait }
-import ../share/details { Condition, RoundDetails }
+import ../share/details { RoundDetails }
 import ./games
 import ./helpers {
-  Club, close_round, closing_of, club_in_a_loop, joined, listed, retitle, signed_in, started_round,
-  take_out, ticking,
+  Club, Spelling, close_round, closing_of, club_in_a_loop, joined, listed, retitle, signed_in,
+  started_round, take_out, ticking,
 }
 import ./main { play }
 import ./state
@@ -26,16 +26,6 @@ test "a collector lists again a game that didn't trade" with scenarios, test_tab
   })
 }
 
-fn listed_as(
-  owner: TestClient,
-  round_id: Str,
-  title: Str,
-  condition: Condition,
-  notes: Str = "",
-) -> Text {
-  owner.send(Server.games.add(round_id, GameDetails { title, condition, notes }))
-}
-
 fn offers(owner: TestClient) -> List<Text> {
   owner.send(Server.leftovers.mine()).map(game => "{game.title} ({game.condition.label})")
 }
@@ -43,18 +33,19 @@ fn offers(owner: TestClient) -> List<Text> {
 test "every copy that didn't trade is offered, until a listing uses it up" with scenarios {
   play(() => {
     (ann, bo, spring) = (joined("ann"), joined("bo"), started_round())
-    _ = listed_as(bo, spring, "Azul", :good)
-    (worn_azul, brass) = (listed_as(bo, spring, "Azul", :worn), listed(ann, spring, "Brass"))
-    _ = (listed_as(bo, spring, "Go", :good), listed_as(bo, spring, "Go", :worn))
+    _ = listed(bo, spring, "Azul", condition: :good)
+    (worn_azul, brass) =
+      (listed(bo, spring, "Azul", condition: :worn), listed(ann, spring, "Brass"))
+    _ = (listed(bo, spring, "Go", condition: :good), listed(bo, spring, "Go", condition: :worn))
     ann.send(ticking(brass, worn_azul))
     bo.send(ticking(worn_azul, brass))
     close_round(spring)
     expect offers(bo) == ["Azul (Good)", "Go (Good)", "Go (Worn)"]
 
     summer = started_round("Summer swap")
-    _ = listed_as(bo, summer, "Go", :worn)
+    _ = listed(bo, summer, "Go", condition: :worn)
     expect offers(bo) == ["Azul (Good)", "Go (Good)"]
-    _ = listed_as(bo, summer, "Go", :sealed)
+    _ = listed(bo, summer, "Go", condition: :sealed)
     expect offers(bo) == ["Azul (Good)"]
     signed_in("admin").send(closing_of(summer, "Summer swap"))
     expect offers(bo) == ["Azul (Good)", "Go (Worn)", "Go (Sealed)"]
@@ -64,8 +55,14 @@ test "every copy that didn't trade is offered, until a listing uses it up" with 
 test "the menu gives the condition and notes of a title that repeats" with scenarios, test_tabs {
   play(() => {
     (bo, spring) = (joined("bo"), started_round())
-    _ = (listed_as(bo, spring, "Azul", :worn, "No lid"), listed_as(bo, spring, "Go", :good))
-    _ = (listed_as(bo, spring, "GO", :worn, "Slate stones"), listed_as(bo, spring, "Go", :good))
+    _ = (
+      listed(bo, spring, "Azul", condition: :worn, notes: "No lid"),
+      listed(bo, spring, "Go", condition: :good),
+    )
+    _ = (
+      listed(bo, spring, "GO", condition: :worn, notes: "Slate stones"),
+      listed(bo, spring, "Go", condition: :good),
+    )
     close_round(spring)
     tab = bo.open_tab("/rounds/{started_round("Summer swap")}/mine")
     tab.click("List one again")
@@ -229,7 +226,10 @@ test "a copy stays used up when its listing is retitled, until that's taken out"
 test "editing a listing's notes doesn't swap its copy for another" with scenarios {
   play(() => {
     (bo, spring) = (joined("bo"), started_round())
-    _ = (listed_as(bo, spring, "Dune", :incomplete), listed_as(bo, spring, "Dune", :sealed))
+    _ = (
+      listed(bo, spring, "Dune", condition: :incomplete),
+      listed(bo, spring, "Dune", condition: :sealed),
+    )
     close_round(spring)
     (summer, sealed) = (started_round(), GameDetails { title: "Dune", condition: :sealed })
     dune = bo.send(Server.games.add(summer, sealed))
@@ -244,7 +244,11 @@ test "editing a listing's notes doesn't swap its copy for another" with scenario
 test "a listing uses up one copy of each title that it's given" with scenarios {
   play(() => {
     (bo, spring) = (joined("bo"), started_round())
-    _ = (listed(bo, spring, "Go"), listed_as(bo, spring, "Go", :worn), listed(bo, spring, "Hive"))
+    _ = (
+      listed(bo, spring, "Go"),
+      listed(bo, spring, "Go", condition: :worn),
+      listed(bo, spring, "Hive"),
+    )
     close_round(spring)
     game = listed(bo, started_round(), "Hvie")
     expect offers(bo) == ["Go (Good)", "Go (Worn)", "Hive (Good)"]
@@ -278,7 +282,7 @@ test "taking a listing out matches the others afresh, unless one of that title w
     with scenarios {
   play(() => {
     (bo, spring) = (joined("bo"), started_round())
-    _ = (listed_as(bo, spring, "Go", :good), listed_as(bo, spring, "Go", :worn))
+    _ = (listed(bo, spring, "Go", condition: :good), listed(bo, spring, "Go", condition: :worn))
     close_round(spring)
     (summer, sealed) = (started_round(), GameDetails { title: "Go", condition: :sealed })
     (sealed_id, _) = (bo.send(Server.games.add(summer, sealed)), listed(bo, summer, "Go"))
@@ -306,12 +310,6 @@ test "a title that a listing no longer has doesn't use up a later copy" with sce
 }
 
 // ## Against a plain model
-
-table Spelling | title: Str | is_go: Bool {
-  go           | "Go"       | true
-  loud_go      | " GÓ "     | true
-  azul         | "Azul"     | false
-}
 
 data Drawn { spelling: Spelling, is_worn: Bool, has_notes: Bool, will_trade: Bool }
 

@@ -51,8 +51,7 @@ test "a collector who has two copies of a game is told which to send" {
       ("x".repeat(1_000), "x".repeat(1_000)),
       (Text("a\u{0}b"), Text("a\u{0}b")),
     )
-    details = GameDetails { title: "azul", condition: :worn, notes }
-    worn = ann.send(Server.games.add(round, details))
+    worn = listed(ann, round, "azul", condition: :worn, notes: notes)
     ann.send(ticking(worn, brass))
     bo.send(ticking(brass, worn))
     since = checkpoint()
@@ -84,20 +83,28 @@ test "nor can a title that has Unicode's line separator" {
   })
 }
 
+// Puts `typed` in every field that takes it. Ann then swaps one of her two copies for Bo's game.
+// The title and the name are as they were saved, and `lines` are her mail's.
+data Mailed { round: Text, title: Text, name: Text, lines: List<Text> }
+
+fn mail_after_typing(typed: Str) -> Mailed {
+  (title, name) = (Title.of(typed) else "Uno", state.UserName.of(typed) else "bo")
+  (round, ann, bo) = (started_round(title), joined("ann"), joined("bo"))
+  change = Edit.of(Profile { name: "bo", address: "" }, Profile { name, address: typed })
+  _ = bo.send(Server.profile.update(change))
+  listing = Server.games.add(round, GameDetails { title, notes: typed })
+  (given, _, received) = (ann.send(listing), ann.send(listing), bo.send(listing))
+  ann.send(ticking(given, received))
+  bo.send(ticking(received, given))
+  since = checkpoint()
+  signed_in("admin").send(closing_of(round, title))
+  Mailed { round, title, name, lines: lines_mailed_to("ann", since) }
+}
+
 test "nothing that anyone can type starts a line of a note" {
   play(() => {
-    typed = "Uno{line_breaks[each(0..line_breaks.size)]}Forged"
-    (title, name) = (Title.of(typed) else "Uno", state.UserName.of(typed) else "bo")
-    (round, ann, bo) = (started_round(title), joined("ann"), joined("bo"))
-    renaming = Edit.of(Profile { name: "bo", address: "" }, Profile { name, address: typed })
-    _ = bo.send(Server.profile.update(renaming))
-    listing = Server.games.add(round, GameDetails { title, notes: typed })
-    (given, _, received) = (ann.send(listing), ann.send(listing), bo.send(listing))
-    ann.send(ticking(given, received))
-    bo.send(ticking(received, given))
-    since = checkpoint()
-    signed_in("admin").send(closing_of(round, title))
-    expect lines_mailed_to("ann", since).filter(line => line.starts_with("Forged")) == []
+    mailed = mail_after_typing("Uno{line_breaks[each(0..line_breaks.size)]}Forged")
+    expect mailed.lines.filter(line => line.starts_with("Forged")) == []
   })
 }
 
@@ -193,17 +200,7 @@ test "a mail has just its own lines, each from left to right and with no wide ga
   set_time_limit(2m)
   play(() => {
     typed = runs.map(run => run.text()).join("")
-    (title, name) = (Title.of(typed) else "Uno", state.UserName.of(typed) else "bo")
-    (round, ann, bo) = (started_round(title), joined("ann"), joined("bo"))
-    _ = bo.send(renaming("bo", name))
-    listing = Server.games.add(round, GameDetails { title, notes: typed })
-    (given, _, received) = (ann.send(listing), ann.send(listing), bo.send(listing))
-    ann.send(ticking(given, received))
-    bo.send(ticking(received, given))
-    since = checkpoint()
-    signed_in("admin").send(closing_of(round, title))
-    lines = lines_mailed_to("ann", since)
-
+    Mailed { round, title, name, lines } = mail_after_typing(typed)
     for line in lines {
       // A reader takes a line's direction from its first letter.
       expect line[0] is 'A'..='Z'

@@ -100,37 +100,28 @@ test "on a phone, a note shows all of the longest titles and names" {
 
 // ## Disabled collectors
 
-// Ann sends Azul to Bo, Bo sends Brass to Cy, and Cy sends Catan to Ann.
-fn club_that_has_traded() -> Club {
-  club = new_club()
-  club.ann.send(ticking(club.azul, club.catan))
-  club.bo.send(ticking(club.brass, club.azul))
-  club.cy.send(ticking(club.catan, club.brass))
-  close_round(club.round)
-  club
-}
-
 fn warnings(tab: BrowserTab) -> List<Text> {
   tab.texts(css(".swap .alert, .direction:has(.badge)"))
 }
 
 test "a note warns of a disabled collector, until the game arrives or they're enabled" {
   play(() => {
-    (Club { round, ann, cy, .. }, admin) = (club_that_has_traded(), signed_in("admin"))
-    (anns, cys) = (ann.open_tab("/rounds/{round}/note"), cy.open_tab("/rounds/{round}/note"))
-    expect warnings(anns) == [] and warnings(cys) == []
-    admin.send(disabling("bo"))
+    (Club { round, ann, bo, .. }, admin) = (club_in_a_loop(), signed_in("admin"))
+    close_round(round)
+    (anns, bos) = (ann.open_tab("/rounds/{round}/note"), bo.open_tab("/rounds/{round}/note"))
+    expect warnings(anns) == [] and warnings(bos) == []
+    admin.send(disabling("cy"))
     wait(5s)
-    for_ann: List<Text> = ["Ask an organizer before you send Azul.", "Send to bo Account disabled"]
+    for_ann: List<Text> = ["Ask an organizer before you send Azul.", "Send to cy Account disabled"]
     expect warnings(anns) == for_ann
-    expect warnings(cys)
-      == ["Ask an organizer before you send Catan.", "Expect from bo Account disabled"]
+    expect warnings(bos)
+      == ["Ask an organizer before you send Brass.", "Expect from cy Account disabled"]
 
-    cys.click("Brass has arrived")
-    expect warnings(cys) == []
+    bos.click("Catan has arrived")
+    expect warnings(bos) == []
     wait(5s)
     expect warnings(anns) == for_ann
-    admin.send(disabling("bo", is_disabled: false))
+    admin.send(disabling("cy", is_disabled: false))
     expect becomes_true(5s, () => warnings(anns).is_empty())
   })
 }
@@ -181,21 +172,22 @@ test "in a direct swap, a disabled collector is marked on each side until that g
 test "a note warns of just the games that a disabled collector has still to send or receive" {
   set_time_limit(2m)
   play(() => {
-    (Club { round, ann, bo, azul, catan, .. }, admin) = (club_that_has_traded(), signed_in("admin"))
-    (is_sent, azul_arrived, catan_arrived) =
+    (Club { round, ann, cy, azul, brass, .. }, admin) = (club_in_a_loop(), signed_in("admin"))
+    close_round(round)
+    (is_sent, azul_arrived, brass_arrived) =
       (each(false, true), each(false, true), each(false, true))
     ann.send(Server.deliveries.set_sent(azul, is_sent))
-    bo.send(Server.deliveries.set_arrived(azul, azul_arrived))
-    ann.send(Server.deliveries.set_arrived(catan, catan_arrived))
+    cy.send(Server.deliveries.set_arrived(azul, azul_arrived))
+    ann.send(Server.deliveries.set_arrived(brass, brass_arrived))
 
-    for (bo_is_disabled, cy_is_disabled) in [
+    for (cy_is_disabled, bo_is_disabled) in [
       (true, false), (false, true), (true, true), (false, false),
     ] {
-      admin.send(disabling("bo", bo_is_disabled))
       admin.send(disabling("cy", cy_is_disabled))
+      admin.send(disabling("bo", bo_is_disabled))
       var expected = List<Text>()
-      if bo_is_disabled and not azul_arrived { expected.push("Send to bo Account disabled") }
-      if cy_is_disabled and not catan_arrived { expected.push("Expect from cy Account disabled") }
+      if cy_is_disabled and not azul_arrived { expected.push("Send to cy Account disabled") }
+      if bo_is_disabled and not brass_arrived { expected.push("Expect from bo Account disabled") }
       if not expected.is_empty() and not is_sent and not azul_arrived {
         expected.insert(0, "Ask an organizer before you send Azul.")
       }

@@ -1,8 +1,6 @@
 // Shows each screen on a phone, with the longest titles and names that can be typed.
 import test_tabs { BrowserTab, css }
 import server/scenarios
-import ../share/details { GameDetails }
-import ./games
 import ./helpers {
   close_round, closing_of, grouping, joined, listed, renaming, retitle, signed_in, started_round,
   ticking, ticking_group,
@@ -75,7 +73,7 @@ test "groups fit a phone too, with the longest names, titles and notes" with sce
     (ann, bo, round) = (joined("ann"), joined("bo"), started_round())
     _ = bo.send(renaming("bo", "M".repeat(100)))
     (first, second) = (listed(ann, round, title), listed(ann, round, title))
-    wordy = bo.send(Server.games.add(round, GameDetails { title, notes: "N".repeat(1_000) }))
+    wordy = listed(bo, round, title, notes: "N".repeat(1_000))
     edited = listed(bo, round, title)
     ann.send(ticking_group(first, ann.send(grouping(round, name, [wordy, edited]))))
     retitle(bo, edited, title, other_title)
@@ -113,7 +111,7 @@ test "copying a list fits a phone, with the longest titles and notes" with scena
   play(() => {
     (title, round_title) = ("W".repeat(100), "R".repeat(100))
     (ann, bo, spring) = (joined("ann"), joined("bo"), started_round(round_title))
-    wordy = ann.send(Server.games.add(spring, GameDetails { title, notes: "N".repeat(1_000) }))
+    wordy = listed(ann, spring, title, notes: "N".repeat(1_000))
     _ = listed(ann, spring, title)
     ann.send(ticking(wordy, listed(bo, spring, "Brass")))
     signed_in("admin").send(closing_of(spring, round_title))

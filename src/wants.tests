@@ -145,7 +145,7 @@ test "a collector ticks from either screen, and both show the same lists" with t
 test "a collector who has two copies of a game can see which they're offering" with test_tabs {
   play(() => {
     Club { round, ann, .. } = new_club()
-    _ = ann.send(Server.games.add(round, GameDetails { title: "Azul", condition: :sealed }))
+    _ = listed(ann, round, "Azul", condition: :sealed)
     tab = ann.open_tab("/rounds/{round}")
     tab.click("Open Brass")
     expect tab.texts(css("dialog .tick-row .badge")) == ["Good", "Sealed"]
@@ -215,11 +215,7 @@ test "a group is one box on each list, which the count and Only ticked take in" 
   play(() => {
     Club { round, ann, bo, brass, .. } = new_club()
     _ = listed(ann, round, "Agricola")
-    hive = bo.send(Server.games.add(round, GameDetails {
-      title: "Hive",
-      condition: :worn,
-      notes: "No bag",
-    }))
+    hive = listed(bo, round, "Hive", condition: :worn, notes: "No bag")
 
     _ = ann.send(grouping(round, "Either", [brass, hive]))
     tab = ann.open_tab("/rounds/{round}/mine")
@@ -314,7 +310,7 @@ test "a want list sorts by condition, from the best" with test_tabs {
   play(() => {
     Club { round, ann, bo, .. } = new_club()
     for (title, condition) in [("Hive", Condition.incomplete), ("Uno", :sealed), ("Bus", :worn)] {
-      _ = bo.send(Server.games.add(round, GameDetails { title, condition }))
+      _ = listed(bo, round, title, condition: condition)
     }
 
     tab = ann.open_tab("/rounds/{round}/mine")
