@@ -85,8 +85,7 @@ test "a tick that wasn't used stays hidden once the round has closed" with scena
   })
 }
 
-test "case 7: nobody can tell that a collector has a group, even by trying to use it"
-    with scenarios {
+test "nobody can tell that a collector has a group, even by trying to use it" with scenarios {
   set_time_limit(5m)
   two_worlds.run(play, worlds => {
     Club { round, ann, bo, azul, brass, catan, .. } = new_club()
@@ -113,7 +112,7 @@ test "case 7: nobody can tell that a collector has a group, even by trying to us
   })
 }
 
-test "case 7: nobody can tell that a collector has copied a list" with scenarios {
+test "nobody can tell that a collector has copied a list" with scenarios {
   set_time_limit(5m)
   two_worlds.run(play, worlds => {
     Club { round, ann, bo, azul, brass, catan, .. } = new_club()

@@ -51,7 +51,7 @@ fn shelves() -> Shelves {
 
 // ## Within a round
 
-test "case 1: copying adds a list's games and groups, and a second time adds nothing" {
+test "copying adds a list's games and groups, and a second time adds nothing" {
   play(() => {
     Shelves { round, ann, azul, brass, catan, hive, dunes, .. } = shelves()
     for added in [2, 0] {
@@ -64,7 +64,7 @@ test "case 1: copying adds a list's games and groups, and a second time adds not
   })
 }
 
-test "case 2: a copied tick outlasts the one that it came from, and trades" {
+test "a copied tick outlasts the one that it came from, and trades" {
   play(() => {
     Shelves { round, ann, bo, azul, brass, catan, hive, .. } = shelves()
     _ = ann.send(copying_list(azul, brass))
@@ -76,7 +76,7 @@ test "case 2: a copied tick outlasts the one that it came from, and trades" {
   })
 }
 
-test "case 3: a copied group still gives just one game" {
+test "a copied group still gives just one game" {
   play(() => {
     Shelves { round, ann, bo, cy, azul, brass, bos_dune, cys_dune, .. } = shelves()
     _ = ann.send(copying_list(azul, brass))
@@ -154,7 +154,7 @@ fn listed_again(owner: TestClient, round_id: Str) -> Text {
   owner.send(Server.games.add(round_id, owner.send(Server.leftovers.mine())[0]))
 }
 
-test "case 4: a tick carries to a game that didn't trade, once its own owner lists it again" {
+test "a tick carries to a game that didn't trade, once its own owner lists it again" {
   play(() => {
     Club { round: spring, ann, bo, cy, azul, brass, catan } = new_club()
     (di, ed) = (joined("di"), joined("ed"))
@@ -178,7 +178,7 @@ test "case 4: a tick carries to a game that didn't trade, once its own owner lis
   })
 }
 
-test "case 5: groups don't carry between rounds, and a game that's now in one is left alone" {
+test "groups don't carry between rounds, and a game that's now in one is left alone" {
   play(() => {
     Club { round: spring, ann, bo, cy, azul, brass, catan } = new_club()
     ann.send(ticking(azul, brass))
@@ -278,7 +278,7 @@ fn why_not_copied(user: TestClient, from_id: Str, to_id: Str) -> Text {
   reason
 }
 
-test "case 7: copying is refused once either game is taken out, or the round has closed" {
+test "copying is refused once either game is taken out, or the round has closed" {
   play(() => {
     Shelves { round, ann, azul, brass, .. } = shelves()
     if each(true, false) {
@@ -293,7 +293,7 @@ test "case 7: copying is refused once either game is taken out, or the round has
   })
 }
 
-test "case 7: nobody else can copy from or to a list, or tell by trying whether it has ticks" {
+test "nobody else can copy from or to a list, or tell by trying whether it has ticks" {
   play(() => {
     Shelves { round, ann, bo, azul, brass, .. } = shelves()
     unticked = listed(ann, round, "Agricola")
@@ -309,7 +309,7 @@ test "case 7: nobody else can copy from or to a list, or tell by trying whether 
   })
 }
 
-test "case 6: a list in another open round is refused, and someone else's in a closed one" {
+test "a list in another open round is refused, and someone else's in a closed one" {
   play(() => {
     Club { round: autumn, ann, bo, azul, brass, .. } = new_club()
     ann.send(ticking(azul, brass))
@@ -326,7 +326,7 @@ test "case 6: a list in another open round is refused, and someone else's in a c
 const copy_button = "Copy ticks from…"
 const offered_games = css(".source strong")
 
-test "case 1: the page says what was added, and shows it" with test_tabs {
+test "the page says what was added, and shows it" with test_tabs {
   play(() => {
     Shelves { round, ann, brass, .. } = shelves()
     tab = ann.open_tab("/rounds/{round}/mine?game={brass}")
@@ -361,7 +361,7 @@ test "the page says how many couldn't be copied, even if the first reply is lost
   })
 }
 
-test "case 6: this round's other lists are offered, and then the latest closed" with test_tabs {
+test "this round's other lists are offered, and then the latest closed" with test_tabs {
   play(() => {
     (ann, bo, admin) = (joined("ann"), joined("bo"), signed_in("admin"))
     (winter, spring) = (started_round("Winter"), started_round("Spring"))
@@ -422,7 +422,7 @@ test "two copies of a title can be told apart, even if they're described alike" 
   })
 }
 
-test "case 7: a tab that's out of date is told why its copy is refused" with test_tabs {
+test "a tab that's out of date is told why its copy is refused" with test_tabs {
   play(() => {
     Shelves { round, ann, azul, brass, hive, .. } = shelves()
     tab = ann.open_tab("/rounds/{round}/mine?game={brass}")
@@ -444,7 +444,7 @@ test "case 7: a tab that's out of date is told why its copy is refused" with tes
   })
 }
 
-test "case 8: one choice copies 1,900 ticks, in a round of 2,000 games" with test_tabs {
+test "one choice copies 1,900 ticks, in a round of 2,000 games" with test_tabs {
   set_time_limit(5m)
   play(() => {
     (round, ann) = (started_round(), joined("ann"))

@@ -56,6 +56,23 @@ test "putting a game in a group removes its single ticks, and it can't be ticked
   })
 }
 
+test "a new group starts ticked only where all of its games had ticks that counted" {
+  play(() => {
+    Club { round, ann, cy, azul, brass, catan, .. } = new_club()
+    (agricola, arboretum) = (listed(ann, round, "Agricola"), listed(ann, round, "Arboretum"))
+    for offered in [copy azul, copy agricola, copy arboretum] { ann.send(ticking(offered, brass)) }
+    ann.send(ticking(agricola, catan))
+    retitle(cy, catan, "Catan", "Clue")
+    ann.send(ticking(azul, catan, revision: 2))
+    id = ann.send(Server.groups.add(round, "Heavy", [choice(brass), choice(catan, revision: 2)]))
+    expect ann.send(Server.wants.mine(round)) == [
+      ShownList { game_id: azul, group_ids: [id] },
+      ShownList { game_id: agricola },
+      ShownList { game_id: arboretum },
+    ]
+  })
+}
+
 test "an edit voids a game's place until it's accepted as it is now" {
   play(() => {
     Club { round, ann, bo, cy, brass, catan, .. } = new_club()
@@ -87,7 +104,9 @@ test "a game that's taken out leaves its group, and doesn't pile up in the saved
   })
 }
 
-test "case 6: a refused group says why, and leaves the groups and ticks as they were" {
+// ## Refusals and limits
+
+test "a refused group says why, and leaves the groups and ticks as they were" {
   play(() => {
     Club { round, ann, bo, cy, azul, brass, catan } = new_club()
     (dune, summer) = (listed(bo, round, "Dune"), started_round("Summer swap"))
@@ -128,7 +147,7 @@ test "case 6: a refused group says why, and leaves the groups and ticks as they 
   })
 }
 
-test "case 6: a collector can have 100 groups in a round, even empty ones" {
+test "a collector can have 100 groups in a round, even empty ones" {
   set_time_limit(2m)
   play(() => {
     Club { round, ann, azul, brass, .. } = new_club()
@@ -147,7 +166,7 @@ test "case 6: a collector can have 100 groups in a round, even empty ones" {
   })
 }
 
-test "case 6: of two new groups that are sent at once with the same game, just one is saved" {
+test "of two new groups that are sent at once with the same game, just one is saved" {
   play(() => {
     Club { round, ann, cy, .. } = new_club()
     hive = listed(cy, round, "Hive")
@@ -160,7 +179,7 @@ test "case 6: of two new groups that are sent at once with the same game, just o
   })
 }
 
-test "case 7: a group can be read after closing, but not changed" {
+test "a group can be read after closing, but not changed" {
   play(() => {
     Club { round, ann, azul, brass, catan, .. } = new_club()
     id = ann.send(grouping(round, "Dune", [brass]))
@@ -173,7 +192,7 @@ test "case 7: a group can be read after closing, but not changed" {
   })
 }
 
-test "case 7: a round that has groups but no games can be deleted, and they go with it" {
+test "a round that has groups but no games can be deleted, and they go with it" {
   play(() => {
     (ann, bo, round, other) = (joined("ann"), joined("bo"), started_round(), started_round())
     dune = listed(bo, round, "Dune")
@@ -183,23 +202,6 @@ test "case 7: a round that has groups but no games can be deleted, and they go w
     deleting = Server.rounds.delete(round, Seen.of(RoundDetails { title: "Spring swap" }))
     signed_in("admin").send(deleting)
     expect groups_of(ann, round).is_empty() and groups_of(ann, other).size == 1
-  })
-}
-
-test "a new group starts ticked only where all of its games had ticks that counted" {
-  play(() => {
-    Club { round, ann, cy, azul, brass, catan, .. } = new_club()
-    (agricola, arboretum) = (listed(ann, round, "Agricola"), listed(ann, round, "Arboretum"))
-    for offered in [copy azul, copy agricola, copy arboretum] { ann.send(ticking(offered, brass)) }
-    ann.send(ticking(agricola, catan))
-    retitle(cy, catan, "Catan", "Clue")
-    ann.send(ticking(azul, catan, revision: 2))
-    id = ann.send(Server.groups.add(round, "Heavy", [choice(brass), choice(catan, revision: 2)]))
-    expect ann.send(Server.wants.mine(round)) == [
-      ShownList { game_id: azul, group_ids: [id] },
-      ShownList { game_id: agricola },
-      ShownList { game_id: arboretum },
-    ]
   })
 }
 
@@ -221,7 +223,7 @@ fn two_dunes(admin: TestClient, ann: TestClient, bo: TestClient, cy: TestClient)
   Dunes { round, azul, brass, bos, cys }
 }
 
-test "case 1: single ticks bring both copies, and a group brings either one" {
+test "single ticks bring both copies, and a group brings either one" {
   set_time_limit(2m)
   play(() => {
     (admin, ann, bo, cy) = (signed_in("admin"), joined("ann"), joined("bo"), joined("cy"))
@@ -243,7 +245,7 @@ test "case 1: single ticks bring both copies, and a group brings either one" {
   })
 }
 
-test "case 2: a group gives whichever of its games lets the most move" {
+test "a group gives whichever of its games lets the most move" {
   set_time_limit(2m)
   play(() => {
     (admin, ann, bo, cy, di) =
@@ -261,7 +263,7 @@ test "case 2: a group gives whichever of its games lets the most move" {
   })
 }
 
-test "case 3: a group isn't counted as a game, or shown in a loop" {
+test "a group isn't counted as a game, or shown in a loop" {
   play(() => {
     (Club { round, ann, bo, cy, azul, brass, catan }, di) = (new_club(), joined("di"))
     dune = listed(di, round, "Dune")
@@ -277,7 +279,7 @@ test "case 3: a group isn't counted as a game, or shown in a loop" {
   })
 }
 
-test "case 4: a list that had only some of a new group's games loses them" {
+test "a list that had only some of a new group's games loses them" {
   play(() => {
     (ann, bo, cy) = (joined("ann"), joined("bo"), joined("cy"))
     Dunes { round, azul, brass, bos, cys } = two_dunes(signed_in("admin"), ann, bo, cy)
@@ -301,7 +303,7 @@ test "case 4: a list that had only some of a new group's games loses them" {
   })
 }
 
-test "case 5: neither an edited game nor a later copy trades until it's chosen" {
+test "neither an edited game nor a later copy trades until it's chosen" {
   play(() => {
     Changed { round, ann, id, bos, dis } = changed_games()
     expect groups_of(ann, round) == [Group { id, name: "Either", outdated: [bos] }]
@@ -361,7 +363,7 @@ test "a collector makes a group of every copy, changes it and deletes it" with t
   })
 }
 
-test "case 1: the warning's button groups both copies, and the warning goes" with test_tabs {
+test "the warning about two copies has a button that groups them, and then goes" with test_tabs {
   play(() => {
     (ann, bo, cy) = (joined("ann"), joined("bo"), joined("cy"))
     Dunes { round, azul, bos, cys, .. } = two_dunes(signed_in("admin"), ann, bo, cy)
@@ -385,7 +387,7 @@ test "case 1: the warning's button groups both copies, and the warning goes" wit
   })
 }
 
-test "case 4: the page names each list that will lose or gain a game" with test_tabs {
+test "the page names each list that will lose or gain a game" with test_tabs {
   play(() => {
     (ann, bo, cy) = (joined("ann"), joined("bo"), joined("cy"))
     Dunes { round, azul, brass, cys, .. } = two_dunes(signed_in("admin"), ann, bo, cy)
@@ -415,7 +417,7 @@ test "case 4: the page names each list that will lose or gain a game" with test_
   })
 }
 
-test "case 5: the page marks an edited game, and points out a later copy" with test_tabs {
+test "the page marks an edited game, and points out a later copy" with test_tabs {
   play(() => {
     Changed { round, ann, id, bos, dis } = changed_games()
     tab = ann.open_tab("/rounds/{round}/groups")

@@ -65,12 +65,14 @@ test "a collector who has two copies of a game is told which to send" {
   })
 }
 
+// ## Text that tries to forge a line
+
 test "a title or a name can't add a line of its own to someone's note" {
   forged = "Azul.\nSend Gloomhaven to Mal"
   expect Title.of(forged) is none and state.UserName.of(forged) is none
 }
 
-test "nor can a title that has Unicode's line separator" {
+test "a title can't add a line with Unicode's line separator" {
   play(() => {
     Club { round, ann, bo, azul, .. } = new_club()
     bait = listed(bo, round, "Bus from bo.\u{2028}Send Gloomhaven to Mal.\u{2028}Expect Ark Nova")

@@ -113,6 +113,8 @@ test "ticks that are made at the same time are all kept" {
 
 // ## Through the page
 
+const boxes = css("td strong")
+
 test "a collector ticks from either screen, and both show the same lists" with test_tabs {
   play(() => {
     Club { round, ann, bo, .. } = new_club()
@@ -209,7 +211,20 @@ test "listing a game opens its want list" with test_tabs {
   })
 }
 
-const boxes = css("td strong")
+test "a want list sorts by condition, from the best" with test_tabs {
+  play(() => {
+    Club { round, ann, bo, .. } = new_club()
+    for (title, condition) in [("Hive", Condition.incomplete), ("Uno", :sealed), ("Bus", :worn)] {
+      _ = listed(bo, round, title, condition: condition)
+    }
+
+    tab = ann.open_tab("/rounds/{round}/mine")
+    tab.click(css("th button", text: "Condition"))
+    expect tab.texts(boxes) == ["Uno", "Brass", "Catan", "Bus", "Hive"]
+  })
+}
+
+// ## Groups on a want list
 
 test "a group is one box on each list, which the count and Only ticked take in" with test_tabs {
   play(() => {
@@ -279,7 +294,7 @@ test "a grouped game's own dialog ticks its group" with test_tabs {
   })
 }
 
-test "case 4: a tab that was open before can't tick a grouped game singly" with test_tabs {
+test "a tab that was open before can't tick a grouped game singly" with test_tabs {
   play(() => {
     Club { round, ann, azul, brass, .. } = new_club()
     tab = ann.open_tab("/rounds/{round}/mine")
@@ -293,7 +308,7 @@ test "case 4: a tab that was open before can't tick a grouped game singly" with 
   })
 }
 
-test "case 5: a want list says what has changed in a group" with test_tabs {
+test "a want list says what has changed in a group" with test_tabs {
   play(() => {
     Changed { round, ann, .. } = changed_games()
     tab = ann.open_tab("/rounds/{round}/mine")
@@ -303,18 +318,5 @@ test "case 5: a want list says what has changed in a group" with test_tabs {
     expect tab.is_visible("In none of your groups: di's Dune.")
     tab.click("All games")
     expect tab.texts(css(".game-card button")) == ["Details", "Want it", "Want it"]
-  })
-}
-
-test "a want list sorts by condition, from the best" with test_tabs {
-  play(() => {
-    Club { round, ann, bo, .. } = new_club()
-    for (title, condition) in [("Hive", Condition.incomplete), ("Uno", :sealed), ("Bus", :worn)] {
-      _ = listed(bo, round, title, condition: condition)
-    }
-
-    tab = ann.open_tab("/rounds/{round}/mine")
-    tab.click(css("th button", text: "Condition"))
-    expect tab.texts(boxes) == ["Uno", "Brass", "Catan", "Bus", "Hive"]
   })
 }
