@@ -42,6 +42,12 @@ def wait_for_log(pattern):
     raise TimeoutError(f"the server never logged {pattern}")
 
 
+def signed_in(user):
+    person = Person()
+    person.call("account/sign_in", email=f"{user}@example.com", password=PASSWORD)
+    return person
+
+
 def join(number):
     person = Person()
     account = {"name": f"c{number}", "email": f"c{number}@example.com", "password": PASSWORD}

@@ -8,13 +8,7 @@ have ticked each other's game.
 import pathlib
 import subprocess
 
-from built_server import PASSWORD, Person, serving
-
-
-def signed_in(user):
-    person = Person()
-    person.call("account/sign_in", email=f"{user}@example.com", password=PASSWORD)
-    return person
+from built_server import serving, signed_in
 
 
 def give_address(person, address):

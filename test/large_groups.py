@@ -5,10 +5,8 @@ Each collector's first 10 groups each hold one of the next collector's games, an
 different game of their own. The rest is random. So all of the games can move.
 """
 import random
-import time
-from concurrent.futures import ThreadPoolExecutor
 
-from built_server import PASSWORD, Person, join, serving
+from convention import Round, gathering, in_parallel
 
 COLLECTORS, GAMES_EACH, GROUPS_EACH, GROUP_SIZE, TICKS_EACH = 200, 10, 20, 5, 5
 GAMES = COLLECTORS * GAMES_EACH
@@ -50,32 +48,22 @@ def check_notes(notes):
     assert sorted(all_given) == sorted(all_received) == list(range(GAMES))
 
 
-def play(pool):
-    admin, details = Person(), {"title": "Convention"}
-    admin.call("account/sign_in", email="admin@example.com", password=PASSWORD)
-    round_id = admin.call("rounds/start", details=details)
-    people = list(pool.map(join, range(COLLECTORS)))
-
-    def list_game(game):
-        owner = people[game // GAMES_EACH]
-        return owner.call("games/add", round_id=round_id, details={"title": str(game)})
-
-    def make_groups(collector):
-        person = people[collector]
-        for number, (held, ticked_for) in enumerate(groups_of(collector)):
-            games = [{"game_id": ids[game], "seen_revision": 1} for game in held]
-            group = person.call("groups/add", round_id=round_id, name=f"Group {number}", games=games)
-            for game in ticked_for:
-                tick = {"offered_id": ids[game], "group_id": group}
-                person.call("wants/set_group", tick=tick, is_ticked=True)
-
-    ids = list(pool.map(list_game, range(GAMES)))
-    list(pool.map(make_groups, range(COLLECTORS)))
-    began = time.monotonic()
-    admin.call("closing/close", id=round_id, seen=details)
-    print(f"closed a round of {COLLECTORS * GROUPS_EACH} groups in {time.monotonic() - began:.2f} s")
-    check_notes([person.call("notes/mine", round_id=round_id) for person in people])
+def make_groups(round, collector):
+    person, ids = round.people[collector], round.game_ids
+    for number, (held, ticked_for) in enumerate(groups_of(collector)):
+        games = [{"game_id": ids[game], "seen_revision": 1} for game in held]
+        group = person.call("groups/add", round_id=round.id, name=f"Group {number}", games=games)
+        for game in ticked_for:
+            tick = {"offered_id": ids[game], "group_id": group}
+            person.call("wants/set_group", tick=tick, is_ticked=True)
 
 
-with serving("admin@example.com"), ThreadPoolExecutor(8) as pool:
-    play(pool)
+def play(admin, people):
+    round = Round(admin, people, [game // GAMES_EACH for game in range(GAMES)])
+    in_parallel(lambda collector: make_groups(round, collector), range(COLLECTORS))
+    round.close()
+    check_notes(round.notes())
+
+
+with gathering(COLLECTORS) as (admin, people):
+    play(admin, people)

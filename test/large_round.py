@@ -5,10 +5,8 @@ The first 1,800 games form one ring, hidden among random ticks, and nobody wants
 So exactly 1,800 can move.
 """
 import random
-import time
-from concurrent.futures import ThreadPoolExecutor
 
-from built_server import PASSWORD, Person, join, serving
+from convention import Round, gathering, in_parallel
 
 COLLECTORS, GAMES, WANTED_GAMES, RANDOM_TICKS = 100, 2000, 1800, 7
 
@@ -45,28 +43,18 @@ def check_loops(loops, sent):
     assert sorted(shown) == sorted(sent)
 
 
-def play(pool):
-    admin, details = Person(), {"title": "Convention"}
-    admin.call("account/sign_in", email="admin@example.com", password=PASSWORD)
-    round_id = admin.call("rounds/start", details=details)
-    people = list(pool.map(join, range(COLLECTORS)))
-
-    def list_game(game):
-        return people[owner(game)].call("games/add", round_id=round_id, details={"title": str(game)})
-
-    def tick_wants(game):
-        for other in want_list(game):
-            tick = {"offered_id": ids[game], "wanted_id": ids[other]}
-            people[owner(game)].call("wants/set", tick=tick, seen_revision=1, is_ticked=True)
-
-    ids = list(pool.map(list_game, range(GAMES)))
-    list(pool.map(tick_wants, range(GAMES)))
-    began = time.monotonic()
-    admin.call("closing/close", id=round_id, seen=details)
-    print(f"closed a round of {GAMES} games in {time.monotonic() - began:.2f} s")
-    sent = check_notes([person.call("notes/mine", round_id=round_id) for person in people])
-    check_loops(admin.call("trades/outcome", round_id=round_id)["loops"], sent)
+def tick_wants(round, game):
+    for other in want_list(game):
+        round.tick(game, other)
 
 
-with serving("admin@example.com"), ThreadPoolExecutor(8) as pool:
-    play(pool)
+def play(admin, people):
+    round = Round(admin, people, [owner(game) for game in range(GAMES)])
+    in_parallel(lambda game: tick_wants(round, game), range(GAMES))
+    round.close()
+    sent = check_notes(round.notes())
+    check_loops(round.loops(), sent)
+
+
+with gathering(COLLECTORS) as (admin, people):
+    play(admin, people)
