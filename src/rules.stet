@@ -1,10 +1,12 @@
-// What each rule in state.stet means. Each compares the State before a change with the one after
-// it.
+// What each rule in state.stet means, under the same subjects. Each compares the State before a
+// change with the one after it.
 import server/private_rows { Private }
 import ./fairness { place_of }
 import ./leftovers { ids_on_offer }
 import ./sameness { key_of }
 import ./state { Game, Groups, State }
+
+// ## People
 
 // Namesakes that an earlier release saved may keep their name.
 pub fn new_names_are_free(before: State, after: State) -> Bool {
@@ -22,6 +24,8 @@ pub fn only_own_address(before: State, after: State, user_id: Str) -> Bool {
     })
 }
 
+// ## Rounds
+
 pub fn closed_rounds_stay_closed(before: State, after: State) -> Bool {
   after.rounds.all_changes(before.rounds, (_, old_row, new_row) => {
     old_row?.closed_at is none or new_row?.closed_at == old_row?.closed_at
@@ -33,6 +37,8 @@ pub fn rounds_keep_their_games(before: State, after: State) -> Bool {
     new_row is not none or after.games.count_by(it => it.round, id) == 0
   })
 }
+
+// ## Games
 
 pub fn games_change_while_open(before: State, after: State) -> Bool {
   after.games.all_old_rows(before.games, game => after.is_open(game.round_id))
@@ -79,6 +85,8 @@ pub fn titles_enter_one_open_round(before: State, after: State) -> Bool {
   })
 }
 
+// ## Leftovers
+
 pub fn edits_offer_no_copy(before: State, after: State) -> Bool {
   after.games.all_changes(before.games, (_, old_row, new_row) => {
     if old_row is some(game) and new_row is not none {
@@ -88,6 +96,8 @@ pub fn edits_offer_no_copy(before: State, after: State) -> Bool {
     }
   })
 }
+
+// ## Want lists
 
 pub fn want_lists_change_while_open(before: State, after: State) -> Bool {
   after.secrets.stored_want_lists()
@@ -115,6 +125,8 @@ pub fn ticks_are_on_listed_games(before: State, after: State) -> Bool {
       list.ticks.all((id, _) => after.games.has(id))
     })
 }
+
+// ## Groups
 
 // Groups also go when their round is deleted.
 pub fn groups_change_while_open(before: State, after: State) -> Bool {
@@ -151,12 +163,24 @@ fn groups_in(row: Private<Groups>?, owner_id: Str) -> Groups {
   stored.read(private_rows.read_as(owner_id)) else Groups {}
 }
 
+// ## Trades
+
 pub fn trades_come_at_closing(before: State, after: State) -> Bool {
   after.trades.all_changes(before.trades, (game_id, _, _) => {
     game = after.games.get(game_id) else return false
     before.is_open(game.round_id) and not after.is_open(game.round_id)
   })
 }
+
+pub fn only_own_deliveries(before: State, after: State, user_id: Str) -> Bool {
+  after.deliveries.all_changes(before.deliveries, (game_id, _, _) => {
+    (old_row, new_row) = (before.delivery(game_id), after.delivery(game_id))
+    (new_row.is_sent == old_row.is_sent or before.sender_of(game_id) == user_id)
+      and (new_row.has_arrived == old_row.has_arrived or before.recipient_of(game_id) == user_id)
+  })
+}
+
+// ## Invariants, which hold of every saved trade
 
 pub fn trades_are_wanted(before: State, after: State) -> Bool {
   after.trades.all_changes(before.trades, (game_id, _, new_row) => {
@@ -208,12 +232,4 @@ fn groups_for(db: State, game: Game) -> Groups {
 // that's given up is received.
 pub fn loops_are_closed(before: State, after: State) -> Bool {
   after.trades.all_new_values(before.trades, trade => trade.received_id, id => after.trades.has(id))
-}
-
-pub fn only_own_deliveries(before: State, after: State, user_id: Str) -> Bool {
-  after.deliveries.all_changes(before.deliveries, (game_id, _, _) => {
-    (old_row, new_row) = (before.delivery(game_id), after.delivery(game_id))
-    (new_row.is_sent == old_row.is_sent or before.sender_of(game_id) == user_id)
-      and (new_row.has_arrived == old_row.has_arrived or before.recipient_of(game_id) == user_id)
-  })
 }

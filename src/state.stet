@@ -242,132 +242,27 @@ pub State is saved_state.Stored {
   staff_role = Role.organizer.rank()  // The lowest rank for an export that takes `Staff`.
 
   // This runs after every change, whichever mutation, job or sign-up made it. If a rule is broken,
-  // nothing is saved. Each `proved require` also has the prover show that no change breaks it.
+  // nothing is saved. Each subject's rules are named below, and rules.stet says what they mean.
   fn rules(before: State, after: State, edit tx: saved_state.Tx) {
+    // A new table won't compile until it's listed here, as a reminder to give it rules.
     State {
-      names,
+      names: _,
       secrets: _,
-      rounds,
+      rounds: _,
       games: _,
       last_game_id: _,
-      used_copies,
-      trades,
+      used_copies: _,
+      trades: _,
       deliveries: _,
     } = after
 
-    is_organizer = tx.role >= Role.organizer.rank()
-
-    only_own_name = names.all_changes(before.names, (user_id, _, _) => user_id == tx.user_id)
-    tx.guard_rule("only an organizer can set someone else's name", only_own_name or is_organizer)
-
-    kept_names = tx.keeps_rule(
-      "nobody takes a name that someone else has",
-      rules.new_names_are_free(before, after),
-    )
-    proved require kept_names
-
-    kept_addresses = tx.keeps_rule(
-      "nobody can redirect someone else's games",
-      rules.only_own_address(before, after, tx.user_id),
-    )
-    proved require kept_addresses
-
-    same_rounds = rounds.all_changes(before.rounds, (_, _, _) => false)
-    kept_organizing =
-      tx.keeps_rule("only an organizer can run a round", same_rounds or is_organizer)
-    proved require kept_organizing
-
-    kept_closed =
-      tx.keeps_rule("a closed round stays closed", rules.closed_rounds_stay_closed(before, after))
-    proved require kept_closed
-
-    kept_rounds = tx.keeps_rule(
-      "a round that has games isn't deleted",
-      rules.rounds_keep_their_games(before, after),
-    )
-    proved require kept_rounds
-
-    kept_games = tx.keeps_rule(
-      "games only change in an open round",
-      rules.games_change_while_open(before, after),
-    )
-    proved require kept_games
-
-    kept_owners = tx.keeps_rule(
-      "only its owner can list or edit a game",
-      rules.only_own_games(before, after, tx.user_id, is_organizer),
-    )
-    proved require kept_owners
-
-    kept_ids = tx.keeps_rule("a game's id is never used again", rules.ids_only_rise(before, after))
-    proved require kept_ids
-
-    kept_revisions =
-      tx.keeps_rule("an edited game gets a new revision", rules.edits_are_revisions(before, after))
-    proved require kept_revisions
-
-    kept_titles = tx.keeps_rule(
-      "a collector's title doesn't enter a second open round",
-      rules.titles_enter_one_open_round(before, after),
-    )
-    proved require kept_titles
-
-    tx.guard_rule("an edit puts no copy back on offer", rules.edits_offer_no_copy(before, after))
-    tx.guard_rule(
-      "a copy stays used up until its listing is taken out",
-      used_copies.all_old_rows(before.used_copies, listing_id => not after.games.has(listing_id)),
-    )
-
-    kept_lists = tx.keeps_rule(
-      "want lists only change in an open round",
-      rules.want_lists_change_while_open(before, after),
-    )
-    proved require kept_lists
-
-    kept_own_lists = tx.keeps_rule(
-      "only its owner can change a want list",
-      rules.only_own_want_lists(before, after, tx.user_id),
-    )
-    proved require kept_own_lists
-
-    kept_ticks = tx.keeps_rule(
-      "a want list is only saved with games that are still listed",
-      rules.ticks_are_on_listed_games(before, after),
-    )
-    proved require kept_ticks
-
-    kept_groups = tx.keeps_rule(
-      "groups only change in an open round",
-      rules.groups_change_while_open(before, after),
-    )
-    proved require kept_groups
-
-    kept_own_groups = tx.keeps_rule(
-      "only its owner can change a group",
-      rules.only_own_groups(before, after, tx.user_id),
-    )
-    proved require kept_own_groups
-
-    kept_places = tx.keeps_rule(
-      "a group only takes someone else's game from its round, as it is now",
-      rules.groups_take_current_games(before, after),
-    )
-    proved require kept_places
-
-    kept_trades = tx.keeps_rule("a trade is final", trades.all_old_rows(before.trades, _ => false))
-    proved require kept_trades
-
-    kept_timing = tx.keeps_rule(
-      "trades are only made as their round closes",
-      rules.trades_come_at_closing(before, after),
-    )
-    proved require kept_timing
-
-    kept_deliveries = tx.keeps_rule(
-      "a delivery is marked by its own sender and recipient",
-      rules.only_own_deliveries(before, after, tx.user_id),
-    )
-    proved require kept_deliveries
+    check_people(before, after, edit tx)
+    check_rounds(before, after, edit tx)
+    check_games(before, after, edit tx)
+    check_leftovers(before, after, edit tx)
+    check_want_lists(before, after, edit tx)
+    check_groups(before, after, edit tx)
+    check_trades(before, after, edit tx)
 
     // These are only proved, since they're about all of the trades, and all that could have been
     // made. Only the tests that break a rule on purpose skip them.
@@ -397,4 +292,146 @@ pub State is saved_state.Stored {
     )
     proved require kept_senders
   }
+}
+
+// ## The rules, by subject
+
+// `keeps_rule` and `guard_rule` both check a rule as each change is saved. The `proved require`
+// after a `keeps_rule` also has the prover show that no change breaks it.
+
+fn is_organizer(tx: saved_state.Tx) -> Bool { tx.role >= Role.organizer.rank() }
+
+fn check_people(before: State, after: State, edit tx: saved_state.Tx) {
+  kept_own_name = tx.keeps_rule(
+    "only an organizer can set someone else's name",
+    after.names.all_changes(before.names, (id, _, _) => id == tx.user_id) or is_organizer(tx),
+  )
+  proved require kept_own_name
+
+  kept_names = tx.keeps_rule(
+    "nobody takes a name that someone else has",
+    rules.new_names_are_free(before, after),
+  )
+  proved require kept_names
+
+  kept_addresses = tx.keeps_rule(
+    "nobody can redirect someone else's games",
+    rules.only_own_address(before, after, tx.user_id),
+  )
+  proved require kept_addresses
+}
+
+fn check_rounds(before: State, after: State, edit tx: saved_state.Tx) {
+  same_rounds = after.rounds.all_changes(before.rounds, (_, _, _) => false)
+  kept_organizing =
+    tx.keeps_rule("only an organizer can run a round", same_rounds or is_organizer(tx))
+  proved require kept_organizing
+
+  kept_closed =
+    tx.keeps_rule("a closed round stays closed", rules.closed_rounds_stay_closed(before, after))
+  proved require kept_closed
+
+  kept_rounds = tx.keeps_rule(
+    "a round that has games isn't deleted",
+    rules.rounds_keep_their_games(before, after),
+  )
+  proved require kept_rounds
+}
+
+fn check_games(before: State, after: State, edit tx: saved_state.Tx) {
+  kept_games = tx.keeps_rule(
+    "games only change in an open round",
+    rules.games_change_while_open(before, after),
+  )
+  proved require kept_games
+
+  kept_owners = tx.keeps_rule(
+    "only its owner can list or edit a game",
+    rules.only_own_games(before, after, tx.user_id, is_organizer(tx)),
+  )
+  proved require kept_owners
+
+  kept_ids = tx.keeps_rule("a game's id is never used again", rules.ids_only_rise(before, after))
+  proved require kept_ids
+
+  kept_revisions =
+    tx.keeps_rule("an edited game gets a new revision", rules.edits_are_revisions(before, after))
+  proved require kept_revisions
+
+  kept_titles = tx.keeps_rule(
+    "a collector's title doesn't enter a second open round",
+    rules.titles_enter_one_open_round(before, after),
+  )
+  proved require kept_titles
+}
+
+// These two are only guarded. Both depend on which leftovers `leftovers.matched_uses` gives to
+// which listings, and no claim says that. leftovers.tests compares it with two models instead.
+fn check_leftovers(before: State, after: State, edit tx: saved_state.Tx) {
+  tx.guard_rule("an edit puts no copy back on offer", rules.edits_offer_no_copy(before, after))
+  tx.guard_rule(
+    "a copy stays used up until its listing is taken out",
+    after.used_copies.all_old_rows(
+      before.used_copies,
+      listing_id => not after.games.has(listing_id),
+    ),
+  )
+}
+
+fn check_want_lists(before: State, after: State, edit tx: saved_state.Tx) {
+  kept_lists = tx.keeps_rule(
+    "want lists only change in an open round",
+    rules.want_lists_change_while_open(before, after),
+  )
+  proved require kept_lists
+
+  kept_own_lists = tx.keeps_rule(
+    "only its owner can change a want list",
+    rules.only_own_want_lists(before, after, tx.user_id),
+  )
+  proved require kept_own_lists
+
+  kept_ticks = tx.keeps_rule(
+    "a want list is only saved with games that are still listed",
+    rules.ticks_are_on_listed_games(before, after),
+  )
+  proved require kept_ticks
+}
+
+fn check_groups(before: State, after: State, edit tx: saved_state.Tx) {
+  kept_groups = tx.keeps_rule(
+    "groups only change in an open round",
+    rules.groups_change_while_open(before, after),
+  )
+  proved require kept_groups
+
+  kept_own_groups = tx.keeps_rule(
+    "only its owner can change a group",
+    rules.only_own_groups(before, after, tx.user_id),
+  )
+  proved require kept_own_groups
+
+  kept_places = tx.keeps_rule(
+    "a group only takes someone else's game from its round, as it is now",
+    rules.groups_take_current_games(before, after),
+  )
+  proved require kept_places
+}
+
+fn check_trades(before: State, after: State, edit tx: saved_state.Tx) {
+  kept_trades =
+    tx.keeps_rule("a trade is final", after.trades.all_old_rows(before.trades, _ => false))
+  proved require kept_trades
+
+  kept_timing = tx.keeps_rule(
+    "trades are only made as their round closes",
+    rules.trades_come_at_closing(before, after),
+  )
+  proved require kept_timing
+
+  kept_deliveries = tx.keeps_rule(
+    "a delivery is marked by its own sender and recipient",
+    rules.only_own_deliveries(before, after, tx.user_id),
+  )
+  proved require kept_deliveries
 }
