@@ -1,7 +1,8 @@
 // Proves that the exports which read want lists, groups or addresses give away nobody else's. Each
-// proof makes one call in two worlds, which may differ in any secrets that the user isn't meant to
-// see. Nothing calls this code. main.stet keeps every other export from those tables, apart from
-// closing.close, whose trades are meant to depend on the lists.
+// export has one proof, which makes its call in two worlds that `look_alike` to the user, and
+// claims that the replies are the same. A mutation's proof also claims that it `leaves_no_trace`
+// for anyone else. Nothing calls this code. main.stet keeps every other export from those tables,
+// apart from closing.close, whose trades are meant to depend on the lists.
 import calls { Edit, Seen }
 import server/backend { User }
 import ../share/details { GroupName }
@@ -13,6 +14,8 @@ import ./profile { Profile }
 import ./state { State }
 import ./trades { Parcel }
 import ./wants { GroupTick, Tick }
+
+// ## What the proofs mean
 
 // A user may see their own lists and groups, their own address, and that of anyone they have to
 // send a game.
@@ -44,12 +47,33 @@ spec fn owes_a_game(db: State, user_id: Str, recipient_id: Str) -> Bool {
   }
 }
 
+// The secret that a user changes: a game's want list, their groups in a round, or their address.
+type Secret = want_list(Text) | groups(Text) | address
+
+// Whether a change has left all that anyone else may see as it was, unless they may see that
+// secret. So it can't be told from another table either, such as by a count of how wanted a game
+// is.
+spec fn leaves_no_trace(before: State, after: State, user_id: Str, secret: Secret) -> Bool {
+  every onlooker_id: Text {
+    is_in_on_it = match secret {
+      :want_list(game_id) => before.secrets.stored_want_lists().row(game_id)?.owner == onlooker_id
+      :groups(round_id) =>
+        before.secrets.stored_groups().row((round_id, user_id))?.owner == onlooker_id
+      :address => owes_a_game(before, onlooker_id, user_id)
+    }
+
+    onlooker_id == user_id or is_in_on_it or look_alike(before, after, onlooker_id)
+  }
+}
+
 // A refusal could give a secret away too.
 type Outcome<T, E> = replied(T) | refused(E)
 
 fn outcome<T, E>(call: fn() -> T fails E) -> Outcome<T, E> {
   :replied(call() catch refusal { return :refused(refusal) })
 }
+
+// ## Want lists
 
 pub fn reading_want_lists(user: User, db: State, other: State, round_id: Text) -> ProofOnly<Bool>
     fails nothing {
@@ -71,20 +95,11 @@ pub fn ticking_a_box(
 ) -> ProofOnly<Bool> fails nothing {
   proved require look_alike(db, other, user.id)
   claim result
+  claim leaves_no_trace(old db, db, user.id, :want_list(tick.offered_id))
 
   first = outcome(() => wants.set(user, edit db, tick, revision, is_ticked))
   second = outcome(() => wants.set(user, edit other, tick, revision, is_ticked))
   proof_only(identical(first, second) and look_alike(db, other, user.id))
-}
-
-pub fn reading_groups(user: User, db: State, other: State, round_id: Text) -> ProofOnly<Bool>
-    fails nothing {
-  proved require look_alike(db, other, user.id)
-  claim result
-
-  first = outcome(() => groups.mine(user, db, round_id))
-  second = outcome(() => groups.mine(user, other, round_id))
-  proof_only(identical(first, second))
 }
 
 pub fn ticking_a_group(
@@ -96,11 +111,14 @@ pub fn ticking_a_group(
 ) -> ProofOnly<Bool> fails nothing {
   proved require look_alike(db, other, user.id)
   claim result
+  claim leaves_no_trace(old db, db, user.id, :want_list(tick.offered_id))
 
   first = outcome(() => wants.set_group(user, edit db, tick, is_ticked))
   second = outcome(() => wants.set_group(user, edit other, tick, is_ticked))
   proof_only(identical(first, second) and look_alike(db, other, user.id))
 }
+
+// ## Copying
 
 pub fn reading_lists_to_copy(user: User, db: State, other: State, round_id: Text) -> ProofOnly<Bool>
     fails nothing {
@@ -121,18 +139,23 @@ pub fn copying_a_list(
 ) -> ProofOnly<Bool> fails nothing {
   proved require look_alike(db, other, user.id)
   claim result
+  claim leaves_no_trace(old db, db, user.id, :want_list(to_id))
 
   first = outcome(() => copying.copy_ticks(user, edit db, from_id, to_id))
   second = outcome(() => copying.copy_ticks(user, edit other, from_id, to_id))
   proof_only(identical(first, second) and look_alike(db, other, user.id))
 }
 
-// Whether a change to the user's groups has left all that anyone else may see as it was.
-spec fn leaves_no_trace(before: State, after: State, user_id: Str, round_id: Str) -> Bool {
-  owner = before.secrets.stored_groups().row((round_id, user_id))?.owner
-  every onlooker_id: Text {
-    onlooker_id == user_id or owner == onlooker_id or look_alike(before, after, onlooker_id)
-  }
+// ## Groups
+
+pub fn reading_groups(user: User, db: State, other: State, round_id: Text) -> ProofOnly<Bool>
+    fails nothing {
+  proved require look_alike(db, other, user.id)
+  claim result
+
+  first = outcome(() => groups.mine(user, db, round_id))
+  second = outcome(() => groups.mine(user, other, round_id))
+  proof_only(identical(first, second))
 }
 
 pub fn adding_a_group(
@@ -145,7 +168,7 @@ pub fn adding_a_group(
 ) -> ProofOnly<Bool> fails nothing {
   proved require look_alike(db, other, user.id)
   claim result
-  claim leaves_no_trace(old db, db, user.id, round_id)
+  claim leaves_no_trace(old db, db, user.id, :groups(round_id))
 
   first = outcome(() => groups.add(user, edit db, round_id, name, games))
   second = outcome(() => groups.add(user, edit other, round_id, name, games))
@@ -162,7 +185,7 @@ pub fn renaming_a_group(
 ) -> ProofOnly<Bool> fails nothing {
   proved require look_alike(db, other, user.id)
   claim result
-  claim leaves_no_trace(old db, db, user.id, round_id)
+  claim leaves_no_trace(old db, db, user.id, :groups(round_id))
 
   first = outcome(() => groups.rename(user, edit db, round_id, id, change))
   second = outcome(() => groups.rename(user, edit other, round_id, id, change))
@@ -179,7 +202,7 @@ pub fn deleting_a_group(
 ) -> ProofOnly<Bool> fails nothing {
   proved require look_alike(db, other, user.id)
   claim result
-  claim leaves_no_trace(old db, db, user.id, round_id)
+  claim leaves_no_trace(old db, db, user.id, :groups(round_id))
 
   first = outcome(() => groups.delete(user, edit db, round_id, id, seen))
   second = outcome(() => groups.delete(user, edit other, round_id, id, seen))
@@ -196,7 +219,7 @@ pub fn putting_games_in(
 ) -> ProofOnly<Bool> fails nothing {
   proved require look_alike(db, other, user.id)
   claim result
-  claim leaves_no_trace(old db, db, user.id, round_id)
+  claim leaves_no_trace(old db, db, user.id, :groups(round_id))
 
   first = outcome(() => groups.put_in(user, edit db, round_id, id, games))
   second = outcome(() => groups.put_in(user, edit other, round_id, id, games))
@@ -213,7 +236,7 @@ pub fn accepting_an_edit(
 ) -> ProofOnly<Bool> fails nothing {
   proved require look_alike(db, other, user.id)
   claim result
-  claim leaves_no_trace(old db, db, user.id, round_id)
+  claim leaves_no_trace(old db, db, user.id, :groups(round_id))
 
   first = outcome(() => groups.accept(user, edit db, round_id, id, game))
   second = outcome(() => groups.accept(user, edit other, round_id, id, game))
@@ -230,11 +253,42 @@ pub fn taking_a_game_out(
 ) -> ProofOnly<Bool> fails nothing {
   proved require look_alike(db, other, user.id)
   claim result
-  claim leaves_no_trace(old db, db, user.id, round_id)
+  claim leaves_no_trace(old db, db, user.id, :groups(round_id))
 
   first = outcome(() => groups.take_out(user, edit db, round_id, id, game_id))
   second = outcome(() => groups.take_out(user, edit other, round_id, id, game_id))
   proof_only(identical(first, second) and look_alike(db, other, user.id))
+}
+
+// ## Addresses
+
+pub fn reading_a_profile(user: User, db: State, other: State) -> ProofOnly<Bool> fails nothing {
+  proved require look_alike(db, other, user.id)
+  claim result
+
+  first = outcome(() => profile.mine(user, db))
+  second = outcome(() => profile.mine(user, other))
+  proof_only(identical(first, second))
+}
+
+// A name isn't a secret, so all that an onlooker can tell from this is the name that was typed.
+pub fn editing_a_profile(
+  user: User,
+  edit db: State,
+  edit other: State,
+  change: Edit<Profile>,
+) -> ProofOnly<Bool> fails nothing {
+  proved require look_alike(db, other, user.id)
+  claim result
+
+  var renamed = copy db
+  typed = outcome(() => change.over(profile.mine(user, db)))
+  first = outcome(() => profile.update(user, edit db, change))
+  second = outcome(() => profile.update(user, edit other, change))
+
+  // allow(lost-edit): this copy is only for comparing.
+  if first is :replied(_) and typed is :replied(saved) { renamed.names.put(user.id, saved.name) }
+  proof_only(identical(first, second) and leaves_no_trace(renamed, db, user.id, :address))
 }
 
 pub fn reading_a_note(user: User, db: State, other: State, round_id: Text) -> ProofOnly<Bool>
@@ -261,95 +315,6 @@ pub fn reading_a_note(user: User, db: State, other: State, round_id: Text) -> Pr
   }
 
   proof_only(identical(first, second))
-}
-
-pub fn reading_a_profile(user: User, db: State, other: State) -> ProofOnly<Bool> fails nothing {
-  proved require look_alike(db, other, user.id)
-  claim result
-
-  first = outcome(() => profile.mine(user, db))
-  second = outcome(() => profile.mine(user, other))
-  proof_only(identical(first, second))
-}
-
-pub fn editing_a_profile(
-  user: User,
-  edit db: State,
-  edit other: State,
-  change: Edit<Profile>,
-) -> ProofOnly<Bool> fails nothing {
-  proved require look_alike(db, other, user.id)
-  claim result
-
-  first = outcome(() => profile.update(user, edit db, change))
-  second = outcome(() => profile.update(user, edit other, change))
-  proof_only(identical(first, second))
-}
-
-// Nor does a tick leave a trace in another table, such as a count of how wanted a game is.
-pub fn watching_a_tick(
-  user: User,
-  edit db: State,
-  onlooker_id: Str,
-  tick: Tick,
-  revision: Int,
-  is_ticked: Bool,
-) -> ProofOnly<Bool> fails nothing {
-  proved require onlooker_id != user.id
-    and db.secrets.stored_want_lists().row(tick.offered_id)?.owner != onlooker_id
-  claim result
-
-  _ = outcome(() => wants.set(user, edit db, tick, revision, is_ticked))
-  proof_only(look_alike(old db, db, onlooker_id))
-}
-
-pub fn watching_a_group_tick(
-  user: User,
-  edit db: State,
-  onlooker_id: Str,
-  tick: GroupTick,
-  is_ticked: Bool,
-) -> ProofOnly<Bool> fails nothing {
-  proved require onlooker_id != user.id
-    and db.secrets.stored_want_lists().row(tick.offered_id)?.owner != onlooker_id
-  claim result
-
-  _ = outcome(() => wants.set_group(user, edit db, tick, is_ticked))
-  proof_only(look_alike(old db, db, onlooker_id))
-}
-
-pub fn watching_a_copy(
-  user: User,
-  edit db: State,
-  onlooker_id: Str,
-  from_id: Text,
-  to_id: Text,
-) -> ProofOnly<Bool> fails nothing {
-  proved require onlooker_id != user.id
-    and db.secrets.stored_want_lists().row(to_id)?.owner != onlooker_id
-  claim result
-
-  _ = outcome(() => copying.copy_ticks(user, edit db, from_id, to_id))
-  proof_only(look_alike(old db, db, onlooker_id))
-}
-
-// All that an onlooker can tell from an edit to a profile is the name that was typed.
-pub fn watching_a_profile(
-  user: User,
-  edit db: State,
-  onlooker_id: Str,
-  change: Edit<Profile>,
-) -> ProofOnly<Bool> fails nothing {
-  proved require onlooker_id != user.id and not owes_a_game(db, onlooker_id, user.id)
-  claim result
-
-  typed = change.over(profile.mine(user, db)) catch _ { return proof_only(true) }
-  var renamed = copy db
-
-  // allow(lost-edit): this copy is only for comparing.
-  renamed.names.put(user.id, typed.name)
-  is_saved = outcome(() => profile.update(user, edit db, change)) is :replied(_)
-  proof_only(look_alike(if is_saved { renamed } else { old db }, db, onlooker_id))
 }
 
 proof fn parcels_agree(db: State, other: State, user_id: Str, first: Parcel, second: Parcel) {
