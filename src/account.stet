@@ -2,7 +2,6 @@
 import calls
 import error
 import server/backend { Password, Session, User }
-import ../share/joining { anyone_may_join }
 import ./account_mail
 import ./roles { Role }
 import ./sameness { key_of }
@@ -47,7 +46,6 @@ export mutation join(
 ) by anyone {
   safe to repeat
 
-  if not anyone_may_join { fail calls.forbidden("You need an invitation to join.") }
   account_mail.check_can_send()
   if code is none { check_not_taken(database.state(), name) }  // This saves waiting for a mail.
   backend.sign_up_with_code(edit session, email, password, code, database, (draft, user) => {

@@ -9,7 +9,6 @@ import server/scenarios {
   Checkpoint, Reply, TestClient, anonymous, as_user, becomes_true, checkpoint, last_as_reply,
 }
 import ../share/details { Condition, GameDetails, RoundDetails }
-import ../share/joining { anyone_may_join }
 import ./account
 import ./closing
 import ./copying { Tally }
@@ -32,7 +31,6 @@ pub fn refusal<T>(call: fn() -> T fails calls.CallError) -> Text {
 // ## People
 
 pub fn joined(name: Str) -> TestClient {
-  if not anyone_may_join { return invited(name).0 }
   since = checkpoint()
   _ = post_join(name, none)
   as_user(name).with_login(post_join(name, mailed_code(name, since)))
@@ -76,22 +74,6 @@ pub fn renaming(from: Str, to: Str) -> ExportCall<Profile> {
 }
 
 pub const name_is_taken = "Someone already has that name. Add an initial, or choose another."
-
-pub fn join_by_form(tab: BrowserTab, name: Str) {
-  if not anyone_may_join {
-    _ = invited(name)
-    return sign_in_by_form(tab, name, "a-password")
-  }
-
-  tab.click("Create an account")
-  tab.type("Email", "{name}@example.com")
-  tab.type("Name", name)
-  tab.type("Password", "a-password")
-  since = checkpoint()
-  tab.click("Join")
-  tab.type("Code", mailed_code(name, since))
-  tab.click("Join")
-}
 
 pub fn sign_in_by_form(tab: BrowserTab, name: Str, password: Str) {
   tab.type("Email", "{name}@example.com")
