@@ -4,7 +4,7 @@ import text_search
 import time
 import unicode
 
-// This only knows ASCII's line breaks. src/note_mail.stet keeps the others out of mailed notes.
+// This only knows ASCII's line breaks. src/mail_line.stet keeps the others out of mailed notes.
 pub fn is_one_line(text: Str) -> Bool {
   not text.is_blank() and text.bytes.all(byte => byte >= ' ')
 }

@@ -14,7 +14,7 @@ pub fn play_within(closing_limits: http.Options, scene: fn()) {
   }, settings: scene_settings(), scene)
 }
 
-// Put any settings that the server needs here, as in "LIMIT=5".
+// Every scene's server has an admin, and sends its mail to a simulated relay.
 fn scene_settings() -> List<Text> {
   [
     "ADMIN_EMAIL=admin@example.com",

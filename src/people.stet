@@ -93,7 +93,8 @@ export mutation set_role(staff: Staff, edit _db: State, edit tx: Tx, id: Text, r
   members.set_role(edit tx, id, role.rank(), members.as_staff(staff), database)
 }
 
-// For someone who has left. They're signed out and can't sign in, and their rows stay.
+// For someone who has left, or who isn't trusted. They're signed out and can't sign in. Their games
+// stay on show, but don't trade in a round that closes meanwhile.
 export mutation set_disabled(
   staff: Staff,
   edit _db: State,

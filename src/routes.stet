@@ -20,11 +20,10 @@ import ./state { database }
 import ./trades
 import ./wants
 
-// To keep one user from filling the server, add `calls_per_tenant` (`stet doc OVERLOAD`).
 pub fn config() -> http.Config {
-  http.Config {
-    logged_params: ["id"],  // The log shows each mutation's id, so it mustn't be a secret.
-  }
+  // The log shows who called each mutation, and the argument called `id` if it has one. So that
+  // mustn't say what's on a want list or in a group.
+  http.Config { logged_params: ["id"] }
 }
 
 // The fullest rounds of 2,000 games take a quarter of this, which leaves room for a slower machine.
