@@ -75,6 +75,17 @@ pub fn renaming(from: Str, to: Str) -> ExportCall<Profile> {
 
 pub const name_is_taken = "Someone already has that name. Add an initial, or choose another."
 
+pub fn join_by_form(tab: BrowserTab, name: Str) {
+  tab.click("Create an account")
+  tab.type("Email", "{name.lower_ascii()}@example.com")
+  tab.type("Name", name)
+  tab.type("Password", "a-password")
+  since = checkpoint()
+  tab.click("Join")
+  tab.type("Code", mailed_code(name, since))
+  tab.click("Join")
+}
+
 pub fn sign_in_by_form(tab: BrowserTab, name: Str, password: Str) {
   tab.type("Email", "{name}@example.com")
   tab.type("Password", password)

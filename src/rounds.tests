@@ -1,23 +1,12 @@
-import test_tabs { BrowserTab, css, open_tab }
+import test_tabs { css, open_tab }
 import server/scenarios { anonymous, checkpoint, wait }
 import ./helpers {
-  Club, close_round, invited, joined, listed, mailed_code, moves, new_club, signed_in,
+  Club, close_round, invited, join_by_form, joined, listed, moves, new_club, signed_in,
   started_round, ticking,
 }
 import ./main { play }
 
 with scenarios
-
-fn join_by_form(tab: BrowserTab, name: Str) {
-  tab.click("Create an account")
-  tab.type("Email", "{name}@example.com")
-  tab.type("Name", name)
-  tab.type("Password", "a-password")
-  since = checkpoint()
-  tab.click("Join")
-  tab.type("Code", mailed_code(name, since))
-  tab.click("Join")
-}
 
 test "an organizer starts rounds, and a newcomer sees the newest first" with test_tabs {
   play(() => {
