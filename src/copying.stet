@@ -6,7 +6,7 @@ part proofs/copying
 import calls
 import server/backend { User }
 import ./access
-import ./carrying { is_described_alike }
+import ./carrying { is_described_alike, is_in_ticked_group }
 import ./copy_sources { Source }
 import ./fairness { accepts, group_of, has_group_tick, single_tick }
 import ./state { GameTable, Groups, State, WantList, known_game }
@@ -134,6 +134,23 @@ fn from_closed_round(
   proved require there.wanted.all(id => db.games.has(id))
     and here.wanted.all(id => db.games.has(id))
   claim result.group_ids.is_empty()
+
+  // This puts what `games_to_tick` claims in terms of the list's own boxes.
+  claim every old_id in there.wanted {
+    every id: Text {
+      if db.trades.row(old_id) is none
+          and is_described_alike(db.games, old_id, id)
+          and db.games.row(id)?.round_id == round_id
+          and not groups.places.has(id) {
+        any new_id: Text {
+          is_described_alike(db.games, old_id, new_id)
+            and (result.game_ids.has(new_id)
+              or here.wanted.has(new_id)
+              or is_in_ticked_group(db.games, groups, here, new_id))
+        }
+      }
+    }
+  }
 
   accepted = here.wanted + carrying.accepted_through_groups(db.games, groups, here)
   game_ids = carrying.games_to_tick(db, round_id, groups, there.wanted, accepted)

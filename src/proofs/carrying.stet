@@ -9,7 +9,12 @@ pub spec fn is_described_alike(listed: GameTable, id: Str, other_id: Str) -> Boo
     and game.details == GameDetails { ..other.details, title: game.details.title }
 }
 
-spec fn is_in_ticked_group(listed: GameTable, groups: Groups, list: ShownList, id: Str) -> Bool {
+pub spec fn is_in_ticked_group(
+  listed: GameTable,
+  groups: Groups,
+  list: ShownList,
+  id: Str,
+) -> Bool {
   place = groups.places.get(id) else return false
   list.group_ids.has(place.group_id) and listed.row(id)?.revision == place.revision
 }
